@@ -1,0 +1,83 @@
+// A league's clubs, results and remaining matches, and the CSV file that they're read from.
+import csv
+import unicode
+
+// The cap on one side's score. A simulated score stops here, and a result above it is refused.
+pub const max_goals = 99
+
+pub type Goals = Int where 0 <= it <= max_goals
+
+// A club is its position in `League.clubs`. The date is only a label, and may be empty.
+pub data Fixture { home: Size, away: Size, date: Text = "" }
+pub data Result { home: Size, away: Size, home_goals: Goals, away_goals: Goals }
+
+pub data League { clubs: List<Text>, played: List<Result>, remaining: List<Fixture> }
+  where every result in played { are_opponents(result.home, result.away, clubs.size) }
+    and every fixture in remaining { are_opponents(fixture.home, fixture.away, clubs.size) }
+
+fn are_opponents(home: Size, away: Size, club_count: Size) -> Bool {
+  home != away and home < club_count and away < club_count
+}
+
+pub table Problem | message: Str {
+  blank_name      | "a club's name is missing"
+  plays_itself    | "a club can't play itself"
+  half_a_score    | "give both scores, or neither for a match that's still to play"
+  bad_score       | "a score has to be a whole number from 0 to 99"
+}
+
+pub data BadRow { line: Int, problem: Problem }
+
+data Row { home: Text, away: Text, home_goals: Text?, away_goals: Text?, date: Text? }
+
+Row is csv.Csv
+
+// Numbers the clubs in the order that they first appear, and keeps each one's first spelling.
+type Roster { names: List<Text> = [], numbers: Map<Text, Size> = Map() }
+
+fn Roster.number_of(edit self, typed: Str) -> Size {
+  name = unicode.trim(typed)
+  if name.is_empty() { fail Problem.blank_name }
+
+  number = @numbers.get_or_insert(unicode.name_key(name), @names.size)
+  if number == @names.size { @names.push(name) }
+  number
+}
+
+fn parse_goals(cell: Str) -> Goals {
+  number = cell.parse_digits(10) else fail Problem.bad_score
+  Goals.of(number) else fail Problem.bad_score
+}
+
+pub fn parse(text: Str) -> League {
+  var roster = Roster {}, played = List<Result>(), remaining = List<Fixture>()
+  var rows = csv.named_reader(text, ',')
+  rows.rename_columns(name => name.trim().lower_ascii())
+
+  while rows.next() {
+    // This is how a spreadsheet saves a blank row.
+    if rows.row.all(cell => cell.is_blank()) { continue }
+
+    row = rows.decode<Row>(csv.RecordOptions { allow_missing: ["date"], trim_cells: true })
+    {
+      home = roster.number_of(row.home)
+      away = roster.number_of(row.away)
+      if home == away { fail Problem.plays_itself }
+
+      match (row.home_goals, row.away_goals) {
+        (none, none) => remaining.push(Fixture { home, away, date: row.date else "" })
+        (some(scored), some(conceded)) => played.push(Result {
+          home,
+          away,
+          home_goals: parse_goals(scored),
+          away_goals: parse_goals(conceded),
+        })
+        else => fail Problem.half_a_score
+      }
+    } catch problem {
+      fail BadRow { line: rows.line, problem }
+    }
+  }
+
+  League { clubs: roster.names, played, remaining }
+}

@@ -1,0 +1,45 @@
+const header = "home,away,home_goals,away_goals\n"
+
+test "a row with a score is a result, and one without is still to play" {
+  expect parse(header + "Ash,Birch,2,1\nCedar,Ash,,\nCedar,Ash,,\n") == League {
+    clubs: ["Ash", "Birch", "Cedar"],
+    played: [Result { home: 0, away: 1, home_goals: 2, away_goals: 1 }],
+    remaining: [Fixture { home: 2, away: 0 }, Fixture { home: 2, away: 0 }],
+  }
+}
+
+test "a spreadsheet's file is read, whatever its columns' order" {
+  text = "\u{feff}Date, Home ,Home_Goals,Away_Goals,Away,Pitch\r\n"
+    + "1 May,\"Ash, The\", 0 ,99,Élan,north\r\n"
+    + ",,,,,\r\n"
+    + "8 May, élan , , ,\"ASH, THE\",south\r\n"
+
+  expect parse(text) == League {
+    clubs: ["Ash, The", "Élan"],
+    played: [Result { home: 0, away: 1, home_goals: 0, away_goals: 99 }],
+    remaining: [Fixture { home: 1, away: 0, date: "8 May" }],
+  }
+}
+
+table Mistake | row: Str          | problem: Problem {
+  no_home     | " ,Birch,1,0"     | :blank_name
+  no_away     | "Ash,,,"          | :blank_name
+  same_club   | "Ash,ash,1,0"     | :plays_itself
+  home_only   | "Ash,Birch,1,"    | :half_a_score
+  away_only   | "Ash,Birch,,1"    | :half_a_score
+  negative    | "Ash,Birch,-1,0"  | :bad_score
+  above_cap   | "Ash,Birch,0,100" | :bad_score
+  postponed   | "Ash,Birch,P,P"   | :bad_score
+}
+
+test "a bad row is refused, with its line" {
+  mistake = each(Mistake.all)
+  expect parse("{header}Ash,Birch,1,1\n{mistake.row}\n") fails BadRow {
+    line: 3,
+    problem: mistake.problem,
+  }
+}
+
+test "a file without scores' columns isn't taken for a list of fixtures" {
+  expect parse("home,away,score\nAsh,Birch,1-0\n") fails csv.RecordError { .. }
+}

@@ -1,0 +1,42 @@
+// The league table: what a result is worth, and which club is ahead of which.
+import ./league { Goals, Result }
+
+pub const points_for_win = 3
+pub const points_for_draw = 1
+
+pub data Standing { played: Int = 0, points: Int = 0, scored: Int = 0, conceded: Int = 0 }
+
+pub fn Standing.difference(self) -> Int { @scored - @conceded }
+
+fn Standing.add(edit self, scored: Goals, conceded: Goals) {
+  @played += 1
+  @scored += scored
+  @conceded += conceded
+  if scored > conceded { @points += points_for_win }
+  if scored == conceded { @points += points_for_draw }
+}
+
+// Clubs are ranked by points, then goal difference, then goals scored.
+pub fn Standing.is_ahead_of(self, other: Standing) -> Bool {
+  (@points, @difference(), @scored) > (other.points, other.difference(), other.scored)
+}
+
+// Returns each club's standing after these results.
+pub fn tally(club_count: Size, results: [Result]) -> List<Standing> {
+  claim result.size == club_count
+
+  var standings = List.filled(club_count, Standing {})
+  for game in results {
+    standings[game.home].add(game.home_goals, game.away_goals)
+    standings[game.away].add(game.away_goals, game.home_goals)
+  }
+
+  standings
+}
+
+// Returns the clubs from first to last. Clubs that are level stay in the order of their numbers.
+pub fn table_order(standings: [Standing]) -> List<Size> {
+  var clubs = List.filled_by(standings.size, club => Size(club))
+  clubs.sort_with((a, b) => standings[a].is_ahead_of(standings[b]))
+  clubs
+}
