@@ -1,0 +1,36 @@
+// Ways to make leagues for tests.
+import random
+import ./league { Fixture, Goals, League, Result }
+
+pub fn result(home: Size, away: Size, home_goals: Goals, away_goals: Goals) -> Result {
+  Result { home, away, home_goals, away_goals }
+}
+
+pub fn league_of(club_count: Size, played: [Result], remaining: [(Size, Size)] = []) -> League {
+  League {
+    clubs: List.filled_by(club_count, club => "Club {club}"),
+    played,
+    remaining: remaining.map(((home, away)) => Fixture { home, away }),
+  }
+}
+
+// Returns a league of 2 to 7 clubs with an uneven schedule. Most have few goals, so that ties are
+// common, but some have scores up to the cap.
+pub fn random_league(seed: u32) -> League {
+  var rng = random.new(seed), played = List<Result>(), remaining = List<(Size, Size)>()
+  club_count = rng.between(2, 7)
+  most_goals = [0, 1, 1, 3, 3, league.max_goals][rng.below(6)]
+  share_played = [0.0, 0.5, 0.8, 1.0][rng.below(4)]
+
+  for _ in 0..rng.below(16) {
+    home = rng.below(club_count)
+    away = (home + rng.between(1, club_count - 1)) % club_count
+    if rng.chance(share_played) {
+      played.push(result(home, away, rng.between(0, most_goals), rng.between(0, most_goals)))
+    } else {
+      remaining.push((home, away))
+    }
+  }
+
+  league_of(club_count, played, remaining)
+}
