@@ -1,0 +1,26 @@
+// The random numbers of one simulated season.
+//
+// Each season has a generator of its own, so its scores don't depend on which lane or core plays
+// it. The generator is xoshiro128++, since it needs only 32-bit adds, shifts and xors.
+import random
+
+pub data Dice { a: u32, b: u32, c: u32, d: u32 }
+
+pub fn Dice.for_season(seed: Int, season: Int) -> Dice {
+  var source = random.stream(seed, season)
+  first = source.next()
+  second = source.next()
+  Dice { a: u32.wrap(first), b: u32(first >> 32), c: u32.wrap(second), d: u32(second >> 32) }
+}
+
+pub fn Dice.roll(edit self) -> u32 {
+  rolled = (@a +% @d).rotate_left(7) +% @a
+  shifted = @b <<% 9
+  @c ^= @a
+  @d ^= @b
+  @b ^= @c
+  @a ^= @d
+  @c ^= shifted
+  @d = @d.rotate_left(11)
+  rolled
+}
