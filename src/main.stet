@@ -1,14 +1,21 @@
-// Reads a league's matches, and prints its table.
+// Reads a league's matches, simulates the rest of its season, and prints each club's chances.
 import cli
 import csv
 import io
 import system
 import ./league { League }
+import ./plain
 import ./report
+import ./simulation { Plan }
 
-// Prints an amateur league's table.
+type Count = Size where it >= 1, "has to be at least 1"
+
+// Simulates the rest of a league's season, to show each club its chance of promotion.
 data Options {
-  file: cli.FileOrDash,  // a CSV file with the columns home, away, home_goals and away_goals
+  file: cli.FileOrDash,      // a CSV file with the columns home, away, home_goals and away_goals
+  promoted: Count,           // how many clubs go up
+  seasons: Count = 200_000,  // how many times to play out the season
+  seed: Int = 1,             // the same seed gives the same answer
 }
 
 Options is cli.Cli { file as "FILE" }
@@ -29,7 +36,15 @@ fn read_league(file: cli.FileOrDash) -> League {
 }
 
 fn run(options: Options) {
-  output = report.league_table(read_league(options.file))
+  season = read_league(options.file)
+  if season.clubs.is_empty() { fail Failure.bad_input("the file has no matches") }
+  if options.promoted > season.clubs.size {
+    fail Failure.bad_input("{options.promoted} can't go up from {season.clubs.size} clubs")
+  }
+
+  plan = Plan { seasons: options.seasons, seed: options.seed, promoted: options.promoted }
+  counts = plain.simulate(season, simulation.match_odds(season), plan)
+  output = report.text(season, plan, counts)
   io.with_stdout(printer => printer(output)) catch e {
     fail Failure.write_failed("the output is incomplete: {e.text()}")
   }

@@ -17,43 +17,59 @@ fn with_tool(scene: fn()) {
   scenarios.run(main, autostart: false, files: [("league.csv", small_league)], scene)
 }
 
+fn odds(arguments: Str, input: Str = "") -> CommandResult {
+  run_command("--promoted 1 --seasons 1000 {arguments}", input: input)
+}
+
 fn refusal(exit_code: u8, message: Str) -> CommandResult {
   CommandResult { exit_code, stderr: "promotion-odds: {message}\n" }
 }
 
-test "the table is printed from a file or from standard input" with scenarios {
+test "the odds are printed from a file or from standard input" with scenarios {
   expected = """
-    Club    Played  GD  Points
-    Ash          2  +3       6
-    Cedar        2  +3       4
-    Damson       2  -1       1
-    Birch        2  -5       0
+    4 matches played, 2 to play, 1 of 4 clubs to go up. Seasons simulated: 1,000 (seed 1).
+
+    Club    Played  GD  Points  Likely place  Promotion
+    Ash          2  +3       6           1-2      62.3%
+    Cedar        2  +3       4           1-2      37.7%
+    Damson       2  -1       1           3-4      <0.1%
+    Birch        2  -5       0           3-4      <0.1%
 
     """
 
   with_tool(() => {
-    expect run_command("league.csv") == CommandResult { stdout: expected }
-    expect run_command("-", input: small_league) == CommandResult { stdout: expected }
+    expect odds("league.csv") == CommandResult { stdout: expected }
+    expect odds("-", input: small_league) == CommandResult { stdout: expected }
   })
 }
 
 test "a file that can't be used is refused" with scenarios {
   with_tool(() => {
-    expect run_command("missing") == refusal(2, "\"missing\": no such file or folder")
-    expect run_command("-", input: header + "Ash,Ash,,\n")
+    expect odds("missing") == refusal(2, "\"missing\": no such file or folder")
+    expect odds("-", input: header + "Ash,Ash,,\n")
       == refusal(1, "line 2: a club can't play itself")
-    expect run_command("-", input: header + "Ash,Birch\n")
+    expect odds("-", input: header + "Ash,Birch\n")
       == refusal(1, "a row has a different number of cells than the header, on line 2")
-    expect run_command("-", input: "home,away\nAsh,Birch\n")
+    expect odds("-", input: "home,away\nAsh,Birch\n")
       == refusal(1, "home_goals: there's no column with this name, on line 2")
+    expect odds("-", input: header) == refusal(1, "the file has no matches")
     scenarios.write_file("latin1.csv", [0xe9])
-    expect run_command("latin1.csv") == refusal(1, "the file isn't UTF-8 text")
+    expect odds("latin1.csv") == refusal(1, "the file isn't UTF-8 text")
+  })
+}
+
+test "the numbers of clubs and seasons have to make sense" with scenarios {
+  with_tool(() => {
+    expect run_command("league.csv --promoted 5") == refusal(1, "5 can't go up from 4 clubs")
+    expect run_command("league.csv").exit_code == 2
+    expect run_command("league.csv --promoted 0").exit_code == 2
+    expect run_command("league.csv --promoted 1 --seasons 0").exit_code == 2
   })
 }
 
 test "a reader that goes away ends the tool with 141" with scenarios {
   with_tool(() => {
-    process = start_command("league.csv")
+    process = start_command("league.csv --promoted 1 --seasons 10")
     process.close_output()
     expect process.wait_for_exit(1m) == 141
   })

@@ -19,10 +19,10 @@ expect_text() {
 }
 
 printf 'home,away,home_goals,away_goals\nAsh,Birch,2,0\nBirch,Ash,,\n' > league.csv
-expect_exit 0 "$PROGRAM" league.csv
+expect_exit 0 "$PROGRAM" league.csv --promoted 1
 expect_text out Birch
 
-expect_exit 2 "$PROGRAM" missing
+expect_exit 2 "$PROGRAM" missing --promoted 1
 expect_text err 'no such file or folder'
 
 expect_exit 0 "$PROGRAM" --help

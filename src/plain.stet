@@ -1,0 +1,65 @@
+// The plain version, which defines the right counts. It plays one season at a time, adds up the
+// whole table from the results, and sorts it. Keep it obvious, and share no play with a faster one.
+import ./dice { Dice }
+import ./league { League, Result }
+import ./simulation { Counts, MatchOdds, Outcome, Plan }
+import ./standings { Standing }
+
+// Returns the real results, followed by a simulated one for each remaining match.
+fn play_out(season: League, odds: [MatchOdds], edit dice: Dice) -> List<Result> {
+  require odds.size == season.remaining.size
+
+  var results = copy season.played
+  for at, fixture in season.remaining {
+    home_goals = odds[at].home.goals(dice.roll())
+    away_goals = odds[at].away.goals(dice.roll())
+    results.push(Result { home: fixture.home, away: fixture.away, home_goals, away_goals })
+  }
+
+  results
+}
+
+data Entry { club: Size, standing: Standing, lot: u32 }
+
+// The higher lot settles a tie. If even the lots are equal, the club that was listed first wins.
+fn Entry.finishes_above(self, other: Entry) -> Bool {
+  if @standing.is_ahead_of(other.standing) { return true }
+  if other.standing.is_ahead_of(@standing) { return false }
+  if @lot != other.lot { @lot > other.lot } else { @club < other.club }
+}
+
+// Returns the clubs from first to last.
+fn final_table(totals: [Standing], edit dice: Dice) -> List<Entry> {
+  var entries = List<Entry>()
+  for club, standing in totals { entries.push(Entry { club, standing, lot: dice.roll() }) }
+  entries.sort_with((a, b) => a.finishes_above(b))
+  entries
+}
+
+fn outcome_of(game: Result) -> Outcome {
+  if game.home_goals > game.away_goals { return :home_win }
+  if game.home_goals == game.away_goals { :draw } else { :away_win }
+}
+
+pub fn simulate(season: League, odds: [MatchOdds], plan: Plan) -> Counts {
+  require odds.size == season.remaining.size, plan.promoted <= season.clubs.size
+
+  var counts = Counts.zero(season)
+  for number in 0..plan.seasons {
+    var dice = Dice.for_season(plan.seed, number)
+    results = play_out(season, odds, edit dice)
+    outcomes = results[season.played.size..].map(game => Int(outcome_of(game)))
+    for at, outcome in outcomes { counts.outcomes[at][outcome] += 1 }
+
+    for place, entry in final_table(standings.tally(season.clubs.size, results), edit dice) {
+      edit club = counts.clubs[entry.club]
+      club.places[place] += 1
+      if place < plan.promoted {
+        club.promotions += 1
+        for at, outcome in outcomes { club.promotions_with[at][outcome] += 1 }
+      }
+    }
+  }
+
+  counts
+}
