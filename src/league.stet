@@ -7,12 +7,16 @@ pub const max_goals = 99
 
 pub type Goals = Int where 0 <= it <= max_goals
 
+// With more matches than this, a club's goals might not fit in a vector's 32-bit lane.
+pub const max_matches = Int(i32.max_value()) / max_goals
+
 // A club is its position in `League.clubs`. The date is only a label, and may be empty.
 pub data Fixture { home: Size, away: Size, date: Text = "" }
 pub data Result { home: Size, away: Size, home_goals: Goals, away_goals: Goals }
 
 pub data League { clubs: List<Text>, played: List<Result>, remaining: List<Fixture> }
-  where every result in played { are_opponents(result.home, result.away, clubs.size) }
+  where played.size + remaining.size <= max_matches
+    and every result in played { are_opponents(result.home, result.away, clubs.size) }
     and every fixture in remaining { are_opponents(fixture.home, fixture.away, clubs.size) }
 
 fn are_opponents(home: Size, away: Size, club_count: Size) -> Bool {
@@ -24,6 +28,7 @@ pub table Problem | message: Str {
   plays_itself    | "a club can't play itself"
   half_a_score    | "give both scores, or neither for a match that's still to play"
   bad_score       | "a score has to be a whole number from 0 to 99"
+  too_many        | "there are too many matches to add up their goals"
 }
 
 pub data BadRow { line: Int, problem: Problem }
@@ -60,6 +65,8 @@ pub fn parse(text: Str) -> League {
 
     row = rows.decode<Row>(csv.RecordOptions { allow_missing: ["date"], trim_cells: true })
     {
+      if played.size + remaining.size == max_matches { fail Problem.too_many }
+
       home = roster.number_of(row.home)
       away = roster.number_of(row.away)
       if home == away { fail Problem.plays_itself }

@@ -1,8 +1,10 @@
 // Reads a league's matches, simulates the rest of its season, and prints each club's chances.
 import cli
+import cores
 import csv
 import io
 import system
+import ./batch
 import ./league { League }
 import ./plain
 import ./report
@@ -16,6 +18,7 @@ data Options {
   promoted: Count,           // how many clubs go up
   seasons: Count = 200_000,  // how many times to play out the season
   seed: Int = 1,             // the same seed gives the same answer
+  plain: Bool,               // play one season at a time, which gives the same answer more slowly
 }
 
 Options is cli.Cli { file as "FILE" }
@@ -43,7 +46,13 @@ fn run(options: Options) {
   }
 
   plan = Plan { seasons: options.seasons, seed: options.seed, promoted: options.promoted }
-  counts = plain.simulate(season, simulation.match_odds(season), plan)
+  odds = simulation.match_odds(season)
+  counts = if options.plain {
+    plain.simulate(season, odds, plan)
+  } else {
+    batch.simulate(season, odds, plan, cores.count())
+  }
+
   output = report.text(season, plan, counts)
   io.with_stdout(printer => printer(output)) catch e {
     fail Failure.write_failed("the output is incomplete: {e.text()}")

@@ -39,6 +39,7 @@ test "the odds are printed from a file or from standard input" with scenarios {
 
   with_tool(() => {
     expect odds("league.csv") == CommandResult { stdout: expected }
+    expect odds("league.csv --plain") == CommandResult { stdout: expected }
     expect odds("-", input: small_league) == CommandResult { stdout: expected }
   })
 }

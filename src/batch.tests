@@ -1,0 +1,58 @@
+import ./helpers { league_of, random_league, result }
+import ./plain
+
+fn expect_plain_counts(season: League, plan: Plan, workers: Int = 1) {
+  odds = simulation.match_odds(season)
+  expect simulate(season, odds, plan, workers) == plain.simulate(season, odds, plan)
+}
+
+test "the counts are the plain version's" (league_seed: u32, seed: Int, seasons: u8, pick: u8) {
+  season = random_league(league_seed)
+  promoted = 1 + Int(pick) % season.clubs.size
+  expect_plain_counts(season, Plan { seasons, seed, promoted }, workers: 1 + Int(pick) % 5)
+}
+
+test "a batch that isn't full counts only its own seasons" {
+  season = league_of(3, [result(0, 1, 1, 0)], [(1, 2), (2, 0)])
+  expect_plain_counts(season, Plan { seasons: each(1, 63, 64, 65, 128, 129), seed: 7, promoted: 2 })
+}
+
+test "a roll that's exactly a threshold scores" {
+  odds = GoalOdds.with_mean(1.5)
+  threshold = odds.thresholds[1]
+  roll = each(threshold - 1, threshold, threshold + 1, 0, u32.max_value())
+
+  // With `a` at 0, the next roll is `d` rotated left by 7.
+  var dice = LaneDice {
+    a: [0; lanes],
+    b: [1; lanes],
+    c: [1; lanes],
+    d: [roll.rotate_left(25); lanes],
+  }
+
+  expect Int(draw_goals(odds, edit dice)[0]) == odds.goals(roll)
+}
+
+test "clubs that are level even on lots still get their own places" {
+  var lines = List.filled(3, Line.starting_at(Standing {}))
+
+  // These dice only ever roll 0.
+  var dice = LaneDice { a: [0; lanes], b: [0; lanes], c: [0; lanes], d: [0; lanes] }
+  rank(edit lines, edit dice)
+  for club, line in lines { expect line.place.all(place => Int(place) == club) }
+}
+
+test "in every lane, each club gets its own place and keeps what it has earned" (seed: u32) {
+  season = random_league(seed)
+  current = standings.tally(season.clubs.size, season.played)
+  var lines = current.map(Line.starting_at), dice = LaneDice.for_seasons(seed, 0)
+  _ = play_out(season, simulation.match_odds(season), edit lines, edit dice)
+  rank(edit lines, edit dice)
+
+  for k in 0..lanes {
+    expect lines.map(line => Int(line.place[k])).sorted() == List.filled_by(lines.size, at => at)
+    for club, line in lines {
+      expect line.points[k] >= current[club].points and line.scored[k] >= current[club].scored
+    }
+  }
+}
