@@ -86,5 +86,6 @@ pub fn parse(text: Str) -> League {
     }
   }
 
+  // allow(slow-guard): it's one pass over the matches, once in a run.
   League { clubs: roster.names, played, remaining }
 }

@@ -32,8 +32,8 @@ test "the odds are printed from a file or from standard input" with scenarios {
     Club    Played  GD  Points  Likely place  Promotion
     Ash          2  +3       6           1-2      62.3%
     Cedar        2  +3       4           1-2      37.7%
-    Damson       2  -1       1           3-4      <0.1%
-    Birch        2  -5       0           3-4      <0.1%
+    Damson       2  -1       1           3-4        out
+    Birch        2  -5       0           3-4        out
 
     """
 

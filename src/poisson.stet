@@ -22,6 +22,7 @@ pub fn GoalOdds.with_mean(mean: F64) -> GoalOdds {
     exactly *= mean / F64(goals + 1)
   }
 
+  // allow(slow-guard): it's one pass over a short list, before any season is played.
   GoalOdds { thresholds }
 }
 

@@ -1,6 +1,7 @@
 // The text that the command prints.
 import unicode
 import ./league { League }
+import ./race { Fate }
 import ./simulation { Counts, Plan }
 import ./standings
 
@@ -14,6 +15,14 @@ fn percent(part: Int, whole: Int) -> Text {
 
   share = 100.0 * F64(part) / F64(whole)
   if share < 0.1 { "<0.1%" } else if share > 99.9 { ">99.9%" } else { "{share.to_fixed(1)}%" }
+}
+
+fn chance(fate: Fate, promotions: Int, seasons: Int) -> Text {
+  match fate {
+    :up => "certain"
+    :out => "out"
+    :open => percent(promotions, seasons)
+  }
 }
 
 // Returns the range of places that's left without the best and the worst tenth of the seasons.
@@ -33,6 +42,7 @@ fn heading(season: League, plan: Plan) -> Text {
 
 fn league_table(season: League, plan: Plan, counts: Counts) -> Text {
   current = standings.tally(season.clubs.size, season.played)
+  fates = race.fates(season, plan.promoted)
   var rows: List<List<Text>> = [["Club", "Played", "GD", "Points", "Likely place", "Promotion"]]
   for club in standings.table_order(current) {
     standing = current[club]
@@ -42,7 +52,7 @@ fn league_table(season: League, plan: Plan, counts: Counts) -> Text {
       signed(standing.difference()),
       "{standing.points}",
       likely_places(counts.clubs[club].places),
-      percent(counts.clubs[club].promotions, plan.seasons),
+      chance(fates[club], counts.clubs[club].promotions, plan.seasons),
     ])
   }
 
