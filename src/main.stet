@@ -7,15 +7,17 @@ import system
 import ./batch
 import ./league { League }
 import ./plain
-import ./report
+import ./report { Report }
 import ./simulation { Plan }
 
 type Count = Size where it >= 1, "has to be at least 1"
 
-// Simulates the rest of a league's season, to show each club its chance of promotion.
+// Simulates the rest of a league's season, to show each club its chance of promotion and the
+// matches that matter most.
 data Options {
   file: cli.FileOrDash,      // a CSV file with the columns home, away, home_goals and away_goals
   promoted: Count,           // how many clubs go up
+  matches: Size = 3,         // how many matches to show for each club
   seasons: Count = 200_000,  // how many times to play out the season
   seed: Int = 1,             // the same seed gives the same answer
   plain: Bool,               // play one season at a time, which gives the same answer more slowly
@@ -53,7 +55,7 @@ fn run(options: Options) {
     batch.simulate(season, odds, plan, cores.count())
   }
 
-  output = report.text(season, plan, counts)
+  output = Report(season, plan, counts).text(options.matches)
   io.with_stdout(printer => printer(output)) catch e {
     fail Failure.write_failed("the output is incomplete: {e.text()}")
   }

@@ -35,12 +35,30 @@ test "the odds are printed from a file or from standard input" with scenarios {
     Damson       2  -1       1           3-4        out
     Birch        2  -5       0           3-4        out
 
+    The matches that matter most. Swing is how many percentage points the result should move the
+    club's chance. After it comes that chance if the match is a home win, a draw or an away win.
+
+    Ash: 62.3%                 Swing  Home win    Draw  Away win
+      Ash v Cedar (15 May)      47.0    >99.9%  >99.9%     <0.1%
+      Birch v Damson (15 May)    0.4     62.2%   63.2%     62.0%
+
+    Cedar: 37.7%               Swing  Home win    Draw  Away win
+      Ash v Cedar (15 May)      47.0     <0.1%   <0.1%    >99.9%
+      Birch v Damson (15 May)    0.4     37.8%   36.8%     38.0%
+
     """
 
   with_tool(() => {
     expect odds("league.csv") == CommandResult { stdout: expected }
     expect odds("league.csv --plain") == CommandResult { stdout: expected }
     expect odds("-", input: small_league) == CommandResult { stdout: expected }
+  })
+}
+
+test "--matches limits each club's list" with scenarios {
+  with_tool(() => {
+    expect odds("league.csv --matches 1").stdout.count(" v ") == 2
+    expect not odds("league.csv --matches 0").stdout.contains("Swing")
   })
 }
 

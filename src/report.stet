@@ -1,9 +1,10 @@
 // The text that the command prints.
 import unicode
+import ./importance { KeyMatch }
 import ./league { League }
 import ./race { Fate }
 import ./simulation { Counts, Plan }
-import ./standings
+import ./standings { Standing }
 
 fn signed(number: Int) -> Text {
   if number > 0 { "+{number}" } else { "{number}" }
@@ -17,14 +18,6 @@ fn percent(part: Int, whole: Int) -> Text {
   if share < 0.1 { "<0.1%" } else if share > 99.9 { ">99.9%" } else { "{share.to_fixed(1)}%" }
 }
 
-fn chance(fate: Fate, promotions: Int, seasons: Int) -> Text {
-  match fate {
-    :up => "certain"
-    :out => "out"
-    :open => percent(promotions, seasons)
-  }
-}
-
 // Returns the range of places that's left without the best and the worst tenth of the seasons.
 fn likely_places(places: [Int]) -> Text {
   tenth = places.sum() / 10
@@ -34,31 +27,87 @@ fn likely_places(places: [Int]) -> Text {
   if best == worst { "{best + 1}" } else { "{best + 1}-{worst + 1}" }
 }
 
-fn heading(season: League, plan: Plan) -> Text {
-  "{season.played.size.with_noun("match", "matches")} played, {season.remaining.size} to play, "
-    + "{plan.promoted} of {season.clubs.size} clubs to go up. "
-    + "Seasons simulated: {plan.seasons.with_commas()} (seed {plan.seed}).\n"
+pub type Report {
+  season: League,
+  plan: Plan,
+  counts: Counts,
+  current: List<Standing>,
+  fates: List<Fate>,
 }
 
-fn league_table(season: League, plan: Plan, counts: Counts) -> Text {
+pub fn Report.new(season: League, plan: Plan, take counts: Counts) -> Report {
   current = standings.tally(season.clubs.size, season.played)
-  fates = race.fates(season, plan.promoted)
+  Report { season, plan, counts, current, fates: race.fates(season, plan.promoted) }
+}
+
+fn Report.chance(self, club: Size) -> Text {
+  match @fates[club] {
+    :up => "certain"
+    :out => "out"
+    :open => percent(@counts.clubs[club].promotions, @plan.seasons)
+  }
+}
+
+fn Report.heading(self) -> Text {
+  "{@season.played.size.with_noun("match", "matches")} played, {@season.remaining.size} to play, "
+    + "{@plan.promoted} of {@season.clubs.size} clubs to go up. "
+    + "Seasons simulated: {@plan.seasons.with_commas()} (seed {@plan.seed}).\n"
+}
+
+fn Report.league_table(self) -> Text {
   var rows: List<List<Text>> = [["Club", "Played", "GD", "Points", "Likely place", "Promotion"]]
-  for club in standings.table_order(current) {
-    standing = current[club]
+  for club in standings.table_order(@current) {
+    standing = @current[club]
     rows.push([
-      season.clubs[club],
+      @season.clubs[club],
       "{standing.played}",
       signed(standing.difference()),
       "{standing.points}",
-      likely_places(counts.clubs[club].places),
-      chance(fates[club], counts.clubs[club].promotions, plan.seasons),
+      likely_places(@counts.clubs[club].places),
+      @chance(club),
     ])
   }
 
   unicode.format_table(rows, [:left, :right, :right, :right, :right, :right])
 }
 
-pub fn text(season: League, plan: Plan, counts: Counts) -> Text {
-  "{heading(season, plan)}\n{league_table(season, plan, counts)}"
+fn Report.match_row(self, club: Size, key: KeyMatch) -> List<Text> {
+  fixture = @season.remaining[key.fixture]
+  date = if fixture.date.is_empty() { "" } else { " ({fixture.date})" }
+  var row: List<Text> = [
+    "  {@season.clubs[fixture.home]} v {@season.clubs[fixture.away]}{date}",
+    if key.swing < 0.001 { "<0.1" } else { (100.0 * key.swing).to_fixed(1) },
+  ]
+
+  promotions_with = @counts.clubs[club].promotions_with[key.fixture]
+  for outcome, seasons in @counts.outcomes[key.fixture] {
+    row.push(if seasons == 0 { "-" } else { percent(promotions_with[outcome], seasons) })
+  }
+
+  row
+}
+
+const key_match_legend = """
+  The matches that matter most. Swing is how many percentage points the result should move the
+  club's chance. After it comes that chance if the match is a home win, a draw or an away win.
+  """
+
+// All clubs share one table, so that their columns line up.
+fn Report.key_matches(self, limit: Size) -> Text {
+  var rows = List<List<Text>>()
+  for club in standings.table_order(@current) {
+    keys = importance.key_matches(@counts, club, limit)
+    if keys.is_empty() { continue }
+
+    rows.push([])
+    rows.push(["{@season.clubs[club]}: {@chance(club)}", "Swing", "Home win", "Draw", "Away win"])
+    for key in keys { rows.push(@match_row(club, key)) }
+  }
+
+  if rows.is_empty() { return "" }
+  "\n{key_match_legend}\n{unicode.format_table(rows, [:left, :right, :right, :right, :right])}"
+}
+
+pub fn Report.text(self, matches_per_club: Size) -> Text {
+  "{@heading()}\n{@league_table()}{@key_matches(matches_per_club)}"
 }
