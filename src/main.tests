@@ -30,8 +30,8 @@ test "the odds are printed from a file or from standard input" with scenarios {
     4 matches played, 2 to play, 1 of 4 clubs to go up. Seasons simulated: 1,000 (seed 1).
 
     Club    Played  GD  Points  Likely place  Promotion
-    Ash          2  +3       6           1-2      62.3%
-    Cedar        2  +3       4           1-2      37.7%
+    Ash          2  +3       6           1-2      62.3%  ! few results
+    Cedar        2  +3       4           1-2      37.7%  ! few results
     Damson       2  -1       1           3-4        out
     Birch        2  -5       0           3-4        out
 
@@ -39,12 +39,16 @@ test "the odds are printed from a file or from standard input" with scenarios {
     club's chance. After it comes that chance if the match is a home win, a draw or an away win.
 
     Ash: 62.3%                 Swing  Home win    Draw  Away win
-      Ash v Cedar (15 May)      47.0    >99.9%  >99.9%     <0.1%
-      Birch v Damson (15 May)    0.4     62.2%   63.2%     62.0%
+      Ash v Cedar (15 May)      47.0    >99.9%  >99.9%     <0.1%  ! few results, few seasons
+      Birch v Damson (15 May)    0.4     62.2%   63.2%     62.0%  ! few results, few seasons
 
     Cedar: 37.7%               Swing  Home win    Draw  Away win
-      Ash v Cedar (15 May)      47.0     <0.1%   <0.1%    >99.9%
-      Birch v Damson (15 May)    0.4     37.8%   36.8%     38.0%
+      Ash v Cedar (15 May)      47.0     <0.1%   <0.1%    >99.9%  ! few results, few seasons
+      Birch v Damson (15 May)    0.4     37.8%   36.8%     38.0%  ! few results, few seasons
+
+    ! marks thin evidence:
+      few results: a club has under 8 results, so its strength is largely a guess.
+      few seasons: too few simulated seasons went one of the ways; raise --seasons.
 
     """
 

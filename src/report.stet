@@ -1,5 +1,6 @@
 // The text that the command prints.
 import unicode
+import ./evidence { Doubt }
 import ./importance { KeyMatch }
 import ./league { League }
 import ./race { Fate }
@@ -48,13 +49,66 @@ fn Report.chance(self, club: Size) -> Text {
   }
 }
 
+// Strengths are only in doubt while they're needed, and a settled fate doesn't rest on them.
+fn Report.doubts_about_chance(self, club: Size) -> List<Doubt> {
+  var doubts = List<Doubt>()
+  if @fates[club] is not :open { return doubts }
+
+  if evidence.has_few_results(@current[club].played) and not @season.remaining.is_empty() {
+    doubts.push(:few_results)
+  }
+
+  if evidence.is_chance_thin(@counts.clubs[club].promotions, @plan.seasons) {
+    doubts.push(:few_seasons)
+  }
+
+  doubts
+}
+
+fn Report.doubts_about_match(self, club: Size, key: KeyMatch) -> List<Doubt> {
+  var doubts = List<Doubt>()
+  fixture = @season.remaining[key.fixture]
+  if [club, fixture.home, fixture.away].any(
+    side => evidence.has_few_results(@current[side].played)
+  ) {
+    doubts.push(:few_results)
+  }
+
+  outcomes = @counts.outcomes[key.fixture]
+  promotions_with = @counts.clubs[club].promotions_with[key.fixture]
+  if evidence.is_swing_thin(outcomes, promotions_with) {
+    doubts.push(:few_seasons)
+  } else if evidence.may_be_noise(outcomes, promotions_with, @season.remaining.size) {
+    doubts.push(:noise)
+  }
+
+  doubts
+}
+
+// Returns the text that flags these doubts, and adds them to the ones that need explaining.
+fn flag(doubts: [Doubt], edit flagged: Set<Doubt>) -> Text {
+  flagged.extend(doubts)
+  if doubts.is_empty() { "" } else { "! {doubts.map(doubt => doubt.label).join(", ")}" }
+}
+
+fn doubt_legend(flagged: Set<Doubt>) -> Text {
+  if flagged.is_empty() { return "" }
+
+  var legend = "\n! marks thin evidence:\n"
+  for doubt in Doubt.all {
+    if flagged.has(doubt) { legend.add("  {doubt.label}: {doubt.meaning}.\n") }
+  }
+
+  legend
+}
+
 fn Report.heading(self) -> Text {
   "{@season.played.size.with_noun("match", "matches")} played, {@season.remaining.size} to play, "
     + "{@plan.promoted} of {@season.clubs.size} clubs to go up. "
     + "Seasons simulated: {@plan.seasons.with_commas()} (seed {@plan.seed}).\n"
 }
 
-fn Report.league_table(self) -> Text {
+fn Report.league_table(self, edit flagged: Set<Doubt>) -> Text {
   var rows: List<List<Text>> = [["Club", "Played", "GD", "Points", "Likely place", "Promotion"]]
   for club in standings.table_order(@current) {
     standing = @current[club]
@@ -65,6 +119,7 @@ fn Report.league_table(self) -> Text {
       "{standing.points}",
       likely_places(@counts.clubs[club].places),
       @chance(club),
+      flag(@doubts_about_chance(club), edit flagged),
     ])
   }
 
@@ -93,7 +148,7 @@ const key_match_legend = """
   """
 
 // All clubs share one table, so that their columns line up.
-fn Report.key_matches(self, limit: Size) -> Text {
+fn Report.key_matches(self, limit: Size, edit flagged: Set<Doubt>) -> Text {
   var rows = List<List<Text>>()
   for club in standings.table_order(@current) {
     keys = importance.key_matches(@counts, club, limit)
@@ -101,7 +156,11 @@ fn Report.key_matches(self, limit: Size) -> Text {
 
     rows.push([])
     rows.push(["{@season.clubs[club]}: {@chance(club)}", "Swing", "Home win", "Draw", "Away win"])
-    for key in keys { rows.push(@match_row(club, key)) }
+    for key in keys {
+      var row = @match_row(club, key)
+      row.push(flag(@doubts_about_match(club, key), edit flagged))
+      rows.push(row)
+    }
   }
 
   if rows.is_empty() { return "" }
@@ -109,5 +168,8 @@ fn Report.key_matches(self, limit: Size) -> Text {
 }
 
 pub fn Report.text(self, matches_per_club: Size) -> Text {
-  "{@heading()}\n{@league_table()}{@key_matches(matches_per_club)}"
+  var flagged = Set<Doubt>()
+  chances = @league_table(edit flagged)
+  matches = @key_matches(matches_per_club, edit flagged)
+  "{@heading()}\n{chances}{matches}{doubt_legend(flagged)}"
 }

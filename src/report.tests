@@ -1,3 +1,7 @@
+import ./batch
+import ./helpers { league_of, result }
+import ./league { Result }
+
 expect percent(0, 10) == "<0.1%"
 expect percent(9, 10_000) == "<0.1%"
 expect percent(1, 1000) == "0.1%"
@@ -8,3 +12,30 @@ expect percent(9999, 10_000) == ">99.9%"
 expect likely_places([0, 1, 0]) == "2"
 expect likely_places([10, 40, 40, 10]) == "2-3"
 expect likely_places([11, 39, 39, 11]) == "1-4"
+
+fn report_on(season: League, seasons: Size) -> Report {
+  plan = Plan { seasons, seed: 1, promoted: 1 }
+  Report(season, plan, batch.simulate(season, simulation.match_odds(season), plan, 1))
+}
+
+test "only the figures with thin evidence are flagged" {
+  // Clubs 0 and 1 meet for the title. Clubs 2 and 3 are out of it, and club 4 has yet to play.
+  var played = List<Result>()
+  for _ in 0..8 { played.extend([result(0, 2, 2, 1), result(3, 1, 1, 2)]) }
+  report = report_on(league_of(5, played, [(0, 1), (2, 3), (2, 4)]), 6000)
+
+  expect report.doubts_about_chance(each(0..5)) == []
+  expect [0, 1, 2].map(fixture => report.doubts_about_match(0, KeyMatch { fixture, swing: 0.1 }))
+    == [[], [:noise], [:few_results, :noise]]
+  expect not report.text(1).contains("!")
+}
+
+test "a short run early in the season is flagged twice" {
+  report = report_on(league_of(2, [], [(0, 1)]), 50)
+  expect report.doubts_about_chance(0) == [:few_results, :few_seasons]
+  expect report.text(1).count("! few results, few seasons\n") == 4
+}
+
+test "a drawing of lots doesn't depend on strengths" {
+  expect report_on(league_of(2, [result(0, 1, 1, 1)]), 1000).doubts_about_chance(0) == []
+}
