@@ -1,4 +1,5 @@
 // The text that the command prints.
+import printf
 import unicode
 import ./evidence { Doubt }
 import ./importance { KeyMatch }
@@ -149,10 +150,18 @@ const key_match_legend = """
 
 // All clubs share one table, so that their columns line up.
 fn Report.key_matches(self, limit: Size, edit flagged: Set<Doubt>) -> Text {
-  var rows = List<List<Text>>()
+  if limit == 0 or @season.remaining.is_empty() { return "" }
+
+  var rows = List<List<Text>>(), unmoved = List<Text>()
   for club in standings.table_order(@current) {
     keys = importance.key_matches(@counts, club, limit)
-    if keys.is_empty() { continue }
+    if keys.is_empty() {
+      if @fates[club] is :open {
+        unmoved.push(printf.replace_control_chars(@season.clubs[club]))
+      }
+
+      continue
+    }
 
     rows.push([])
     rows.push(["{@season.clubs[club]}: {@chance(club)}", "Swing", "Home win", "Draw", "Away win"])
@@ -163,8 +172,17 @@ fn Report.key_matches(self, limit: Size, edit flagged: Set<Doubt>) -> Text {
     }
   }
 
-  if rows.is_empty() { return "" }
-  "\n{key_match_legend}\n{unicode.format_table(rows, [:left, :right, :right, :right, :right])}"
+  var text = ""
+  if not rows.is_empty() {
+    text.add("\n{key_match_legend}\n")
+    text.add(unicode.format_table(rows, [:left, :right, :right, :right, :right]))
+  }
+
+  if not unmoved.is_empty() {
+    text.add("\nNo match moved these clubs' chances in this run: {unmoved.join(", ")}.\n")
+  }
+
+  text
 }
 
 pub fn Report.text(self, matches_per_club: Size) -> Text {

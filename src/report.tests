@@ -39,3 +39,10 @@ test "a short run early in the season is flagged twice" {
 test "a drawing of lots doesn't depend on strengths" {
   expect report_on(league_of(2, [result(0, 1, 1, 1)]), 1000).doubts_about_chance(0) == []
 }
+
+test "a club that's in the race but never went up is told why it has no matches" {
+  // Club 1 would need to win by 90 goals.
+  report = report_on(league_of(3, [result(0, 2, 90, 0)], [(1, 2)]), 10)
+  expect report.text(3).contains("chances in this run: Club 0, Club 1, Club 2.\n")
+  expect not report.text(0).contains("No match")
+}
