@@ -5,6 +5,7 @@ import csv
 import io
 import system
 import ./batch
+import ./counts_file
 import ./league { League }
 import ./plain
 import ./report { Report }
@@ -20,6 +21,7 @@ data Options {
   matches: Size = 3,         // how many matches to show for each club
   seasons: Count = 200_000,  // how many times to play out the season
   seed: Int = 1,             // the same seed gives the same answer
+  counts: Bool,              // print the exact counts as CSV, in place of the report
   plain: Bool,               // play one season at a time, which gives the same answer more slowly
 }
 
@@ -55,7 +57,12 @@ fn run(options: Options) {
     batch.simulate(season, odds, plan, cores.count())
   }
 
-  output = Report(season, plan, counts).text(options.matches)
+  output = if options.counts {
+    counts_file.text(season, counts)
+  } else {
+    Report(season, plan, counts).text(options.matches)
+  }
+
   io.with_stdout(printer => printer(output)) catch e {
     fail Failure.write_failed("the output is incomplete: {e.text()}")
   }
