@@ -9,6 +9,14 @@ import ./standings { Standing }
 fn play_out(season: League, odds: [MatchOdds], edit dice: Dice) -> List<Result> {
   require odds.size == season.remaining.size
 
+  // Results already played never change, and each remaining match is played once, by its own clubs.
+  claim result.size == season.played.size + season.remaining.size
+  claim result[..season.played.size] == season.played
+  claim every at, fixture in season.remaining {
+    result[season.played.size + at].home == fixture.home
+      and result[season.played.size + at].away == fixture.away
+  }
+
   var results = copy season.played
   for at, fixture in season.remaining {
     home_goals = odds[at].home.goals(dice.roll())
@@ -30,6 +38,18 @@ fn Entry.finishes_above(self, other: Entry) -> Bool {
 
 // Returns the clubs from first to last.
 fn final_table(totals: [Standing], edit dice: Dice) -> List<Entry> {
+  // Each club has its own place, and is listed with its own standing.
+  claim result.size == totals.size
+  claim every club in 0..totals.size { result.count(entry => entry.club == club) == 1 }
+  claim every entry in result { totals.get(entry.club) == entry.standing }
+
+  // No club finishes below one that it's ahead of, whatever the lots say.
+  claim every lower in 0..result.size {
+    every higher in 0..lower {
+      not result[lower].standing.is_ahead_of(result[higher].standing)
+    }
+  }
+
   var entries = List<Entry>()
   for club, standing in totals { entries.push(Entry { club, standing, lot: dice.roll() }) }
   entries.sort_with((a, b) => a.finishes_above(b))

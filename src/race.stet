@@ -19,6 +19,49 @@ fn fate_of(club: Contender, field: [Contender], promoted: Size) -> Fate {
   if field.count(rival => club.stays_above(rival)) >= field.size - promoted { :up } else { :open }
 }
 
+// Whether a club could end the season like this: it gains up to three points a match, and any
+// goals.
+spec fn can_end_on(club: Contender, last: Standing) -> Bool {
+  if club.matches_left == 0 { return last == club.standing }
+  club.standing.points <= last.points <= club.standing.points + 3 * club.matches_left
+}
+
+// However the season ends, a club that's out has enough clubs ahead of it to fill the promotion
+// places, and one that's up is ahead of enough clubs to fill all the others. Neither needs a lot.
+pub proof fn settled_fates_hold(
+  field: [Contender],
+  ending: [Standing],
+  club: Size,
+  promoted: Size,
+) {
+  require ending.size == field.size, club < field.size
+  require every at in 0..field.size { can_end_on(field[at], ending[at]) }
+
+  claim if fate_of(field[club], field, promoted) is :out {
+    ending.count(rival => rival.is_ahead_of(ending[club])) >= promoted
+  }
+
+  claim if fate_of(field[club], field, promoted) is :up {
+    ending.count(rival => ending[club].is_ahead_of(rival)) >= field.size - promoted
+  }
+
+  leads_are_kept(field, ending, field[club], ending[club])
+}
+
+proof fn leads_are_kept(field: [Contender], ending: [Standing], club: Contender, last: Standing) {
+  require ending.size == field.size, can_end_on(club, last)
+  require every at in 0..field.size { can_end_on(field[at], ending[at]) }
+
+  claim field.count(rival => rival.stays_above(club))
+    <= ending.count(rival => rival.is_ahead_of(last))
+  claim field.count(rival => club.stays_above(rival))
+    <= ending.count(rival => last.is_ahead_of(rival))
+
+  if field.size > 0 {
+    leads_are_kept(field[..field.size - 1], ending[..field.size - 1], club, last)
+  }
+}
+
 // Returns each club's fate.
 pub fn fates(season: League, promoted: Size) -> List<Fate> {
   var field = standings.tally(season.clubs.size, season.played)

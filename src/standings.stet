@@ -4,7 +4,7 @@ import ./league { Goals, Result }
 pub const points_for_win = 3
 pub const points_for_draw = 1
 
-pub data Standing { played: Int = 0, points: Int = 0, scored: Int = 0, conceded: Int = 0 }
+pub data Standing { played: Size = 0, points: Size = 0, scored: Size = 0, conceded: Size = 0 }
 
 pub fn Standing.difference(self) -> Int { @scored - @conceded }
 
@@ -18,12 +18,33 @@ fn Standing.add(edit self, scored: Goals, conceded: Goals) {
 
 // Clubs are ranked by points, then goal difference, then goals scored.
 pub fn Standing.is_ahead_of(self, other: Standing) -> Bool {
+  claim result
+    == if @points != other.points {
+      @points > other.points
+    } else if @scored - @conceded != other.scored - other.conceded {
+      @scored - @conceded > other.scored - other.conceded
+    } else {
+      @scored > other.scored
+    }
+
   (@points, @difference(), @scored) > (other.points, other.difference(), other.scored)
+}
+
+spec fn points_from(game: Result, club: Int) -> Int {
+  margin = game.home_goals - game.away_goals
+  at_home = if margin > 0 { 3 } else if margin == 0 { 1 } else { 0 }
+  away = if margin < 0 { 3 } else if margin == 0 { 1 } else { 0 }
+  (if club == game.home { at_home } else { 0 }) + (if club == game.away { away } else { 0 })
 }
 
 // Returns each club's standing after these results.
 pub fn tally(club_count: Size, results: [Result]) -> List<Standing> {
   claim result.size == club_count
+
+  // A club has the points from every one of its results, and no others.
+  claim every club, standing in result {
+    standing.points == results.sum(game => points_from(game, club))
+  }
 
   var standings = List.filled(club_count, Standing {})
   for game in results {
