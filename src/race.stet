@@ -44,22 +44,6 @@ pub proof fn settled_fates_hold(
   claim if fate_of(field[club], field, promoted) is :up {
     ending.count(rival => ending[club].is_ahead_of(rival)) >= field.size - promoted
   }
-
-  leads_are_kept(field, ending, field[club], ending[club])
-}
-
-proof fn leads_are_kept(field: [Contender], ending: [Standing], club: Contender, last: Standing) {
-  require ending.size == field.size, can_end_on(club, last)
-  require every at in 0..field.size { can_end_on(field[at], ending[at]) }
-
-  claim field.count(rival => rival.stays_above(club))
-    <= ending.count(rival => rival.is_ahead_of(last))
-  claim field.count(rival => club.stays_above(rival))
-    <= ending.count(rival => last.is_ahead_of(rival))
-
-  if field.size > 0 {
-    leads_are_kept(field[..field.size - 1], ending[..field.size - 1], club, last)
-  }
 }
 
 // Returns each club's fate.
