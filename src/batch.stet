@@ -21,7 +21,7 @@ type Seasons = u64
 // Each lane is the `Dice` of one season.
 data LaneDice { a: Rolls, b: Rolls, c: Rolls, d: Rolls }
 
-fn LaneDice.for_seasons(seed: Int, first: Size) -> LaneDice {
+fn LaneDice.for_seasons(seed: Int, first: Int) -> LaneDice {
   var all = LaneDice { a: [0; lanes], b: [0; lanes], c: [0; lanes], d: [0; lanes] }
   for k in 0..lanes {
     one = Dice.for_season(seed, first + k)

@@ -11,7 +11,7 @@ import ./plain
 import ./report { Report }
 import ./simulation { Plan }
 
-type Count = Size where it >= 1, "has to be at least 1"
+type Count = Int where 1 <= it
 
 // Simulates the rest of a league's season, to show each club its chance of promotion and the
 // matches that matter most.

@@ -104,7 +104,8 @@ fn doubt_legend(flagged: Set<Doubt>) -> Text {
 }
 
 fn Report.heading(self) -> Text {
-  "{@season.played.size.with_noun("match", "matches")} played, {@season.remaining.size} to play, "
+  "{@season.played.size.with_noun("match", "matches")} played, "
+    + "{@season.remaining.size.with_commas()} to play, "
     + "{@plan.promoted} of {@season.clubs.size} clubs to go up. "
     + "Seasons simulated: {@plan.seasons.with_commas()} (seed {@plan.seed}).\n"
 }

@@ -5,7 +5,7 @@ import ./strength
 
 // The seasons are numbered from 0. Each rolls its dice for the home score and then the away score
 // of each remaining match, in order, and then once for each club's lot.
-pub data Plan { seasons: Size, seed: Int, promoted: Size }
+pub data Plan { seasons: Int, seed: Int, promoted: Size } where seasons >= 0
 
 pub data MatchOdds { home: GoalOdds, away: GoalOdds }
 
