@@ -10,3 +10,14 @@
 4. Every simulated season promotes exactly the allowed number of clubs.
 5. I'm never told that we can't go up while we still can, or that we're up while we can still miss out.
 6. A figure that rests on few results, or on few simulated seasons, is flagged.
+
+## Other rules
+- Names that differ only in case, or in spaces at either end, are one club, shown as it was first spelled. Any other spelling is another club.
+- Two clubs may meet any number of times, so a repeated row is another match.
+- A played score above 99 is refused, and never cut down to the cap.
+- A file with more than 21,691,754 matches is refused, since a club's goals have to fit in 32 bits.
+- A simulated chance is never shown as 0% or 100%, but as `<0.1%` or `>99.9%`. An outcome that never came up is shown as `-`.
+- A match that didn't move a club's chance at all isn't listed for it.
+- In the printed table, clubs that are level are in the order that the file first names them. That order also settles equal lots, which happen about once in four billion ties.
+- `--counts` numbers the remaining matches from 1 in the file's order, and puts a ' before a name that a spreadsheet would run as a formula or change.
+- Reordering the file's rows changes which random numbers each match gets, so the counts change as they would with another seed.
