@@ -63,4 +63,5 @@ Proved:
 Only tested:
 - The vector version, which runs by default, gives exactly the plain version's counts. They're compared on generated leagues, and by the built program on all 200,000 seasons of the sample.
 - In the vector version too, each club gets its own place. Both versions promote exactly the allowed number.
+- The plain version's loop, which joins the proved steps above and keeps the counts.
 - Reading the file, the strengths, the Poisson draws, the swings, the flags and the report.
