@@ -1,22 +1,18 @@
 // Plays seasons side by side, one in each lane of a vector, on all cores.
 //
-// A loop over `0..lanes` is a few vector instructions, and an `if` in one is a masked choice. Sums
-// use wrapping operators to do without guards: `league.max_matches` keeps them inside an i32.
+// Sums use wrapping operators to do without guards: `league.max_matches` keeps them inside an i32.
 import masks
 import parallel
+import ./counter { Counter }
 import ./dice { Dice }
 import ./league { League }
 import ./poisson { GoalOdds }
-import ./simulation { ByOutcome, Counts, MatchOdds, Plan }
+import ./rows { Seasons, lanes }
+import ./simulation { Counts, MatchOdds, Plan }
 import ./standings { Standing, points_for_draw, points_for_win }
-
-const lanes = 64
 
 type Row = [i32; lanes]
 type Rolls = [u32; lanes]
-
-// A set of a batch's seasons, with a bit for each lane.
-type Seasons = u64
 
 // Each lane is the `Dice` of one season.
 data LaneDice { a: Rolls, b: Rolls, c: Rolls, d: Rolls }
@@ -91,28 +87,23 @@ inline fn Line.add(edit self, scored: Row, conceded: Row) {
   }
 }
 
-// The seasons in which a match was won by each side. It was drawn in the others.
-data Wins { home: Seasons, away: Seasons }
-
-// Adds the remaining matches to the table, and returns who won each.
+// Adds the remaining matches to the table, and returns the seasons that each side won.
 simd fn play_out(
   season: League,
   odds: [MatchOdds],
   edit lines: [Line],
   edit dice: LaneDice,
-) -> List<Wins> {
+) -> List<Seasons> {
   require odds.size == season.remaining.size
 
-  var wins = List.filled(odds.size, Wins { home: 0, away: 0 })
+  var wins = List.filled(counter.padded_sides(season), Seasons(0))
   for at, fixture in season.remaining {
     home_goals = draw_goals(odds[at].home, edit dice)
     away_goals = draw_goals(odds[at].away, edit dice)
     lines[fixture.home].add(home_goals, away_goals)
     lines[fixture.away].add(away_goals, home_goals)
-    wins[at] = Wins {
-      home: masks.bitmask_x64(k => home_goals[k] > away_goals[k]),
-      away: masks.bitmask_x64(k => away_goals[k] > home_goals[k]),
-    }
+    wins[2 * at] = masks.bitmask_x64(k => home_goals[k] > away_goals[k])
+    wins[2 * at + 1] = masks.bitmask_x64(k => away_goals[k] > home_goals[k])
   }
 
   wins
@@ -143,53 +134,55 @@ simd fn rank(edit lines: [Line], edit dice: LaneDice) {
   }
 }
 
-// Counts `seasons` under the outcome that each match had in them.
-inline fn count_outcomes(edit totals: [ByOutcome], wins: [Wins], seasons: Seasons) {
-  require totals.size == wins.size
-
-  all = seasons.count_ones()
-  for at, won in wins {
-    home = (won.home & seasons).count_ones()
-    away = (won.away & seasons).count_ones()
-    totals[at][0] += home
-    totals[at][1] += all - home - away
-    totals[at][2] += away
-  }
+simd fn count(edit counted: Counter, lines: [Line], wins: [Seasons], in_use: Seasons) {
+  for club, line in lines { counted.add_places(club, line.place, in_use) }
+  counted.end_batch(wins, in_use)
 }
 
-// Counts the first `used` lanes. The last batch may have more lanes than seasons.
-simd fn count(edit counts: Counts, lines: [Line], wins: [Wins], promoted: i32, used: Size) {
-  require 1 <= used <= lanes
-
-  in_use = u64.max_value() >> (lanes - used)
-  count_outcomes(edit counts.outcomes, wins, in_use)
-  for number, line in lines {
-    edit club = counts.clubs[number]
-    for place in line.place[..used] { club.places[Int(place)] += 1 }
-
-    went_up = masks.bitmask_x64(k => line.place[k] < promoted) & in_use
-    if went_up == 0 { continue }
-    club.promotions += went_up.count_ones()
-    count_outcomes(edit club.promotions_with, wins, went_up)
-  }
-}
-
-// The seasons are shared among `workers`, each with counts of its own.
-pub fn simulate(season: League, odds: [MatchOdds], plan: Plan, workers: Int) -> Counts {
-  require odds.size == season.remaining.size, plan.promoted <= season.clubs.size, workers > 0
+// Plays and counts the batches from `first` up to `end`.
+fn play_batches(season: League, odds: [MatchOdds], plan: Plan, first: Int, end: Int) -> Counter {
+  require odds.size == season.remaining.size, end - first <= counter.max_batches
 
   start = standings.tally(season.clubs.size, season.played).map(Line.starting_at)
-  parallel.fold(
-    plan.seasons.ceil_div(lanes),
-    workers,
-    Counts.zero(season),
-    (edit counts, batch) => {
-      first = batch * lanes
-      var lines = copy start, dice = LaneDice.for_seasons(plan.seed, first)
-      wins = play_out(season, odds, edit lines, edit dice)
-      rank(edit lines, edit dice)
-      count(edit counts, lines, wins, i32(plan.promoted), min(plan.seasons - first, lanes))
-    },
-    (edit counts, take part) => counts.add(part),
-  )
+  var counted = Counter(season, plan.promoted)
+  for batch in first..end {
+    var lines = copy start, dice = LaneDice.for_seasons(plan.seed, batch * lanes)
+    wins = play_out(season, odds, edit lines, edit dice)
+    rank(edit lines, edit dice)
+
+    // The last batch may have more lanes than seasons.
+    unused = max(lanes - (plan.seasons - batch * lanes), 0)
+    count(edit counted, lines, wins, Seasons.max_value() >> unused)
+  }
+
+  counted
+}
+
+// The seasons are shared among `workers`. In each round, each of them plays up to `max_share`
+// batches with a Counter of its own.
+pub fn simulate(
+  season: League,
+  odds: [MatchOdds],
+  plan: Plan,
+  workers: Int,
+  max_share: Int = counter.max_batches,
+) -> Counts {
+  require odds.size == season.remaining.size, plan.promoted <= season.clubs.size
+  require workers > 0, 0 < max_share <= counter.max_batches
+
+  batches = plan.seasons.ceil_div(lanes)
+  var counts = Counts.zero(season), played = 0
+  while played < batches {
+    share = min((batches - played).ceil_div(workers), max_share)
+    end = played + min(share * workers, batches - played)
+    parts = parallel.filled_by((end - played).ceil_div(share), worker => {
+      first = played + worker * share
+      play_batches(season, odds, plan, first, min(first + share, end))
+    })
+
+    for part in take parts { part.finish(edit counts) }
+    played = end
+  }
+
+  counts
 }

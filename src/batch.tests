@@ -17,6 +17,20 @@ test "a batch that isn't full counts only its own seasons" {
   expect_plain_counts(season, Plan { seasons: each(1, 63, 64, 65, 128, 129), seed: 7, promoted: 2 })
 }
 
+test "the counts carry over from one block, and from one round, to the next" {
+  season = league_of(3, [result(0, 1, 1, 0)], [(1, 2), (2, 0)])
+  odds = simulation.match_odds(season)
+  plan = Plan { seasons: each(512, 513, 1300), seed: 7, promoted: 1 }
+  expect simulate(season, odds, plan, workers: 2, max_share: each(1, 3, 9, 100))
+    == plain.simulate(season, odds, plan)
+}
+
+test "the counts are right for any number of remaining matches" {
+  remaining =
+    List.filled_by(each(31, 32, 33, 192, 193, 400), at => (Size(at % 5), Size(5 + at % 7)))
+  expect_plain_counts(league_of(12, [], remaining), Plan { seasons: 70, seed: 3, promoted: 4 })
+}
+
 test "a roll that's exactly a threshold scores" {
   odds = GoalOdds.with_mean(1.5)
   threshold = odds.thresholds[1]

@@ -40,20 +40,3 @@ pub fn Counts.zero(season: League) -> Counts {
 
   Counts { clubs: List.filled(season.clubs.size, club), outcomes }
 }
-
-fn add_outcomes(edit totals: [ByOutcome], more: [ByOutcome]) {
-  for at, by_outcome in more {
-    for outcome, seasons in by_outcome { totals[at][outcome] += seasons }
-  }
-}
-
-// Adds the counts of other seasons of the same league.
-pub fn Counts.add(edit self, other: Counts) {
-  add_outcomes(edit @outcomes, other.outcomes)
-  for number, more in other.clubs {
-    edit club = @clubs[number]
-    club.promotions += more.promotions
-    for place, seasons in more.places { club.places[place] += seasons }
-    add_outcomes(edit club.promotions_with, more.promotions_with)
-  }
-}
