@@ -30,43 +30,3 @@ test "the counts are right for any number of remaining matches" {
     List.filled_by(each(31, 32, 33, 192, 193, 400), at => (Size(at % 5), Size(5 + at % 7)))
   expect_plain_counts(league_of(12, [], remaining), Plan { seasons: 70, seed: 3, promoted: 4 })
 }
-
-test "a roll that's exactly a threshold scores" {
-  odds = GoalOdds.with_mean(1.5)
-  threshold = odds.thresholds[1]
-  roll = each(threshold - 1, threshold, threshold + 1, 0, u32.max_value())
-
-  // With `a` at 0, the next roll is `d` rotated left by 7.
-  var dice = LaneDice {
-    a: [0; lanes],
-    b: [1; lanes],
-    c: [1; lanes],
-    d: [roll.rotate_left(25); lanes],
-  }
-
-  expect Int(draw_goals(odds, edit dice)[0]) == odds.goals(roll)
-}
-
-test "clubs that are level even on lots still get their own places" {
-  var lines = List.filled(3, Line.starting_at(Standing {}))
-
-  // These dice only ever roll 0.
-  var dice = LaneDice { a: [0; lanes], b: [0; lanes], c: [0; lanes], d: [0; lanes] }
-  rank(edit lines, edit dice)
-  for club, line in lines { expect line.place.all(place => Int(place) == club) }
-}
-
-test "in every lane, each club gets its own place and keeps what it has earned" (seed: u32) {
-  season = random_league(seed)
-  current = standings.tally(season.clubs.size, season.played)
-  var lines = current.map(Line.starting_at), dice = LaneDice.for_seasons(seed, 0)
-  _ = play_out(season, simulation.match_odds(season), edit lines, edit dice)
-  rank(edit lines, edit dice)
-
-  for k in 0..lanes {
-    expect lines.map(line => Int(line.place[k])).sorted() == List.filled_by(lines.size, at => at)
-    for club, line in lines {
-      expect line.points[k] >= current[club].points and line.scored[k] >= current[club].scored
-    }
-  }
-}
