@@ -4,18 +4,19 @@ import ./counter { Counter }
 import ./lane_dice { LaneDice }
 import ./league { League }
 import ./rows { GoalRow, Seasons, lanes }
-import ./scores
+import ./scores { SideOdds }
 import ./simulation { Counts, MatchOdds, Plan }
 import ./standings
 import ./wide_table
 
 // Plays and counts the batches from `first` up to `end`.
-fn play_batches(season: League, odds: [MatchOdds], plan: Plan, first: Int, end: Int) -> Counter {
-  require odds.size == season.remaining.size, end - first <= counter.max_batches
+fn play_batches(season: League, odds: SideOdds, plan: Plan, first: Int, end: Int) -> Counter {
+  require end - first <= counter.max_batches
 
   start = standings.tally(season.clubs.size, season.played)
   sides = rows.sides_by_club(season)
-  var goals = List<GoalRow>.filled(2 * odds.size, [0; lanes])
+  var goals = List<GoalRow>.filled(2 * season.remaining.size, [0; lanes])
+  var scratch = scores.Scratch()
   var wins = List.filled(counter.padded_sides(season), Seasons(0))
   var counted = Counter(season, plan.promoted), lines = List<wide_table.Line>()
   for batch in first..end {
@@ -23,7 +24,7 @@ fn play_batches(season: League, odds: [MatchOdds], plan: Plan, first: Int, end: 
     in_use = Seasons.max_value() >> max(lanes - (plan.seasons - batch * lanes), 0)
 
     var dice = LaneDice.for_seasons(plan.seed, batch * lanes)
-    scores.draw(odds, edit dice, edit goals)
+    scores.draw(odds, edit dice, edit scratch, edit goals)
 
     lines.clear()
     for club, standing in start {
@@ -50,6 +51,7 @@ pub fn simulate(
   require odds.size == season.remaining.size, plan.promoted <= season.clubs.size
   require workers > 0, 0 < max_share <= counter.max_batches
 
+  side_odds = SideOdds.of(odds)
   batches = plan.seasons.ceil_div(lanes)
   var counts = Counts.zero(season), played = 0
   while played < batches {
@@ -57,7 +59,7 @@ pub fn simulate(
     end = played + min(share * workers, batches - played)
     parts = parallel.filled_by((end - played).ceil_div(share), worker => {
       first = played + worker * share
-      play_batches(season, odds, plan, first, min(first + share, end))
+      play_batches(season, side_odds, plan, first, min(first + share, end))
     })
 
     for part in take parts { part.finish(edit counts) }

@@ -18,7 +18,13 @@ test "in every lane, each club gets its own place and keeps what it has earned" 
   var dice = LaneDice.for_seasons(seed, 0)
   var goals = List<GoalRow>.filled(2 * season.remaining.size, [0; lanes])
   var wins = List.filled(goals.size, Seasons(0)), lines = List<Line>()
-  scores.draw(simulation.match_odds(season), edit dice, edit goals)
+  var scratch = scores.Scratch()
+  scores.draw(
+    scores.SideOdds.of(simulation.match_odds(season)),
+    edit dice,
+    edit scratch,
+    edit goals,
+  )
   for club, sides in rows.sides_by_club(season) {
     lines.push(final_line(current[club], sides, goals, edit wins))
   }
