@@ -1,5 +1,6 @@
 // Plays seasons side by side, one in each lane of a vector, on all cores.
 import parallel
+import ./byte_table { ByteTable }
 import ./counter { Counter }
 import ./lane_dice { LaneDice }
 import ./league { League }
@@ -19,6 +20,7 @@ fn play_batches(season: League, odds: SideOdds, plan: Plan, first: Int, end: Int
   var scratch = scores.Scratch()
   var wins = List.filled(counter.padded_sides(season), Seasons(0))
   var counted = Counter(season, plan.promoted), lines = List<wide_table.Line>()
+  var bytes = ByteTable.starting_at(start, sides)
   for batch in first..end {
     // The last batch may have more lanes than seasons.
     in_use = Seasons.max_value() >> max(lanes - (plan.seasons - batch * lanes), 0)
@@ -26,13 +28,19 @@ fn play_batches(season: League, odds: SideOdds, plan: Plan, first: Int, end: Int
     var dice = LaneDice.for_seasons(plan.seed, batch * lanes)
     scores.draw(odds, edit dice, edit scratch, edit goals)
 
-    lines.clear()
-    for club, standing in start {
-      lines.push(wide_table.final_line(standing, sides[club], goals, edit wins))
+    if edit bytes is some(narrow) and narrow.add_up(goals, edit wins) {
+      narrow.rank(edit dice)
+      narrow.count_places(edit counted, in_use)
+    } else {
+      lines.clear()
+      for club, standing in start {
+        lines.push(wide_table.final_line(standing, sides[club], goals, edit wins))
+      }
+
+      wide_table.rank(edit lines, edit dice)
+      wide_table.count_places(lines, edit counted, in_use)
     }
 
-    wide_table.rank(edit lines, edit dice)
-    wide_table.count_places(lines, edit counted, in_use)
     counted.end_batch(wins, in_use)
   }
 

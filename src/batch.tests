@@ -30,3 +30,16 @@ test "the counts are right for any number of remaining matches" {
     List.filled_by(each(31, 32, 33, 192, 193, 400), at => (Size(at % 5), Size(5 + at % 7)))
   expect_plain_counts(league_of(12, [], remaining), Plan { seasons: 70, seed: 3, promoted: 4 })
 }
+
+test "the counts are right where only some batches fit in bytes" {
+  // Club 0 scores about 12 more, so its goal difference sometimes passes 126.
+  played = List.filled(8, result(0, 1, 13, 0))
+  season = league_of(3, played, [(0, 1), (1, 2)])
+  expect_plain_counts(season, Plan { seasons: 1500, seed: 1, promoted: 2 })
+}
+
+test "the counts are right for the most clubs that fit in bytes, and for more" {
+  clubs = each(255, 256, 257)
+  season = league_of(clubs, [result(3, 4, 1, 0)], [(0, clubs - 1), (1, 2)])
+  expect_plain_counts(season, Plan { seasons: 3, seed: 1, promoted: each(9, clubs) })
+}

@@ -24,6 +24,9 @@ type Block = [Group; groups_per_block]
 // Sides are counted this many at a time, which takes 12 of AVX-512's registers.
 const strip_size = 384
 
+// Places are counted this many at a time.
+const band_size = 8
+
 // A Counter's totals have 32 bits, so it mustn't be given more batches than this.
 pub const max_batches = Int(u32.max_value()) / lanes
 
@@ -41,7 +44,7 @@ pub type Counter {
   selections: List<Selection>,
 
   // For each club, the number of seasons in which it took each place.
-  places: List<List<Int>>,
+  places: List<List<[u64; band_size]>>,
 }
 
 // Returns the size that a list of wins needs, which is a whole number of strips.
@@ -58,7 +61,7 @@ pub fn Counter.new(season: League, promoted: Size) -> Counter {
       seasons: 0,
       wins: List.filled(strips, [0; strip_size]),
     }),
-    places: List.filled(clubs, List.filled(clubs, 0)),
+    places: List.filled(clubs, List.filled(clubs.ceil_div(band_size), [0; band_size])),
   }
 }
 
@@ -135,10 +138,48 @@ inline fn cut_into_groups(wins: [Seasons], edit groups: [[Group; strip_size]]) {
 
 // Counts a club's place in each season of this batch. The last batch may not have all `in_use`.
 pub inline fn Counter.add_places(edit self, club: Size, places: [i32; lanes], in_use: Seasons) {
-  edit totals = @places[club]
-  for lane, place in places { totals[Int(place)] += Int((in_use >> lane) & 1) }
+  edit bands = @places[club]
+  for lane, place in places {
+    bands[Size(place) / band_size][Size(place) % band_size] += (in_use >> lane) & 1
+  }
 
   promoted = i32(@promoted)
+  went_up = masks.bitmask_x64(k => places[k] < promoted) & in_use
+  @selections[club].add(went_up, @waiting_batches)
+}
+
+// For each position in a band, all seasons if the position lacks this bit, and otherwise none.
+fn lacking(bit: Int) -> [Seasons; band_size] {
+  var seasons: [Seasons; band_size] = [0; band_size]
+  for k in 0..band_size {
+    seasons[k] = if k & bit == 0 { Seasons.max_value() } else { 0 }
+  }
+
+  seasons
+}
+
+const lacks = [lacking(1), lacking(2), lacking(4)]
+
+// Does the same for places in bytes. A place's low three bits are its position in its band, so
+// three masks sort the seasons by position for all the bands.
+pub inline fn Counter.add_byte_places(edit self, club: Size, places: [u8; lanes], in_use: Seasons) {
+  var at_position = [in_use; band_size]
+  for bit in 0..3 {
+    has_bit = masks.bitmask_x64(k => places[k] & (1 << bit) != 0)
+    for k in 0..band_size { at_position[k] &= has_bit ^ lacks[bit][k] }
+  }
+
+  var bands = [u8(0); lanes]
+  for k in 0..lanes { bands[k] = places[k] / band_size }
+  for number, edit totals in @places[club] {
+    band = u8(number)
+    in_band = masks.bitmask_x64(k => bands[k] == band)
+    for k in 0..band_size {
+      totals[k] = totals[k] +% u64((at_position[k] & in_band).count_ones())
+    }
+  }
+
+  promoted = u8(@promoted)
   went_up = masks.bitmask_x64(k => places[k] < promoted) & in_use
   @selections[club].add(went_up, @waiting_batches)
 }
@@ -176,6 +217,8 @@ pub fn Counter.finish(take self, edit counts: Counts) {
   for number, edit club in counts.clubs {
     club.promotions += @selections[number].seasons
     @selections[number].add_outcomes_to(edit club.promotions_with)
-    for place, edit seasons in club.places { seasons += @places[number][place] }
+    for place, edit seasons in club.places {
+      seasons += Int(@places[number][place / band_size][place % band_size])
+    }
   }
 }
