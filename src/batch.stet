@@ -4,7 +4,7 @@ import ./byte_table { ByteTable }
 import ./counter { Counter }
 import ./lane_dice { LaneDice }
 import ./league { League }
-import ./rows { GoalRow, Seasons, lanes }
+import ./rows { Seasons, lanes }
 import ./scores { SideOdds }
 import ./simulation { Counts, MatchOdds, Plan }
 import ./standings
@@ -15,32 +15,33 @@ fn play_batches(season: League, odds: SideOdds, plan: Plan, first: Int, end: Int
   require end - first <= counter.max_batches
 
   start = standings.tally(season.clubs.size, season.played)
-  sides = rows.sides_by_club(season)
-  var goals = List<GoalRow>.filled(2 * season.remaining.size, [0; lanes])
-  var scratch = scores.Scratch()
+  var bytes = ByteTable.of(start, season.remaining), lines = List<wide_table.Line>(), misfits = 0
+  var counted = Counter(season, plan.promoted), recent = scores.Recent()
   var wins = List.filled(counter.padded_sides(season), Seasons(0))
-  var counted = Counter(season, plan.promoted), lines = List<wide_table.Line>()
-  var bytes = ByteTable.starting_at(start, sides)
   for batch in first..end {
     // The last batch may have more lanes than seasons.
     in_use = Seasons.max_value() >> max(lanes - (plan.seasons - batch * lanes), 0)
 
-    var dice = LaneDice.for_seasons(plan.seed, batch * lanes)
-    scores.draw(odds, edit dice, edit scratch, edit goals)
-
-    if edit bytes is some(narrow) and narrow.add_up(goals, edit wins) {
-      narrow.rank(edit dice)
-      narrow.count_places(edit counted, in_use)
-    } else {
-      lines.clear()
-      for club, standing in start {
-        lines.push(wide_table.final_line(standing, sides[club], goals, edit wins))
+    if edit bytes is some(narrow) {
+      var dice = LaneDice.for_seasons(plan.seed, batch * lanes)
+      if narrow.play_out(odds, edit dice, edit recent, edit wins) {
+        narrow.rank(edit dice)
+        narrow.count_places(edit counted, in_use)
+        counted.end_batch(wins, in_use)
+        continue
       }
 
-      wide_table.rank(edit lines, edit dice)
-      wide_table.count_places(lines, edit counted, in_use)
+      // A batch that doesn't fit is played twice, so stop trying if most don't.
+      misfits += 1
+      if 2 * misfits > batch - first + 16 { bytes = none }
     }
 
+    var dice = LaneDice.for_seasons(plan.seed, batch * lanes)
+    lines.clear()
+    for standing in start { lines.push(wide_table.Line.starting_at(standing)) }
+    wide_table.play_out(edit lines, season.remaining, odds, edit dice, edit recent, edit wins)
+    wide_table.rank(edit lines, edit dice)
+    wide_table.count_places(lines, edit counted, in_use)
     counted.end_batch(wins, in_use)
   }
 

@@ -43,3 +43,8 @@ test "the counts are right for the most clubs that fit in bytes, and for more" {
   season = league_of(clubs, [result(3, 4, 1, 0)], [(0, clubs - 1), (1, 2)])
   expect_plain_counts(season, Plan { seasons: 3, seed: 1, promoted: each(9, clubs) })
 }
+
+test "the counts are right where no batch fits in bytes, and trying them stops" {
+  season = league_of(3, List.filled(2, result(0, 1, 62, 0)), [(0, 1), (0, 2)])
+  expect_plain_counts(season, Plan { seasons: 20 * lanes, seed: 1, promoted: 2 })
+}

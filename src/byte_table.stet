@@ -6,7 +6,9 @@ import masks
 import cpu/simd512
 import ./counter { Counter }
 import ./lane_dice { LaneDice, Rolls }
-import ./rows { GoalRow, Seasons, Side, lanes }
+import ./league { Fixture }
+import ./rows { GoalRow, Seasons, lanes }
+import ./scores { Recent, SideOdds }
 import ./standings { Standing, points_for_draw, points_for_win }
 
 type Row = [i8; lanes]
@@ -18,71 +20,125 @@ const full = 127
 // One club's line of the table, in each season.
 data Line { points: Row, difference: Row, scored: Row, place: [u8; lanes] }
 
-// A club's counts before the remaining matches, and its sides in them.
-data Club { points: i8, scored: i8, conceded: i8, sides: List<Side> }
+// What a club's line is made from.
+data Sums { points: Row, scored: Row, conceded: Row }
 
-// `tied` has each club that's level with an earlier one in some season, on all but lots.
-pub type ByteTable { clubs: List<Club>, lines: List<Line>, tied: List<Size>, lots: List<Rolls> }
+// A club's counts before the remaining matches, except that each of those starts as a draw.
+data Start { points: i8, scored: i8, conceded: i8 }
+
+pub type ByteTable {
+  starts: List<Start>,
+  fixtures: List<(u8, u8)>,
+  sums: List<Sums>,
+  lines: List<Line>,
+
+  // Each club that's level with an earlier one in some season, on all but lots.
+  tied: List<Size> = [],
+  lots: List<Rolls> = [],
+}
 
 // Returns none if the places, the goals so far or the points that can be won don't fit in a byte.
-pub fn ByteTable.starting_at(start: [Standing], sides: [List<Side>]) -> ByteTable? {
-  if start.size > 255 { return none }
+pub fn ByteTable.of(current: [Standing], remaining: [Fixture]) -> ByteTable? {
+  if current.size > 255 { return none }
 
-  var clubs = List<Club>()
-  for club, standing in start {
-    if zero + standing.points + points_for_win * sides[club].size > full { return none }
-    clubs.push(Club {
-      points: i8(zero + standing.points),
+  var starts = List<Start>()
+  left = league.matches_left(current.size, remaining)
+  for club, standing in current {
+    if zero + standing.points + points_for_win * left[club] > full { return none }
+    starts.push(Start {
+      points: i8(zero + standing.points + points_for_draw * left[club]),
       scored: try i8.of(zero + standing.scored),
       conceded: try i8.of(zero + standing.conceded),
-      sides: sides[club],
     })
   }
 
-  blank = Line { points: [0; lanes], difference: [0; lanes], scored: [0; lanes], place: [0; lanes] }
-  ByteTable { clubs, lines: List.filled(start.size, blank), tied: [], lots: [] }
+  blank: Row = [0; lanes]
+  ByteTable {
+    starts,
+    fixtures: remaining.map(fixture => (u8(fixture.home), u8(fixture.away))),
+    sums: List.filled(starts.size, Sums { points: blank, scored: blank, conceded: blank }),
+    lines: List.filled(starts.size, Line {
+      points: blank,
+      difference: blank,
+      scored: blank,
+      place: [0; lanes],
+    }),
+  }
 }
 
 // Where the answer doesn't fit, these give the nearest that does.
 inline fn plus(a: i8, b: i8) -> i8 { i8((i16(a) + i16(b)).clamp(-128, 127)) }
 inline fn minus(a: i8, b: i8) -> i8 { i8((i16(a) - i16(b)).clamp(-128, 127)) }
 
-// Adds up each club's remaining matches, and sets the seasons that each side won. Returns false if
-// a sum may not have fitted.
-pub simd fn ByteTable.add_up(edit self, goals: [GoalRow], edit wins: [Seasons]) -> Bool {
-  require goals.size % 2 == 0, goals.size <= wins.size
-
-  simd512.enable()
-
-  var highest: Row = [zero; lanes]
-  for number, club in @clubs {
-    // Each match starts as a draw. `starting_at` saw to it that the points can't overflow.
-    var points = [i8(club.points + points_for_draw * club.sides.size); lanes]
-    var scored = [club.scored; lanes], conceded = [club.conceded; lanes]
-    for side in club.sides {
-      (own, other) = (goals[side], goals[side ^ 1])
-      wins[side] = masks.bitmask_x64(k => own[k] > other[k])
-      for k in 0..lanes {
-        points[k] = points[k]
-          +% if own[k] > other[k] { points_for_win - points_for_draw } else { 0 }
-        points[k] = points[k] -% if own[k] < other[k] { points_for_draw } else { 0 }
-        scored[k] = plus(scored[k], i8.wrap(own[k]))
-        conceded[k] = plus(conceded[k], i8.wrap(other[k]))
-      }
+// `ByteTable.of` saw to it that the points can't overflow.
+inline fn Sums.add(edit self, scored: GoalRow, conceded: GoalRow) {
+  var points = copy @points
+  for k in 0..lanes {
+    points[k] = if scored[k] > conceded[k] {
+      points[k] +% (points_for_win - points_for_draw)
+    } else {
+      points[k]
     }
+  }
 
+  for k in 0..lanes {
+    @points[k] = if conceded[k] > scored[k] { points[k] -% points_for_draw } else { points[k] }
+    @scored[k] = plus(@scored[k], i8.wrap(scored[k]))
+    @conceded[k] = plus(@conceded[k], i8.wrap(conceded[k]))
+  }
+}
+
+inline fn ByteTable.restart(edit self) {
+  for club, start in @starts {
+    @sums[club] = Sums {
+      points: [start.points; lanes],
+      scored: [start.scored; lanes],
+      conceded: [start.conceded; lanes],
+    }
+  }
+}
+
+// Makes the lines from the sums. Returns false if a count may not have fitted.
+inline fn ByteTable.make_lines(edit self) -> Bool {
+  var highest: Row = [zero; lanes]
+  for club, sum in @sums {
     var difference: Row = [0; lanes]
     for k in 0..lanes {
-      difference[k] = minus(scored[k], conceded[k])
+      difference[k] = minus(sum.scored[k], sum.conceded[k])
       furthest = max(difference[k], ~difference[k])
-      highest[k] = max(max(highest[k], furthest), max(scored[k], conceded[k]))
+      highest[k] = max(max(highest[k], furthest), max(sum.scored[k], sum.conceded[k]))
     }
 
-    edit line = @lines[number]
-    (line.points, line.difference, line.scored) = (points, difference, scored)
+    @lines[club] = Line { points: sum.points, difference, scored: sum.scored, place: [0; lanes] }
   }
 
   masks.bitmask_x64(k => highest[k] == full) == 0
+}
+
+// Plays the remaining matches, and sets the seasons that each side won. Returns false if a count
+// may not have fitted.
+pub simd fn ByteTable.play_out(
+  edit self,
+  odds: SideOdds,
+  edit dice: LaneDice,
+  edit recent: Recent,
+  edit wins: [Seasons],
+) -> Bool {
+  simd512.enable()
+
+  @restart()
+  fixtures = @fixtures[..odds.match_count()]
+  edit sums = @sums[..]
+  edit won = wins[..2 * fixtures.size]
+  scores.draw(odds, edit dice, edit recent, (at, home_goals, away_goals) => {
+    (home, away) = fixtures[at]
+    sums[home].add(home_goals, away_goals)
+    sums[away].add(away_goals, home_goals)
+    won[2 * at] = masks.bitmask_x64(k => home_goals[k] > away_goals[k])
+    won[2 * at + 1] = masks.bitmask_x64(k => away_goals[k] > home_goals[k])
+  })
+
+  @make_lines()
 }
 
 // Returns a row that's positive where `line` is ahead of `other`, and 0 where they're level.
@@ -115,8 +171,8 @@ pub simd fn ByteTable.rank(edit self, edit dice: LaneDice) {
     for edit earlier in @lines[..later] {
       by = lead(points, difference, scored, earlier)
       for k in 0..lanes {
-        earlier.place[k] = earlier.place[k] +% if by[k] > 0 { 1 } else { 0 }
-        place[k] = place[k] -% if by[k] > 0 { 1 } else { 0 }
+        earlier.place[k] = if by[k] > 0 { earlier.place[k] +% 1 } else { earlier.place[k] }
+        place[k] = if by[k] > 0 { place[k] -% 1 } else { place[k] }
         closest[k] = min(closest[k], u8.wrap(by[k]))
       }
     }

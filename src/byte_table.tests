@@ -1,12 +1,17 @@
 import random
+import ./poisson { GoalOdds }
+import ./simulation { MatchOdds }
 import ./wide_table
 
 // Returns the places of two clubs after their last match, or none if their counts don't fit.
 fn places_after(start: [Standing], home_goals: u8, away_goals: u8) -> List<u8>? {
-  var narrow = try ByteTable.starting_at(start, [[0], [1]])
-  var wins = List.filled(2, Seasons(0)), dice = LaneDice.for_seasons(1, 0)
-  if not narrow.add_up([[home_goals; lanes], [away_goals; lanes]], edit wins) { return none }
+  var narrow = try ByteTable.of(start, [Fixture { home: 0, away: 1 }])
+  narrow.restart()
+  narrow.sums[0].add([home_goals; lanes], [away_goals; lanes])
+  narrow.sums[1].add([away_goals; lanes], [home_goals; lanes])
+  if not narrow.make_lines() { return none }
 
+  var dice = LaneDice.for_seasons(1, 0)
   narrow.rank(edit dice)
   narrow.lines.map(line => line.place[0])
 }
@@ -30,32 +35,26 @@ test "the places are the wide table's, even for clubs that are level on lots" (s
   // These make ties common, and gaps that are too wide for a signed byte.
   var rng = random.new(seed)
   start = List.filled_by(6, _ => {
-    scored = [0, 120, 240][rng.below(3)]
-    conceded = (scored + [-120, 0, 120][rng.below(3)]).clamp(0, 240)
+    scored = [0, 115, 230][rng.below(3)]
+    conceded = (scored + [-115, 0, 115][rng.below(3)]).clamp(0, 230)
     Standing { points: [0, 250][rng.below(2)], scored, conceded }
   })
 
-  sides: List<List<Side>> = [[0], [1], [2], [3], [], []]
-  var goals = List<GoalRow>.filled(4, [0; lanes])
-  for edit row in goals {
-    for edit scored in row { scored = u8(rng.below(2)) }
-  }
+  fixtures = [Fixture { home: 0, away: 1 }, Fixture { home: 2, away: 3 }]
+  low_scoring = GoalOdds.with_mean(0.3)
+  odds = SideOdds.of(List.filled(2, MatchOdds { home: low_scoring, away: low_scoring }))
 
   // The second dice only ever roll 0.
   stuck = LaneDice { a: [0; lanes], b: [0; lanes], c: [0; lanes], d: [0; lanes] }
   for dice in [LaneDice.for_seasons(seed, 0), stuck] {
-    var narrow = ByteTable.starting_at(start, sides) else panic("these fit")
-    var wins = List.filled(4, Seasons(0)), narrow_dice = copy dice
-    expect narrow.add_up(goals, edit wins)
+    var narrow = ByteTable.of(start, fixtures) else panic("these fit")
+    var wins = List.filled(4, Seasons(0)), narrow_dice = copy dice, recent = Recent()
+    expect narrow.play_out(odds, edit narrow_dice, edit recent, edit wins)
     narrow.rank(edit narrow_dice)
 
-    var wide = List<wide_table.Line>()
-    var wide_wins = List.filled(4, Seasons(0))
-    var wide_dice = copy dice
-    for club, standing in start {
-      wide.push(wide_table.final_line(standing, sides[club], goals, edit wide_wins))
-    }
-
+    var wide = start.map(wide_table.Line.starting_at)
+    var wide_wins = List.filled(4, Seasons(0)), wide_dice = copy dice
+    wide_table.play_out(edit wide, fixtures, odds, edit wide_dice, edit recent, edit wide_wins)
     wide_table.rank(edit wide, edit wide_dice)
     expect wins == wide_wins
     for club, line in narrow.lines {

@@ -1,6 +1,7 @@
 // Counts the places, promotions and outcomes in batches of seasons.
 //
-// Most of the work is counting each side's wins in the seasons in which each club went up.
+// Most of the work is counting each side's wins in the seasons in which each club went up. A side
+// is one club in one remaining match: side `2 * m` is at home in match `m`, and the next is away.
 //
 // Batches wait in a block, cut into groups of 16 seasons, so that a club's totals stay in
 // registers for a whole block, and it can skip each group in which it never went up.

@@ -23,6 +23,17 @@ fn are_opponents(home: Size, away: Size, club_count: Size) -> Bool {
   home != away and home < club_count and away < club_count
 }
 
+// Returns the number of matches that each club has still to play.
+pub fn matches_left(club_count: Size, remaining: [Fixture]) -> List<Size> {
+  var left = List.filled(club_count, Size(0))
+  for fixture in remaining {
+    left[fixture.home] += 1
+    left[fixture.away] += 1
+  }
+
+  left
+}
+
 pub table Problem | message: Str {
   blank_name      | "a club's name is missing"
   plays_itself    | "a club can't play itself"

@@ -48,12 +48,12 @@ pub proof fn settled_fates_hold(
 
 // Returns each club's fate.
 pub fn fates(season: League, promoted: Size) -> List<Fate> {
-  var field = standings.tally(season.clubs.size, season.played)
-    .map(standing => Contender { standing, matches_left: 0 })
-  for fixture in season.remaining {
-    field[fixture.home].matches_left += 1
-    field[fixture.away].matches_left += 1
-  }
+  current = standings.tally(season.clubs.size, season.played)
+  left = league.matches_left(current.size, season.remaining)
+  field = List.filled_by(current.size, club => Contender {
+    standing: current[club],
+    matches_left: left[club],
+  })
 
   field.map(club => fate_of(club, field, promoted))
 }

@@ -1,8 +1,13 @@
 import ./dice { Dice }
 
 fn goals_drawn(odds: [MatchOdds], edit dice: LaneDice) -> List<GoalRow> {
-  var goals = List<GoalRow>.filled(2 * odds.size, [0; lanes]), scratch = Scratch()
-  draw(SideOdds.of(odds), edit dice, edit scratch, edit goals)
+  var goals = List<GoalRow>(), recent = Recent()
+  draw(SideOdds.of(odds), edit dice, edit recent, (fixture, home_goals, away_goals) => {
+    expect 2 * fixture == goals.size
+    goals.extend([home_goals, away_goals])
+  })
+
+  expect goals.size == 2 * odds.size
   goals
 }
 

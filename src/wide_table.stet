@@ -2,9 +2,12 @@
 //
 // Sums use wrapping operators to do without guards: `league.max_matches` keeps them inside an i32.
 import masks
+import cpu/simd512
 import ./counter { Counter }
 import ./lane_dice { LaneDice, Rolls }
-import ./rows { GoalRow, Seasons, Side, lanes }
+import ./league { Fixture }
+import ./rows { GoalRow, Seasons, lanes }
+import ./scores { Recent, SideOdds }
 import ./standings { Standing, points_for_draw, points_for_win }
 
 type Row = [i32; lanes]
@@ -12,35 +15,46 @@ type Row = [i32; lanes]
 // One club's line of the table, in each season.
 pub data Line { points: Row, difference: Row, scored: Row, lot: Rolls, place: Row }
 
-// Returns a club's line after its remaining matches, and sets the seasons that its sides won.
-pub simd fn final_line(
-  start: Standing,
-  sides: [Side],
-  goals: [GoalRow],
-  edit wins: [Seasons],
-) -> Line {
-  var points: Row = [i32(start.points); lanes], difference: Row = [i32(start.difference()); lanes]
-  var scored: Row = [i32(start.scored); lanes]
-  for side in sides {
-    (own, other) = (goals[side], goals[side ^ 1])
-    wins[side] = masks.bitmask_x64(k => own[k] > other[k])
-    for k in 0..lanes {
-      margin = i32(own[k]) - i32(other[k])
-      earned: i32 = if margin > 0 {
-        points_for_win
-      } else if margin == 0 {
-        points_for_draw
-      } else {
-        0
-      }
+pub fn Line.starting_at(standing: Standing) -> Line {
+  Line {
+    points: [i32(standing.points); lanes],
+    difference: [i32(standing.difference()); lanes],
+    scored: [i32(standing.scored); lanes],
+    lot: [0; lanes],
+    place: [0; lanes],
+  }
+}
 
-      points[k] = points[k] +% earned
-      difference[k] = difference[k] +% margin
-      scored[k] = scored[k] +% i32(own[k])
-    }
+inline fn Line.add(edit self, scored: GoalRow, conceded: GoalRow) {
+  var earned = [u8(0); lanes], margins = [i8(0); lanes]
+  for k in 0..lanes {
+    earned[k] = if scored[k] > conceded[k] { points_for_win } else { 0 }
+    earned[k] = if scored[k] == conceded[k] { points_for_draw } else { earned[k] }
+    margins[k] = i8.wrap(scored[k] -% conceded[k])
   }
 
-  Line { points, difference, scored, lot: [0; lanes], place: [0; lanes] }
+  for k in 0..lanes { @points[k] = @points[k] +% i32(earned[k]) }
+  for k in 0..lanes { @difference[k] = @difference[k] +% i32(margins[k]) }
+  for k in 0..lanes { @scored[k] = @scored[k] +% i32(scored[k]) }
+}
+
+// Adds the remaining matches to the table, and sets the seasons that each side won.
+pub simd fn play_out(
+  edit lines: [Line],
+  fixtures: [Fixture],
+  odds: SideOdds,
+  edit dice: LaneDice,
+  edit recent: Recent,
+  edit wins: [Seasons],
+) {
+  simd512.enable()
+
+  scores.draw(odds, edit dice, edit recent, (at, home_goals, away_goals) => {
+    lines[fixtures[at].home].add(home_goals, away_goals)
+    lines[fixtures[at].away].add(away_goals, home_goals)
+    wins[2 * at] = masks.bitmask_x64(k => home_goals[k] > away_goals[k])
+    wins[2 * at + 1] = masks.bitmask_x64(k => away_goals[k] > home_goals[k])
+  })
 }
 
 // Moves the lower of two clubs down a place. `earlier` was listed first, so it wins equal lots.
