@@ -48,8 +48,27 @@ fn play_batches(season: League, odds: SideOdds, plan: Plan, first: Int, end: Int
   counted
 }
 
-// The seasons are shared among `workers`. In each round, each of them plays up to `max_share`
-// batches with a Counter of its own.
+// Shares the batches from `first` up to `end` evenly among `workers`.
+fn play_round(
+  season: League,
+  odds: [MatchOdds],
+  plan: Plan,
+  first: Int,
+  end: Int,
+  workers: Int,
+) -> List<Counter> {
+  require first < end, workers > 0
+
+  side_odds = SideOdds.of(odds)
+  share = (end - first).ceil_div(workers)
+  parallel.filled_by((end - first).ceil_div(share), worker => {
+    own_first = first + worker * share
+    play_batches(season, side_odds, plan, own_first, min(own_first + share, end))
+  })
+}
+
+// The seasons are played in rounds, in which each of `workers` takes up to `max_share` batches.
+// Only a run of many billions of seasons needs more than one.
 pub fn simulate(
   season: League,
   odds: [MatchOdds],
@@ -60,20 +79,16 @@ pub fn simulate(
   require odds.size == season.remaining.size, plan.promoted <= season.clubs.size
   require workers > 0, 0 < max_share <= counter.max_batches
 
-  side_odds = SideOdds.of(odds)
+  // The counts are made late, so that they can reuse the memory that the first round has freed.
+  var counts: Counts? = none, played = 0
   batches = plan.seasons.ceil_div(lanes)
-  var counts = Counts.zero(season), played = 0
   while played < batches {
-    share = min((batches - played).ceil_div(workers), max_share)
-    end = played + min(share * workers, batches - played)
-    parts = parallel.filled_by((end - played).ceil_div(share), worker => {
-      first = played + worker * share
-      play_batches(season, side_odds, plan, first, min(first + share, end))
-    })
-
-    for part in take parts { part.finish(edit counts) }
-    played = end
+    end = min(played + workers * max_share, batches)
+    parts = play_round(season, odds, plan, played, end, workers)
+    var sum = counts.take() else Counts.zero(season)
+    for part in take parts { part.finish(edit sum) }
+    (counts, played) = (sum, end)
   }
 
-  counts
+  counts else Counts.zero(season)
 }

@@ -39,7 +39,7 @@ pub type Counter {
   waiting_batches: Int where 0 <= it < batches_per_block = 0,
 
   // For each strip and then each group, the seasons that each side won.
-  waiting_wins: List<[[Group; strip_size]; groups_per_block]>,
+  waiting_wins: List<[Group; strip_size]>,
 
   // Each club's promotions, and then all seasons.
   selections: List<Selection>,
@@ -56,7 +56,7 @@ pub fn Counter.new(season: League, promoted: Size) -> Counter {
   strips = padded_sides(season) / strip_size
   Counter {
     promoted,
-    waiting_wins: List.filled(strips, [[0; strip_size]; groups_per_block]),
+    waiting_wins: List.filled(strips * groups_per_block, [0; strip_size]),
     selections: List.filled_by(clubs + 1, _ => Selection {
       waiting: [0; groups_per_block],
       seasons: 0,
@@ -76,13 +76,14 @@ inline fn Selection.add(edit self, seasons: Seasons, batch: Int) {
 }
 
 // Counts the wins in the waiting seasons.
-simd fn Selection.flush(edit self, wins: [[[Group; strip_size]; groups_per_block]]) {
+simd fn Selection.flush(edit self, wins: [[Group; strip_size]]) {
   simd512.enable()
 
   occupied = u64(masks.bitmask_x32(group => @waiting[group] != 0))
   if occupied == 0 { return }
 
-  for strip, groups in wins {
+  for strip, edit totals in @wins {
+    groups = wins[strip * groups_per_block..(strip + 1) * groups_per_block]
     var sums = [[u16(0); 32]; strip_size / 32], left = occupied
     while left != 0 {
       group = masks.first_set_bit(left) % groups_per_block
@@ -95,7 +96,6 @@ simd fn Selection.flush(edit self, wins: [[[Group; strip_size]; groups_per_block
       }
     }
 
-    edit totals = @wins[strip]
     for row in 0..strip_size / 32 {
       for k in 0..16 {
         (first, second) = (32 * row + k, 32 * row + 16 + k)
@@ -190,10 +190,11 @@ pub simd fn Counter.end_batch(edit self, wins: [Seasons], in_use: Seasons) {
   simd512.enable()
 
   batch = @waiting_batches
-  for strip, edit groups in @waiting_wins {
+  for strip in 0..@waiting_wins.size / groups_per_block {
+    first = strip * groups_per_block + batch * groups_per_batch
     cut_into_groups(
       wins[strip * strip_size..(strip + 1) * strip_size],
-      edit groups[batch * groups_per_batch..(batch + 1) * groups_per_batch],
+      edit @waiting_wins[first..first + groups_per_batch],
     )
   }
 
