@@ -1,4 +1,8 @@
 // Plays seasons side by side, one in each lane of a vector, on all cores.
+//
+// For each batch of seasons, `scores` draws the goals, a table adds them up and ranks the clubs,
+// and a Counter counts what happened. The table is a `byte_table` where that fits, or else a
+// `wide_table`.
 import parallel
 import ./byte_table { ByteTable }
 import ./counter { Counter }

@@ -13,7 +13,7 @@ type Column = [u8; buckets]
 
 // In each bucket, offsets below `step` score `base`. Offsets from `first` to `first + span` score
 // one more, modulo 256. Any other is too near a threshold to tell, or in a tail of the distribution
-// where a bucket holds more than two scores. That's about one roll in 400.
+// where a bucket holds more than two scores. That's about one roll in 300.
 pub type Chart { base: Column, step: Column, first: Column, span: Column }
 
 // Returns the first and the last rough roll that's sure to score `goals`. There may be none.

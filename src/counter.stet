@@ -75,7 +75,8 @@ inline fn Selection.add(edit self, seasons: Seasons, batch: Int) {
   }
 }
 
-// Counts the wins in the waiting seasons.
+// Counts the wins in the waiting seasons. No sum wraps: a block has only 512 seasons, and
+// `max_batches` limits the totals.
 simd fn Selection.flush(edit self, wins: [[Group; strip_size]]) {
   simd512.enable()
 
@@ -86,7 +87,7 @@ simd fn Selection.flush(edit self, wins: [[Group; strip_size]]) {
     groups = wins[strip * groups_per_block..(strip + 1) * groups_per_block]
     var sums = [[u16(0); 32]; strip_size / 32], left = occupied
     while left != 0 {
-      group = masks.first_set_bit(left) % groups_per_block
+      group = masks.first_set_bit(left)
       left = masks.clear_first_set_bit(left)
       selected = @waiting[group]
       for row in 0..strip_size / 32 {

@@ -3,6 +3,7 @@
 // Rough rolls and a chart give each side's goals in all lanes at once. The few lanes that the chart
 // is unsure of are corrected a few matches later. By then the processor knows at once which way to
 // branch, and has vector work in hand while it recovers from a wrong guess.
+import hint
 import masks
 import ./chart { Chart }
 import ./lane_dice { LaneDice }
@@ -16,7 +17,8 @@ import ./simulation { MatchOdds }
 const correcting_lag = 3
 const passing_lag = 6
 
-// The latest sides are kept in a ring of this size, which has to cover both lags.
+// The latest sides are kept in a ring of this size, which has to cover both lags. A side is one
+// club in one match, so there are two for each.
 const ring = 16
 
 const rungs = 16
@@ -62,6 +64,8 @@ inline fn SideOdds.exact_goals(self, side: Int, roll: u32) -> u8 {
   var goals = rungs_reached(@ladders[side], roll)
   if goals < rungs { return u8(goals) }
 
+  // Without this, the setup for what follows is done for every correction.
+  hint.cold_path()
   var at = side + @charts.size
   while at < @ladders.size {
     goals += rungs_reached(@ladders[at], roll)
@@ -79,9 +83,12 @@ pub fn Recent.new() -> Recent {
   Recent { marks: [[[0; rough_dice.half]; 4]; ring], goals: [[0; lanes]; ring], unsure: [0; ring] }
 }
 
+inline fn home_slot(fixture: Size) -> Size { 2 * (fixture % (ring / 2)) }
+
+// Redraws a match's unsure lanes from their exact rolls.
 inline fn Recent.correct(edit self, odds: SideOdds, fixture: Size) {
   for end in 0..2 {
-    (side, slot) = (2 * fixture + end, 2 * fixture % ring + end)
+    (side, slot) = (2 * fixture + end, home_slot(fixture) + end)
     var unsure = @unsure[slot]
     while unsure != 0 {
       lane = masks.first_set_bit(unsure)
@@ -105,7 +112,7 @@ pub inline fn draw(
   matches = odds.match_count()
   for fixture in 0..matches {
     for end in 0..2 {
-      (side, slot) = (2 * fixture + end, 2 * fixture % ring + end)
+      (side, slot) = (2 * fixture + end, home_slot(fixture) + end)
       recent.marks[slot] = rough_dice.mark(even, odd)
       (row, unsure) = odds.charts[side].read(rough_dice.roll(edit even), rough_dice.roll(edit odd))
       recent.goals[slot] = row
@@ -114,7 +121,7 @@ pub inline fn draw(
 
     if fixture >= passing_lag {
       ready = fixture - passing_lag
-      add(ready, recent.goals[2 * ready % ring], recent.goals[2 * ready % ring + 1])
+      add(ready, recent.goals[home_slot(ready)], recent.goals[home_slot(ready) + 1])
     }
 
     if fixture >= correcting_lag { recent.correct(odds, fixture - correcting_lag) }
@@ -123,6 +130,6 @@ pub inline fn draw(
   for fixture in max(matches - correcting_lag, 0)..matches { recent.correct(odds, fixture) }
   dice = rough_dice.to_exact(even, odd)
   for ready in max(matches - passing_lag, 0)..matches {
-    add(ready, recent.goals[2 * ready % ring], recent.goals[2 * ready % ring + 1])
+    add(ready, recent.goals[home_slot(ready)], recent.goals[home_slot(ready) + 1])
   }
 }
