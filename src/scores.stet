@@ -3,7 +3,6 @@
 // Rough rolls and a chart give each side's goals in all lanes at once. The few lanes that the chart
 // is unsure of are corrected a few matches later. By then the processor knows at once which way to
 // branch, and has vector work in hand while it recovers from a wrong guess.
-import hint
 import masks
 import ./chart { Chart }
 import ./lane_dice { LaneDice }
@@ -64,8 +63,6 @@ inline fn SideOdds.exact_goals(self, side: Int, roll: u32) -> u8 {
   var goals = rungs_reached(@ladders[side], roll)
   if goals < rungs { return u8(goals) }
 
-  // Without this, the setup for what follows is done for every correction.
-  hint.cold_path()
   var at = side + @charts.size
   while at < @ladders.size {
     goals += rungs_reached(@ladders[at], roll)
