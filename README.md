@@ -42,16 +42,20 @@ It's UTF-8 CSV with a row for each match, or `-` for standard input. Leave both 
 - **Thin evidence** gets a `!`. `few results`: the club, or a side in the match, has played fewer than 8. `few seasons`: the club went up, or missed out, in fewer than 100 seasons, or an outcome came up in fewer than 1,000. `may be noise`: the swing fails a chi-squared test at 1%, allowing for the number of matches.
 
 ## Speed
-src/batch.stet plays 64 seasons side by side in vector lanes, and ranks them by masked comparisons of every pair of clubs. These times are for 200,000 finishes to the sample, a made-up, half-played season of twenty clubs, on an AMD EPYC.
+src/batch.stet plays 64 seasons side by side in vector lanes, on all cores.
+- **Scores.** It works out only the top 14 bits of each random number, in 16-bit lanes, and looks the goals up in a small chart. About one draw in 300 is too close to call that way, and is redone exactly.
+- **The table** has a byte for each season, and is ranked by masked comparisons of every pair of clubs. Lots are drawn only when clubs are level. A league whose points, goals or places don't fit in a byte gets 32-bit lanes instead, and the same answers.
+- **Counting** uses a bit for each season, and skips seasons in which a club didn't go up.
 
-| Version | Time |
-|-|-:|
-| Plain | 1.5 s |
-| AVX2, one core | 0.08 s |
-| AVX-512, one core | 0.055 s |
-| AVX-512, four cores | 0.02 s |
+The usual 200,000 finishes to the sample, a made-up, half-played season of twenty clubs, take about 0.01 s, or 3 s with `--plain`. These times are for 50,000,000, on a shared Intel Xeon while it was busy. When it was quiet, the first was under 1.2 s.
 
-Memory grows with clubs times remaining matches times cores. On four cores, a half-played league of 100 clubs takes 0.4 s and 64 MB, and one of 300 takes 7 s and 1.6 GB.
+| Version | Time | Memory |
+|-|-:|-:|
+| AVX-512, four cores | 1.8 s | 3.1 MB |
+| AVX-512, one core | 5.3 s | 2.8 MB |
+| AVX2, four cores | 8.1 s | 3.3 MB |
+
+Memory grows with clubs times remaining matches times cores. On four cores, 200,000 finishes to a half-played league of 100 clubs take 0.5 s and 40 MB, and with 300 clubs, 7 s and 0.8 GB.
 
 ## What's proved, and what's tested
 Proved:
@@ -61,7 +65,7 @@ Proved:
 - Given each club's standing and number of matches left, no ending contradicts `certain` or `out`. Counting the matches left is only tested.
 
 Only tested:
-- The vector version, which runs by default, gives exactly the plain version's counts. They're compared on generated leagues, and by the built program on all 200,000 seasons of the sample.
+- The vector version, which runs by default, gives exactly the plain version's counts. They're compared on generated leagues, and by the built program on all 200,000 seasons of the sample and on unusual leagues. Its rough rolls, its charts and its table of bytes have tests of their own.
 - In the vector version too, each club gets its own place. Both versions promote exactly the allowed number.
 - The plain version's loop, which joins the proved steps above and keeps the counts.
 - Reading the file, the strengths, the Poisson draws, the swings, the flags and the report.
