@@ -37,17 +37,46 @@ spec fn points_from(game: Result, club: Int) -> Int {
   (if club == game.home { at_home } else { 0 }) + (if club == game.away { away } else { 0 })
 }
 
+spec fn scored_in(game: Result, club: Int) -> Int {
+  (if club == game.home { game.home_goals } else { 0 })
+    + (if club == game.away { game.away_goals } else { 0 })
+}
+
+spec fn conceded_in(game: Result, club: Int) -> Int {
+  (if club == game.home { game.away_goals } else { 0 })
+    + (if club == game.away { game.home_goals } else { 0 })
+}
+
+// A `Standing` as the claims state it, with no limit on its numbers.
+pub spec data Totals { played: Int, points: Int, scored: Int, conceded: Int }
+
+pub spec fn Standing.totals(self) -> Totals {
+  Totals { played: @played, points: @points, scored: @scored, conceded: @conceded }
+}
+
+// What a club has from these results.
+pub spec fn totals_from(results: [Result], club: Int) -> Totals {
+  Totals {
+    played: results.sum(game => Int(club == game.home) + Int(club == game.away)),
+    points: results.sum(game => points_from(game, club)),
+    scored: results.sum(game => scored_in(game, club)),
+    conceded: results.sum(game => conceded_in(game, club)),
+  }
+}
+
 // Returns each club's standing after these results.
 pub fn tally(club_count: Size, results: [Result]) -> List<Standing> {
   claim result.size == club_count
 
-  // A club has the points from every one of its results, and no others.
-  claim every club, standing in result {
-    standing.points == results.sum(game => points_from(game, club))
-  }
+  // A club has the points and the goals from every one of its results, and no others.
+  claim every club, standing in result { standing.totals() == totals_from(results, club) }
 
   var standings = List.filled(club_count, Standing {})
-  for game in results {
+  for done, game in results {
+    invariant every club, standing in standings {
+      standing.totals() == totals_from(results[..done], club)
+    }
+
     standings[game.home].add(game.home_goals, game.away_goals)
     standings[game.away].add(game.away_goals, game.home_goals)
   }
