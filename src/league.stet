@@ -23,10 +23,28 @@ fn are_opponents(home: Size, away: Size, club_count: Size) -> Bool {
   home != away and home < club_count and away < club_count
 }
 
+pub spec fn matches_of(fixtures: [Fixture], club: Int) -> Int {
+  claim result >= 0
+
+  fixtures.sum(fixture => Int(club == fixture.home) + Int(club == fixture.away))
+}
+
+// Whether these are results for those fixtures, one for each and in their order.
+pub spec fn are_results_of(results: [Result], fixtures: [Fixture]) -> Bool {
+  results.size == fixtures.size and every at in 0..fixtures.size {
+    results[at].home == fixtures[at].home and results[at].away == fixtures[at].away
+  }
+}
+
 // Returns the number of matches that each club has still to play.
 pub fn matches_left(club_count: Size, remaining: [Fixture]) -> List<Size> {
+  claim result.size == club_count
+  claim every club, left in result { left == matches_of(remaining, club) }
+
   var left = List.filled(club_count, Size(0))
-  for fixture in remaining {
+  for done, fixture in remaining {
+    invariant every club, count in left { count == matches_of(remaining[..done], club) }
+
     left[fixture.home] += 1
     left[fixture.away] += 1
   }

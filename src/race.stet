@@ -2,8 +2,8 @@
 //
 // This errs toward `open`. It looks at each rival alone, so it misses that two rivals who have
 // still to meet can't both win.
-import ./league { League }
-import ./standings { Standing, points_for_win }
+import ./league { League, Result }
+import ./standings { Standing, Totals, points_for_win }
 
 pub type Fate = up | out | open
 
@@ -21,39 +21,75 @@ fn fate_of(club: Contender, field: [Contender], promoted: Size) -> Fate {
 
 // Whether a club could end the season like this: it gains up to three points a match, and any
 // goals.
-spec fn can_end_on(club: Contender, last: Standing) -> Bool {
-  if club.matches_left == 0 { return last == club.standing }
+spec fn can_end_on(club: Contender, last: Totals) -> Bool {
+  if club.matches_left == 0 { return last == club.standing.totals() }
   club.standing.points <= last.points <= club.standing.points + 3 * club.matches_left
 }
 
-// However the season ends, a club that's out has enough clubs ahead of it to fill the promotion
-// places, and one that's up is ahead of enough clubs to fill all the others. Neither needs a lot.
-pub proof fn settled_fates_hold(
-  field: [Contender],
-  ending: [Standing],
-  club: Size,
-  promoted: Size,
-) {
+// A club that's out has enough clubs ahead of it to fill the promotion places, and one that's up is
+// ahead of enough clubs to fill all the others. Neither needs a lot.
+pub spec fn Fate.holds_in(self, ending: [Totals], club: Int, promoted: Int) -> Bool {
+  require 0 <= club < ending.size
+
+  match self {
+    :out => ending.count(rival => rival.is_ahead_of(ending[club])) >= promoted
+    :up => ending.count(rival => ending[club].is_ahead_of(rival)) >= ending.size - promoted
+    :open => true
+  }
+}
+
+proof fn settled_fates_hold(field: [Contender], ending: [Totals], club: Size, promoted: Size) {
   require ending.size == field.size, club < field.size
   require every at in 0..field.size { can_end_on(field[at], ending[at]) }
 
-  claim if fate_of(field[club], field, promoted) is :out {
-    ending.count(rival => rival.is_ahead_of(ending[club])) >= promoted
-  }
+  claim fate_of(field[club], field, promoted).holds_in(ending, club, promoted)
+}
 
-  claim if fate_of(field[club], field, promoted) is :up {
-    ending.count(rival => ending[club].is_ahead_of(rival)) >= field.size - promoted
+// Each club's totals, if the remaining matches have the results in `rest`.
+pub spec fn ending_with(season: League, rest: [Result]) -> [Totals] {
+  range_list(0, season.clubs.size).map(club => standings.totals_from(season.played + rest, club))
+}
+
+// Whether each club's fate holds, whatever the scores of the remaining matches.
+pub spec fn are_sure(told: [Fate], season: League, promoted: Int) -> Bool {
+  told.size == season.clubs.size and every rest: List<Result> {
+    if league.are_results_of(rest, season.remaining) {
+      every club in 0..told.size {
+        told[club].holds_in(ending_with(season, rest), club, promoted)
+      }
+    }
   }
 }
 
 // Returns each club's fate.
 pub fn fates(season: League, promoted: Size) -> List<Fate> {
+  claim are_sure(result, season, promoted)
+
   current = standings.tally(season.clubs.size, season.played)
   left = league.matches_left(current.size, season.remaining)
   field = List.filled_by(current.size, club => Contender {
     standing: current[club],
     matches_left: left[club],
   })
+
+  prove every rest: List<Result> {
+    if league.are_results_of(rest, season.remaining) {
+      every club in 0..field.size {
+        fate_of(field[club], field, promoted).holds_in(ending_with(season, rest), club, promoted)
+      }
+    }
+  } by {
+    ending = ending_with(season, rest)
+    prove every at in 0..field.size { can_end_on(field[at], ending[at]) } by {
+      standings.gains_are_limited(rest, season.remaining, at)
+    }
+
+    prove every club in 0..field.size {
+      fate_of(field[club], field, promoted).holds_in(ending, club, promoted)
+    } by {
+      settled_fates_hold(field, ending, club, promoted)
+    }
+  }
 
   field.map(club => fate_of(club, field, promoted))
 }

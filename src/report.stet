@@ -15,6 +15,7 @@ fn signed(number: Int) -> Text {
 // A simulation can't show that something is impossible or certain, so this never says 0% or 100%.
 fn percent(part: Int, whole: Int) -> Text {
   require 0 <= part <= whole, whole > 0
+  claim result.ends_with("%")
 
   share = 100.0 * F64(part) / F64(whole)
   if share < 0.1 { "<0.1%" } else if share > 99.9 { ">99.9%" } else { "{share.to_fixed(1)}%" }
@@ -36,6 +37,7 @@ pub type Report {
   current: List<Standing>,
   fates: List<Fate>,
 }
+  claim race.are_sure(@fates, @season, @plan.promoted)
 
 pub fn Report.new(season: League, plan: Plan, take counts: Counts) -> Report {
   current = standings.tally(season.clubs.size, season.played)
@@ -43,6 +45,10 @@ pub fn Report.new(season: League, plan: Plan, take counts: Counts) -> Report {
 }
 
 fn Report.chance(self, club: Size) -> Text {
+  // These two words are only shown for a fate that's sure.
+  claim (result == "certain") == (@fates[club] is :up)
+  claim (result == "out") == (@fates[club] is :out)
+
   match @fates[club] {
     :up => "certain"
     :out => "out"

@@ -1,5 +1,5 @@
 // The league table: what a result is worth, and which club is ahead of which.
-import ./league { Goals, Result }
+import ./league { Fixture, Goals, Result }
 
 pub const points_for_win = 3
 pub const points_for_draw = 1
@@ -18,14 +18,7 @@ fn Standing.add(edit self, scored: Goals, conceded: Goals) {
 
 // Clubs are ranked by points, then goal difference, then goals scored.
 pub fn Standing.is_ahead_of(self, other: Standing) -> Bool {
-  claim result
-    == if @points != other.points {
-      @points > other.points
-    } else if @scored - @conceded != other.scored - other.conceded {
-      @scored - @conceded > other.scored - other.conceded
-    } else {
-      @scored > other.scored
-    }
+  claim result == @totals().is_ahead_of(other.totals())
 
   (@points, @difference(), @scored) > (other.points, other.difference(), other.scored)
 }
@@ -54,6 +47,25 @@ pub spec fn Standing.totals(self) -> Totals {
   Totals { played: @played, points: @points, scored: @scored, conceded: @conceded }
 }
 
+pub spec fn Totals.plus(self, more: Totals) -> Totals {
+  Totals {
+    played: @played + more.played,
+    points: @points + more.points,
+    scored: @scored + more.scored,
+    conceded: @conceded + more.conceded,
+  }
+}
+
+pub spec fn Totals.is_ahead_of(self, other: Totals) -> Bool {
+  if @points != other.points { return @points > other.points }
+  (difference, other_difference) = (@scored - @conceded, other.scored - other.conceded)
+  if difference != other_difference {
+    difference > other_difference
+  } else {
+    @scored > other.scored
+  }
+}
+
 // What a club has from these results.
 pub spec fn totals_from(results: [Result], club: Int) -> Totals {
   Totals {
@@ -61,6 +73,20 @@ pub spec fn totals_from(results: [Result], club: Int) -> Totals {
     points: results.sum(game => points_from(game, club)),
     scored: results.sum(game => scored_in(game, club)),
     conceded: results.sum(game => conceded_in(game, club)),
+  }
+}
+
+// A club that has results for these fixtures gains up to three points from each of its own.
+pub proof fn gains_are_limited(results: [Result], fixtures: [Fixture], club: Int) {
+  require league.are_results_of(results, fixtures)
+
+  spec gained = totals_from(results, club)
+  claim gained.played == league.matches_of(fixtures, club)
+  claim 0 <= gained.points <= 3 * gained.played
+  claim 0 <= gained.scored <= 99 * gained.played and 0 <= gained.conceded <= 99 * gained.played
+
+  if results.size > 0 {
+    gains_are_limited(results[..results.size - 1], fixtures[..results.size - 1], club)
   }
 }
 
