@@ -38,6 +38,12 @@ pub type Report {
   fates: List<Fate>,
 }
   claim race.are_sure(@fates, @season, @plan.promoted)
+  claim @current.size == @season.clubs.size
+  claim every club, standing in @current { standing.played == results_of(@season, club) }
+
+spec fn results_of(season: League, club: Int) -> Int {
+  standings.totals_from(season.played, club).played
+}
 
 pub fn Report.new(season: League, plan: Plan, take counts: Counts) -> Report {
   current = standings.tally(season.clubs.size, season.played)
@@ -58,6 +64,13 @@ fn Report.chance(self, club: Size) -> Text {
 
 // Strengths are only in doubt while they're needed, and a settled fate doesn't rest on them.
 fn Report.doubts_about_chance(self, club: Size) -> List<Doubt> {
+  spec is_open = @fates[club] is :open
+  spec promotions = @counts.clubs[club].promotions
+  claim result.has(:few_results)
+    == (is_open and @season.remaining.size > 0 and results_of(@season, club) < 8)
+  claim result.has(:few_seasons)
+    == (is_open and (promotions < 100 or @plan.seasons - promotions < 100))
+
   var doubts = List<Doubt>()
   if @fates[club] is not :open { return doubts }
 
@@ -73,6 +86,16 @@ fn Report.doubts_about_chance(self, club: Size) -> List<Doubt> {
 }
 
 fn Report.doubts_about_match(self, club: Size, key: KeyMatch) -> List<Doubt> {
+  spec game = @season.remaining[key.fixture]
+  spec seasons = @counts.outcomes[key.fixture]
+  spec promotions = @counts.clubs[club].promotions_with[key.fixture].sum()
+  claim result.has(:few_results)
+    == (results_of(@season, club) < 8
+      or results_of(@season, game.home) < 8
+      or results_of(@season, game.away) < 8)
+  claim result.has(:few_seasons)
+    == (promotions < 100 or seasons.sum() - promotions < 100 or seasons.any(count => count < 1000))
+
   var doubts = List<Doubt>()
   fixture = @season.remaining[key.fixture]
   if [club, fixture.home, fixture.away].any(
@@ -94,6 +117,8 @@ fn Report.doubts_about_match(self, club: Size, key: KeyMatch) -> List<Doubt> {
 
 // Returns the text that flags these doubts, and adds them to the ones that need explaining.
 fn flag(doubts: [Doubt], edit flagged: Set<Doubt>) -> Text {
+  claim result.starts_with("!") == (doubts.size > 0)
+
   flagged.extend(doubts)
   if doubts.is_empty() { "" } else { "! {doubts.map(doubt => doubt.label).join(", ")}" }
 }
