@@ -26,6 +26,9 @@ pub fn is_chance_thin(promotions: Int, seasons: Int) -> Bool {
   min(promotions, seasons - promotions) < enough_promotions
 }
 
+// In a run this short, every chance is thin, whatever it is.
+pub fn is_run_thin(seasons: Int) -> Bool { seasons < 2 * enough_promotions }
+
 pub fn is_swing_thin(outcomes: ByOutcome, promotions_with: ByOutcome) -> Bool {
   is_chance_thin(promotions_with.sum(), outcomes.sum())
     or outcomes.any(seasons => seasons < enough_outcomes)

@@ -32,8 +32,8 @@ test "the odds are printed from a file or from standard input" with scenarios {
     Club    Played  GD  Points  Likely place  Promotion
     Ash          2  +3       6           1-2      62.3%  ! few results
     Cedar        2  +3       4           1-2      37.7%  ! few results
-    Damson       2  -1       1           3-4        out
-    Birch        2  -5       0           3-4        out
+    Damson       2  -1       1           3-4        out  ! few results (likely place)
+    Birch        2  -5       0           3-4        out  ! few results (likely place)
 
     The matches that matter most. Swing is how many percentage points the result should move the
     club's chance. After it comes that chance if the match is a home win, a draw or an away win.

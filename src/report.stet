@@ -85,6 +85,23 @@ fn Report.doubts_about_chance(self, club: Size) -> List<Doubt> {
   doubts
 }
 
+// A club's place is simulated too, until the season is over and no lot can change it.
+fn Report.doubts_about_place(self, club: Size) -> List<Doubt> {
+  claim result.has(:few_results) == (@season.remaining.size > 0 and results_of(@season, club) < 8)
+  claim if @season.remaining.size > 0 { result.has(:few_seasons) == (@plan.seasons < 200) }
+
+  var doubts = List<Doubt>()
+  (own, is_over) = (@current[club], @season.remaining.is_empty())
+  if evidence.has_few_results(own.played) and not is_over { doubts.push(:few_results) }
+
+  level = @current.count(other => not own.is_ahead_of(other) and not other.is_ahead_of(own))
+  if evidence.is_run_thin(@plan.seasons) and (not is_over or level > 1) {
+    doubts.push(:few_seasons)
+  }
+
+  doubts
+}
+
 fn Report.doubts_about_match(self, club: Size, key: KeyMatch) -> List<Doubt> {
   spec game = @season.remaining[key.fixture]
   spec seasons = @counts.outcomes[key.fixture]
@@ -123,6 +140,20 @@ fn flag(doubts: [Doubt], edit flagged: Set<Doubt>) -> Text {
   if doubts.is_empty() { "" } else { "! {doubts.map(doubt => doubt.label).join(", ")}" }
 }
 
+// Returns the flag for a club's row of the table. Any doubt about the place of a club that's still
+// in the race is a doubt about its chance too, so one flag serves for both.
+fn Report.row_flag(self, club: Size, edit flagged: Set<Doubt>) -> Text {
+  // While there are matches to play, no row that rests on little goes without a flag.
+  claim if @season.remaining.size > 0 and (results_of(@season, club) < 8 or @plan.seasons < 200) {
+    result.starts_with("!")
+  }
+
+  if @fates[club] is :open { return flag(@doubts_about_chance(club), edit flagged) }
+
+  text = flag(@doubts_about_place(club), edit flagged)
+  if text.is_empty() { text } else { "{text} (likely place)" }
+}
+
 fn doubt_legend(flagged: Set<Doubt>) -> Text {
   if flagged.is_empty() { return "" }
 
@@ -152,7 +183,7 @@ fn Report.league_table(self, edit flagged: Set<Doubt>) -> Text {
       "{standing.points}",
       likely_places(@counts.clubs[club].places),
       @chance(club),
-      flag(@doubts_about_chance(club), edit flagged),
+      @row_flag(club, edit flagged),
     ])
   }
 

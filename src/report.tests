@@ -1,5 +1,5 @@
 import ./batch
-import ./helpers { league_of, result }
+import ./helpers { league_of, random_league, result }
 import ./league { Result }
 
 expect percent(0, 10) == "<0.1%"
@@ -27,13 +27,48 @@ test "only the figures with thin evidence are flagged" {
   expect report.doubts_about_chance(each(0..5)) == []
   expect [0, 1, 2].map(fixture => report.doubts_about_match(0, KeyMatch { fixture, swing: 0.1 }))
     == [[], [:noise], [:few_results, :noise]]
-  expect not report.text(1).contains("!")
+  expect report.text(1).lines().filter(line => line.contains("  ! ")) is [row]
+    and row.starts_with("Club 4")
+    and row.ends_with("out  ! few results (likely place)")
 }
 
 test "a short run early in the season is flagged twice" {
   report = report_on(league_of(2, [], [(0, 1)]), 50)
   expect report.doubts_about_chance(0) == [:few_results, :few_seasons]
   expect report.text(1).count("! few results, few seasons\n") == 4
+}
+
+test "a likely place is flagged even when the club's fate is settled" {
+  season = league_of(4, [result(0, 1, 1, 0), result(0, 2, 1, 0), result(0, 3, 1, 0)], [(1, 2)])
+  expect report_on(season, each(1, 199)).text(0).count("few seasons (likely place)\n") == 4
+  expect report_on(season, 200).text(0).count("! few results (likely place)\n") == 4
+}
+
+test "when the season is over, only a place that goes to lots is flagged" {
+  report = report_on(league_of(3, [result(0, 1, 1, 0), result(0, 2, 1, 0)]), 10)
+  expect [0, 1, 2].map(club => report.doubts_about_place(club))
+    == [[], [:few_seasons], [:few_seasons]]
+}
+
+test "each printed row has its own club's fate and flags" (seed: u32, seasons: u8) {
+  whole = random_league(seed)
+  season = League { ..whole, played: whole.played + whole.played }
+  run = 1 + Int(seasons)
+  lines = report_on(season, run).text(3).lines()
+  for club, fate in race.fates(season, 1) {
+    row = lines.first_where(line => line.starts_with("Club {club} ")) else panic("it has a row")
+    expect row.contains("certain") == (fate is :up) and row.contains(" out") == (fate is :out)
+    if season.remaining.is_empty() { continue }
+
+    results = season.played.count(game => game.home == club or game.away == club)
+    expect row.contains("few results") == (results < 8)
+    if run < 200 { expect row.contains("few seasons") }
+  }
+
+  // No outcome can come up a thousand times in so short a run.
+  for line in lines {
+    if line.contains(" v ") { expect line.contains("few seasons") }
+  }
 }
 
 test "a drawing of lots doesn't depend on strengths" {
