@@ -83,7 +83,10 @@ fn parse_goals(cell: Str) -> Goals {
   Goals.of(number) else fail Problem.bad_score
 }
 
-pub fn parse(text: Str) -> League {
+// Tests pass a lower `limit` on the number of matches.
+pub fn parse(text: Str, limit: Size = max_matches) -> League {
+  require limit <= max_matches
+
   var roster = Roster {}, played = List<Result>(), remaining = List<Fixture>()
   var rows = csv.named_reader(text, ',')
   rows.rename_columns(name => name.trim().lower_ascii())
@@ -94,7 +97,7 @@ pub fn parse(text: Str) -> League {
 
     row = rows.decode<Row>(csv.RecordOptions { allow_missing: ["date"], trim_cells: true })
     {
-      if played.size + remaining.size == max_matches { fail Problem.too_many }
+      if played.size + remaining.size == limit { fail Problem.too_many }
 
       home = roster.number_of(row.home)
       away = roster.number_of(row.away)

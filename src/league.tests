@@ -40,6 +40,17 @@ test "a bad row is refused, with its line" {
   }
 }
 
+expect max_matches == 21_691_754
+
+test "results and remaining matches both count toward the limit, and blank rows don't" {
+  full = header + "Ash,Birch,1,1\n,,,\nBirch,Ash,,\nAsh,Birch,,\n"
+  expect parse(full, limit: 3) == parse(full)
+  expect parse(full + each("Ash,Birch,,", "Ash,Birch,0,0"), limit: 3) fails BadRow {
+    line: 6,
+    problem: :too_many,
+  }
+}
+
 test "a file without scores' columns isn't taken for a list of fixtures" {
   expect parse("home,away,score\nAsh,Birch,1-0\n") fails csv.RecordError { .. }
 }
