@@ -13,7 +13,30 @@ pub fn Dice.for_season(seed: Int, season: Int) -> Dice {
   Dice { a: u32.wrap(first), b: u32(first >> 32), c: u32.wrap(second), d: u32(second >> 32) }
 }
 
+// What the dice roll next.
+pub spec fn Dice.face(self) -> u32 {
+  opaque
+  (@a +% @d).rotate_left(7) +% @a
+}
+
+// The dice after one roll.
+pub spec fn Dice.next(self) -> Dice {
+  opaque
+  Dice { a: @a ^ @b ^ @d, b: @a ^ @b ^ @c, c: @a ^ @c ^ (@b <<% 9), d: (@b ^ @d).rotate_left(11) }
+}
+
+pub spec fn Dice.after(self, rolls: Int) -> Dice {
+  if rolls <= 0 { self } else { @after(rolls - 1).next() }
+}
+
+pub proof fn rolls_add_up(dice: Dice, first: Int, then: Int) {
+  require first >= 0, then >= 0
+  claim dice.after(first).after(then) == dice.after(first + then)
+}
+
 pub fn Dice.roll(edit self) -> u32 {
+  claim result == (old self).face() and self == (old self).next()
+
   rolled = (@a +% @d).rotate_left(7) +% @a
   shifted = @b <<% 9
   @c ^= @a

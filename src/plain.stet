@@ -2,6 +2,7 @@
 // whole table from the results, and sorts it. Keep it obvious, and share no play with a faster one.
 import ./dice { Dice }
 import ./league { League, Result }
+import ./ranking { Rank }
 import ./simulation { Counts, MatchOdds, Outcome, Plan }
 import ./standings { Standing }
 
@@ -29,6 +30,8 @@ fn play_out(season: League, odds: [MatchOdds], edit dice: Dice) -> List<Result> 
 
 data Entry { club: Size, standing: Standing, lot: u32 }
 
+spec fn Entry.rank(self) -> Rank { Rank.of(@standing.totals(), @lot) }
+
 // The higher lot settles a tie. If even the lots are equal, the club that was listed first wins.
 fn Entry.finishes_above(self, other: Entry) -> Bool {
   if @standing.is_ahead_of(other.standing) { return true }
@@ -50,9 +53,31 @@ fn final_table(totals: [Standing], edit dice: Dice) -> List<Entry> {
     }
   }
 
+  // Sorting gives each club the place that the rules do.
+  spec ranks = ranking.with_lots(totals.map(standing => standing.totals()), old dice)
+  claim every place, entry in result { ranking.place_in(ranks, entry.club) == place }
+
   var entries = List<Entry>()
-  for club, standing in totals { entries.push(Entry { club, standing, lot: dice.roll() }) }
+  for club, standing in totals {
+    invariant dice == (old dice).after(club) and entries.size == club
+    invariant every at, entry in entries {
+      entry.club == at and entry.standing == totals[at] and entry.rank() == ranks[at]
+    }
+
+    entries.push(Entry { club, standing, lot: dice.roll() })
+  }
+
   entries.sort_with((a, b) => a.finishes_above(b))
+  prove every entry in entries {
+    entry.club < ranks.size and entry.rank() == ranks[entry.club]
+  }
+
+  prove entries.all_distinct(entry => entry.club)
+  prove every at in 1..entries.size {
+    ranking.is_above(ranks, entries[at - 1].club, entries[at].club)
+  }
+
+  proof ranking.sorted_gives_places(ranks, entries.map(entry => Int(entry.club)))
   entries
 }
 

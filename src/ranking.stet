@@ -1,0 +1,128 @@
+// What a club's place is, as the claims state it. Nothing here is compiled.
+import ./dice { Dice }
+import ./standings { Totals }
+
+// All that a club is ranked by. A table has one of these for each club, in the clubs' order.
+pub spec data Rank { points: Int, difference: Int, scored: Int, lot: Int }
+
+pub spec fn Rank.of(totals: Totals, lot: Int) -> Rank {
+  (points, scored) = (totals.points, totals.scored)
+  Rank { points, difference: scored - totals.conceded, scored, lot }
+}
+
+// Each club draws its lot in turn.
+pub spec fn with_lots(totals: [Totals], dice: Dice) -> [Rank] {
+  opaque
+
+  claim result.size == totals.size
+  claim every club, rank in result { rank == Rank.of(totals[club], dice.after(club).face()) }
+
+  range_list(0, totals.size).map(club => Rank.of(totals[club], dice.after(club).face()))
+}
+
+// If two clubs are level even on lots, the one that was listed first is above the other.
+pub spec fn is_above(ranks: [Rank], club: Int, rival: Int) -> Bool {
+  if not (0 <= club < ranks.size and 0 <= rival < ranks.size) { return false }
+
+  (own, other) = (ranks[club], ranks[rival])
+  if own.points != other.points { return own.points > other.points }
+  if own.difference != other.difference { return own.difference > other.difference }
+  if own.scored != other.scored { return own.scored > other.scored }
+  if own.lot != other.lot { own.lot > other.lot } else { club < rival }
+}
+
+// A club's place is the number of clubs above it, so 0 is the top.
+pub spec fn place_in(ranks: [Rank], club: Int) -> Int {
+  opaque
+  range_list(0, ranks.size).count(rival => is_above(ranks, rival, club))
+}
+
+pub spec fn clubs_at(ranks: [Rank], place: Int) -> Int {
+  range_list(0, ranks.size).count(club => place_in(ranks, club) == place)
+}
+
+// Each club has its own place, and each place has a club.
+pub proof fn places_are_own(ranks: [Rank]) {
+  claim every club in 0..ranks.size { 0 <= place_in(ranks, club) < ranks.size }
+  claim range_list(0, ranks.size).all_distinct(club => place_in(ranks, club))
+  claim every place in 0..ranks.size { clubs_at(ranks, place) == 1 }
+
+  clubs = range_list(0, ranks.size)
+  prove every club in 0..ranks.size { 0 <= place_in(ranks, club) < ranks.size } by {
+    place_is_in_table(ranks, club)
+  }
+
+  prove every club in 0..ranks.size {
+    every rival in 0..club { place_in(ranks, club) != place_in(ranks, rival) }
+  } by {
+    above_is_higher(ranks, club, rival)
+    above_is_higher(ranks, rival, club)
+  }
+
+  pigeonhole_in_range(clubs, club => place_in(ranks, club), 0, ranks.size)
+}
+
+// Exactly as many clubs finish in the promotion places as there are places.
+pub proof fn allowed_number_go_up(ranks: [Rank], promoted: Int) {
+  require 0 <= promoted <= ranks.size
+  claim range_list(0, ranks.size).count(club => place_in(ranks, club) < promoted) == promoted
+
+  clubs = range_list(0, ranks.size)
+  if promoted == 0 {
+    prove every club in 0..ranks.size { place_in(ranks, club) >= 0 } by {
+      place_is_in_table(ranks, club)
+    }
+  } else {
+    allowed_number_go_up(ranks, promoted - 1)
+    prove clubs_at(ranks, promoted - 1) == 1 by { places_are_own(ranks) }
+    one_more_place(ranks, clubs, promoted)
+  }
+}
+
+proof fn one_more_place(ranks: [Rank], clubs: [Int], places: Int) {
+  claim clubs.count(club => place_in(ranks, club) < places)
+    == clubs.count(club => place_in(ranks, club) < places - 1)
+      + clubs.count(club => place_in(ranks, club) == places - 1)
+
+  if clubs.size > 0 { one_more_place(ranks, clubs[..clubs.size - 1], places) }
+}
+
+pub proof fn place_is_in_table(ranks: [Rank], club: Int) {
+  require 0 <= club < ranks.size
+  claim 0 <= place_in(ranks, club) < ranks.size
+
+  unfold place_in(ranks, club)
+}
+
+// A club that's above another has a better place.
+pub proof fn above_is_higher(ranks: [Rank], club: Int, rival: Int) {
+  claim if is_above(ranks, club, rival) { place_in(ranks, club) < place_in(ranks, rival) }
+
+  unfold place_in(ranks, club)
+  unfold place_in(ranks, rival)
+}
+
+// If every club is listed above all those after it, its position in the list is its place.
+pub proof fn sorted_gives_places(ranks: [Rank], order: [Int]) {
+  require order.size == ranks.size, every club in order { 0 <= club < ranks.size }
+  require every at in 1..order.size { is_above(ranks, order[at - 1], order[at]) }
+  claim every at, club in order { place_in(ranks, club) == at }
+
+  places_are_own(ranks)
+  places = order.map(club => place_in(ranks, club))
+  prove every at in 1..order.size { places[at - 1] < places[at] } by {
+    above_is_higher(ranks, order[at - 1], order[at])
+  }
+
+  prove every at in 0..order.size { places[at] == at } by {
+    rises_by_at_least(places, 0, at)
+    rises_by_at_least(places, at, order.size - 1)
+  }
+}
+
+proof fn rises_by_at_least(places: [Int], from: Int, to: Int) {
+  require 0 <= from <= to < places.size, every at in 1..places.size { places[at - 1] < places[at] }
+  claim places[to] - places[from] >= to - from
+
+  if from < to { rises_by_at_least(places, from, to - 1) }
+}
