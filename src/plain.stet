@@ -2,8 +2,9 @@
 // whole table from the results, and sorts it. Keep it obvious, and share no play with a faster one.
 import ./dice { Dice }
 import ./league { League, Result }
+import ./model { Run }
 import ./ranking { Rank }
-import ./simulation { Counts, MatchOdds, Outcome, Plan }
+import ./simulation { ByOutcome, Counts, MatchOdds, Outcome, Plan }
 import ./standings { Standing }
 
 // Returns the real results, followed by a simulated one for each remaining match.
@@ -18,8 +19,16 @@ fn play_out(season: League, odds: [MatchOdds], edit dice: Dice) -> List<Result> 
       and result[season.played.size + at].away == fixture.away
   }
 
+  spec rest = model.drawn(season.remaining, odds, old dice)
+  claim result == season.played + rest and dice == (old dice).after(2 * rest.size)
+
   var results = copy season.played
   for at, fixture in season.remaining {
+    invariant results == season.played + rest[..at] and dice == (old dice).after(2 * at)
+
+    prove dice.next() == (old dice).after(2 * at + 1)
+    proof unfold model.goals_of(odds, old dice, 2 * at)
+    proof unfold model.goals_of(odds, old dice, 2 * at + 1)
     home_goals = odds[at].home.goals(dice.roll())
     away_goals = odds[at].away.goals(dice.roll())
     results.push(Result { home: fixture.home, away: fixture.away, home_goals, away_goals })
@@ -86,23 +95,72 @@ fn outcome_of(game: Result) -> Outcome {
   if game.home_goals == game.away_goals { :draw } else { :away_win }
 }
 
+spec fn are_outcomes(outcomes: [Int], run: Run, number: Int) -> Bool {
+  outcomes.size == run.season.remaining.size and every at, outcome in outcomes {
+    outcome == model.outcome_of(run.odds, run.dice(number), at)
+  }
+}
+
+fn add_outcomes(edit counted: [ByOutcome], outcomes: [Int]) {
+  require counted.size == outcomes.size
+  claim every at in 0..counted.size {
+    every outcome in 0..3 {
+      counted[at][outcome] == (old counted)[at][outcome] + Int(outcomes[at] == outcome)
+    }
+  }
+
+  for at, outcome in outcomes { counted[at][outcome] += 1 }
+}
+
 pub fn simulate(season: League, odds: [MatchOdds], plan: Plan) -> Counts {
   require odds.size == season.remaining.size, plan.promoted <= season.clubs.size
 
+  spec run = Run { season, odds, plan }
+  claim run.has_counts(result, plan.seasons)
+
   var counts = Counts.zero(season)
   for number in 0..plan.seasons {
+    invariant run.has_counts(counts, number)
+
     var dice = Dice.for_season(plan.seed, number)
+    prove dice == run.dice(number)
     results = play_out(season, odds, edit dice)
     outcomes = results[season.played.size..].map(game => Int(outcome_of(game)))
-    for at, outcome in outcomes { counts.outcomes[at][outcome] += 1 }
+    prove are_outcomes(outcomes, run, number)
+    add_outcomes(edit counts.outcomes, outcomes)
+    prove run.has_outcomes(counts.outcomes, none, number + 1)
 
-    for place, entry in final_table(standings.tally(season.clubs.size, results), edit dice) {
+    totals = standings.tally(season.clubs.size, results)
+    prove totals.map(standing => standing.totals())
+      == standings.ending_with(season, model.drawn(season.remaining, odds, run.dice(number)))
+    proof unfold model.final_ranks(season, odds, run.dice(number))
+    entries = final_table(totals, edit dice)
+    prove every place, entry in entries { run.place(number, entry.club) == place }
+    for place, entry in entries {
+      invariant counts.clubs.size == season.clubs.size
+      invariant every other, counted in counts.clubs {
+        run.has_club(
+          counted,
+          other,
+          if run.place(number, other) < place { number + 1 } else { number },
+        )
+      }
+
+      prove every other in 0..counts.clubs.size {
+        (run.place(number, other) == place) == (other == entry.club)
+      } by {
+        ranking.places_are_own(run.ranks(number))
+      }
+
       edit club = counts.clubs[entry.club]
+      prove run.has_club(club, entry.club, number)
       club.places[place] += 1
       if place < plan.promoted {
         club.promotions += 1
-        for at, outcome in outcomes { club.promotions_with[at][outcome] += 1 }
+        add_outcomes(edit club.promotions_with, outcomes)
       }
+
+      prove run.has_club(club, entry.club, number + 1)
     }
   }
 

@@ -3,7 +3,7 @@
 // This errs toward `open`. It looks at each rival alone, so it misses that two rivals who have
 // still to meet can't both win.
 import ./league { League, Result }
-import ./standings { Standing, Totals, points_for_win }
+import ./standings { Standing, Totals, ending_with, points_for_win }
 
 pub type Fate = up | out | open
 
@@ -43,11 +43,6 @@ proof fn settled_fates_hold(field: [Contender], ending: [Totals], club: Size, pr
   require every at in 0..field.size { can_end_on(field[at], ending[at]) }
 
   claim fate_of(field[club], field, promoted).holds_in(ending, club, promoted)
-}
-
-// Each club's totals, if the remaining matches have the results in `rest`.
-pub spec fn ending_with(season: League, rest: [Result]) -> [Totals] {
-  range_list(0, season.clubs.size).map(club => standings.totals_from(season.played + rest, club))
 }
 
 // Whether each club's fate holds, whatever the scores of the remaining matches.

@@ -34,6 +34,9 @@ pub spec fn is_above(ranks: [Rank], club: Int, rival: Int) -> Bool {
 // A club's place is the number of clubs above it, so 0 is the top.
 pub spec fn place_in(ranks: [Rank], club: Int) -> Int {
   opaque
+
+  claim 0 <= result <= max(ranks.size - 1, 0)
+
   range_list(0, ranks.size).count(rival => is_above(ranks, rival, club))
 }
 
@@ -48,10 +51,6 @@ pub proof fn places_are_own(ranks: [Rank]) {
   claim every place in 0..ranks.size { clubs_at(ranks, place) == 1 }
 
   clubs = range_list(0, ranks.size)
-  prove every club in 0..ranks.size { 0 <= place_in(ranks, club) < ranks.size } by {
-    place_is_in_table(ranks, club)
-  }
-
   prove every club in 0..ranks.size {
     every rival in 0..club { place_in(ranks, club) != place_in(ranks, rival) }
   } by {
@@ -68,11 +67,7 @@ pub proof fn allowed_number_go_up(ranks: [Rank], promoted: Int) {
   claim range_list(0, ranks.size).count(club => place_in(ranks, club) < promoted) == promoted
 
   clubs = range_list(0, ranks.size)
-  if promoted == 0 {
-    prove every club in 0..ranks.size { place_in(ranks, club) >= 0 } by {
-      place_is_in_table(ranks, club)
-    }
-  } else {
+  if promoted > 0 {
     allowed_number_go_up(ranks, promoted - 1)
     prove clubs_at(ranks, promoted - 1) == 1 by { places_are_own(ranks) }
     one_more_place(ranks, clubs, promoted)
@@ -85,13 +80,6 @@ proof fn one_more_place(ranks: [Rank], clubs: [Int], places: Int) {
       + clubs.count(club => place_in(ranks, club) == places - 1)
 
   if clubs.size > 0 { one_more_place(ranks, clubs[..clubs.size - 1], places) }
-}
-
-pub proof fn place_is_in_table(ranks: [Rank], club: Int) {
-  require 0 <= club < ranks.size
-  claim 0 <= place_in(ranks, club) < ranks.size
-
-  unfold place_in(ranks, club)
 }
 
 // A club that's above another has a better place.

@@ -1,5 +1,5 @@
 // The league table: what a result is worth, and which club is ahead of which.
-import ./league { Fixture, Goals, Result }
+import ./league { Fixture, Goals, League, Result }
 
 pub const points_for_win = 3
 pub const points_for_draw = 1
@@ -74,6 +74,11 @@ pub spec fn totals_from(results: [Result], club: Int) -> Totals {
     scored: results.sum(game => scored_in(game, club)),
     conceded: results.sum(game => conceded_in(game, club)),
   }
+}
+
+// Each club's totals, if the remaining matches have the results in `rest`.
+pub spec fn ending_with(season: League, rest: [Result]) -> [Totals] {
+  range_list(0, season.clubs.size).map(club => totals_from(season.played + rest, club))
 }
 
 // A club that has results for these fixtures gains up to three points from each of its own.
