@@ -114,3 +114,21 @@ proof fn rises_by_at_least(places: [Int], from: Int, to: Int) {
 
   if from < to { rises_by_at_least(places, from, to - 1) }
 }
+
+// Whatever the lots, a club is below all that are ahead of it, and above all that it's ahead of.
+pub proof fn lots_only_settle_ties(totals: [Totals], dice: Dice, club: Int) {
+  require 0 <= club < totals.size
+
+  spec place = place_in(with_lots(totals, dice), club)
+  claim place >= totals.count(rival => rival.is_ahead_of(totals[club]))
+  claim place < totals.size - totals.count(rival => totals[club].is_ahead_of(rival))
+
+  ranks = with_lots(totals, dice)
+  clubs = range_list(0, totals.size)
+  unfold place_in(ranks, club)
+  prove clubs.count(rival => is_above(ranks, rival, club))
+    >= clubs.count(rival => totals[rival].is_ahead_of(totals[club]))
+  prove clubs.count(rival => is_above(ranks, rival, club))
+      + clubs.count(rival => totals[club].is_ahead_of(totals[rival]))
+    < totals.size
+}
