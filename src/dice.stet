@@ -34,6 +34,28 @@ pub proof fn rolls_add_up(dice: Dice, first: Int, then: Int) {
   claim dice.after(first).after(then) == dice.after(first + then)
 }
 
+// What `a` was before the last roll.
+pub spec fn Dice.last_a(self) -> u32 {
+  opaque
+  @a ^ @d.rotate_right(11)
+}
+
+// A roll, given `a` and what it was before the last roll.
+pub spec fn face_from(last_a: u32, a: u32) -> u32 {
+  opaque
+  (a +% (a ^ last_a).rotate_left(11)).rotate_left(7) +% a
+}
+
+pub proof fn a_leaves_a_trail(dice: Dice) {
+  claim dice.next().last_a() == dice.a
+  claim face_from(dice.last_a(), dice.a) == dice.face()
+
+  unfold dice.last_a()
+  prove (dice.a ^ dice.last_a()).rotate_left(11) == dice.d
+  unfold dice.next()
+  unfold dice.next().last_a()
+}
+
 pub fn Dice.roll(edit self) -> u32 {
   claim result == (old self).face() and self == (old self).next()
 
