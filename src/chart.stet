@@ -1,8 +1,10 @@
 // Turns a row of rough rolls into goals by table lookups, and says which lanes it's unsure of.
 import masks
 import ./poisson { GoalOdds }
-import ./rough_dice { HalfRow, half, max_error, rough_bits, shifted }
+import ./rough_dice { HalfRow, half, in_lane, max_error, rough_bits, shifted }
 import ./rows { GoalRow, Seasons, lanes }
+
+part proofs/chart
 
 // A rough roll's high six bits choose a bucket, and its low eight are its offset in the bucket.
 const buckets = 64
@@ -16,9 +18,45 @@ type Column = [u8; buckets]
 // where a bucket holds more than two scores. That's about one roll in 300.
 pub type Chart { base: Column, step: Column, first: Column, span: Column }
 
+spec fn bucket_of(rough: u16) -> Int { Int(rough >> 8) % buckets }
+
+pub spec fn Chart.goals_for(self, rough: u16) -> u8 {
+  opaque
+  bucket = bucket_of(rough)
+  @base[bucket] +% if u8.wrap(rough) >= @step[bucket] { 1 } else { 0 }
+}
+
+pub spec fn Chart.is_unsure_of(self, rough: u16) -> Bool {
+  opaque
+  (bucket, offset) = (bucket_of(rough), u8.wrap(rough))
+  offset >= @step[bucket] and offset -% @first[bucket] > @span[bucket]
+}
+
+pub spec fn Chart.is_for(self, odds: GoalOdds) -> Bool {
+  opaque
+  every bucket in 0..buckets { @has_right_bucket(odds, bucket) }
+}
+
+// A chart is right wherever it's sure, for every real roll that a rough one may stand for.
+pub proof fn is_right_where_sure(chart: Chart, odds: GoalOdds, rough: u16, real: u32) {
+  require chart.is_for(odds), rough_dice.is_near(rough, real), not chart.is_unsure_of(rough)
+  claim chart.goals_for(rough) == odds.goals(real)
+
+  unfold chart.is_for(odds)
+  unfold chart.goals_for(rough)
+  unfold chart.is_unsure_of(rough)
+  (bucket, offset) = (bucket_of(rough), u8.wrap(rough))
+  prove chart.has_right_bucket(odds, bucket)
+  at = bucket * bucket_size + offset
+  prove is_sure(odds, chart.goals_for(rough), at, at)
+  is_just_below(rough, real)
+}
+
 // Returns the first and the last rough roll that's sure to score `goals`. There may be none.
 fn sure_rolls(odds: GoalOdds, goals: Int) -> (Int, Int) {
   require 0 <= goals <= odds.thresholds.size
+  claim result.0 >= 0 and result.1 < buckets * bucket_size
+  claim is_sure(odds, goals, result.0, result.1)
 
   unit = 1 << (32 - rough_bits)
   start = if goals == 0 { 0 } else { Int(odds.thresholds[goals - 1]) }
@@ -28,6 +66,8 @@ fn sure_rolls(odds: GoalOdds, goals: Int) -> (Int, Int) {
 
 // Gives each bucket the pair of scores that's sure for the most of its offsets.
 pub fn Chart.of(odds: GoalOdds) -> Chart {
+  claim result.is_for(odds)
+
   var chart = Chart {
     base: [0; buckets],
     step: [0; buckets],
@@ -37,9 +77,18 @@ pub fn Chart.of(odds: GoalOdds) -> Chart {
 
   var most_sure = [0; buckets], lower_first = 0, lower_last = -1
   for goals in 0..=odds.thresholds.size {
+    invariant chart.is_right_so_far(odds, most_sure)
+    invariant if goals == 0 {
+      lower_last < lower_first
+    } else {
+      is_sure(odds, goals - 1, lower_first, lower_last)
+    }
+
     (first, last) = sure_rolls(odds, goals)
     if first <= last {
       for bucket in first / bucket_size..=last / bucket_size {
+        invariant chart.is_right_so_far(odds, most_sure)
+
         start = bucket * bucket_size
         step = if lower_first <= start <= lower_last { lower_last + 1 - start } else { 0 }
         (from, to) = (max(first - start, 0), min(last - start, bucket_size - 1))
@@ -49,6 +98,7 @@ pub fn Chart.of(odds: GoalOdds) -> Chart {
         chart.base[bucket] = u8.wrap(goals - 1)
         (chart.step[bucket], chart.first[bucket]) = (u8(step), u8(from))
         chart.span[bucket] = u8(to - from)
+        prove chart.has_right_bucket(odds, bucket)
       }
     }
 
@@ -65,12 +115,23 @@ pub fn Chart.of(odds: GoalOdds) -> Chart {
 
 // Returns each lane's goals, and the lanes in which they may be wrong.
 pub inline fn Chart.read(self, even: HalfRow, odd: HalfRow) -> (GoalRow, Seasons) {
+  claim every lane in 0..lanes {
+    result.0[lane] == @goals_for(in_lane(even, odd, lane))
+      and has_bit(result.1, lane) == @is_unsure_of(in_lane(even, odd, lane))
+  }
+
   // This holds odd's low byte and even's high one, each where it's needed.
   var crossed: HalfRow = [0; half]
   for k in 0..half { crossed[k] = shifted(odd[k], even[k], 8) }
 
   var highs = [u8(0); lanes], offsets = [u8(0); lanes]
   for k in 0..half {
+    invariant every lane in 0..2 * k {
+      highs[lane] == u8(in_lane(even, odd, lane) >> 8)
+        and offsets[lane] == u8.wrap(in_lane(even, odd, lane))
+    }
+
+    proof crossing_keeps_bytes(even[k], odd[k])
     (highs[2 * k], highs[2 * k + 1]) = (u8.wrap(crossed[k]), u8(odd[k] >> 8))
     (offsets[2 * k], offsets[2 * k + 1]) = (u8.wrap(even[k]), u8(crossed[k] >> 8))
   }
@@ -78,6 +139,14 @@ pub inline fn Chart.read(self, even: HalfRow, odd: HalfRow) -> (GoalRow, Seasons
   var goals: GoalRow = [0; lanes], steps = [u8(0); lanes]
   var past_first = [u8(0); lanes], spans = [u8(0); lanes]
   for k in 0..lanes {
+    invariant every lane in 0..k {
+      goals[lane] == @goals_for(in_lane(even, odd, lane))
+        and (offsets[lane] >= steps[lane] and past_first[lane] > spans[lane])
+          == @is_unsure_of(in_lane(even, odd, lane))
+    }
+
+    proof unfold @goals_for(in_lane(even, odd, k))
+    proof unfold @is_unsure_of(in_lane(even, odd, k))
     bucket = Int(highs[k] & (buckets - 1))
     steps[k] = @step[bucket]
     past_first[k] = offsets[k] -% @first[bucket]

@@ -27,5 +27,8 @@ pub fn GoalOdds.with_mean(mean: F64) -> GoalOdds {
 }
 
 pub fn GoalOdds.goals(self, roll: u32) -> Goals {
+  claim result <= @thresholds.size
+  claim every at, threshold in @thresholds { (at < result) == (roll >= threshold) }
+
   @thresholds.find_where(threshold => roll < threshold) else @thresholds.size
 }

@@ -14,6 +14,12 @@ pub const half = lanes / 2
 
 pub type HalfRow = [u16; half]
 
+pub spec fn in_lane(even: HalfRow, odd: HalfRow, lane: Int) -> u16 {
+  require 0 <= lane < lanes
+
+  if lane % 2 == 0 { even[lane / 2] } else { odd[lane / 2] }
+}
+
 // The low 14 bits of a rough roll are the real roll's top 14 bits, less 0 to `max_error`, modulo
 // 2^14. The bits above them mean nothing.
 pub const rough_bits = 14
