@@ -8,6 +8,7 @@ import ./byte_table { ByteTable }
 import ./counter { Counter }
 import ./lane_dice { LaneDice }
 import ./league { League }
+import ./ranking
 import ./rows { Seasons, lanes }
 import ./scores { SideOdds }
 import ./simulation { Counts, MatchOdds, Plan }
@@ -17,6 +18,7 @@ import ./wide_table
 // Plays and counts the batches from `first` up to `end`.
 fn play_batches(season: League, odds: SideOdds, plan: Plan, first: Int, end: Int) -> Counter {
   require end - first <= counter.max_batches
+  proved require odds.source.size == season.remaining.size
 
   start = standings.tally(season.clubs.size, season.played)
   var bytes = ByteTable.of(start, season.remaining), lines = List<wide_table.Line>(), misfits = 0
@@ -41,8 +43,12 @@ fn play_batches(season: League, odds: SideOdds, plan: Plan, first: Int, end: Int
     }
 
     var dice = LaneDice.for_seasons(plan.seed, batch * lanes)
-    lines.clear()
-    for standing in start { lines.push(wide_table.Line.starting_at(standing)) }
+    wide_table.restart(edit lines, start)
+    prove every club, line in lines { line.has_room(season.remaining.size) } by {
+      standings.totals_are_limited(season.played, club)
+      prove every k in 0..lanes { line.rank(k) == ranking.Rank.of(start[club].totals(), 0) }
+    }
+
     wide_table.play_out(edit lines, season.remaining, odds, edit dice, edit recent, edit wins)
     wide_table.rank(edit lines, edit dice)
     wide_table.count_places(lines, edit counted, in_use)
@@ -62,6 +68,7 @@ fn play_round(
   workers: Int,
 ) -> List<Counter> {
   require first < end, workers > 0
+  proved require odds.size == season.remaining.size
 
   side_odds = SideOdds.of(odds)
   share = (end - first).ceil_div(workers)

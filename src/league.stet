@@ -16,6 +16,7 @@ pub data Result { home: Size, away: Size, home_goals: Goals, away_goals: Goals }
 
 pub data League { clubs: List<Text>, played: List<Result>, remaining: List<Fixture> }
   where played.size + remaining.size <= max_matches
+    and clubs.size <= 2 * max_matches
     and every result in played { are_opponents(result.home, result.away, clubs.size) }
     and every fixture in remaining { are_opponents(fixture.home, fixture.away, clubs.size) }
 
@@ -27,6 +28,12 @@ pub spec fn matches_of(fixtures: [Fixture], club: Int) -> Int {
   claim result >= 0
 
   fixtures.sum(fixture => Int(club == fixture.home) + Int(club == fixture.away))
+}
+
+pub spec fn are_between(fixtures: [Fixture], club_count: Int) -> Bool {
+  every fixture in fixtures {
+    fixture.home != fixture.away and fixture.home < club_count and fixture.away < club_count
+  }
 }
 
 // Whether these are results for those fixtures, one for each and in their order.

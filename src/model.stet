@@ -5,7 +5,7 @@ import ./dice { Dice }
 import ./league { Fixture, Goals, League, Result }
 import ./ranking { Rank }
 import ./simulation { ByOutcome, ClubCounts, Counts, MatchOdds, Plan }
-import ./standings
+import ./standings { Totals }
 
 // A side is one club in one remaining match: side `2 * m` is at home in match `m`, and the next is
 // away. Each rolls the dice in turn.
@@ -33,6 +33,48 @@ pub spec fn drawn(fixtures: [Fixture], odds: [MatchOdds], dice: Dice) -> [Result
     home_goals: goals_of(odds, dice, 2 * at),
     away_goals: goals_of(odds, dice, 2 * at + 1),
   })
+}
+
+// What a club gains from the first `matches` of those results.
+pub spec fn gained(
+  fixtures: [Fixture],
+  odds: [MatchOdds],
+  dice: Dice,
+  club: Int,
+  matches: Int,
+) -> Totals {
+  opaque
+
+  claim if matches <= 0 {
+    result == Totals { played: 0, points: 0, scored: 0, conceded: 0 }
+  }
+
+  standings.totals_from(drawn(fixtures, odds, dice)[..matches.clamp(0, fixtures.size)], club)
+}
+
+pub proof fn gains_one_more(
+  fixtures: [Fixture],
+  odds: [MatchOdds],
+  dice: Dice,
+  club: Int,
+  at: Int,
+) {
+  require 0 <= at < fixtures.size, fixtures[at].home != fixtures[at].away
+
+  spec before = gained(fixtures, odds, dice, club, at)
+  spec home_goals = goals_of(odds, dice, 2 * at)
+  spec away_goals = goals_of(odds, dice, 2 * at + 1)
+  claim gained(fixtures, odds, dice, club, at + 1)
+    == if club == fixtures[at].home {
+      before.plus(Totals.of_match(home_goals, away_goals))
+    } else if club == fixtures[at].away {
+      before.plus(Totals.of_match(away_goals, home_goals))
+    } else {
+      before
+    }
+
+  unfold gained(fixtures, odds, dice, club, at)
+  unfold gained(fixtures, odds, dice, club, at + 1)
 }
 
 // A match's `Outcome`, as its position in a `ByOutcome`.

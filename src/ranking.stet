@@ -10,6 +10,15 @@ pub spec fn Rank.of(totals: Totals, lot: Int) -> Rank {
   Rank { points, difference: scored - totals.conceded, scored, lot }
 }
 
+pub spec fn Rank.plus(self, more: Totals) -> Rank {
+  Rank {
+    points: @points + more.points,
+    difference: @difference + more.scored - more.conceded,
+    scored: @scored + more.scored,
+    lot: @lot,
+  }
+}
+
 // Each club draws its lot in turn.
 pub spec fn with_lots(totals: [Totals], dice: Dice) -> [Rank] {
   opaque
@@ -18,6 +27,16 @@ pub spec fn with_lots(totals: [Totals], dice: Dice) -> [Rank] {
   claim every club, rank in result { rank == Rank.of(totals[club], dice.after(club).face()) }
 
   range_list(0, totals.size).map(club => Rank.of(totals[club], dice.after(club).face()))
+}
+
+// The same, for ranks that have no lots yet.
+pub spec fn after_lots(ranks: [Rank], dice: Dice) -> [Rank] {
+  opaque
+
+  claim result.size == ranks.size
+  claim every club, rank in result { rank == Rank { ..ranks[club], lot: dice.after(club).face() } }
+
+  range_list(0, ranks.size).map(club => Rank { ..ranks[club], lot: dice.after(club).face() })
 }
 
 // If two clubs are level even on lots, the one that was listed first is above the other.
@@ -38,6 +57,34 @@ pub spec fn place_in(ranks: [Rank], club: Int) -> Int {
   claim 0 <= result <= max(ranks.size - 1, 0)
 
   range_list(0, ranks.size).count(rival => is_above(ranks, rival, club))
+}
+
+// How many of the first `rivals` clubs are above this one.
+pub spec fn above_among(ranks: [Rank], club: Int, rivals: Int) -> Int {
+  claim 0 <= result <= max(rivals, 0)
+
+  if rivals <= 0 { return 0 }
+  above_among(ranks, club, rivals - 1) + Int(is_above(ranks, rivals - 1, club))
+}
+
+// Both vector tables compare each `later` club with each `earlier` one in turn. This is how many
+// rivals a club has met when they get to that pair.
+pub spec fn rivals_met(club: Int, later: Int, earlier: Int) -> Int {
+  if club > later { return 0 }
+  if club == later { earlier } else if club < earlier { later + 1 } else { later }
+}
+
+pub proof fn all_rivals_give_the_place(ranks: [Rank], club: Int) {
+  claim above_among(ranks, club, ranks.size) == place_in(ranks, club)
+
+  unfold place_in(ranks, club)
+  counts_rivals(ranks, club, ranks.size)
+}
+
+proof fn counts_rivals(ranks: [Rank], club: Int, rivals: Int) {
+  require rivals >= 0
+  claim above_among(ranks, club, rivals)
+    == range_list(0, rivals).count(rival => is_above(ranks, rival, club))
 }
 
 pub spec fn clubs_at(ranks: [Rank], place: Int) -> Int {

@@ -193,13 +193,33 @@ pub spec fn are_goals(
   }
 }
 
+// Whether `wins` has the seasons that each side won, in the first `matches`.
+pub spec fn are_wins(wins: [Seasons], odds: [MatchOdds], dice: LaneDice, matches: Int) -> Bool {
+  2 * matches <= wins.size
+    and every at in 0..matches { are_wins_of(wins[2 * at], wins[2 * at + 1], odds, dice, at) }
+}
+
+pub spec fn are_wins_of(
+  home: Seasons,
+  away: Seasons,
+  odds: [MatchOdds],
+  dice: LaneDice,
+  fixture: Int,
+) -> Bool {
+  opaque
+  every k in 0..lanes {
+    outcome = model.outcome_of(odds, dice.lane(k), fixture)
+    has_bit(home, k) == (outcome == 0) and has_bit(away, k) == (outcome == 2)
+  }
+}
+
 // Passes `add` each match's number and its home and away goals, in order, and leaves the dice after
 // the last roll. Call it from a `simd fn`.
 pub inline fn draw(
   odds: SideOdds,
   edit dice: LaneDice,
   edit recent: Recent,
-  add: fn(Size, GoalRow, GoalRow),
+  add: fn(Int, GoalRow, GoalRow),
 ) {
   claim every k in 0..lanes {
     dice.lane(k) == (old dice).lane(k).after(2 * odds.source.size)

@@ -66,6 +66,12 @@ pub spec fn Totals.is_ahead_of(self, other: Totals) -> Bool {
   }
 }
 
+// What a club has from one match.
+pub spec fn Totals.of_match(scored: Int, conceded: Int) -> Totals {
+  points = if scored > conceded { 3 } else if scored == conceded { 1 } else { 0 }
+  Totals { played: 1, points, scored, conceded }
+}
+
 // What a club has from these results.
 pub spec fn totals_from(results: [Result], club: Int) -> Totals {
   Totals {
@@ -93,6 +99,17 @@ pub proof fn gains_are_limited(results: [Result], fixtures: [Fixture], club: Int
   if results.size > 0 {
     gains_are_limited(results[..results.size - 1], fixtures[..results.size - 1], club)
   }
+}
+
+// No club has more than the cap from each result.
+pub proof fn totals_are_limited(results: [Result], club: Int) {
+  require every game in results { game.home != game.away }
+
+  spec totals = totals_from(results, club)
+  claim totals.points <= 3 * results.size
+  claim totals.scored <= 99 * results.size and totals.conceded <= 99 * results.size
+
+  if results.size > 0 { totals_are_limited(results[..results.size - 1], club) }
 }
 
 // Returns each club's standing after these results.
