@@ -25,6 +25,10 @@ fn play_batches(season: League, odds: SideOdds, plan: Plan, first: Int, end: Int
   var counted = Counter(season, plan.promoted), recent = scores.Recent()
   var wins = List.filled(counter.padded_sides(season), Seasons(0))
   for batch in first..end {
+    invariant if bytes is some(narrow) {
+      narrow.current == start and narrow.remaining == season.remaining
+    }
+
     // The last batch may have more lanes than seasons.
     in_use = Seasons.max_value() >> max(lanes - (plan.seasons - batch * lanes), 0)
 

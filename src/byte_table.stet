@@ -5,11 +5,17 @@
 import masks
 import cpu/simd512
 import ./counter { Counter }
+import ./dice { Dice }
 import ./lane_dice { LaneDice, Rolls }
 import ./league { Fixture }
-import ./rows { GoalRow, Seasons, lanes }
+import ./model
+import ./ranking { Rank }
+import ./rows { GoalRow, Seasons, are_capped, lanes }
 import ./scores { Recent, SideOdds }
-import ./standings { Standing, points_for_draw, points_for_win }
+import ./simulation { MatchOdds }
+import ./standings { Standing, Totals, points_for_draw, points_for_win }
+
+part proofs/byte_sums, proofs/byte_places
 
 type Row = [i8; lanes]
 
@@ -35,15 +41,44 @@ pub type ByteTable {
   // Each club that's level with an earlier one in some season, on all but lots.
   tied: List<Size> = [],
   lots: List<Rolls> = [],
+
+  pub readonly current: ProofOnly<List<Standing>>,
+  pub readonly remaining: ProofOnly<List<Fixture>>,
+}
+  claim @current.size <= 255 and @sums.size == @current.size and @lines.size == @current.size
+  claim league.are_between(@remaining, @current.size)
+  claim are_starts(@starts, @current, @remaining) and are_fixtures(@fixtures, @remaining)
+
+// One season's table, without its lots.
+pub spec fn ByteTable.ranks(self, k: Int) -> [Rank] {
+  require 0 <= k < lanes
+  claim result.size == @current.size
+
+  ranks_in(@lines, k)
+}
+
+pub spec fn ByteTable.place(self, club: Int, k: Int) -> Int {
+  require 0 <= club < @current.size, 0 <= k < lanes
+
+  @lines[club].place[k]
+}
+
+pub spec fn ByteTable.is_like(self, other: ByteTable) -> Bool {
+  @current == other.current and @remaining == other.remaining
 }
 
 // Returns none if the places, the goals so far or the points that can be won don't fit in a byte.
 pub fn ByteTable.of(current: [Standing], remaining: [Fixture]) -> ByteTable? {
+  proved require league.are_between(remaining, current.size)
+  claim if result is some(made) { made.current == current and made.remaining == remaining }
+
   if current.size > 255 { return none }
 
   var starts = List<Start>()
   left = league.matches_left(current.size, remaining)
   for club, standing in current {
+    invariant are_starts(starts, current[..club], remaining)
+
     if zero + standing.points + points_for_win * left[club] > full { return none }
     starts.push(Start {
       points: i8(zero + standing.points + points_for_draw * left[club]),
@@ -63,6 +98,8 @@ pub fn ByteTable.of(current: [Standing], remaining: [Fixture]) -> ByteTable? {
       scored: blank,
       place: [0; lanes],
     }),
+    current: proof_only(current),
+    remaining: proof_only(remaining),
   }
 }
 
@@ -72,6 +109,10 @@ inline fn minus(a: i8, b: i8) -> i8 { i8((i16(a) - i16(b)).clamp(-128, 127)) }
 
 // `ByteTable.of` saw to it that the points can't overflow.
 inline fn Sums.add(edit self, scored: GoalRow, conceded: GoalRow) {
+  claim if are_capped(scored) and are_capped(conceded) {
+    every k in 0..lanes { @has_added(old self, scored[k], conceded[k], k) }
+  }
+
   var points = copy @points
   for k in 0..lanes {
     points[k] = if scored[k] > conceded[k] {
@@ -89,6 +130,9 @@ inline fn Sums.add(edit self, scored: GoalRow, conceded: GoalRow) {
 }
 
 inline fn ByteTable.restart(edit self) {
+  claim @is_like(old self)
+  claim every club, sum in @sums { sum.is_at(@starts[club]) }
+
   for club, start in @starts {
     @sums[club] = Sums {
       points: [start.points; lanes],
@@ -100,10 +144,31 @@ inline fn ByteTable.restart(edit self) {
 
 // Makes the lines from the sums. Returns false if a count may not have fitted.
 inline fn ByteTable.make_lines(edit self) -> Bool {
+  claim @is_like(old self) and @sums == old @sums
+  claim if result {
+    every club, sum in @sums {
+      every k in 0..lanes { @lines[club].is_exact(sum, k) }
+    }
+  }
+
   var highest: Row = [zero; lanes]
   for club, sum in @sums {
+    invariant @lines.size == @sums.size
+    invariant every done in 0..club {
+      every k in 0..lanes { highest[k] == full or @lines[done].is_exact(@sums[done], k) }
+    }
+
+    spec before = highest
     var difference: Row = [0; lanes]
     for k in 0..lanes {
+      invariant every j in 0..lanes { highest[j] >= before[j] }
+      invariant every j in 0..k {
+        highest[j] == full
+          or (sum.scored[j] < full
+            and sum.conceded[j] < full
+            and difference[j] == sum.scored[j] - sum.conceded[j])
+      }
+
       difference[k] = minus(sum.scored[k], sum.conceded[k])
       furthest = max(difference[k], ~difference[k])
       highest[k] = max(max(highest[k], furthest), max(sum.scored[k], sum.conceded[k]))
@@ -124,25 +189,66 @@ pub simd fn ByteTable.play_out(
   edit recent: Recent,
   edit wins: [Seasons],
 ) -> Bool {
+  proved require odds.source.size == @remaining.size, 2 * @remaining.size <= wins.size
+  claim @is_like(old self)
+  claim scores.are_wins(wins, odds.source, old dice, @remaining.size)
+  claim every k in 0..lanes {
+    dice.lane(k) == (old dice).lane(k).after(2 * @remaining.size)
+  }
+
+  // The table either has every count exactly, or is given up.
+  claim if result {
+    every k in 0..lanes {
+      @ranks(k) == model.before_lots(@current, @remaining, odds.source, (old dice).lane(k))
+    }
+  }
+
   simd512.enable()
 
   @restart()
+  spec (current, remaining, start) = (@current, @remaining, dice)
+  proof start_right(@sums, @starts, current, remaining, odds.source, start)
   fixtures = @fixtures[..odds.match_count()]
   edit sums = @sums[..]
   edit won = wins[..2 * fixtures.size]
   scores.draw(odds, edit dice, edit recent, (at, home_goals, away_goals) => {
+    invariant are_sums(sums, current, remaining, odds.source, start, max(at, 0))
+    invariant scores.are_wins(won, odds.source, start, at) and won.size == 2 * remaining.size
+
+    prove scores.are_goals(home_goals, away_goals, odds.source, start, at)
+    prove are_capped(home_goals) and are_capped(away_goals)
+    spec before = sums
     (home, away) = fixtures[at]
     sums[home].add(home_goals, away_goals)
     sums[away].add(away_goals, home_goals)
+    proof one_more_match(
+      before, sums, current, remaining, odds.source, start, at, home_goals, away_goals,
+    )
     won[2 * at] = masks.bitmask_x64(k => home_goals[k] > away_goals[k])
     won[2 * at + 1] = masks.bitmask_x64(k => away_goals[k] > home_goals[k])
+    prove scores.are_wins_of(won[2 * at], won[2 * at + 1], odds.source, start, at)
   })
 
-  @make_lines()
+  prove are_sums(@sums, current, remaining, odds.source, start, remaining.size)
+  fits = @make_lines()
+  prove every k in 0..lanes {
+    if fits {
+      ranks_in(@lines, k) == model.before_lots(current, remaining, odds.source, start.lane(k))
+    }
+  } by {
+    lines_are_ranks(@lines, @sums, current, remaining, odds.source, start, k)
+  }
+
+  fits
 }
 
 // Returns a row that's positive where `line` is ahead of `other`, and 0 where they're level.
 inline fn lead(points: Row, difference: Row, scored: Row, other: Line) -> Row {
+  claim every k in 0..lanes {
+    own = rank_from(points[k], difference[k], scored[k])
+    (result[k] > 0) == leads(own, other.rank(k)) and (result[k] == 0) == (own == other.rank(k))
+  }
+
   var by: Row = [0; lanes]
   for k in 0..lanes { by[k] = minus(points[k], other.points[k]) }
   for k in 0..lanes {
@@ -159,54 +265,135 @@ inline fn lead(points: Row, difference: Row, scored: Row, other: Line) -> Row {
 // Compares every pair of clubs, as `wide_table.rank` does, but leaves level clubs in their listed
 // order. Few batches have any, so lots are only drawn for those.
 pub simd fn ByteTable.rank(edit self, edit dice: LaneDice) {
+  claim @is_like(old self)
+  claim every club in 0..@current.size {
+    every k in 0..lanes {
+      @place(club, k)
+        == ranking.place_in(ranking.after_lots((old self).ranks(k), (old dice).lane(k)), club)
+    }
+  }
+
   simd512.enable()
 
+  spec start = @lines
   @tied.clear()
   for later in 0..@lines.size {
+    invariant @lines.size == start.size and lists_ties(@tied, start, later)
+    invariant every club in 0..later { @lines[club].is_placed(start, club, later) }
+    invariant every club in later..start.size { @lines[club] == start[club] }
+
     (points, difference, scored) =
       (@lines[later].points, @lines[later].difference, @lines[later].scored)
 
     // It starts below all earlier clubs, and swaps with each one that it leads.
     var place = [u8(later); lanes], closest = [u8.max_value(); lanes]
-    for edit earlier in @lines[..later] {
+    for at, edit earlier in @lines[..later] {
+      invariant @lines.size == start.size
+      invariant every club in 0..later {
+        @lines[club].is_placed(start, club, ranking.rivals_met(club, later, at))
+      }
+
+      invariant every club in later..start.size { @lines[club] == start[club] }
+      invariant has_risen(place, closest, start, later, at)
+
+      spec (line_was, place_was, closest_was) = (earlier, place, closest)
       by = lead(points, difference, scored, earlier)
       for k in 0..lanes {
+        invariant earlier == Line { ..line_was, place: earlier.place }
+        invariant every j in 0..lanes {
+          is_swapped = j < k and by[j] > 0
+          earlier.place[j] == line_was.place[j] +% (if is_swapped { 1 } else { 0 })
+            and place[j] == place_was[j] -% (if is_swapped { 1 } else { 0 })
+            and (closest[j] == 0) == (closest_was[j] == 0 or (j < k and by[j] == 0))
+        }
+
         earlier.place[k] = if by[k] > 0 { earlier.place[k] +% 1 } else { earlier.place[k] }
         place[k] = if by[k] > 0 { place[k] -% 1 } else { place[k] }
         closest[k] = min(closest[k], u8.wrap(by[k]))
       }
+
+      proof one_more_pair(
+        line_was, earlier, place_was, place, closest_was, closest, start, at, later,
+      )
     }
 
     @lines[later].place = place
+    proof has_met_all_earlier(@lines[later], closest, start, later)
+    spec listed = @tied
     if masks.bitmask_x64(k => closest[k] == 0) != 0 { @tied.push(later) }
+    proof lists_one_more(listed, @tied, start, later)
   }
 
-  if not @tied.is_empty() { @draw_lots(edit dice) }
+  prove are_settled(@lines, start, dice, 0, 0) by {
+    prove every club, line in @lines { line.is_settled(start, dice, club, 0) } by {
+      none_are_settled(line, start, dice, club)
+    }
+  }
+
+  if not @tied.is_empty() { @draw_lots(edit dice, proof_only(start)) }
+  proof all_are_settled(@lines, start, old dice, after_ties(@tied, @tied.size))
 }
 
 // Swaps two clubs where they're level, and the later one has the higher lot.
 inline fn break_tie(edit earlier: Line, earlier_lot: Rolls, edit later: Line, later_lot: Rolls) {
+  claim are_swapped(old earlier, earlier, earlier_lot, old later, later, later_lot)
+
   by = lead(later.points, later.difference, later.scored, earlier)
   level = masks.bitmask_x64(k => by[k] == 0)
   if level == 0 { return }
 
   swapped = level & masks.bitmask_x64(k => later_lot[k] > earlier_lot[k])
+  prove every k in 0..lanes {
+    ((swapped >> k) & 1 != 0) == (by[k] == 0 and later_lot[k] > earlier_lot[k])
+  }
+
   for k in 0..lanes {
     earlier.place[k] = earlier.place[k] +% if (swapped >> k) & 1 != 0 { 1 } else { 0 }
     later.place[k] = later.place[k] -% if (swapped >> k) & 1 != 0 { 1 } else { 0 }
   }
 }
 
-simd fn ByteTable.draw_lots(edit self, edit dice: LaneDice) {
+simd fn ByteTable.draw_lots(edit self, edit dice: LaneDice, start: ProofOnly<List<Line>>) {
+  proved require lists_ties(@tied, start, start.size), are_settled(@lines, start, dice, 0, 0)
+  claim @is_like(old self) and @tied == old @tied
+  claim are_settled(@lines, start, old dice, after_ties(@tied, @tied.size), 0)
+
   simd512.enable()
 
   @lots.clear()
-  for later in @tied {
-    while @lots.size <= later { @lots.push(dice.roll()) }
+  for at, later in @tied {
+    invariant are_lots(@lots, old dice, dice)
+    invariant are_settled(@lines, start, old dice, after_ties(@tied, at), 0)
+
+    prove after_ties(@tied, at) <= later < start.size
+      and have_no_ties(start, after_ties(@tied, at), later)
+    proof skips_the_untied(@lines, start, old dice, after_ties(@tied, at), later)
+    while @lots.size <= later {
+      invariant are_lots(@lots, old dice, dice)
+
+      @lots.push(dice.roll())
+    }
 
     for earlier in 0..later {
+      invariant are_settled(@lines, start, old dice, later, earlier)
+
+      spec before = @lines
       break_tie(edit @lines[..later][earlier], @lots[earlier], edit @lines[later], @lots[later])
+      proof one_more_tie(
+        before[earlier],
+        @lines[earlier],
+        @lots[earlier],
+        before[later],
+        @lines[later],
+        @lots[later],
+        start,
+        old dice,
+        earlier,
+        later,
+      )
     }
+
+    proof meets_itself(@lines[later], start, old dice, later)
   }
 }
 

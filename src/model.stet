@@ -5,7 +5,7 @@ import ./dice { Dice }
 import ./league { Fixture, Goals, League, Result }
 import ./ranking { Rank }
 import ./simulation { ByOutcome, ClubCounts, Counts, MatchOdds, Plan }
-import ./standings { Totals }
+import ./standings { Standing, Totals }
 
 // A side is one club in one remaining match: side `2 * m` is at home in match `m`, and the next is
 // away. Each rolls the dice in turn.
@@ -52,6 +52,24 @@ pub spec fn gained(
   standings.totals_from(drawn(fixtures, odds, dice)[..matches.clamp(0, fixtures.size)], club)
 }
 
+pub proof fn gains_are_limited(
+  fixtures: [Fixture],
+  odds: [MatchOdds],
+  dice: Dice,
+  club: Int,
+  matches: Int,
+) {
+  require 0 <= matches <= fixtures.size
+
+  spec gains = gained(fixtures, odds, dice, club, matches)
+  claim 0 <= gains.points <= 3 * gains.played and gains.scored >= 0 and gains.conceded >= 0
+  claim gains.played + league.matches_of(fixtures[matches..], club)
+    == league.matches_of(fixtures, club)
+
+  unfold gained(fixtures, odds, dice, club, matches)
+  standings.gains_are_limited(drawn(fixtures, odds, dice)[..matches], fixtures[..matches], club)
+}
+
 pub proof fn gains_one_more(
   fixtures: [Fixture],
   odds: [MatchOdds],
@@ -75,6 +93,27 @@ pub proof fn gains_one_more(
 
   unfold gained(fixtures, odds, dice, club, at)
   unfold gained(fixtures, odds, dice, club, at + 1)
+}
+
+// The table that those results give, starting from the `current` one.
+pub spec fn before_lots(
+  current: [Standing],
+  fixtures: [Fixture],
+  odds: [MatchOdds],
+  dice: Dice,
+) -> [Rank] {
+  opaque
+
+  claim result.size == current.size
+  claim every club, rank in result {
+    rank
+      == Rank.of(current[club].totals(), 0).plus(gained(fixtures, odds, dice, club, fixtures.size))
+  }
+
+  range_list(0, current.size).map(
+    club => Rank.of(current[club].totals(), 0)
+      .plus(gained(fixtures, odds, dice, club, fixtures.size))
+  )
 }
 
 // A match's `Outcome`, as its position in a `ByOutcome`.
