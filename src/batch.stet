@@ -8,10 +8,12 @@ import ./byte_table { ByteTable }
 import ./counter { Counter }
 import ./lane_dice { LaneDice }
 import ./league { League }
+import ./model { Run }
 import ./ranking
 import ./rows { Seasons, lanes }
 import ./scores { SideOdds }
 import ./simulation { Counts, MatchOdds, Plan }
+import ./span { Span }
 import ./standings
 import ./wide_table
 
@@ -22,7 +24,18 @@ fn play_batches(season: League, odds: SideOdds, plan: Plan, first: Int, end: Int
 
   start = standings.tally(season.clubs.size, season.played)
   var bytes = ByteTable.of(start, season.remaining), lines = List<wide_table.Line>(), misfits = 0
-  var counted = Counter(season, plan.promoted), recent = scores.Recent()
+  var counted = Counter(
+    season,
+    plan.promoted,
+    proof_only(
+      Span {
+        run: Run { season, odds: odds.source, plan },
+        first: first * lanes,
+        end: first * lanes,
+      }
+    ),
+  )
+  var recent = scores.Recent()
   var wins = List.filled(counter.padded_sides(season), Seasons(0))
   for batch in first..end {
     invariant if bytes is some(narrow) {

@@ -398,7 +398,22 @@ simd fn ByteTable.draw_lots(edit self, edit dice: LaneDice, start: ProofOnly<Lis
 }
 
 pub simd fn ByteTable.count_places(self, edit counted: Counter, in_use: Seasons) {
+  spec span = old counted.span
+  proved require counted.is_right(0),
+    counted.can_take(in_use),
+    @current.size == span.run.season.clubs.size
+  proved require every club in 0..@current.size {
+    every k in 0..lanes { @place(club, k) == span.run.place(span.end + k, club) }
+  }
+
+  claim counted.is_right(@current.size) and counted.span == span
+
   simd512.enable()
 
-  for club, line in @lines { counted.add_byte_places(club, line.place, in_use) }
+  for club, line in @lines {
+    invariant counted.is_right(club) and counted.span == span
+
+    prove every k in 0..lanes { line.place[k] == @place(club, k) }
+    counted.add_byte_places(club, line.place, in_use)
+  }
 }

@@ -239,5 +239,19 @@ pub simd fn rank(edit lines: [Line], edit dice: LaneDice) {
 }
 
 pub simd fn count_places(lines: [Line], edit counted: Counter, in_use: Seasons) {
-  for club, line in lines { counted.add_places(club, line.place, in_use) }
+  spec span = old counted.span
+  proved require counted.is_right(0),
+    counted.can_take(in_use),
+    lines.size == span.run.season.clubs.size
+  proved require every club, line in lines {
+    every k in 0..lanes { line.place[k] == span.run.place(span.end + k, club) }
+  }
+
+  claim counted.is_right(lines.size) and counted.span == span
+
+  for club, line in lines {
+    invariant counted.is_right(club) and counted.span == span
+
+    counted.add_places(club, line.place, in_use)
+  }
 }
