@@ -6,48 +6,53 @@
 import parallel
 import ./byte_table { ByteTable }
 import ./counter { Counter }
+import ./dice { Dice }
 import ./lane_dice { LaneDice }
 import ./league { League }
-import ./model { Run }
+import ./model { Event, Run }
 import ./ranking
 import ./rows { Seasons, lanes }
 import ./scores { SideOdds }
 import ./simulation { Counts, MatchOdds, Plan }
 import ./span { Span }
-import ./standings
+import ./standings { Standing }
 import ./wide_table
+
+part proofs/batch
 
 // Plays and counts the batches from `first` up to `end`.
 fn play_batches(season: League, odds: SideOdds, plan: Plan, first: Int, end: Int) -> Counter {
   require end - first <= counter.max_batches
-  proved require odds.source.size == season.remaining.size
+  spec run = Run { season, odds: odds.source, plan }
+  proved require is_playable(run), 0 <= first < end <= plan.seasons.ceil_div(lanes)
+  claim has_counted(result, run, first, end)
 
   start = standings.tally(season.clubs.size, season.played)
   var bytes = ByteTable.of(start, season.remaining), lines = List<wide_table.Line>(), misfits = 0
-  var counted = Counter(
-    season,
-    plan.promoted,
-    proof_only(
-      Span {
-        run: Run { season, odds: odds.source, plan },
-        first: first * lanes,
-        end: first * lanes,
-      }
-    ),
-  )
-  var recent = scores.Recent()
-  var wins = List.filled(counter.padded_sides(season), Seasons(0))
+  var counted = Counter(season, plan.promoted, proof_only(span_of(run, first, first)))
+  var wins = List.filled(counter.padded_sides(season), Seasons(0)), recent = scores.Recent()
   for batch in first..end {
+    invariant has_counted(counted, run, first, batch) and wins.size == counter.padded_sides(season)
     invariant if bytes is some(narrow) {
       narrow.current == start and narrow.remaining == season.remaining
     }
 
     // The last batch may have more lanes than seasons.
     in_use = Seasons.max_value() >> max(lanes - (plan.seasons - batch * lanes), 0)
+    proof are_in_use(in_use, counted.span)
 
     if edit bytes is some(narrow) {
       var dice = LaneDice.for_seasons(plan.seed, batch * lanes)
+      spec rolled = dice
+      prove are_dice_of(rolled, counted.span)
       if narrow.play_out(odds, edit dice, edit recent, edit wins) {
+        proof wins_are_right(wins, rolled, counted.span)
+        prove every k in 0..lanes {
+          ranking.after_lots(narrow.ranks(k), dice.lane(k)) == run.ranks(batch * lanes + k)
+        } by {
+          ranks_are_right(start, run, rolled.lane(k))
+        }
+
         narrow.rank(edit dice)
         narrow.count_places(edit counted, in_use)
         counted.end_batch(wins, in_use)
@@ -60,6 +65,8 @@ fn play_batches(season: League, odds: SideOdds, plan: Plan, first: Int, end: Int
     }
 
     var dice = LaneDice.for_seasons(plan.seed, batch * lanes)
+    spec rolled = dice
+    prove are_dice_of(rolled, counted.span)
     wide_table.restart(edit lines, start)
     prove every club, line in lines { line.has_room(season.remaining.size) } by {
       standings.totals_are_limited(season.played, club)
@@ -67,6 +74,15 @@ fn play_batches(season: League, odds: SideOdds, plan: Plan, first: Int, end: Int
     }
 
     wide_table.play_out(edit lines, season.remaining, odds, edit dice, edit recent, edit wins)
+    proof wins_are_right(wins, rolled, counted.span)
+    prove every k in 0..lanes {
+      wide_table.drawn_in(lines, dice, k) == run.ranks(batch * lanes + k)
+    } by {
+      prove wide_table.ranks_in(lines, k)
+        == model.before_lots(start, season.remaining, run.odds, rolled.lane(k))
+      ranks_are_right(start, run, rolled.lane(k))
+    }
+
     wide_table.rank(edit lines, edit dice)
     wide_table.count_places(lines, edit counted, in_use)
     counted.end_batch(wins, in_use)
@@ -85,14 +101,21 @@ fn play_round(
   workers: Int,
 ) -> List<Counter> {
   require first < end, workers > 0
-  proved require odds.size == season.remaining.size
+  spec run = Run { season, odds, plan }
+  proved require is_playable(run), 0 <= first, end <= plan.seasons.ceil_div(lanes)
+  proved require end - first <= workers * counter.max_batches
+  claim have_counted(result, run, first, end)
 
   side_odds = SideOdds.of(odds)
   share = (end - first).ceil_div(workers)
-  parallel.filled_by((end - first).ceil_div(share), worker => {
+  parts = parallel.filled_by((end - first).ceil_div(share), worker => {
     own_first = first + worker * share
+    prove first <= own_first < end
     play_batches(season, side_odds, plan, own_first, min(own_first + share, end))
   })
+
+  proof shares_join(parts, run, first, end, share)
+  parts
 }
 
 // The seasons are played in rounds, in which each of `workers` takes up to `max_share` batches.
@@ -107,14 +130,30 @@ pub fn simulate(
   require odds.size == season.remaining.size, plan.promoted <= season.clubs.size
   require workers > 0, 0 < max_share <= counter.max_batches
 
+  spec run = Run { season, odds, plan }
+  claim run.has_counts(result, plan.seasons)
+
   // The counts are made late, so that they can reuse the memory that the first round has freed.
   var counts: Counts? = none, played = 0
   batches = plan.seasons.ceil_div(lanes)
   while played < batches {
+    invariant 0 <= played <= batches
+    invariant if counts is some(sum) {
+      run.has_counts(sum, seasons_in(run, played))
+    } else {
+      played == 0
+    }
+
     end = min(played + workers * max_share, batches)
     parts = play_round(season, odds, plan, played, end, workers)
     var sum = counts.take() else Counts.zero(season)
-    for part in take parts { part.finish(edit sum) }
+    spec all = parts
+    for at, part in take parts {
+      invariant run.has_counts(sum, start_of(all, at, seasons_in(run, played)))
+
+      part.finish(edit sum)
+    }
+
     (counts, played) = (sum, end)
   }
 

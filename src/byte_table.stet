@@ -191,7 +191,8 @@ pub simd fn ByteTable.play_out(
 ) -> Bool {
   proved require odds.source.size == @remaining.size, 2 * @remaining.size <= wins.size
   claim @is_like(old self)
-  claim scores.are_wins(wins, odds.source, old dice, @remaining.size)
+  claim wins.size == (old wins).size
+    and scores.are_wins(wins, odds.source, old dice, @remaining.size)
   claim every k in 0..lanes {
     dice.lane(k) == (old dice).lane(k).after(2 * @remaining.size)
   }

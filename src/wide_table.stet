@@ -120,7 +120,7 @@ pub simd fn play_out(
   proved require 2 * fixtures.size <= wins.size,
     every line in lines { line.has_room(fixtures.size) }
   claim have_gained(lines, old lines, fixtures, odds.source, old dice, fixtures.size)
-  claim scores.are_wins(wins, odds.source, old dice, fixtures.size)
+  claim wins.size == (old wins).size and scores.are_wins(wins, odds.source, old dice, fixtures.size)
   claim every k in 0..lanes { dice.lane(k) == (old dice).lane(k).after(2 * fixtures.size) }
 
   simd512.enable()
@@ -189,6 +189,7 @@ pub spec fn drawn_in(lines: [Line], dice: LaneDice, k: Int) -> [Rank] {
 // club's place is the number of clubs above it.
 pub simd fn rank(edit lines: [Line], edit dice: LaneDice) {
   proved require lines.size <= i32.max_value(), every line in lines { line.place == [0; lanes] }
+  claim lines.size == (old lines).size
   claim every club, line in lines {
     every k in 0..lanes {
       line.place[k] == ranking.place_in(drawn_in(old lines, old dice, k), club)
