@@ -10,6 +10,7 @@ import ./dice { Dice }
 import ./lane_dice { LaneDice }
 import ./league { League }
 import ./model { Event, Run }
+import ./plain
 import ./ranking
 import ./rows { Seasons, lanes }
 import ./scores { SideOdds }
@@ -91,7 +92,8 @@ fn play_batches(season: League, odds: SideOdds, plan: Plan, first: Int, end: Int
   counted
 }
 
-// Shares the batches from `first` up to `end` evenly among `workers`.
+// Shares the batches from `first` up to `end` evenly among `workers`. Returns none if the odds
+// have no charts.
 fn play_round(
   season: League,
   odds: [MatchOdds],
@@ -99,14 +101,14 @@ fn play_round(
   first: Int,
   end: Int,
   workers: Int,
-) -> List<Counter> {
+) -> List<Counter>? {
   require first < end, workers > 0
   spec run = Run { season, odds, plan }
   proved require is_playable(run), 0 <= first, end <= plan.seasons.ceil_div(lanes)
   proved require end - first <= workers * counter.max_batches
-  claim have_counted(result, run, first, end)
+  claim if result is some(counted) { have_counted(counted, run, first, end) }
 
-  side_odds = SideOdds.of(odds)
+  side_odds = try SideOdds.of(odds)
   share = (end - first).ceil_div(workers)
   parts = parallel.filled_by((end - first).ceil_div(share), worker => {
     own_first = first + worker * share
@@ -128,10 +130,13 @@ pub fn simulate(
   max_share: Int = counter.max_batches,
 ) -> Counts {
   require odds.size == season.remaining.size, plan.promoted <= season.clubs.size
-  require workers > 0, 0 < max_share <= counter.max_batches
+  proved require workers > 0, 0 < max_share <= counter.max_batches
 
   spec run = Run { season, odds, plan }
   claim run.has_counts(result, plan.seasons)
+
+  // Wherever the plain version returns, so does this, and with the same counts.
+  claim same as plain.simulate
 
   // The counts are made late, so that they can reuse the memory that the first round has freed.
   var counts: Counts? = none, played = 0
@@ -144,8 +149,10 @@ pub fn simulate(
       played == 0
     }
 
-    end = min(played + workers * max_share, batches)
+    end = played + min(workers.saturating_mul(max_share), batches - played)
     parts = play_round(season, odds, plan, played, end, workers)
+      else return plain.simulate(season, odds, plan)
+
     var sum = counts.take() else Counts.zero(season)
     spec all = parts
     for at, part in take parts {
@@ -157,5 +164,7 @@ pub fn simulate(
     (counts, played) = (sum, end)
   }
 
-  counts else Counts.zero(season)
+  all_counts = counts else Counts.zero(season)
+  proof model.counts_are_unique(run, all_counts, plain.simulate(season, odds, plan))
+  all_counts
 }

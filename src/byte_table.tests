@@ -1,4 +1,5 @@
 import random
+import ./helpers { side_odds }
 import ./poisson { GoalOdds }
 import ./simulation { MatchOdds }
 import ./wide_table
@@ -42,7 +43,7 @@ test "the places are the wide table's, even for clubs that are level on lots" (s
 
   fixtures = [Fixture { home: 0, away: 1 }, Fixture { home: 2, away: 3 }]
   low_scoring = GoalOdds.with_mean(0.3)
-  odds = SideOdds.of(List.filled(2, MatchOdds { home: low_scoring, away: low_scoring }))
+  odds = side_odds(List.filled(2, MatchOdds { home: low_scoring, away: low_scoring }))
 
   // The second dice only ever roll 0.
   stuck = LaneDice { a: [0; lanes], b: [0; lanes], c: [0; lanes], d: [0; lanes] }

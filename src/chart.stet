@@ -65,8 +65,11 @@ fn sure_rolls(odds: GoalOdds, goals: Int) -> (Int, Int) {
 }
 
 // Gives each bucket the pair of scores that's sure for the most of its offsets.
-pub fn Chart.of(odds: GoalOdds) -> Chart {
-  claim result.is_for(odds)
+//
+// Returns none if a bucket has no sure offset. That would take 85 thresholds, spread evenly over
+// it, which no Poisson distribution has.
+pub fn Chart.of(odds: GoalOdds) -> Chart? {
+  claim if result is some(made) { made.is_for(odds) }
 
   var chart = Chart {
     base: [0; buckets],
@@ -105,12 +108,7 @@ pub fn Chart.of(odds: GoalOdds) -> Chart {
     (lower_first, lower_last) = (first, last)
   }
 
-  // A threshold makes at most three offsets unsure, so it would take 85 of them, spread evenly.
-  if most_sure.has(0) {
-    panic("no Poisson distribution fills a bucket with thresholds")
-  }
-
-  chart
+  if most_sure.has(0) { none } else { chart }
 }
 
 // Returns each lane's goals, and the lanes in which they may be wrong.

@@ -1,6 +1,6 @@
 // Reads every rough roll, and returns how many the chart was unsure of.
 fn check_every_roll(odds: GoalOdds) -> Int {
-  chart = Chart.of(odds)
+  chart = Chart.of(odds) else panic("Poisson odds have a chart")
   var unsure_rolls = 0
   for first in 0..1 << rough_bits by lanes {
     // The bits above a rough roll's own mustn't matter.
@@ -36,4 +36,11 @@ test "a chart is right for the least and the greatest means" {
 
 test "a chart is seldom unsure of an ordinary score" {
   expect check_every_roll(GoalOdds.with_mean(each(0.5, 1.0, 1.5, 2.0, 3.0))) < 16_384 / 100
+}
+
+test "Poisson odds have a chart, whatever their mean" {
+  // From 0.0001 to over 1,000, in steps of half a percent. Above 746, no roll is below the cap.
+  for step in 0..3300 {
+    expect Chart.of(GoalOdds.with_mean(1e-4 * 1.005.powi(step))) is not none
+  }
 }

@@ -1,6 +1,8 @@
 // Ways to make leagues for tests.
 import random
 import ./league { Fixture, Goals, League, Result }
+import ./scores { SideOdds }
+import ./simulation { MatchOdds }
 
 pub fn result(home: Size, away: Size, home_goals: Goals, away_goals: Goals) -> Result {
   Result { home, away, home_goals, away_goals }
@@ -12,6 +14,10 @@ pub fn league_of(club_count: Size, played: [Result], remaining: [(Size, Size)] =
     played,
     remaining: remaining.map(((home, away)) => Fixture { home, away }),
   }
+}
+
+pub fn side_odds(odds: [MatchOdds]) -> SideOdds {
+  SideOdds.of(odds) else panic("Poisson odds have charts")
 }
 
 // Returns a league of 2 to 7 clubs with an uneven schedule. Most have few goals, so that ties are

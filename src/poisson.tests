@@ -1,3 +1,9 @@
+import ./batch
+import ./chart { Chart }
+import ./helpers { league_of }
+import ./plain
+import ./simulation { MatchOdds, Plan }
+
 test "the thresholds are the Poisson distribution's, out of 2^32" {
   odds = GoalOdds.with_mean(1.5)
   expect odds.thresholds[..4] == [958336741, 2395841851, 3473970685, 4013035101]
@@ -22,4 +28,18 @@ test "a score stops at the cap" (roll: u32) {
   expect GoalOdds.with_mean(0.0).goals(roll) == 0
   expect GoalOdds.with_mean(500.0).goals(roll) == 99
   expect GoalOdds.with_mean(1e9).goals(roll) == 99
+}
+
+// This is here since only this module can make odds that aren't Poisson's.
+test "odds that have no chart still get the plain version's counts" {
+  crowded = GoalOdds {
+    thresholds: List.filled_by(99, goals => u32(((2 * goals + goals * 2 / 3 + 1) << 18) + 1)),
+  }
+
+  expect Chart.of(crowded) is none
+
+  season = league_of(2, [], [(0, 1)])
+  odds = [MatchOdds { home: crowded, away: GoalOdds.with_mean(90.0) }]
+  plan = Plan { seasons: 100, seed: 1, promoted: 1 }
+  expect batch.simulate(season, odds, plan, workers: 2) == plain.simulate(season, odds, plan)
 }

@@ -62,14 +62,23 @@ fn side_of(odds: [MatchOdds], side: Int) -> read GoalOdds {
   if side % 2 == 0 { odds[side / 2].home } else { odds[side / 2].away }
 }
 
-pub fn SideOdds.of(odds: [MatchOdds]) -> SideOdds {
-  claim result.source == odds
+// Returns none if a side's odds have no chart.
+pub fn SideOdds.of(odds: [MatchOdds]) -> SideOdds? {
+  claim if result is some(made) { made.source == odds }
 
   sides = 2 * odds.size
+  var charts = List<Chart>()
+  charts.reserve(sides)
+  for side in 0..sides {
+    invariant charts.size == side and every at, made in charts { made.is_for(odds_of(odds, at)) }
+
+    charts.push(try Chart.of(side_of(odds, side)))
+  }
+
   most_goals = List.filled_by(sides, side => u8(side_of(odds, side).thresholds.size))
   levels = max(Int(most_goals.max() else 0).ceil_div(rungs), 1)
   SideOdds {
-    charts: List.filled_by(sides, side => Chart.of(side_of(odds, side))),
+    charts,
     ladders: List.filled_by(levels * sides, at => ladder_of(side_of(odds, at % sides), at / sides)),
     most_goals,
     source: proof_only(odds),

@@ -1,8 +1,9 @@
 import ./dice { Dice }
+import ./helpers { side_odds }
 
 fn goals_drawn(odds: [MatchOdds], edit dice: LaneDice) -> List<GoalRow> {
   var goals = List<GoalRow>(), recent = Recent()
-  draw(SideOdds.of(odds), edit dice, edit recent, (fixture, home_goals, away_goals) => {
+  draw(side_odds(odds), edit dice, edit recent, (fixture, home_goals, away_goals) => {
     expect 2 * fixture == goals.size
     goals.extend([home_goals, away_goals])
   })

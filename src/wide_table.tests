@@ -1,4 +1,4 @@
-import ./helpers { random_league }
+import ./helpers { random_league, side_odds }
 import ./poisson { GoalOdds }
 import ./simulation { MatchOdds }
 
@@ -16,7 +16,7 @@ test "in every lane, each club gets its own place and keeps what it has earned" 
   current = standings.tally(season.clubs.size, season.played)
   var lines = current.map(Line.starting_at), dice = LaneDice.for_seasons(seed, 0)
   var wins = List.filled(2 * season.remaining.size, Seasons(0)), recent = Recent()
-  odds = SideOdds.of(simulation.match_odds(season))
+  odds = side_odds(simulation.match_odds(season))
   play_out(edit lines, season.remaining, odds, edit dice, edit recent, edit wins)
   rank(edit lines, edit dice)
 
@@ -36,7 +36,7 @@ test "the most goals that a league can have still settle a tie" {
   var lines = start.map(Line.starting_at), dice = LaneDice.for_seasons(1, 0)
   var wins = List.filled(2, Seasons(0)), recent = Recent()
   fixtures = [Fixture { home: 0, away: 1 }]
-  play_out(edit lines, fixtures, SideOdds.of([rout]), edit dice, edit recent, edit wins)
+  play_out(edit lines, fixtures, side_odds([rout]), edit dice, edit recent, edit wins)
   rank(edit lines, edit dice)
 
   expect lines.map(line => line.difference[0]) == [2_147_483_646, -2_147_483_646, 0]
