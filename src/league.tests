@@ -54,3 +54,36 @@ test "results and remaining matches both count toward the limit, and blank rows 
 test "a file without scores' columns isn't taken for a list of fixtures" {
   expect parse("home,away,score\nAsh,Birch,1-0\n") fails csv.RecordError { .. }
 }
+
+type Club = ash | birch | cedar | damson
+
+test "every result and fixture is read as it was written" (
+  rows: List<(Club, Club, (Goals, Goals)?)>,
+) {
+  matches = rows.filter(row => row.0 != row.1)
+  var text: Text = header
+  for (home, away, score) in matches {
+    cells = if score is some((scored, conceded)) { "{scored},{conceded}" } else { "," }
+    text.add("{home.name},{away.name},{cells}\n")
+  }
+
+  season = parse(text)
+  var played = 0, remaining = 0
+  for (home, away, score) in matches {
+    (home_number, away_number) = (number_in(season, home), number_in(season, away))
+    if score is some((home_goals, away_goals)) {
+      expect season.played[played]
+        == Result { home: home_number, away: away_number, home_goals, away_goals }
+      played += 1
+    } else {
+      expect season.remaining[remaining] == Fixture { home: home_number, away: away_number }
+      remaining += 1
+    }
+  }
+
+  expect season.played.size == played and season.remaining.size == remaining
+}
+
+fn number_in(season: League, club: Club) -> Size {
+  season.clubs.find_where(name => name == club.name) else panic("it has a match")
+}
