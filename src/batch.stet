@@ -45,7 +45,6 @@ fn play_batches(season: League, odds: SideOdds, plan: Plan, first: Int, end: Int
     if edit bytes is some(narrow) {
       var dice = LaneDice.for_seasons(plan.seed, batch * lanes)
       spec rolled = dice
-      prove are_dice_of(rolled, counted.span)
       if narrow.play_out(odds, edit dice, edit recent, edit wins) {
         proof wins_are_right(wins, rolled, counted.span)
         prove every k in 0..lanes {
@@ -67,7 +66,6 @@ fn play_batches(season: League, odds: SideOdds, plan: Plan, first: Int, end: Int
 
     var dice = LaneDice.for_seasons(plan.seed, batch * lanes)
     spec rolled = dice
-    prove are_dice_of(rolled, counted.span)
     wide_table.restart(edit lines, start)
     prove every club, line in lines { line.has_room(season.remaining.size) } by {
       standings.totals_are_limited(season.played, club)
@@ -142,7 +140,6 @@ pub fn simulate(
   var counts: Counts? = none, played = 0
   batches = plan.seasons.ceil_div(lanes)
   while played < batches {
-    invariant 0 <= played <= batches
     invariant if counts is some(sum) {
       run.has_counts(sum, seasons_in(run, played))
     } else {
@@ -165,6 +162,8 @@ pub fn simulate(
   }
 
   all_counts = counts else Counts.zero(season)
+
+  // The plain version claims the same of its counts, and only one set of counts fits.
   proof model.counts_are_unique(run, all_counts, plain.simulate(season, odds, plan))
   all_counts
 }

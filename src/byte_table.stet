@@ -77,8 +77,6 @@ pub fn ByteTable.of(current: [Standing], remaining: [Fixture]) -> ByteTable? {
   var starts = List<Start>()
   left = league.matches_left(current.size, remaining)
   for club, standing in current {
-    invariant are_starts(starts, current[..club], remaining)
-
     if zero + standing.points + points_for_win * left[club] > full { return none }
     starts.push(Start {
       points: i8(zero + standing.points + points_for_draw * left[club]),
@@ -153,22 +151,12 @@ inline fn ByteTable.make_lines(edit self) -> Bool {
 
   var highest: Row = [zero; lanes]
   for club, sum in @sums {
-    invariant @lines.size == @sums.size
     invariant every done in 0..club {
       every k in 0..lanes { highest[k] == full or @lines[done].is_exact(@sums[done], k) }
     }
 
-    spec before = highest
     var difference: Row = [0; lanes]
     for k in 0..lanes {
-      invariant every j in 0..lanes { highest[j] >= before[j] }
-      invariant every j in 0..k {
-        highest[j] == full
-          or (sum.scored[j] < full
-            and sum.conceded[j] < full
-            and difference[j] == sum.scored[j] - sum.conceded[j])
-      }
-
       difference[k] = minus(sum.scored[k], sum.conceded[k])
       furthest = max(difference[k], ~difference[k])
       highest[k] = max(max(highest[k], furthest), max(sum.scored[k], sum.conceded[k]))
@@ -208,7 +196,6 @@ pub simd fn ByteTable.play_out(
 
   @restart()
   spec (current, remaining, start) = (@current, @remaining, dice)
-  proof start_right(@sums, @starts, current, remaining, odds.source, start)
   fixtures = @fixtures[..odds.match_count()]
   edit sums = @sums[..]
   edit won = wins[..2 * fixtures.size]
@@ -230,7 +217,6 @@ pub simd fn ByteTable.play_out(
     prove scores.are_wins_of(won[2 * at], won[2 * at + 1], odds.source, start, at)
   })
 
-  prove are_sums(@sums, current, remaining, odds.source, start, remaining.size)
   fits = @make_lines()
   prove every k in 0..lanes {
     if fits {
@@ -279,9 +265,9 @@ pub simd fn ByteTable.rank(edit self, edit dice: LaneDice) {
   spec start = @lines
   @tied.clear()
   for later in 0..@lines.size {
-    invariant @lines.size == start.size and lists_ties(@tied, start, later)
+    // The clubs so far are ranked among themselves, and those that need a lot are listed.
     invariant every club in 0..later { @lines[club].is_placed(start, club, later) }
-    invariant every club in later..start.size { @lines[club] == start[club] }
+    invariant lists_ties(@tied, start, later)
 
     (points, difference, scored) =
       (@lines[later].points, @lines[later].difference, @lines[later].scored)
@@ -289,18 +275,15 @@ pub simd fn ByteTable.rank(edit self, edit dice: LaneDice) {
     // It starts below all earlier clubs, and swaps with each one that it leads.
     var place = [u8(later); lanes], closest = [u8.max_value(); lanes]
     for at, edit earlier in @lines[..later] {
-      invariant @lines.size == start.size
       invariant every club in 0..later {
         @lines[club].is_placed(start, club, ranking.rivals_met(club, later, at))
       }
 
-      invariant every club in later..start.size { @lines[club] == start[club] }
       invariant has_risen(place, closest, start, later, at)
 
       spec (line_was, place_was, closest_was) = (earlier, place, closest)
       by = lead(points, difference, scored, earlier)
       for k in 0..lanes {
-        invariant earlier == Line { ..line_was, place: earlier.place }
         invariant every j in 0..lanes {
           is_swapped = j < k and by[j] > 0
           earlier.place[j] == line_was.place[j] +% (if is_swapped { 1 } else { 0 })
@@ -312,14 +295,9 @@ pub simd fn ByteTable.rank(edit self, edit dice: LaneDice) {
         place[k] = if by[k] > 0 { place[k] -% 1 } else { place[k] }
         closest[k] = min(closest[k], u8.wrap(by[k]))
       }
-
-      proof one_more_pair(
-        line_was, earlier, place_was, place, closest_was, closest, start, at, later,
-      )
     }
 
     @lines[later].place = place
-    proof has_met_all_earlier(@lines[later], closest, start, later)
     spec listed = @tied
     if masks.bitmask_x64(k => closest[k] == 0) != 0 { @tied.push(later) }
     proof lists_one_more(listed, @tied, start, later)
@@ -344,10 +322,6 @@ inline fn break_tie(edit earlier: Line, earlier_lot: Rolls, edit later: Line, la
   if level == 0 { return }
 
   swapped = level & masks.bitmask_x64(k => later_lot[k] > earlier_lot[k])
-  prove every k in 0..lanes {
-    ((swapped >> k) & 1 != 0) == (by[k] == 0 and later_lot[k] > earlier_lot[k])
-  }
-
   for k in 0..lanes {
     earlier.place[k] = earlier.place[k] +% if (swapped >> k) & 1 != 0 { 1 } else { 0 }
     later.place[k] = later.place[k] -% if (swapped >> k) & 1 != 0 { 1 } else { 0 }
@@ -364,16 +338,12 @@ simd fn ByteTable.draw_lots(edit self, edit dice: LaneDice, start: ProofOnly<Lis
   @lots.clear()
   for at, later in @tied {
     invariant are_lots(@lots, old dice, dice)
+
+    // Lots have settled every tie among the clubs up to the last one that was listed.
     invariant are_settled(@lines, start, old dice, after_ties(@tied, at), 0)
 
-    prove after_ties(@tied, at) <= later < start.size
-      and have_no_ties(start, after_ties(@tied, at), later)
     proof skips_the_untied(@lines, start, old dice, after_ties(@tied, at), later)
-    while @lots.size <= later {
-      invariant are_lots(@lots, old dice, dice)
-
-      @lots.push(dice.roll())
-    }
+    while @lots.size <= later { @lots.push(dice.roll()) }
 
     for earlier in 0..later {
       invariant are_settled(@lines, start, old dice, later, earlier)
@@ -411,10 +381,5 @@ pub simd fn ByteTable.count_places(self, edit counted: Counter, in_use: Seasons)
 
   simd512.enable()
 
-  for club, line in @lines {
-    invariant counted.is_right(club) and counted.span == span
-
-    prove every k in 0..lanes { line.place[k] == @place(club, k) }
-    counted.add_byte_places(club, line.place, in_use)
-  }
+  for club, line in @lines { counted.add_byte_places(club, line.place, in_use) }
 }

@@ -41,15 +41,6 @@ pub spec fn Chart.is_for(self, odds: GoalOdds) -> Bool {
 pub proof fn is_right_where_sure(chart: Chart, odds: GoalOdds, rough: u16, real: u32) {
   require chart.is_for(odds), rough_dice.is_near(rough, real), not chart.is_unsure_of(rough)
   claim chart.goals_for(rough) == odds.goals(real)
-
-  unfold chart.is_for(odds)
-  unfold chart.goals_for(rough)
-  unfold chart.is_unsure_of(rough)
-  (bucket, offset) = (bucket_of(rough), u8.wrap(rough))
-  prove chart.has_right_bucket(odds, bucket)
-  at = bucket * bucket_size + offset
-  prove is_sure(odds, chart.goals_for(rough), at, at)
-  is_just_below(rough, real)
 }
 
 // Returns the first and the last rough roll that's sure to score `goals`. There may be none.
@@ -90,8 +81,6 @@ pub fn Chart.of(odds: GoalOdds) -> Chart? {
     (first, last) = sure_rolls(odds, goals)
     if first <= last {
       for bucket in first / bucket_size..=last / bucket_size {
-        invariant chart.is_right_so_far(odds, most_sure)
-
         start = bucket * bucket_size
         step = if lower_first <= start <= lower_last { lower_last + 1 - start } else { 0 }
         (from, to) = (max(first - start, 0), min(last - start, bucket_size - 1))
@@ -101,7 +90,6 @@ pub fn Chart.of(odds: GoalOdds) -> Chart? {
         chart.base[bucket] = u8.wrap(goals - 1)
         (chart.step[bucket], chart.first[bucket]) = (u8(step), u8(from))
         chart.span[bucket] = u8(to - from)
-        prove chart.has_right_bucket(odds, bucket)
       }
     }
 
@@ -143,8 +131,6 @@ pub inline fn Chart.read(self, even: HalfRow, odd: HalfRow) -> (GoalRow, Seasons
           == @is_unsure_of(in_lane(even, odd, lane))
     }
 
-    proof unfold @goals_for(in_lane(even, odd, k))
-    proof unfold @is_unsure_of(in_lane(even, odd, k))
     bucket = Int(highs[k] & (buckets - 1))
     steps[k] = @step[bucket]
     past_first[k] = offsets[k] -% @first[bucket]

@@ -95,7 +95,7 @@ pub fn Counter.new(season: League, promoted: Size, span: ProofOnly<Span>) -> Cou
 
   clubs = season.clubs.size
   strips = padded_sides(season) / strip_size
-  made = Counter {
+  Counter {
     promoted,
     waiting_wins: List.filled(strips * groups_per_block, [0; strip_size]),
     selections: List.filled_by(clubs + 1, _ => Selection {
@@ -106,14 +106,6 @@ pub fn Counter.new(season: League, promoted: Size, span: ProofOnly<Span>) -> Cou
     places: List.filled(clubs, List.filled(clubs.ceil_div(band_size), [0; band_size])),
     span,
   }
-
-  prove every at, selection in made.selections {
-    selection.is_right(made.waiting_wins, 0, span, made.club_at(at), false)
-  } by {
-    starts_empty(selection, made.waiting_wins, span, made.club_at(at))
-  }
-
-  made
 }
 
 inline fn Selection.add(edit self, seasons: Seasons, batch: Int) {
@@ -139,35 +131,20 @@ simd fn Selection.flush(edit self, wins: [[Group; strip_size]]) {
   simd512.enable()
 
   occupied = u64(masks.bitmask_x32(group => @waiting[group] != 0))
-  prove every group in 0..64 {
-    has_bit(occupied, group) == (group < groups_per_block and @waiting[group] != 0)
-  }
-
   if occupied == 0 {
-    prove every group in 0..groups_per_block { @waiting[group] == 0 } by {
-      prove not has_bit(occupied, group)
-    }
-
-    prove every strip, totals in @wins { is_flushed(totals, totals, @waiting, wins, strip) } by {
-      skip_empty_groups(@waiting, wins, strip, 0, groups_per_block)
-    }
+    prove every group in 0..groups_per_block { @waiting[group] == 0 }
+    prove every strip, totals in @wins { is_flushed(totals, totals, @waiting, wins, strip) }
 
     return
   }
 
   for strip, edit totals in @wins {
-    invariant @wins.size == (old @wins).size
-    invariant every done in 0..strip {
-      is_flushed(@wins[done], (old @wins)[done], @waiting, wins, done)
-    }
-
     invariant every rest in strip..@wins.size { @wins[rest] == (old @wins)[rest] }
 
     groups = wins[strip * groups_per_block..(strip + 1) * groups_per_block]
     var sums = [[u16(0); 32]; strip_size / 32], left = occupied
     spec var from = 0
     while left != 0 {
-      invariant 0 <= from <= groups_per_block
       invariant every group in 0..64 {
         has_bit(left, group) == (group >= from and has_bit(occupied, group))
       }
@@ -177,11 +154,6 @@ simd fn Selection.flush(edit self, wins: [[Group; strip_size]]) {
       }
 
       group = masks.first_set_bit(left)
-      prove from <= group < groups_per_block
-      prove every empty in from..group { @waiting[empty] == 0 } by {
-        prove not has_bit(left, empty)
-      }
-
       proof skip_empty_groups(@waiting, wins, strip, from, group)
       spec from = group + 1
       left = masks.clear_first_set_bit(left)
@@ -198,13 +170,7 @@ simd fn Selection.flush(edit self, wins: [[Group; strip_size]]) {
           )
         }
 
-        spec before = sums
-        prove are_sums(before[row], @waiting, wins, strip, row, group)
         for k in 0..32 {
-          invariant every other in 0..strip_size / 32 {
-            other == row or sums[other] == before[other]
-          }
-
           invariant every j in 0..32 {
             sums[row][j]
               == pending(@waiting, wins, strip, 32 * row + j, if j < k { group + 1 } else { group })
@@ -215,21 +181,14 @@ simd fn Selection.flush(edit self, wins: [[Group; strip_size]]) {
       }
     }
 
-    prove every empty in from..groups_per_block { @waiting[empty] == 0 } by {
-      prove not has_bit(left, empty)
-    }
-
     proof skip_empty_groups(@waiting, wins, strip, from, groups_per_block)
     spec before = totals
     for row in 0..strip_size / 32 {
       invariant is_partly_flushed(totals, before, @waiting, wins, strip, row, 0)
 
-      prove are_sums(sums[row], @waiting, wins, strip, row, groups_per_block)
       for k in 0..16 {
         invariant is_partly_flushed(totals, before, @waiting, wins, strip, row, k)
 
-        prove position_of(32 * row + k) == 32 * row + 2 * k
-          and position_of(32 * row + 16 + k) == 32 * row + 2 * k + 1
         (first, second) = (32 * row + k, 32 * row + 16 + k)
         totals[first] = totals[first] +% u32(sums[row][2 * k])
         totals[second] = totals[second] +% u32(sums[row][2 * k + 1])
@@ -245,19 +204,7 @@ fn Counter.flush(edit self, batches: ProofOnly<Int>) {
   claim @is_right(0) and @waiting_batches == 0 and @span == old @span
 
   for at, edit selection in @selections {
-    invariant @selections.size == (old @selections).size
-    invariant every other, each_one in @selections {
-      each_one.is_right(
-        @waiting_wins,
-        if other < at { 0 } else { batches },
-        @span,
-        (old self).club_at(other),
-        false,
-      )
-    }
-
     spec before = selection
-    proof has_its_strips(before, @waiting_wins, batches, @span, (old self).club_at(at))
     selection.flush(@waiting_wins)
     proof flushing_keeps_the_counts(
       before,
@@ -279,11 +226,7 @@ inline fn cut_into_groups(wins: [Seasons], edit groups: [[Group; strip_size]]) {
   claim every group in 0..groups_per_batch { is_cut(groups[group], wins, group, strip_size) }
 
   for row in 0..strip_size / 32 {
-    invariant are_cut_up_to(groups, wins, row, 0)
-
     for half in 0..2 {
-      invariant are_cut_up_to(groups, wins, row, 2 * half)
-
       var first = [u32(0); 16], second = [u32(0); 16]
       for k in 0..16 {
         first[k] = u32.wrap(wins[32 * row + k] >> (32 * half))
@@ -297,10 +240,7 @@ inline fn cut_into_groups(wins: [Seasons], edit groups: [[Group; strip_size]]) {
         for k in 0..16 {
           invariant is_cut(group, wins, 2 * half + quarter, 32 * row + 2 * k)
 
-          prove side_at(32 * row + 2 * k) == 32 * row + k
-            and side_at(32 * row + 2 * k + 1) == 32 * row + 16 + k
           proof cut_twice(wins[32 * row + k], half, quarter)
-          proof cut_twice(wins[32 * row + 16 + k], half, quarter)
           group[32 * row + 2 * k] = Group.wrap(first[k] >> (group_size * quarter))
           group[32 * row + 2 * k + 1] = Group.wrap(second[k] >> (group_size * quarter))
         }
@@ -320,13 +260,11 @@ pub inline fn Counter.add_places(edit self, club: Size, places: [i32; lanes], in
   for lane, place in places {
     invariant are_places(bands, Span { run, first, end: min(end + lane, run.plan.seasons) }, club)
 
-    prove (in_use >> lane) & 1 == Int(has_bit(in_use, lane))
     bands[Size(place) / band_size][Size(place) % band_size] += (in_use >> lane) & 1
   }
 
   promoted = i32(@promoted)
   high_enough = masks.bitmask_x64(k => places[k] < promoted)
-  proof bits_of_both(high_enough, in_use)
   @selections[club].add(high_enough & in_use, @waiting_batches)
   proof one_more_club(old self, self, high_enough & in_use, club)
 }
@@ -350,8 +288,6 @@ inline fn by_position(places: [u8; lanes], in_use: Seasons) -> [Seasons; band_si
 
   var at_position = [in_use; band_size]
   for bit in 0..3 {
-    invariant every k in 0..band_size { are_alike(at_position[k], places, in_use, k, bit) }
-
     with_bit = masks.bitmask_x64(k => places[k] & (1 << bit) != 0)
     for k in 0..band_size {
       invariant every j in 0..band_size {
@@ -377,7 +313,6 @@ pub inline fn Counter.add_byte_places(edit self, club: Size, places: [u8; lanes]
   var bands = [u8(0); lanes]
   for k in 0..lanes { bands[k] = places[k] / band_size }
   for number, edit totals in @places[club] {
-    invariant @places[club].size == (old @places)[club].size
     invariant every other, each_one in @places[club] {
       if other < number {
         is_band(each_one, @span.next(), club, other)
@@ -386,7 +321,6 @@ pub inline fn Counter.add_byte_places(edit self, club: Size, places: [u8; lanes]
       }
     }
 
-    prove is_band(totals, @span, club, number)
     band = u8(number)
     in_band = masks.bitmask_x64(k => bands[k] == band)
     prove every k in 0..lanes { has_bit(in_band, k) == (places[k] / band_size == number) }
@@ -400,13 +334,10 @@ pub inline fn Counter.add_byte_places(edit self, club: Size, places: [u8; lanes]
       proof counts_a_place(at_position[k], in_band, places, in_use, @span, club, number, k)
       totals[k] = totals[k] +% u64((at_position[k] & in_band).count_ones())
     }
-
-    prove is_band(totals, @span.next(), club, number)
   }
 
   promoted = u8(@promoted)
   high_enough = masks.bitmask_x64(k => places[k] < promoted)
-  proof bits_of_both(high_enough, in_use)
   @selections[club].add(high_enough & in_use, @waiting_batches)
   proof one_more_club(old self, self, high_enough & in_use, club)
 }
@@ -420,16 +351,11 @@ pub simd fn Counter.end_batch(edit self, wins: [Seasons], in_use: Seasons) {
 
   batch = @waiting_batches
   for strip in 0..@waiting_wins.size / groups_per_block {
-    invariant has_new_batch(@waiting_wins, old @waiting_wins, wins, batch, strip)
-
-    spec before = @waiting_wins
     first = strip * groups_per_block + batch * groups_per_batch
     cut_into_groups(
       wins[strip * strip_size..(strip + 1) * strip_size],
       edit @waiting_wins[first..first + groups_per_batch],
     )
-
-    proof one_more_strip(old @waiting_wins, before, @waiting_wins, wins, batch, strip)
   }
 
   @selections[@places.size].add(in_use, batch)

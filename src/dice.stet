@@ -50,10 +50,7 @@ pub proof fn a_leaves_a_trail(dice: Dice) {
   claim dice.next().last_a() == dice.a
   claim face_from(dice.last_a(), dice.a) == dice.face()
 
-  unfold dice.last_a()
   prove (dice.a ^ dice.last_a()).rotate_left(11) == dice.d
-  unfold dice.next()
-  unfold dice.next().last_a()
 }
 
 pub fn Dice.roll(edit self) -> u32 {

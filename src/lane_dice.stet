@@ -42,10 +42,6 @@ pub simd fn LaneDice.for_seasons(seed: Int, first: Int) -> LaneDice {
     }
 
     for k in 0..16 {
-      invariant every j in 0..16 * row + k {
-        Dice { a: a[j], b: b[j], c: c[j], d: d[j] } == Dice.for_season(seed, first +% j)
-      }
-
       (a[16 * row + k], b[16 * row + k]) = (u32.wrap(starts[k]), u32(starts[k] >> 32))
       (c[16 * row + k], d[16 * row + k]) = (u32.wrap(ends[k]), u32(ends[k] >> 32))
     }
@@ -60,8 +56,6 @@ proof fn one_step(dice: Dice) {
   claim dice.face() == (dice.a +% dice.d).rotate_left(7) +% dice.a
   claim dice.next()
     == Dice { a: dice.a ^ d, b: dice.b ^ c, c: c ^ (dice.b <<% 9), d: d.rotate_left(11) }
-
-  unfold dice.next()
 }
 
 pub inline fn LaneDice.roll(edit self) -> Rolls {
@@ -71,12 +65,6 @@ pub inline fn LaneDice.roll(edit self) -> Rolls {
 
   var rolls: Rolls = [0; lanes]
   for k in 0..lanes {
-    invariant every j in 0..k {
-      rolls[j] == (old self).lane(j).face() and @lane(j) == (old self).lane(j).next()
-    }
-
-    invariant every j in k..lanes { @lane(j) == (old self).lane(j) }
-
     proof one_step(@lane(k))
     (a, b) = (@a[k], @b[k])
     (c, d) = (@c[k] ^ a, @d[k] ^ b)

@@ -49,9 +49,7 @@ pub fn matches_left(club_count: Size, remaining: [Fixture]) -> List<Size> {
   claim every club, left in result { left == matches_of(remaining, club) }
 
   var left = List.filled(club_count, Size(0))
-  for done, fixture in remaining {
-    invariant every club, count in left { count == matches_of(remaining[..done], club) }
-
+  for fixture in remaining {
     left[fixture.home] += 1
     left[fixture.away] += 1
   }

@@ -66,7 +66,6 @@ pub proof fn gains_are_limited(
   claim gains.played + league.matches_of(fixtures[matches..], club)
     == league.matches_of(fixtures, club)
 
-  unfold gained(fixtures, odds, dice, club, matches)
   standings.gains_are_limited(drawn(fixtures, odds, dice)[..matches], fixtures[..matches], club)
 }
 
@@ -90,9 +89,6 @@ pub proof fn gains_one_more(
     } else {
       before
     }
-
-  unfold gained(fixtures, odds, dice, club, at)
-  unfold gained(fixtures, odds, dice, club, at + 1)
 }
 
 // The table that those results give, starting from the `current` one.
@@ -196,20 +192,4 @@ pub spec fn Run.has_counts(self, counts: Counts, seasons: Int) -> Bool {
 pub proof fn counts_are_unique(run: Run, counts: Counts, others: Counts) {
   require run.has_counts(counts, run.plan.seasons), run.has_counts(others, run.plan.seasons)
   claim counts == others
-
-  outcomes_are_unique(run, counts.outcomes, others.outcomes, none)
-  prove every club, own in counts.clubs { own == others.clubs[club] } by {
-    outcomes_are_unique(run, own.promotions_with, others.clubs[club].promotions_with, club)
-    prove own.places == others.clubs[club].places
-  }
-}
-
-proof fn outcomes_are_unique(run: Run, counted: [ByOutcome], others: [ByOutcome], went_up: Int?) {
-  require run.has_outcomes(counted, went_up, run.plan.seasons)
-  require run.has_outcomes(others, went_up, run.plan.seasons)
-  claim counted == others
-
-  prove every at in 0..counted.size { counted[at] == others[at] } by {
-    prove every outcome in 0..3 { counted[at][outcome] == others[at][outcome] }
-  }
 }

@@ -26,9 +26,6 @@ fn play_out(season: League, odds: [MatchOdds], edit dice: Dice) -> List<Result> 
   for at, fixture in season.remaining {
     invariant results == season.played + rest[..at] and dice == (old dice).after(2 * at)
 
-    prove dice.next() == (old dice).after(2 * at + 1)
-    proof unfold model.goals_of(odds, old dice, 2 * at)
-    proof unfold model.goals_of(odds, old dice, 2 * at + 1)
     home_goals = odds[at].home.goals(dice.roll())
     away_goals = odds[at].away.goals(dice.roll())
     results.push(Result { home: fixture.home, away: fixture.away, home_goals, away_goals })
@@ -128,16 +125,13 @@ pub fn simulate(season: League, odds: [MatchOdds], plan: Plan) -> Counts {
     outcomes = results[season.played.size..].map(game => Int(outcome_of(game)))
     prove are_outcomes(outcomes, run, number)
     add_outcomes(edit counts.outcomes, outcomes)
-    prove run.has_outcomes(counts.outcomes, none, number + 1)
 
     totals = standings.tally(season.clubs.size, results)
     prove totals.map(standing => standing.totals())
       == standings.ending_with(season, model.drawn(season.remaining, odds, run.dice(number)))
-    proof unfold model.final_ranks(season, odds, run.dice(number))
     entries = final_table(totals, edit dice)
     prove every place, entry in entries { run.place(number, entry.club) == place }
     for place, entry in entries {
-      invariant counts.clubs.size == season.clubs.size
       invariant every other, counted in counts.clubs {
         run.has_club(
           counted,
@@ -148,8 +142,6 @@ pub fn simulate(season: League, odds: [MatchOdds], plan: Plan) -> Counts {
 
       prove every other in 0..counts.clubs.size {
         (run.place(number, other) == place) == (other == entry.club)
-      } by {
-        ranking.places_are_own(run.ranks(number))
       }
 
       edit club = counts.clubs[entry.club]

@@ -81,15 +81,6 @@ pub proof fn each_rival_counts_once(ranks: [Rank], club: Int, fewer: Int, more: 
 
 pub proof fn all_rivals_give_the_place(ranks: [Rank], club: Int) {
   claim above_among(ranks, club, ranks.size) == place_in(ranks, club)
-
-  unfold place_in(ranks, club)
-  counts_rivals(ranks, club, ranks.size)
-}
-
-proof fn counts_rivals(ranks: [Rank], club: Int, rivals: Int) {
-  require rivals >= 0
-  claim above_among(ranks, club, rivals)
-    == range_list(0, rivals).count(rival => is_above(ranks, rival, club))
 }
 
 pub spec fn clubs_at(ranks: [Rank], place: Int) -> Int {
@@ -106,7 +97,6 @@ pub proof fn places_are_own(ranks: [Rank]) {
   prove every club in 0..ranks.size {
     every rival in 0..club { place_in(ranks, club) != place_in(ranks, rival) }
   } by {
-    above_is_higher(ranks, club, rival)
     above_is_higher(ranks, rival, club)
   }
 
@@ -137,9 +127,6 @@ proof fn one_more_place(ranks: [Rank], clubs: [Int], places: Int) {
 // A club that's above another has a better place.
 pub proof fn above_is_higher(ranks: [Rank], club: Int, rival: Int) {
   claim if is_above(ranks, club, rival) { place_in(ranks, club) < place_in(ranks, rival) }
-
-  unfold place_in(ranks, club)
-  unfold place_in(ranks, rival)
 }
 
 // If every club is listed above all those after it, its position in the list is its place.
@@ -148,23 +135,10 @@ pub proof fn sorted_gives_places(ranks: [Rank], order: [Int]) {
   require every at in 1..order.size { is_above(ranks, order[at - 1], order[at]) }
   claim every at, club in order { place_in(ranks, club) == at }
 
-  places_are_own(ranks)
   places = order.map(club => place_in(ranks, club))
   prove every at in 1..order.size { places[at - 1] < places[at] } by {
     above_is_higher(ranks, order[at - 1], order[at])
   }
-
-  prove every at in 0..order.size { places[at] == at } by {
-    rises_by_at_least(places, 0, at)
-    rises_by_at_least(places, at, order.size - 1)
-  }
-}
-
-proof fn rises_by_at_least(places: [Int], from: Int, to: Int) {
-  require 0 <= from <= to < places.size, every at in 1..places.size { places[at - 1] < places[at] }
-  claim places[to] - places[from] >= to - from
-
-  if from < to { rises_by_at_least(places, from, to - 1) }
 }
 
 // Whatever the lots, a club is below all that are ahead of it, and above all that it's ahead of.

@@ -80,7 +80,6 @@ pub inline fn from_exact(dice: LaneDice, parity: Int) -> RoughDice {
     invariant every done in 0..word { is_split(rough, words, parity, done, half) }
 
     for k in 0..half {
-      invariant every done in 0..word { is_split(rough, words, parity, done, half) }
       invariant is_split(rough, words, parity, word, k)
 
       rough[2 * word][k] = u16(words[word][2 * k + parity] >> 16)

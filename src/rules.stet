@@ -115,7 +115,6 @@ proof fn fate_holds_so_far(run: Run, told: [Fate], club: Size, seasons: Int) {
     fate_holds_so_far(run, told, club, seasons - 1)
     dice = run.dice(seasons - 1)
     ending = standings.ending_with(run.season, model.drawn(run.season.remaining, run.odds, dice))
-    prove told[club].holds_in(ending, club, run.plan.promoted)
     unfold model.final_ranks(run.season, run.odds, dice)
     ranking.lots_only_settle_ties(ending, dice.after(2 * run.season.remaining.size), club)
   }

@@ -97,7 +97,6 @@ inline fn SideOdds.exact_goals(self, side: Int, roll: u32) -> u8 {
   spec own = odds_of(@source, side)
   claim result == own.goals(roll)
 
-  proof ladder_at(@ladders, @source, side, 0, side)
   proof ladder_counts(@ladders[side], own, 0, roll)
   var goals = rungs_reached(@ladders[side], roll)
   if goals < rungs { return u8(goals) }
@@ -109,14 +108,11 @@ inline fn SideOdds.exact_goals(self, side: Int, roll: u32) -> u8 {
     invariant goals
       == if roll == u32.max_value() { level * rungs } else { min(own.goals(roll), level * rungs) }
 
-    proof ladder_at(@ladders, @source, at, level, side)
     proof ladder_counts(@ladders[at], own, level, roll)
     spec level += 1
     goals += rungs_reached(@ladders[at], roll)
     at += @charts.size
   }
-
-  prove level == @levels
 
   // The highest roll reaches the padding too.
   u8(min(goals, Int(@most_goals[side])))
@@ -143,7 +139,6 @@ inline fn Recent.correct(edit self, odds: SideOdds, fixture: Size) {
     var unsure = @unsure[slot]
     spec before = self
     while unsure != 0 {
-      invariant @marks == before.marks and @unsure == before.unsure
       invariant every other in 0..ring { other == slot or @goals[other] == before.goals[other] }
       invariant every k in 0..lanes {
         if has_bit(unsure, k) {
@@ -180,8 +175,6 @@ inline fn draw_side(
   } by {
     rough = rough_dice.in_lane(even_rolls, odd_rolls, k)
     real = start.lane(k).after(side)
-    prove dice_in(old even, old odd, k) == real
-    unfold model.goals_of(odds.source, start.lane(k), side)
     chart.is_right_where_sure(odds.charts[side], odds_of(odds.source, side), rough, real.face())
   }
 
@@ -238,9 +231,10 @@ pub inline fn draw(
   var even = rough_dice.from_exact(dice, 0), odd = rough_dice.from_exact(dice, 1)
   recent.marks[ring - 1] = rough_dice.earlier_mark(even, odd)
   matches = odds.match_count()
-  proof starts_right(recent, even, odd, source, dice)
   for fixture in 0..matches {
     invariant have_rolled(even, odd, dice, 2 * fixture)
+
+    // The ring's goals are right wherever they're sure, and everywhere once they're corrected.
     invariant recent.holds(source, dice, 2 * fixture, 2 * (fixture - correcting_lag))
 
     for end in 0..2 {
@@ -248,13 +242,11 @@ pub inline fn draw(
       invariant recent.holds(source, dice, 2 * fixture + end, 2 * (fixture - correcting_lag))
 
       (side, slot) = (2 * fixture + end, home_slot(fixture) + end)
-      spec before = recent
       recent.marks[slot] = rough_dice.mark(even, odd)
       proof marks_the_roll(recent.marks[slot], even, odd, dice, side)
       (row, unsure) = draw_side(odds, side, edit even, edit odd, proof_only(dice))
       recent.goals[slot] = row
       recent.unsure[slot] = unsure
-      proof one_more_side(before, recent, source, dice, side, 2 * (fixture - correcting_lag))
     }
 
     if fixture >= passing_lag {

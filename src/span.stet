@@ -30,10 +30,7 @@ proof fn low_bits_add_up(span: Span, seasons: Seasons, event: Event, bits: Int) 
   claim span.run.times(event, span.first, min(span.end + bits, span.run.plan.seasons))
     == span.times(event) + count_ones(seasons, bits)
 
-  if bits > 0 {
-    low_bits_add_up(span, seasons, event, bits - 1)
-    prove Int((seasons >> (bits - 1)) & 1) == Int(has_bit(seasons, bits - 1))
-  }
+  if bits > 0 { low_bits_add_up(span, seasons, event, bits - 1) }
 }
 
 pub proof fn spans_join(span: Span, event: Event) {

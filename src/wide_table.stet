@@ -199,10 +199,8 @@ pub simd fn rank(edit lines: [Line], edit dice: LaneDice) {
   for club, edit line in lines {
     invariant every k in 0..lanes { dice.lane(k) == (old dice).lane(k).after(club) }
     invariant every other in 0..club { lines[other].is_placed(old lines, old dice, other, 0) }
-    invariant every other in club..lines.size { lines[other] == (old lines)[other] }
 
     line.lot = dice.roll()
-    prove line.is_placed((old lines), old dice, club, 0)
   }
 
   for later in 1..lines.size {
@@ -224,8 +222,6 @@ pub simd fn rank(edit lines: [Line], edit dice: LaneDice) {
         later,
       )
     }
-
-    proof meets_itself(lines[later], old lines, old dice, later)
   }
 
   prove every club, line in lines {
@@ -233,8 +229,6 @@ pub simd fn rank(edit lines: [Line], edit dice: LaneDice) {
       line.place[k] == ranking.place_in(drawn_in(old lines, old dice, k), club)
     }
   } by {
-    ranking.all_rivals_give_the_place(drawn_in(old lines, old dice, k), club)
-    if lines.size == 1 { meets_itself(line, old lines, old dice, 0) }
     prove line.is_placed(old lines, old dice, club, lines.size)
   }
 }
@@ -250,9 +244,5 @@ pub simd fn count_places(lines: [Line], edit counted: Counter, in_use: Seasons) 
 
   claim counted.is_right(lines.size) and counted.span == span
 
-  for club, line in lines {
-    invariant counted.is_right(club) and counted.span == span
-
-    counted.add_places(club, line.place, in_use)
-  }
+  for club, line in lines { counted.add_places(club, line.place, in_use) }
 }

@@ -40,11 +40,6 @@ proof fn shares_join(parts: [Counter], run: Run, first: Int, end: Int, share: In
   }
 
   claim have_counted(parts, run, first, end)
-
-  prove parts.size > 0 and (parts.size - 1) * share < end - first <= parts.size * share
-  prove every at in 1..parts.size { parts[at].span.first == parts[at - 1].span.end } by {
-    prove at * share <= (parts.size - 1) * share
-  }
 }
 
 proof fn are_in_use(in_use: Seasons, span: Span) {
@@ -53,15 +48,6 @@ proof fn are_in_use(in_use: Seasons, span: Span) {
   require left > 0, in_use == Seasons.max_value() >> max(lanes - left, 0)
 
   claim span.is_set(in_use, Event {})
-
-  low_bits_are_set(u8(max(lanes - left, 0)))
-}
-
-proof fn low_bits_are_set(unused: u8) {
-  require unused < lanes
-  claim every k in 0..64 {
-    has_bit(Seasons.max_value() >> unused, k) == (k + unused < lanes)
-  } by bits
 }
 
 spec fn are_dice_of(dice: LaneDice, span: Span) -> Bool {
@@ -73,12 +59,7 @@ proof fn wins_are_right(wins: [Seasons], dice: LaneDice, span: Span) {
 
   require are_dice_of(dice, span), scores.are_wins(wins, span.run.odds, dice, matches)
 
-  claim every side in 0..2 * matches { counter.is_won(wins[side], span, side) } by {
-    at = side / 2
-    prove scores.are_wins_of(wins[2 * at], wins[2 * at + 1], span.run.odds, dice, at)
-    unfold scores.are_wins_of(wins[2 * at], wins[2 * at + 1], span.run.odds, dice, at)
-    cases side == 2 * at
-  }
+  claim every side in 0..2 * matches { counter.is_won(wins[side], span, side) }
 }
 
 // Adding the drawn results to the current table gives the table of all the results.
@@ -94,7 +75,6 @@ proof fn ranks_are_right(current: [Standing], run: Run, dice: Dice) {
   claim ranking.after_lots(ranks, dice.after(2 * fixtures.size))
     == model.final_ranks(season, run.odds, dice)
 
-  unfold model.final_ranks(season, run.odds, dice)
   rest = model.drawn(fixtures, run.odds, dice)
   prove every club in 0..current.size {
     ranks[club] == ranking.Rank.of(standings.ending_with(season, rest)[club], 0)

@@ -41,39 +41,6 @@ spec fn has_risen(
   }
 }
 
-proof fn one_more_pair(
-  line: Line,
-  new_line: Line,
-  place: [u8; lanes],
-  new_place: [u8; lanes],
-  closest: [u8; lanes],
-  new_closest: [u8; lanes],
-  start: [Line],
-  earlier: Int,
-  later: Int,
-) {
-  require 0 <= earlier < later < start.size <= 255
-  require line.is_placed(start, earlier, later), has_risen(place, closest, start, later, earlier)
-  require new_line == Line { ..line, place: new_line.place }
-  require every k in 0..lanes {
-    is_swapped = leads(start[later].rank(k), line.rank(k))
-    new_line.place[k] == line.place[k] +% (if is_swapped { 1 } else { 0 })
-      and new_place[k] == place[k] -% (if is_swapped { 1 } else { 0 })
-      and (new_closest[k] == 0) == (closest[k] == 0 or start[later].rank(k) == line.rank(k))
-  }
-
-  claim new_line.is_placed(start, earlier, later + 1)
-  claim has_risen(new_place, new_closest, start, later, earlier + 1)
-
-  unfold line.is_placed(start, earlier, later)
-  unfold has_risen(place, closest, start, later, earlier)
-  prove every k in 0..lanes {
-    is_swapped = leads(start[later].rank(k), line.rank(k))
-    ranking.is_above(ranks_in(start, k), later, earlier) == is_swapped
-      and ranking.is_above(ranks_in(start, k), earlier, later) != is_swapped
-  }
-}
-
 // Whether a club is level with no earlier one, in any season.
 spec fn has_no_tie(start: [Line], club: Int) -> Bool {
   opaque
@@ -83,15 +50,6 @@ spec fn has_no_tie(start: [Line], club: Int) -> Bool {
 
 spec fn have_no_ties(start: [Line], first: Int, end: Int) -> Bool {
   every club in first..end { has_no_tie(start, club) }
-}
-
-proof fn has_met_all_earlier(line: Line, closest: [u8; lanes], start: [Line], club: Int) {
-  require 0 <= club < start.size, has_risen(line.place, closest, start, club, club)
-  require line == Line { ..start[club], place: line.place }
-  claim line.is_placed(start, club, club + 1)
-  claim if every k in 0..lanes { closest[k] != 0 } { has_no_tie(start, club) }
-
-  unfold has_risen(line.place, closest, start, club, club)
 }
 
 // The club after the last of the first `count` that are tied.
@@ -155,8 +113,6 @@ spec fn are_settled(
 proof fn none_are_settled(line: Line, start: [Line], dice: LaneDice, club: Int) {
   require line.is_placed(start, club, start.size)
   claim line.is_settled(start, dice, club, 0)
-
-  unfold line.is_placed(start, club, start.size)
 }
 
 spec fn are_swapped(
@@ -186,9 +142,6 @@ proof fn lots_swap_a_pair(ranks: [Rank], dice: Dice, earlier: Int, later: Int) {
   spec second = settled_place(ranks, dice, later, earlier + 1)
   claim first == settled_place(ranks, dice, earlier, later) + swaps and first <= ranks.size
   claim second == settled_place(ranks, dice, later, earlier) - swaps and second >= 0
-
-  ranking.each_rival_counts_once(ranks, earlier, later + 1, ranks.size)
-  ranking.each_rival_counts_once(ranks, later, earlier + 1, ranks.size)
 }
 
 proof fn one_more_tie(
@@ -211,8 +164,6 @@ proof fn one_more_tie(
   claim new_first.is_settled(start, dice, earlier, later + 1)
   claim new_second.is_settled(start, dice, later, earlier + 1)
 
-  unfold first.is_settled(start, dice, earlier, later)
-  unfold second.is_settled(start, dice, later, earlier)
   prove every k in 0..lanes {
     new_first.place[k] == settled_place(ranks_in(start, k), dice.lane(k), earlier, later + 1)
       and new_second.place[k] == settled_place(ranks_in(start, k), dice.lane(k), later, earlier + 1)
@@ -224,8 +175,6 @@ proof fn one_more_tie(
 proof fn meets_itself(line: Line, start: [Line], dice: LaneDice, club: Int) {
   require line.is_settled(start, dice, club, club)
   claim line.is_settled(start, dice, club, club + 1)
-
-  unfold line.is_settled(start, dice, club, club)
 }
 
 // In one season, lots change nothing between a club and those that it isn't level with.
@@ -237,10 +186,7 @@ proof fn lots_leave_the_untied(ranks: [Rank], dice: Dice, later: Int, rivals: In
     settled_place(ranks, dice, club, later + 1) == settled_place(ranks, dice, club, later)
   }
 
-  if rivals > 0 {
-    lots_leave_the_untied(ranks, dice, later, rivals - 1, club)
-    lots_swap_a_pair(ranks, dice, rivals - 1, later)
-  }
+  if rivals > 0 { lots_leave_the_untied(ranks, dice, later, rivals - 1, club) }
 }
 
 proof fn skips_one(line: Line, start: [Line], dice: LaneDice, club: Int, later: Int) {
@@ -248,8 +194,6 @@ proof fn skips_one(line: Line, start: [Line], dice: LaneDice, club: Int, later: 
   require line.is_settled(start, dice, club, ranking.rivals_met(club, later, 0))
   claim line.is_settled(start, dice, club, ranking.rivals_met(club, later + 1, 0))
 
-  unfold has_no_tie(start, later)
-  unfold line.is_settled(start, dice, club, ranking.rivals_met(club, later, 0))
   prove every k in 0..lanes {
     line.place[k] == settled_place(
       ranks_in(start, k),
@@ -288,7 +232,6 @@ proof fn all_are_settled(lines: [Line], start: [Line], dice: LaneDice, first: In
   } by {
     skips_the_untied(lines, start, dice, first, start.size)
     prove lines[club].is_settled(start, dice, club, start.size)
-    unfold lines[club].is_settled(start, dice, club, start.size)
     ranking.all_rivals_give_the_place(ranking.after_lots(ranks_in(start, k), dice.lane(k)), club)
   }
 }

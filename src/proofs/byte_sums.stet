@@ -62,21 +62,6 @@ spec fn are_sums(
   }
 }
 
-proof fn start_right(
-  sums: [Sums],
-  starts: [Start],
-  current: [Standing],
-  fixtures: [Fixture],
-  odds: [MatchOdds],
-  dice: LaneDice,
-) {
-  require are_starts(starts, current, fixtures), sums.size == starts.size
-  require every club, sum in sums { sum.is_at(starts[club]) }
-  claim are_sums(sums, current, fixtures, odds, dice, 0)
-
-  unfold are_sums(sums, current, fixtures, odds, dice, 0)
-}
-
 proof fn one_more_match(
   before: [Sums],
   now: [Sums],
@@ -108,7 +93,6 @@ proof fn one_more_match(
 
   claim are_sums(now, current, fixtures, odds, dice, at + 1)
 
-  unfold are_sums(before, current, fixtures, odds, dice, at)
   prove every club in 0..now.size {
     every k in 0..lanes {
       gains = model.gained(fixtures, odds, dice.lane(k), club, at + 1)
@@ -118,8 +102,6 @@ proof fn one_more_match(
     model.gains_one_more(fixtures, odds, dice.lane(k), club, at)
     model.gains_are_limited(fixtures, odds, dice.lane(k), club, at + 1)
   }
-
-  unfold are_sums(now, current, fixtures, odds, dice, at + 1)
 }
 
 spec fn rank_from(points: i8, difference: i8, scored: i8) -> Rank {
@@ -164,11 +146,4 @@ proof fn lines_are_ranks(
   require are_sums(sums, current, fixtures, odds, dice, fixtures.size)
   require every club, sum in sums { lines[club].is_exact(sum, k) }
   claim ranks_in(lines, k) == model.before_lots(current, fixtures, odds, dice.lane(k))
-
-  unfold are_sums(sums, current, fixtures, odds, dice, fixtures.size)
-  prove every club in 0..lines.size {
-    ranks_in(lines, k)[club] == model.before_lots(current, fixtures, odds, dice.lane(k))[club]
-  } by {
-    model.gains_are_limited(fixtures, odds, dice.lane(k), club, fixtures.size)
-  }
 }

@@ -24,20 +24,6 @@ spec fn Chart.is_right_so_far(self, odds: GoalOdds, most_sure: [Int; buckets]) -
   every bucket in 0..buckets { most_sure[bucket] == 0 or @has_right_bucket(odds, bucket) }
 }
 
-// Only the last few rough rolls may stand for a real one that has wrapped around.
-proof fn is_just_below(rough: u16, real: u32) {
-  require rough_dice.is_near(rough, real)
-
-  spec at = bucket_of(rough) * bucket_size + u8.wrap(rough)
-  claim if at + max_error < 1 << rough_bits {
-    at * (1 << 18) <= real < (at + max_error + 1) * (1 << 18)
-  }
-
-  unfold rough_dice.is_near(rough, real)
-  prove at == rough & 0x3fff
-  prove if rough & 0x3fff < 16_382 { rough & 0x3fff <= real >> 18 <= (rough & 0x3fff) + 2 } by bits
-}
-
 proof fn crossing_keeps_bytes(even: u16, odd: u16) {
   claim u8.wrap(shifted(odd, even, 8)) == u8(even >> 8)
   claim u8(shifted(odd, even, 8) >> 8) == u8.wrap(odd)

@@ -71,30 +71,6 @@ spec fn Selection.is_right(
     }
 }
 
-proof fn starts_empty(own: Selection, wins: [[Group; strip_size]], span: Span, went_up: Int?) {
-  require span.first == span.end, own.seasons == 0, own.waiting == [0; groups_per_block]
-  require wins.size == own.wins.size * groups_per_block
-  require 2 * span.run.season.remaining.size <= own.wins.size * strip_size
-  require every totals in own.wins { totals == [0; strip_size] }
-  claim own.is_right(wins, 0, span, went_up, false)
-
-  unfold own.is_right(wins, 0, span, went_up, false)
-}
-
-proof fn has_its_strips(
-  own: Selection,
-  wins: [[Group; strip_size]],
-  batches: Int,
-  span: Span,
-  went_up: Int?,
-) {
-  require own.is_right(wins, batches, span, went_up, false)
-  claim wins.size == own.wins.size * groups_per_block
-  claim own.seasons == span.times(Event { went_up })
-
-  unfold own.is_right(wins, batches, span, went_up, false)
-}
-
 spec fn Selection.has_added(self, before: Selection, seasons: Seasons, batch: Int) -> Bool {
   @wins == before.wins
     and @seasons == before.seasons + seasons.count_ones()
@@ -122,7 +98,6 @@ proof fn adding_a_batch(
   require span.is_set(seasons, Event { went_up })
   claim now.is_right(wins, batch, span, went_up, true)
 
-  unfold before.is_right(wins, batch, span, went_up, false)
   spans.a_set_adds_its_size(span, seasons, Event { went_up })
   prove now.batch(batch) == seasons by { groups_join(seasons) }
   prove every side in 0..2 * span.run.season.remaining.size {
@@ -138,8 +113,6 @@ proof fn adding_a_batch(
       groups_per_batch * batch,
     )
   }
-
-  unfold now.is_right(wins, batch, span, went_up, true)
 }
 
 proof fn one_more_club(before: Counter, now: Counter, went_up: Seasons, club: Int) {
@@ -185,19 +158,6 @@ proof fn flushing_keeps_the_counts(
   }
 
   claim now.is_right(wins, 0, span, went_up, false)
-
-  unfold before.is_right(wins, batches, span, went_up, false)
-  prove every side in 0..2 * span.run.season.remaining.size {
-    now.wins_of(wins, 0, side) == span.times(win_of(side, went_up))
-  } by {
-    (strip, at) = (side / strip_size, side % strip_size)
-    prove before.wins_of(wins, batches, side) == span.times(win_of(side, went_up))
-    prove 0 <= position_of(at) < strip_size
-    prove is_flushed(now.wins[strip], before.wins[strip], before.waiting, wins, strip)
-    skip_empty_groups(before.waiting, wins, strip, groups_per_batch * batches, groups_per_block)
-  }
-
-  unfold now.is_right(wins, 0, span, went_up, false)
 }
 
 proof fn a_side_gains_its_wins(
@@ -219,18 +179,6 @@ proof fn a_side_gains_its_wins(
   first = strip * groups_per_block + group
   prove 0 <= position < strip_size and side_at(position) == side % strip_size
   same_groups(own.waiting, before, own.waiting, now, strip, position, group)
-  prove every at in 0..groups_per_batch {
-    won_in(now, first + at, position) == group_of(wins[side], at)
-  } by {
-    prove (first + at) / groups_per_block == strip and (first + at) % groups_per_batch == at
-    prove (first + at) % groups_per_block / groups_per_batch == batch
-    prove is_cut(
-      now[first + at],
-      wins[strip * strip_size..(strip + 1) * strip_size],
-      at,
-      strip_size,
-    )
-  }
 
   prove won_in(now, first, position) == group_of(wins[side], 0)
     and won_in(now, first + 1, position) == group_of(wins[side], 1)
@@ -262,15 +210,12 @@ proof fn ending_a_batch(
   require every side in 0..2 * span.run.season.remaining.size { is_won(wins[side], span, side) }
   claim own.is_right(now, batch + 1, span.next(), went_up, false)
 
-  unfold own.is_right(before, batch, span, went_up, true)
   prove every side in 0..2 * span.run.season.remaining.size {
     own.wins_of(now, batch + 1, side) == span.next().times(win_of(side, went_up))
   } by {
     a_side_gains_its_wins(own, before, now, wins, batch, side)
     wins_in_a_selection(wins[side], own.batch(batch), span, went_up, side)
   }
-
-  unfold own.is_right(now, batch + 1, span.next(), went_up, false)
 }
 
 proof fn wins_in_a_selection(
@@ -285,7 +230,6 @@ proof fn wins_in_a_selection(
   claim span.next().times(win_of(side, went_up))
     == span.times(win_of(side, went_up)) + (won & selected).count_ones()
 
-  bits_of_both(won, selected)
   spans.a_set_adds_its_size(span, won & selected, win_of(side, went_up))
 }
 
@@ -346,13 +290,6 @@ spec fn Selection.is_final(self, span: Span, went_up: Int?) -> Bool {
 proof fn flushed_is_final(own: Selection, wins: [[Group; strip_size]], span: Span, went_up: Int?) {
   require own.is_right(wins, 0, span, went_up, false)
   claim own.is_final(span, went_up)
-
-  unfold own.is_right(wins, 0, span, went_up, false)
-  prove every side in 0..2 * span.run.season.remaining.size {
-    own.wins[side / strip_size][side % strip_size] == span.times(win_of(side, went_up))
-  } by {
-    prove own.wins_of(wins, 0, side) == span.times(win_of(side, went_up))
-  }
 }
 
 spec fn are_outcomes(
@@ -379,14 +316,8 @@ proof fn gives_outcomes(own: Selection, span: Span, went_up: Int?, fixture: Int)
   claim gain_of(span, went_up, fixture, 0) == home and gain_of(span, went_up, fixture, 2) == away
   claim gain_of(span, went_up, fixture, 1) == own.seasons - home - away
 
-  prove own.wins[2 * fixture / strip_size][2 * fixture % strip_size]
-    == span.times(win_of(2 * fixture, went_up))
   prove own.wins[(2 * fixture + 1) / strip_size][(2 * fixture + 1) % strip_size]
     == span.times(win_of(2 * fixture + 1, went_up))
-  spans.outcomes_add_up(span, went_up, fixture)
-  spans.spans_join(span, Event { went_up, ended: (fixture, 0) })
-  spans.spans_join(span, Event { went_up, ended: (fixture, 1) })
-  spans.spans_join(span, Event { went_up, ended: (fixture, 2) })
 }
 
 spec fn gain_of(span: Span, went_up: Int?, fixture: Int, outcome: Int) -> Int {

@@ -142,8 +142,6 @@ proof fn cut_twice(seasons: Seasons, half: Int, quarter: Int) {
   require 0 <= half < 2, 0 <= quarter < 2
   claim Group.wrap(u32.wrap(seasons >> (32 * half)) >> (group_size * quarter))
     == group_of(seasons, 2 * half + quarter)
-
-  cases half, quarter
 }
 
 // Whether a block has this batch's wins in its first `strips`, and is otherwise as it was.
@@ -169,30 +167,6 @@ spec fn has_new_batch(
   }
 }
 
-proof fn one_more_strip(
-  start: [[Group; strip_size]],
-  before: [[Group; strip_size]],
-  now: [[Group; strip_size]],
-  wins: [Seasons],
-  batch: Int,
-  strip: Int,
-) {
-  require 0 <= batch < batches_per_block, 0 <= strip, (strip + 1) * strip_size <= wins.size
-  require has_new_batch(before, start, wins, batch, strip), now.size == before.size
-
-  spec first = strip * groups_per_block + batch * groups_per_batch
-
-  require every at, row in now {
-    if first <= at < first + groups_per_batch {
-      is_cut(row, wins[strip * strip_size..(strip + 1) * strip_size], at - first, strip_size)
-    } else {
-      row == before[at]
-    }
-  }
-
-  claim has_new_batch(now, start, wins, batch, strip + 1)
-}
-
 proof fn groups_add_up(won: Seasons, first: Group, second: Group, third: Group, fourth: Group) {
   spec selected = u64(first) | (u64(second) << 16) | (u64(third) << 32) | (u64(fourth) << 48)
   claim (won & selected).count_ones()
@@ -200,19 +174,4 @@ proof fn groups_add_up(won: Seasons, first: Group, second: Group, third: Group, 
       + (group_of(won, 1) & second).count_ones()
       + (group_of(won, 2) & third).count_ones()
       + (group_of(won, 3) & fourth).count_ones()
-
-  both = won & selected
-  prove group_of(both, 0) == group_of(won, 0) & first
-    and group_of(both, 1) == group_of(won, 1) & second by bits
-  prove group_of(both, 2) == group_of(won, 2) & third
-    and group_of(both, 3) == group_of(won, 3) & fourth by bits
-  ones_by_group(both)
-}
-
-proof fn ones_by_group(seasons: Seasons) {
-  claim seasons.count_ones()
-    == group_of(seasons, 0).count_ones()
-      + group_of(seasons, 1).count_ones()
-      + group_of(seasons, 2).count_ones()
-      + group_of(seasons, 3).count_ones()
 }

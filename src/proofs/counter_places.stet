@@ -79,11 +79,5 @@ proof fn counts_a_place(
   spec event = Event { placed: (club, place) }
   claim span.next().times(event) == span.times(event) + (at_position & in_band).count_ones()
 
-  bits_of_both(at_position, in_band)
-  unfold are_alike(at_position, places, in_use, position, 3)
-  prove every k in 0..lanes {
-    has_bit(at_position & in_band, k) == (has_bit(in_use, k) and places[k] == place)
-  }
-
   spans.a_set_adds_its_size(span, at_position & in_band, event)
 }

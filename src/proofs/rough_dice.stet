@@ -61,15 +61,11 @@ proof fn keeps_in_step(own: Column) {
   claim is_near(own.rough_roll(), own.dice().face())
 
   real = own.dice()
-  unfold real.next()
-  unfold real.face()
-  unfold is_near(own.rough_roll(), real.face())
   face = (real.a +% real.d).rotate_left(7) +% real.a
   prove (u16(face >> 18) -% own.rough_roll()) & 0x3fff <= max_error by bits
   prove own.next().dice().a == real.a ^ real.b ^ real.d by bits
   prove own.next().dice().b == real.a ^ real.b ^ real.c by bits
   prove own.next().dice().c == real.a ^ real.c ^ (real.b <<% 9) by bits
-  prove own.next().dice().d == (real.b ^ real.d).rotate_left(11) by bits
 }
 
 spec fn is_split(rough: RoughDice, words: [Rolls; 4], parity: Int, word: Int, end: Int) -> Bool {

@@ -19,28 +19,11 @@ spec fn are_ladders(ladders: [Ladder], odds: [MatchOdds]) -> Bool {
     or every at, ladder in ladders { is_ladder(ladder, odds_of(odds, at % sides), at / sides) }
 }
 
-proof fn ladder_at(ladders: [Ladder], odds: [MatchOdds], at: Int, level: Int, side: Int) {
-  require are_ladders(ladders, odds), 0 <= side < 2 * odds.size, level >= 0
-  require at == level * (2 * odds.size) + side, 0 <= at < ladders.size
-  claim is_ladder(ladders[at], odds_of(odds, side), level)
-
-  prove at / (2 * odds.size) == level and at % (2 * odds.size) == side
-}
-
 proof fn ladder_counts(ladder: Ladder, odds: GoalOdds, level: Int, roll: u32) {
   require is_ladder(ladder, odds, level), level >= 0
 
   spec reached = (odds.goals(roll) - level * rungs).clamp(0, rungs)
   claim rungs_reached(ladder, roll) == if roll == u32.max_value() { rungs } else { reached }
-
-  count = if roll == u32.max_value() { rungs } else { reached }
-  prove every k in 0..rungs { (roll >= ladder[k]) == (k < count) }
-  low_bits_count(masks.bitmask_x16(k => roll >= ladder[k]), u8(count))
-}
-
-proof fn low_bits_count(mask: u16, count: u8) {
-  require count <= 16, every k in 0..16 { ((u64(mask) >> k) & 1 == 1) == (k < count) }
-  claim mask.count_ones() == count by bits
 }
 
 spec fn have_rolled(even: RoughDice, odd: RoughDice, start: LaneDice, rolls: Int) -> Bool {
@@ -116,23 +99,6 @@ spec fn Recent.is_corrected(
     })
 }
 
-proof fn starts_right(
-  recent: Recent,
-  even: RoughDice,
-  odd: RoughDice,
-  odds: [MatchOdds],
-  start: LaneDice,
-) {
-  require have_rolled(even, odd, start, 0)
-  require every k in 0..lanes {
-    marked(recent.marks[ring - 1], k) == dice_in(even, odd, k).last_a()
-  }
-
-  claim recent.holds(odds, start, 0, -2 * correcting_lag)
-
-  prove is_mark(recent.marks[ring - 1], start, -1)
-}
-
 proof fn marks_the_roll(mark: Mark, even: RoughDice, odd: RoughDice, start: LaneDice, side: Int) {
   require side >= 0, have_rolled(even, odd, start, side)
   require every k in 0..lanes { marked(mark, k) == dice_in(even, odd, k).a }
@@ -140,36 +106,6 @@ proof fn marks_the_roll(mark: Mark, even: RoughDice, odd: RoughDice, start: Lane
 
   prove every k in 0..lanes { marked(mark, k) == start.lane(k).after(side + 1).last_a() } by {
     dice.a_leaves_a_trail(start.lane(k).after(side))
-  }
-}
-
-proof fn one_more_side(
-  before: Recent,
-  now: Recent,
-  odds: [MatchOdds],
-  start: LaneDice,
-  side: Int,
-  exact: Int,
-) {
-  require side >= 0, exact <= side, before.holds(odds, start, side, exact)
-
-  spec own = side % ring
-
-  require is_mark(now.marks[own], start, side),
-    is_row(now.goals[own], now.unsure[own], odds, start, side)
-  require every slot in 0..ring {
-    slot == own
-      or (now.marks[slot] == before.marks[slot]
-        and now.goals[slot] == before.goals[slot]
-        and now.unsure[slot] == before.unsure[slot])
-  }
-
-  claim now.holds(odds, start, side + 1, exact)
-
-  unfold before.holds(odds, start, side, exact)
-  unfold now.holds(odds, start, side + 1, exact)
-  prove every slot in 0..ring {
-    side_in(slot, side + 1) == if slot == own { side } else { side_in(slot, side) }
   }
 }
 
@@ -188,16 +124,10 @@ proof fn corrects_a_side(
   claim is_row(row, 0, odds, start, side)
 
   (slot, earlier) = (side % ring, (side % ring + ring - 1) % ring)
-  unfold recent.holds(odds, start, drawn, exact)
-  prove side_in(slot, drawn) == side and side_in(earlier, drawn) == side - 1
   prove is_mark(recent.marks[slot], start, side) and is_mark(recent.marks[earlier], start, side - 1)
   prove is_row(recent.goals[slot], recent.unsure[slot], odds, start, side)
-  unfold is_mark(recent.marks[slot], start, side)
-  unfold is_mark(recent.marks[earlier], start, side - 1)
-  unfold is_row(recent.goals[slot], recent.unsure[slot], odds, start, side)
   prove every k in 0..lanes { row[k] == model.goals_of(odds, start.lane(k), side) } by {
     dice.a_leaves_a_trail(start.lane(k).after(side))
-    unfold model.goals_of(odds, start.lane(k), side)
   }
 }
 
@@ -218,14 +148,7 @@ proof fn one_more_corrected(
     home = 2 * (fixture % (ring / 2))
     corrects_a_side(before, now.goals[home], odds, start, drawn, 2 * fixture, 2 * fixture)
     corrects_a_side(before, now.goals[home + 1], odds, start, drawn, 2 * fixture, 2 * fixture + 1)
-    prove every slot in 0..ring {
-      (side_in(slot, drawn) == 2 * fixture) == (slot == home)
-        and (side_in(slot, drawn) == 2 * fixture + 1) == (slot == home + 1)
-    }
   }
-
-  unfold before.holds(odds, start, drawn, 2 * fixture)
-  unfold now.holds(odds, start, drawn, 2 * fixture + 2)
 }
 
 proof fn is_ready(
@@ -241,11 +164,4 @@ proof fn is_ready(
 
   spec home = 2 * (fixture % (ring / 2))
   claim are_goals(recent.goals[home], recent.goals[home + 1], odds, start, fixture)
-
-  unfold recent.holds(odds, start, drawn, exact)
-  prove side_in(home, drawn) == 2 * fixture and side_in(home + 1, drawn) == 2 * fixture + 1
-  prove is_row(recent.goals[home], 0, odds, start, 2 * fixture)
-  prove is_row(recent.goals[home + 1], 0, odds, start, 2 * fixture + 1)
-  unfold is_row(recent.goals[home], 0, odds, start, 2 * fixture)
-  unfold is_row(recent.goals[home + 1], 0, odds, start, 2 * fixture + 1)
 }

@@ -95,19 +95,4 @@ proof fn one_more_pair(
 
   claim new_first.is_placed(start, dice, earlier, later + 1)
   claim new_second.is_placed(start, dice, later, earlier + 1)
-
-  unfold first.is_placed(start, dice, earlier, later)
-  unfold second.is_placed(start, dice, later, earlier)
-  prove every k in 0..lanes {
-    ranks = drawn_in(start, dice, k)
-    ranking.is_above(ranks, later, earlier) == second.beats(first, k)
-      and ranking.is_above(ranks, earlier, later) != second.beats(first, k)
-  }
-}
-
-proof fn meets_itself(line: Line, start: [Line], dice: LaneDice, club: Int) {
-  require line.is_placed(start, dice, club, club)
-  claim line.is_placed(start, dice, club, club + 1)
-
-  unfold line.is_placed(start, dice, club, club)
 }
