@@ -58,14 +58,25 @@ The usual 200,000 finishes to the sample, a made-up, half-played season of twent
 Memory grows with clubs times remaining matches times cores. On four cores, 200,000 finishes to a half-played league of 100 clubs take 0.5 s and 40 MB, and with 300 clubs, 7 s and 0.8 GB.
 
 ## What's proved, and what's tested
-Proved:
-- When the plain version plays out a season, it keeps every played result as it was, and adds one result for each remaining match.
-- Its final table has each club exactly once, and never puts a club below one that it leads on points, then goal difference, then goals scored.
-- A club's points in that table are exactly those of its results. Adding up its goals is only tested.
-- Given each club's standing and number of matches left, no ending contradicts `certain` or `out`. Counting the matches left is only tested.
+The proofs start from the league as it was read, and from each remaining match's odds. They end at the counts, the fates and the flags. src/model.stet and src/ranking.stet say what a run has to count, src/rules.stet draws the rules from that, and src/proofs/ has the steps for the vector code.
+
+Proved of both versions, for every league, seed and number of seasons:
+- **The counts are the same.** Wherever the plain version gives an answer, the vector version gives exactly that one, on any number of cores, and doesn't panic or hang. That covers its rough rolls, its charts, both of its tables and its counting, so no sum that wraps or stops at the top of a byte can change a count. Running out of memory isn't covered.
+- **Played results count.** Every simulated season's table has the points and the goals of every played result, as it was, and of one result for each remaining match.
+- **Each club has its own place** in every season, by points, then goal difference, then goals scored, then lots.
+- **Exactly the allowed number go up** in every season.
+
+Proved of the report:
+- **`certain` and `out` are never wrong,** whatever the remaining scores and lots, and no simulated season goes against them. That they're shown at all, once a club's fate is plain, is only tested.
+- **Thin evidence is flagged.** A chance or a swing gets `few results` and `few seasons` in just the cases given above, except that a chance needs no `few results` once the season is over. While there are matches to play, a club's row always has a flag if it has played fewer than 8, or the run had fewer than 200 seasons. That each flag is printed on its own row is only tested.
+
+Checked on every run:
+- The league is within the limit on matches, and each match is between two different clubs of its own.
+- Each side's score thresholds are in order, and stop at the cap.
 
 Only tested:
-- The vector version, which runs by default, gives exactly the plain version's counts. They're compared on generated leagues, and by the built program on all 200,000 seasons of the sample and on unusual leagues. Its rough rolls, its charts and its table of bytes have tests of their own.
-- In the vector version too, each club gets its own place. Both versions promote exactly the allowed number.
-- The plain version's loop, which joins the proved steps above and keeps the counts.
-- Reading the file, the strengths, the Poisson draws, the swings, the flags and the report.
+- Reading the file and the options, and passing them on. slow/most_matches.sh tries the real limit on matches, and the gate a lower one.
+- The strengths, that the thresholds are Poisson's, and that the dice are xoshiro128++ with a stream for each season. Both versions share these, so a mistake there would leave their counts equal.
+- That Poisson odds always have a chart. Odds with none would go to the plain version, which is right but slow.
+- The swings, the likely places, the percentages, `may be noise`, the flag on a place that goes to lots when the season is over, and the text of the report and of `--counts`.
+- That the built program's vector instructions do what the proved code says. The scripts in test/ compare it with `--plain` on all 200,000 seasons of the sample, and on unusual leagues.

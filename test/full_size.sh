@@ -11,7 +11,7 @@ seconds=$(($(date +%s) - started))
 [ "$seconds" -le 5 ] || { echo "200,000 seasons took $seconds s"; exit 1; }
 grep -q 'Seasons simulated: 200,000' report
 
-# The proofs allow the vector version to leave a run to the plain one, which would take minutes here.
+# The proofs let the vector version leave a run to the plain one, which would take minutes here.
 started=$(date +%s)
 "$PROGRAM" "$league" --promoted 3 --seasons 10000000 > report
 seconds=$(($(date +%s) - started))
