@@ -32,6 +32,13 @@ test "only the figures with thin evidence are flagged" {
     and row.ends_with("out  ! few results (likely place)")
 }
 
+test "a chance that hangs on a rival's one result is flagged" {
+  // Club 0 has finished on 24 points, so its chance is only that of club 2 falling short.
+  played = List.filled(8, result(0, 1, 2, 0)) + [result(2, 3, each(1, 5), 0)]
+  report = report_on(league_of(4, played, List.filled(10, (Size(2), Size(3)))), 1000)
+  expect report.doubts_about_chance(0).has(:few_results)
+}
+
 test "a short run early in the season is flagged twice" {
   report = report_on(league_of(2, [], [(0, 1)]), 50)
   expect report.doubts_about_chance(0) == [:few_results, :few_seasons]
