@@ -1,5 +1,9 @@
 // When a figure rests on too little to be trusted.
+import ./dice { Dice }
+import ./league { Fixture, League, Result }
+import ./ranking
 import ./simulation { ByOutcome }
+import ./standings { ending_with }
 import ./strength
 
 pub table Doubt | label: Str     | meaning: Str {
@@ -21,6 +25,32 @@ const enough_outcomes = 1000
 const false_alarm_rate = 0.01
 
 pub fn has_few_results(played: Int) -> Bool { played < enough_results }
+
+pub spec fn results_of(season: League, club: Int) -> Int {
+  standings.totals_from(season.played, club).played
+}
+
+// Whether a match's odds are largely a guess.
+pub spec fn is_guessed(season: League, game: Fixture) -> Bool {
+  results_of(season, game.home) < 8 or results_of(season, game.away) < 8
+}
+
+spec fn differ_only_in_guesses(season: League, rest: [Result], other: [Result]) -> Bool {
+  league.are_results_of(rest, season.remaining)
+    and league.are_results_of(other, season.remaining)
+    and every at, game in season.remaining { is_guessed(season, game) or rest[at] == other[at] }
+}
+
+// Whether a club finishes in the same place, however the guessed matches go.
+pub spec fn needs_no_guess(season: League, club: Int) -> Bool {
+  opaque
+  every rest: List<Result>, other: List<Result>, lots: Dice {
+    if differ_only_in_guesses(season, rest, other) {
+      ranking.place_in(ranking.with_lots(ending_with(season, rest), lots), club)
+        == ranking.place_in(ranking.with_lots(ending_with(season, other), lots), club)
+    }
+  }
+}
 
 pub fn is_chance_thin(promotions: Int, seasons: Int) -> Bool {
   min(promotions, seasons - promotions) < enough_promotions

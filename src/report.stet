@@ -1,7 +1,7 @@
 // The text that the command prints.
 import printf
 import unicode
-import ./evidence { Doubt }
+import ./evidence { Doubt, needs_no_guess, results_of }
 import ./importance { KeyMatch }
 import ./league { League }
 import ./race { Fate }
@@ -40,10 +40,6 @@ pub type Report {
   claim race.are_sure(@fates, @season, @plan.promoted)
   claim @current.size == @season.clubs.size
   claim every club, standing in @current { standing.played == results_of(@season, club) }
-
-spec fn results_of(season: League, club: Int) -> Int {
-  standings.totals_from(season.played, club).played
-}
 
 pub fn Report.new(season: League, plan: Plan, take counts: Counts) -> Report {
   current = standings.tally(season.clubs.size, season.played)
@@ -112,6 +108,7 @@ fn Report.doubts_about_match(self, club: Size, key: KeyMatch) -> List<Doubt> {
       or results_of(@season, game.away) < 8)
   claim result.has(:few_seasons)
     == (promotions < 100 or seasons.sum() - promotions < 100 or seasons.any(count => count < 1000))
+  claim result.has(:few_results) or needs_no_guess(@season, club)
 
   var doubts = List<Doubt>()
   fixture = @season.remaining[key.fixture]
@@ -147,6 +144,9 @@ fn Report.row_flag(self, club: Size, edit flagged: Set<Doubt>) -> Text {
   claim if @season.remaining.size > 0 and (results_of(@season, club) < 8 or @plan.seasons < 200) {
     result.starts_with("!")
   }
+
+  // Nothing in a row without a flag turns on a match of any club that has few results.
+  claim result.starts_with("!") or needs_no_guess(@season, club)
 
   if @fates[club] is :open { return flag(@doubts_about_chance(club), edit flagged) }
 

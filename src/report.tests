@@ -1,6 +1,8 @@
 import ./batch
 import ./helpers { league_of, random_league, result }
 import ./league { Result }
+import ./poisson { GoalOdds }
+import ./simulation { MatchOdds }
 
 expect percent(0, 10) == "<0.1%"
 expect percent(9, 10_000) == "<0.1%"
@@ -75,6 +77,33 @@ test "each printed row has its own club's fate and flags" (seed: u32, seasons: u
   // No outcome can come up a thousand times in so short a run.
   for line in lines {
     if line.contains(" v ") { expect line.contains("few seasons") }
+  }
+}
+
+// Returns a league in which some clubs are likely to have enough results, and some too few.
+fn uneven_league(seed: u32) -> League {
+  whole = random_league(seed)
+  League { ..whole, played: whole.played.flat_map(game => [game, game, game, game]) }
+}
+
+test "a wrong guess at a club with few results changes no row that lacks the flag" (seed: u32) {
+  season = uneven_league(seed)
+  report = report_on(season, 64)
+  var odds = simulation.match_odds(season)
+  (home_mean, away_mean) = each((9.0, 0.0), (0.0, 9.0))
+  for at, game in season.remaining {
+    if min(report.current[game.home].played, report.current[game.away].played) < 8 {
+      odds[at] = MatchOdds {
+        home: GoalOdds.with_mean(home_mean),
+        away: GoalOdds.with_mean(away_mean),
+      }
+    }
+  }
+
+  lines = report.text(0).lines()
+  for club, counted in batch.simulate(season, odds, report.plan, 1).clubs {
+    row = lines.first_where(line => line.starts_with("Club {club} ")) else panic("it has a row")
+    expect row.contains("few results") or counted.places == report.counts.clubs[club].places
   }
 }
 
