@@ -2,7 +2,7 @@
 
 ## Open questions
 - Should a league's own rules be settings? The program gives three points for a win and one for a draw, and knows nothing of points deductions, head-to-head tie-breaks or play-offs. SPEC.md names none of them, but a league that has them gets odds for slightly different rules.
-- Should a club's chance be flagged when it's a rival that has few results? Every chance rests a little on every club's strength. Today only the club's own results count for its row, and those of the two sides as well for a match, so that one newcomer doesn't flag the whole table.
+- Is `few results` too eager? It's raised wherever a remaining match of a club with few results could change a figure, however little, so in mid-season one newcomer flags most of the table. The alternative is to flag only figures that it could move by more than some amount, which would take more simulations.
 
 ## Rules that must always hold
 1. With the same seed, I get exactly the counts of a plain version that plays one season at a time and sorts its table normally.

@@ -1,13 +1,14 @@
 // When a figure rests on too little to be trusted.
 import ./dice { Dice }
 import ./league { Fixture, League, Result }
+import ./race { Contender }
 import ./ranking
 import ./simulation { ByOutcome }
 import ./standings { ending_with }
 import ./strength
 
 pub table Doubt | label: Str     | meaning: Str {
-  few_results   | "few results"  | "a club has under 8 results, so its strength is largely a guess"
+  few_results   | "few results"  | "it rests on a club with under 8 results, whose strength is a guess"
   few_seasons   | "few seasons"  | "too few simulated seasons went one of the ways; raise --seasons"
   noise         | "may be noise" | "the luck of the simulation could explain a swing of this size"
 }
@@ -31,7 +32,7 @@ pub spec fn results_of(season: League, club: Int) -> Int {
 }
 
 // Whether a match's odds are largely a guess.
-pub spec fn is_guessed(season: League, game: Fixture) -> Bool {
+spec fn is_guessed(season: League, game: Fixture) -> Bool {
   results_of(season, game.home) < 8 or results_of(season, game.away) < 8
 }
 
@@ -49,6 +50,79 @@ pub spec fn needs_no_guess(season: League, club: Int) -> Bool {
       ranking.place_in(ranking.with_lots(ending_with(season, rest), lots), club)
         == ranking.place_in(ranking.with_lots(ending_with(season, other), lots), club)
     }
+  }
+}
+
+// Whether the club, or a rival for its place, has a guessed match to play.
+fn meets_a_guess(club: Contender, field: [Contender], remaining: [Fixture]) -> Bool {
+  proved require league.are_between(remaining, field.size)
+  claim never panics
+
+  remaining.any(game => {
+    (home, away) = (field[game.home], field[game.away])
+    has_few_results(min(home.standing.played, away.standing.played))
+      and (club.is_rival_of(home) or club.is_rival_of(away))
+  })
+}
+
+// Returns, for each club, whether its figures rest on few results. Strengths are only in doubt
+// while there are matches to play.
+pub fn resting_on_few_results(season: League) -> List<Bool> {
+  claim are_warranted(result, season)
+
+  field = race.field_of(season)
+  prove every club in 0..field.size {
+    if not meets_a_guess(field[club], field, season.remaining) { needs_no_guess(season, club) }
+  } by {
+    only_rivals_matter(season, field, club)
+  }
+
+  field.map(
+    club => (has_few_results(club.standing.played) and not season.remaining.is_empty())
+      or meets_a_guess(club, field, season.remaining)
+  )
+}
+
+// Whether every club that needs the flag has it, and none has it with no guess to blame.
+pub spec fn are_warranted(flags: [Bool], season: League) -> Bool {
+  flags.size == season.clubs.size and every club, is_flagged in flags {
+    is_new = season.remaining.size > 0 and results_of(season, club) < 8
+    if is_flagged {
+      is_new or season.remaining.any(game => is_guessed(season, game))
+    } else {
+      not is_new and needs_no_guess(season, club)
+    }
+  }
+}
+
+proof fn only_rivals_matter(season: League, field: [Contender], club: Size) {
+  require race.is_field_of(field, season), club < field.size
+  require not meets_a_guess(field[club], field, season.remaining)
+  claim needs_no_guess(season, club)
+
+  prove every rest: List<Result>, other: List<Result>, lots: Dice {
+    if differ_only_in_guesses(season, rest, other) {
+      ranking.place_in(ranking.with_lots(ending_with(season, rest), lots), club)
+        == ranking.place_in(ranking.with_lots(ending_with(season, other), lots), club)
+    }
+  } by {
+    race.ends_in_reach(field, season, rest)
+    race.ends_in_reach(field, season, other)
+    (ending, other_ending) = (ending_with(season, rest), ending_with(season, other))
+    prove every rival in 0..field.size {
+      if field[club].is_rival_of(field[rival]) { ending[rival] == other_ending[rival] }
+    } by {
+      standings.only_own_results_count(rest, other, rival)
+    }
+
+    (ranks, other_ranks) = (ranking.with_lots(ending, lots), ranking.with_lots(other_ending, lots))
+    prove ending[club] == other_ending[club]
+    prove every rival in 0..field.size {
+      ranking.is_above(ranks, rival, club) == ranking.is_above(other_ranks, rival, club)
+    }
+
+    unfold ranking.place_in(ranks, club)
+    unfold ranking.place_in(other_ranks, club)
   }
 }
 

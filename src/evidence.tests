@@ -1,4 +1,21 @@
+import ./helpers { league_of, result }
+
 expect has_few_results(7) and not has_few_results(8)
+
+test "a newcomer's match flags the rivals of both its sides, and no other club" {
+  // Clubs 0 and 1 have 48 points, club 2 has 24, and club 3 has none. Club 4 is new.
+  played = List.filled(16, result(0, 3, 1, 0))
+    + List.filled(16, result(1, 3, 1, 0))
+    + List.filled(8, result(2, 3, 1, 0))
+
+  expect resting_on_few_results(league_of(5, played, [each((1, 4), (4, 1))]))
+    == [true, true, false, true, true]
+  expect resting_on_few_results(league_of(5, played, [(0, 1), (3, 4)]))
+    == [false, false, false, true, true]
+  expect resting_on_few_results(league_of(5, played, [(0, 3)]))
+    == [false, false, false, false, true]
+  expect not resting_on_few_results(league_of(5, played)).has(true)
+}
 
 test "a chance needs a hundred seasons each way" {
   expect is_chance_thin(each(0, 99, 901, 1000), 1000)

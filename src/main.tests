@@ -47,7 +47,7 @@ test "the odds are printed from a file or from standard input" with scenarios {
       Birch v Damson (15 May)    0.4     37.8%   36.8%     38.0%  ! few results, few seasons
 
     ! marks thin evidence:
-      few results: a club has under 8 results, so its strength is largely a guess.
+      few results: it rests on a club with under 8 results, whose strength is a guess.
       few seasons: too few simulated seasons went one of the ways; raise --seasons.
 
     """

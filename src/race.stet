@@ -7,11 +7,34 @@ import ./standings { Standing, Totals, ending_with, points_for_win }
 
 pub type Fate = up | out | open
 
-data Contender { standing: Standing, matches_left: Size }
+pub data Contender { standing: Standing, matches_left: Size }
 
 fn Contender.stays_above(self, rival: Contender) -> Bool {
   if @matches_left == 0 and rival.matches_left == 0 { return @standing.is_ahead_of(rival.standing) }
   @standing.points > rival.standing.points + points_for_win * rival.matches_left
+}
+
+// Whether either could still finish above the other. A club counts as its own rival.
+pub fn Contender.is_rival_of(self, other: Contender) -> Bool {
+  not @stays_above(other) and not other.stays_above(self)
+}
+
+pub spec fn is_field_of(field: [Contender], season: League) -> Bool {
+  field.size == season.clubs.size and every club, contender in field {
+    contender.standing.totals() == standings.totals_from(season.played, club)
+      and contender.matches_left == league.matches_of(season.remaining, club)
+  }
+}
+
+pub fn field_of(season: League) -> List<Contender> {
+  claim is_field_of(result, season)
+
+  current = standings.tally(season.clubs.size, season.played)
+  left = league.matches_left(current.size, season.remaining)
+  List.filled_by(current.size, club => Contender {
+    standing: current[club],
+    matches_left: left[club],
+  })
 }
 
 fn fate_of(club: Contender, field: [Contender], promoted: Size) -> Fate {
@@ -21,9 +44,17 @@ fn fate_of(club: Contender, field: [Contender], promoted: Size) -> Fate {
 
 // Whether a club could end the season like this: it gains up to three points a match, and any
 // goals.
-spec fn can_end_on(club: Contender, last: Totals) -> Bool {
+pub spec fn can_end_on(club: Contender, last: Totals) -> Bool {
   if club.matches_left == 0 { return last == club.standing.totals() }
   club.standing.points <= last.points <= club.standing.points + 3 * club.matches_left
+}
+
+pub proof fn ends_in_reach(field: [Contender], season: League, rest: [Result]) {
+  require is_field_of(field, season), league.are_results_of(rest, season.remaining)
+
+  claim every at in 0..field.size { can_end_on(field[at], ending_with(season, rest)[at]) } by {
+    standings.gains_are_limited(rest, season.remaining, at)
+  }
 }
 
 // A club that's out has enough clubs ahead of it to fill the promotion places, and one that's up is
@@ -60,13 +91,7 @@ pub spec fn are_sure(told: [Fate], season: League, promoted: Int) -> Bool {
 pub fn fates(season: League, promoted: Size) -> List<Fate> {
   claim are_sure(result, season, promoted)
 
-  current = standings.tally(season.clubs.size, season.played)
-  left = league.matches_left(current.size, season.remaining)
-  field = List.filled_by(current.size, club => Contender {
-    standing: current[club],
-    matches_left: left[club],
-  })
-
+  field = field_of(season)
   prove every rest: List<Result> {
     if league.are_results_of(rest, season.remaining) {
       every club in 0..field.size {
@@ -75,10 +100,7 @@ pub fn fates(season: League, promoted: Size) -> List<Fate> {
     }
   } by {
     ending = ending_with(season, rest)
-    prove every at in 0..field.size { can_end_on(field[at], ending[at]) } by {
-      standings.gains_are_limited(rest, season.remaining, at)
-    }
-
+    ends_in_reach(field, season, rest)
     prove every club in 0..field.size {
       fate_of(field[club], field, promoted).holds_in(ending, club, promoted)
     } by {

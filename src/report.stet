@@ -36,14 +36,23 @@ pub type Report {
   counts: Counts,
   current: List<Standing>,
   fates: List<Fate>,
+  rests_on_few_results: List<Bool>,
 }
   claim race.are_sure(@fates, @season, @plan.promoted)
+  claim evidence.are_warranted(@rests_on_few_results, @season)
   claim @current.size == @season.clubs.size
   claim every club, standing in @current { standing.played == results_of(@season, club) }
 
 pub fn Report.new(season: League, plan: Plan, take counts: Counts) -> Report {
   current = standings.tally(season.clubs.size, season.played)
-  Report { season, plan, counts, current, fates: race.fates(season, plan.promoted) }
+  Report {
+    season,
+    plan,
+    counts,
+    current,
+    fates: race.fates(season, plan.promoted),
+    rests_on_few_results: evidence.resting_on_few_results(season),
+  }
 }
 
 fn Report.chance(self, club: Size) -> Text {
@@ -58,22 +67,18 @@ fn Report.chance(self, club: Size) -> Text {
   }
 }
 
-// Strengths are only in doubt while they're needed, and a settled fate doesn't rest on them.
+// A settled fate rests on neither the strengths nor the simulation.
 fn Report.doubts_about_chance(self, club: Size) -> List<Doubt> {
   spec is_open = @fates[club] is :open
   spec promotions = @counts.clubs[club].promotions
-  claim result.has(:few_results)
-    == (is_open and @season.remaining.size > 0 and results_of(@season, club) < 8)
+  claim result.has(:few_results) == (is_open and @rests_on_few_results[club])
   claim result.has(:few_seasons)
     == (is_open and (promotions < 100 or @plan.seasons - promotions < 100))
 
   var doubts = List<Doubt>()
   if @fates[club] is not :open { return doubts }
 
-  if evidence.has_few_results(@current[club].played) and not @season.remaining.is_empty() {
-    doubts.push(:few_results)
-  }
-
+  if @rests_on_few_results[club] { doubts.push(:few_results) }
   if evidence.is_chance_thin(@counts.clubs[club].promotions, @plan.seasons) {
     doubts.push(:few_seasons)
   }
@@ -83,13 +88,13 @@ fn Report.doubts_about_chance(self, club: Size) -> List<Doubt> {
 
 // A club's place is simulated too, until the season is over and no lot can change it.
 fn Report.doubts_about_place(self, club: Size) -> List<Doubt> {
-  claim result.has(:few_results) == (@season.remaining.size > 0 and results_of(@season, club) < 8)
+  claim result.has(:few_results) == @rests_on_few_results[club]
   claim if @season.remaining.size > 0 { result.has(:few_seasons) == (@plan.seasons < 200) }
 
   var doubts = List<Doubt>()
-  (own, is_over) = (@current[club], @season.remaining.is_empty())
-  if evidence.has_few_results(own.played) and not is_over { doubts.push(:few_results) }
+  if @rests_on_few_results[club] { doubts.push(:few_results) }
 
+  (own, is_over) = (@current[club], @season.remaining.is_empty())
   level = @current.count(other => not own.is_ahead_of(other) and not other.is_ahead_of(own))
   if evidence.is_run_thin(@plan.seasons) and (not is_over or level > 1) {
     doubts.push(:few_seasons)
@@ -103,7 +108,7 @@ fn Report.doubts_about_match(self, club: Size, key: KeyMatch) -> List<Doubt> {
   spec seasons = @counts.outcomes[key.fixture]
   spec promotions = @counts.clubs[club].promotions_with[key.fixture].sum()
   claim result.has(:few_results)
-    == (results_of(@season, club) < 8
+    == (@rests_on_few_results[club]
       or results_of(@season, game.home) < 8
       or results_of(@season, game.away) < 8)
   claim result.has(:few_seasons)
@@ -112,9 +117,8 @@ fn Report.doubts_about_match(self, club: Size, key: KeyMatch) -> List<Doubt> {
 
   var doubts = List<Doubt>()
   fixture = @season.remaining[key.fixture]
-  if [club, fixture.home, fixture.away].any(
-    side => evidence.has_few_results(@current[side].played)
-  ) {
+  least_played = min(@current[fixture.home].played, @current[fixture.away].played)
+  if @rests_on_few_results[club] or evidence.has_few_results(least_played) {
     doubts.push(:few_results)
   }
 

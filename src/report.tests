@@ -29,9 +29,11 @@ test "only the figures with thin evidence are flagged" {
   expect report.doubts_about_chance(each(0..5)) == []
   expect [0, 1, 2].map(fixture => report.doubts_about_match(0, KeyMatch { fixture, swing: 0.1 }))
     == [[], [:noise], [:few_results, :noise]]
-  expect report.text(1).lines().filter(line => line.contains("  ! ")) is [row]
-    and row.starts_with("Club 4")
-    and row.ends_with("out  ! few results (likely place)")
+
+  // Club 4 could pass clubs 2 and 3, but can't reach the other two.
+  rows = report.text(1).lines().filter(line => line.contains("  ! "))
+  expect rows.map(row => row.first_bytes(6)) == ["Club 4", "Club 2", "Club 3"]
+  expect rows.all(row => row.ends_with("out  ! few results (likely place)"))
 }
 
 test "a chance that hangs on a rival's one result is flagged" {
@@ -63,14 +65,16 @@ test "each printed row has its own club's fate and flags" (seed: u32, seasons: u
   whole = random_league(seed)
   season = League { ..whole, played: whole.played + whole.played }
   run = 1 + Int(seasons)
-  lines = report_on(season, run).text(3).lines()
+  report = report_on(season, run)
+  lines = report.text(3).lines()
   for club, fate in race.fates(season, 1) {
     row = lines.first_where(line => line.starts_with("Club {club} ")) else panic("it has a row")
     expect row.contains("certain") == (fate is :up) and row.contains(" out") == (fate is :out)
     if season.remaining.is_empty() { continue }
 
     results = season.played.count(game => game.home == club or game.away == club)
-    expect row.contains("few results") == (results < 8)
+    expect row.contains("few results") == report.rests_on_few_results[club]
+    if results < 8 { expect row.contains("few results") }
     if run < 200 { expect row.contains("few seasons") }
   }
 

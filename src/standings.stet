@@ -101,6 +101,21 @@ pub proof fn gains_are_limited(results: [Result], fixtures: [Fixture], club: Int
   }
 }
 
+pub proof fn only_own_results_count(results: [Result], others: [Result], club: Int) {
+  require results.size == others.size
+  require every at, game in results {
+    game.home == others[at].home
+      and game.away == others[at].away
+      and (if club == game.home or club == game.away { game == others[at] })
+  }
+
+  claim totals_from(results, club) == totals_from(others, club)
+
+  if results.size > 0 {
+    only_own_results_count(results[..results.size - 1], others[..results.size - 1], club)
+  }
+}
+
 // No club has more than the cap from each result.
 pub proof fn totals_are_limited(results: [Result], club: Int) {
   require every game in results { game.home != game.away }
