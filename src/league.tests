@@ -40,6 +40,11 @@ test "a bad row is refused, with its line" {
   }
 }
 
+test "ditto marks don't hide the result between them" {
+  text = "date,{header}1 May,Ash,Birch,1,0\n\",Cedar,Damson,5,0\n\",Elm,Fir,1,0\n"
+  expect parse(text) fails BadRow { line: 3, .. }
+}
+
 expect max_matches == 21_691_754
 
 test "results and remaining matches both count toward the limit, and blank rows don't" {
