@@ -89,6 +89,34 @@ test "every result and fixture is read as it was written" (
   expect season.played.size == played and season.remaining.size == remaining
 }
 
+// What someone might type in a column that's only a label.
+table Label | cell: Str         | is_stray: Bool {
+  empty     | ""                | false
+  quoted    | "\"wet, windy\""  | false
+  wrapped   | "\"Sat,\n1 May\"" | false
+  ditto     | "\""              | true
+  unclosed  | "\"late"          | true
+  inches    | "6\""             | true
+}
+
+test "whatever the quotes, every match counts or the file is refused" {
+  ending = each("\n", "\r\n\r\n")
+  for choice in 0..Label.all.size.pow(6) {
+    labels = List.filled_by(6, at => Label.all[choice / Label.all.size.pow(at) % Label.all.size])
+    var text = "date,home,away,pitch,home_goals,away_goals,note"
+    for row in labels.chunks(3) {
+      text.add("{ending}{row[0].cell},Ash,Birch,{row[1].cell},1,0,{row[2].cell}")
+    }
+
+    season = parse(text) catch _ {
+      expect labels.any(label => label.is_stray)
+      continue
+    }
+
+    expect season.played.size == 2
+  }
+}
+
 fn number_in(season: League, club: Club) -> Size {
   season.clubs.find_where(name => name == club.name) else panic("it has a match")
 }
