@@ -15,6 +15,7 @@
 ## Other rules
 - Names that differ only in case, or in spaces at either end, are one club, shown as it was first spelled. Any other spelling is another club.
 - Two clubs may meet any number of times, so a repeated row is another match.
+- A line break inside quotes is refused if its row has a whole row's commas on each side of it, since stray quotes or ditto marks may be hiding a match there. A long note with a line break and many commas is refused too.
 - A played score above 99 is refused, and never cut down to the cap.
 - A file with more than 21,691,754 matches is refused, since a club's goals have to fit in 32 bits.
 - A simulated chance is never shown as 0% or 100%, but as `<0.1%` or `>99.9%`. An outcome that never came up is shown as `-`.

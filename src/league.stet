@@ -62,6 +62,7 @@ pub table Problem | message: Str {
   plays_itself    | "a club can't play itself"
   half_a_score    | "give both scores, or neither for a match that's still to play"
   bad_score       | "a score has to be a whole number from 0 to 99"
+  stray_quote     | "a quote seems to take in the next row; remove it, or the line break inside it"
   too_many        | "there are too many matches to add up their goals"
 }
 
@@ -88,12 +89,29 @@ fn parse_goals(cell: Str) -> Goals {
   Goals.of(number) else fail Problem.bad_score
 }
 
+// Two stray quotes make valid CSV, in which the text between them is one cell. The sign of that is
+// a line break with a whole row's commas on each side of it.
+fn may_hide_a_row(cells: [Text]) -> Bool {
+  if not cells.any(cell => cell.has('\n')) { return false }
+
+  text = cells.join(",")
+  var before = 0, after = text.count(",")
+  for line in text.lines() {
+    commas = line.count(",")
+    (before, after) = (before + commas, after - commas)
+    if min(before, after) >= cells.size - 1 { return true }
+  }
+
+  false
+}
+
 // Tests pass a lower `limit` on the number of matches.
 pub fn parse(text: Str, limit: Size = max_matches) -> League {
   require limit <= max_matches
 
   var roster = Roster {}, played = List<Result>(), remaining = List<Fixture>()
   var rows = csv.named_reader(text, ',')
+  if may_hide_a_row(rows.names) { fail BadRow { line: rows.line, problem: :stray_quote } }
   rows.rename_columns(name => name.trim().lower_ascii())
 
   while rows.next() {
@@ -102,6 +120,7 @@ pub fn parse(text: Str, limit: Size = max_matches) -> League {
 
     row = rows.decode<Row>(csv.RecordOptions { allow_missing: ["date"], trim_cells: true })
     {
+      if may_hide_a_row(rows.row) { fail Problem.stray_quote }
       if played.size + remaining.size == limit { fail Problem.too_many }
 
       home = roster.number_of(row.home)

@@ -42,7 +42,12 @@ test "a bad row is refused, with its line" {
 
 test "ditto marks don't hide the result between them" {
   text = "date,{header}1 May,Ash,Birch,1,0\n\",Cedar,Damson,5,0\n\",Elm,Fir,1,0\n"
-  expect parse(text) fails BadRow { line: 3, .. }
+  expect parse(text) fails BadRow { line: 3, problem: :stray_quote }
+}
+
+test "a stray quote in the header doesn't hide the first result" {
+  text = "\"note,{header}\",Ash,Birch,1,0\n,Elm,Fir,1,0\n"
+  expect parse(text) fails BadRow { line: 1, problem: :stray_quote }
 }
 
 expect max_matches == 21_691_754
