@@ -15,6 +15,10 @@ expect likely_places([0, 1, 0]) == "2"
 expect likely_places([10, 40, 40, 10]) == "2-3"
 expect likely_places([11, 39, 39, 11]) == "1-4"
 
+test "a likely place is found at once, however many places there are" {
+  expect likely_places(List.filled(1_000_000, 0) + [1]) == "1000001"
+}
+
 fn report_on(season: League, seasons: Size) -> Report {
   plan = Plan { seasons, seed: 1, promoted: 1 }
   Report(season, plan, batch.simulate(season, simulation.match_odds(season), plan, 1))
