@@ -27,11 +27,16 @@ fn likely_places(places: [Int]) -> Text {
   // This is done for every club, so it may only take a few passes.
   claim cost.steps() <= 10 * places.size + 1000
 
-  tenth = places.sum() / 10
-  var best = 0, worst = places.size - 1
-  while places[..=best].sum() <= tenth { best += 1 }
-  while places[worst..].sum() <= tenth { worst -= 1 }
-  if best == worst { "{best + 1}" } else { "{best + 1}-{worst + 1}" }
+  seasons = places.sum()
+  tenth = seasons / 10
+  var best = 1, worst = 1, so_far = 0
+  for count in places {
+    so_far += count
+    if so_far <= tenth { best += 1 }
+    if seasons - so_far > tenth { worst += 1 }
+  }
+
+  if best == worst { "{best}" } else { "{best}-{worst}" }
 }
 
 pub type Report {
