@@ -61,14 +61,14 @@ Memory grows with clubs times remaining matches times cores. On four cores, 200,
 The proofs start from the league as it was read, and from each remaining match's odds. They end at the counts, the fates and the flags. src/model.stet and src/ranking.stet say what a run has to count, src/rules.stet draws the rules from that, and src/proofs/ has the steps for the vector code.
 
 Proved of both versions, for every league, seed and number of seasons:
-- **The counts are the same.** Wherever the plain version gives an answer, the vector version gives exactly that one, on any number of cores, and doesn't panic or hang. That covers its rough rolls, its charts, both of its tables and its counting, so no sum that wraps or stops at the top of a byte can change a count. Running out of memory isn't covered.
+- **The counts are the same.** Wherever the plain version gives an answer, the vector version gives exactly that one, on any number of cores, and doesn't panic or hang. That covers its rough rolls, its charts, both of its tables and its counting, so no sum that wraps or stops at the top of a byte can change a count. `--plain` never runs the vector version. Running out of memory isn't covered.
 - **Played results count.** Every simulated season's table has the points and the goals of every played result, as it was, and of one result for each remaining match.
 - **Each club has its own place** in every season, by points, then goal difference, then goals scored, then lots.
 - **Exactly the allowed number go up** in every season.
 
 Proved of the report:
 - **`certain` and `out` are never wrong,** whatever the remaining scores and lots, and no simulated season goes against them. That they're shown at all, once a club's fate is plain, is only tested.
-- **Thin evidence is flagged.** A chance or a swing gets `few seasons` in just the cases given above. If a club's row has no flag, or one of its key matches has no `few results`, then no remaining match of a side with fewer than 8 results can change its place. While there are matches to play, a club's row always has a flag if it has played fewer than 8, or the run had fewer than 200 seasons. That each flag is printed on its own row, and that such a match flags no club beyond its sides' rivals, is only tested.
+- **Thin evidence is flagged.** A chance or a swing gets `few seasons` in just the cases given above. If a club's row has no flag, or one of its key matches has no `few results`, then no remaining match of a side with fewer than 8 results can change its place. While there are matches to play, a club's row always has a flag if it has played fewer than 8, or the run had fewer than 200 seasons. So does any row whose simulated chance has fewer than 100 seasons either way. That each flag is printed on its own row, and that such a match flags no club beyond its sides' rivals, is only tested.
 
 Checked on every run:
 - The league is within the limit on matches, and each match is between two different clubs of its own.

@@ -43,6 +43,9 @@ fn read_league(file: cli.FileOrDash) -> League {
 }
 
 fn run(options: Options) {
+  // Or else the scripts would compare the vector version with itself.
+  claim if options.plain { batch.simulate never called }
+
   season = read_league(options.file)
   if season.clubs.is_empty() { fail Failure.bad_input("the file has no matches") }
   if options.promoted > season.clubs.size {

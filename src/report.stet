@@ -158,6 +158,12 @@ fn Report.row_flag(self, club: Size, edit flagged: Set<Doubt>) -> Text {
     result.starts_with("!")
   }
 
+  // Nor does a chance that rests on a handful of seasons, however long the run.
+  spec promotions = @counts.clubs[club].promotions
+  claim if @fates[club] is :open and (promotions < 100 or @plan.seasons - promotions < 100) {
+    result.starts_with("!")
+  }
+
   // Nothing in a row without a flag turns on a match of any club that has few results.
   claim result.starts_with("!") or needs_no_guess(@season, club)
 
