@@ -30,3 +30,8 @@ test "every count has a row" {
 
     """
 }
+
+test "a spreadsheet won't run a name as a formula" {
+  season = League { clubs: ["=1+1"], played: [], remaining: [] }
+  expect text(season, Counts.zero(season)).count("'=1+1") == 2
+}

@@ -115,6 +115,60 @@ test "a wrong guess at a club with few results changes no row that lacks the fla
   }
 }
 
+// Returns a printed line's cells.
+fn cells_of(line: Str) -> List<Text> {
+  line.split_text("  ").filter(cell => not cell.is_blank()).map(cell => "{cell.trim()}")
+}
+
+test "each club and each key match is printed with its own figures and flag" (seed: u32) {
+  report = report_on(uneven_league(seed), 5000)
+  lines = report.text(99).lines().map(cells_of)
+  var flagged = Set<Doubt>()
+  for club, standing in report.current {
+    row = lines.first_where(cells => cells.first() == "Club {club}") else panic("it has a row")
+    expect row[1..4].map(cell => cell.to_int())
+      == [standing.played, standing.difference(), standing.points]
+    expect row[4] == likely_places(report.counts.clubs[club].places)
+    expect row[5] == report.chance(club)
+    expect row[6..].join("") == report.row_flag(club, edit flagged)
+
+    for at, key in importance.key_matches(report.counts, club, 99) {
+      heading = lines.find_where(cells => cells.first() == "Club {club}: {row[5]}")
+        else panic("it has key matches")
+      (cells, game) = (lines[heading + 1 + at], report.season.remaining[key.fixture])
+      expect cells[0] == "Club {game.home} v Club {game.away}"
+      expect if cells[1].to_float() is some(points) {
+        (points - 100.0 * key.swing).abs() < 0.0501
+      } else {
+        key.swing < 0.001
+      }
+
+      for outcome, seasons in report.counts.outcomes[key.fixture] {
+        expect (cells[2 + outcome] == "-") == (seasons == 0)
+      }
+
+      expect cells[5..].join("") == flag(report.doubts_about_match(club, key), edit flagged)
+    }
+  }
+}
+
+test "among many matches that can't matter, none passes for one that does" {
+  // Clubs 0 and 1 meet for the title, far ahead of clubs 2 and 3.
+  played = List.filled(400, result(0, 2, 2, 1)) + List.filled(400, result(3, 1, 1, 2))
+  remaining = List.filled(300, (Size(2), Size(3))) + [(0, 1)]
+  expect report_on(league_of(4, played, remaining), 6000).text(301).count("! may be noise\n") == 600
+}
+
+test "no name or date can send a control character to the terminal" {
+  season = League {
+    clubs: ["A\u{1b}", "B\u{1b}", "C\u{1b}"],
+    played: [result(0, 2, each(1, 90), 0)],
+    remaining: [league.Fixture { home: 1, away: 2, date: "\u{1b}" }],
+  }
+
+  expect not report_on(season, 10).text(3).contains("\u{1b}")
+}
+
 test "a drawing of lots doesn't depend on strengths" {
   expect report_on(league_of(2, [result(0, 1, 1, 1)]), 1000).doubts_about_chance(0) == []
 }

@@ -25,5 +25,8 @@ expect_text out Birch
 expect_exit 2 "$PROGRAM" missing --promoted 1
 expect_text err 'no such file or folder'
 
+expect_exit 3 sh -c '"$0" league.csv --promoted 1 > /dev/full' "$PROGRAM"
+expect_text err 'the output is incomplete'
+
 expect_exit 0 "$PROGRAM" --help
 expect_text out usage
