@@ -3,6 +3,8 @@
 ## Open questions
 - Should a league's own rules be settings? The program gives three points for a win and one for a draw, and knows nothing of points deductions, head-to-head tie-breaks or play-offs. SPEC.md names none of them, but a league that has them gets odds for slightly different rules.
 - Is `few results` too eager? It's raised wherever a remaining match of a club with few results could change a figure, however little, so in mid-season one newcomer flags most of the table. The alternative is to flag only figures that it could move by more than some amount, which would take more simulations.
+- Should likely slips in the file be refused? Two names that differ only by an invisible character, or by the spaces inside them, are two clubs, though they may print alike. And if a result is added as a new row and its fixture is left in, that match is played again. Either changes the odds with no warning.
+- Should `certain` and `out` be exact? They miss that two rivals who have still to meet can't both drop points. So a club that's really out can show `<0.1%  ! few seasons`, which no number of seasons will change. The alternative is a search of the remaining results, which can be slow.
 
 ## Rules that must always hold
 1. With the same seed, I get exactly the counts of a plain version that plays one season at a time and sorts its table normally.
@@ -21,5 +23,5 @@
 - A simulated chance is never shown as 0% or 100%, but as `<0.1%` or `>99.9%`. An outcome that never came up is shown as `-`.
 - A match that didn't move a club's chance at all isn't listed for it.
 - In the printed table, clubs that are level are in the order that the file first names them. That order also settles equal lots, which happen about once in four billion ties.
-- `--counts` numbers the remaining matches from 1 in the file's order, and puts a ' before a name that a spreadsheet would run as a formula or change.
+- `--counts` numbers the remaining matches from 1 in the file's order, and puts a ' before a name that a spreadsheet would run as a formula or change as a number, such as 007. One that looks like a date, such as 1 May, is left as it is.
 - Reordering the file's rows changes which random numbers each match gets, so the counts change as they would with another seed.

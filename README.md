@@ -24,10 +24,10 @@ The report has the table, and then each club's key matches. Here is a part of ea
 | `--counts` | Print the exact counts as CSV: each match's outcomes, each club's places, and its promotions, in all and with each outcome |
 | `--plain` | Use the plain version, which plays one season at a time and sorts its table |
 
-It exits with 1 for a mistake in the file or more promotions than clubs, 2 for a wrong option or a file that can't be read, and 3 if output was lost.
+It exits with 1 for a mistake in the file or more promotions than clubs, 2 for a wrong option or a file that can't be read, and 3 if output was lost. A closed pipe, as with `| head`, ends it quietly with 141.
 
 ## The file
-It's UTF-8 CSV with a row for each match, or `-` for standard input. Leave both scores empty for a match that's still to play. The date is an optional label, and other columns are ignored.
+It's UTF-8 CSV with a header and then a row for each match, or `-` for standard input. Leave both scores empty for a match that's still to play. The date is an optional label, and other columns are ignored, though no two may have the same name.
 
     date,home,away,home_goals,away_goals
     1 May,Ash,Birch,2,0
