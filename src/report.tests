@@ -152,6 +152,13 @@ test "each club and each key match is printed with its own figures and flag" (se
   }
 }
 
+test "an outcome that never came up has no chance beside it" {
+  // Clubs 0 and 1 are level, and each is sure to rout club 2 again.
+  played = List.filled(8, result(0, 2, 40, 0)) + List.filled(8, result(1, 2, 40, 0))
+  report = report_on(league_of(3, played, [(0, 2), (0, 1)]), 1000)
+  expect report.match_row(0, KeyMatch { fixture: 0, swing: 0.0 })[3..] == ["-", "-"]
+}
+
 test "among many matches that can't matter, none passes for one that does" {
   // Clubs 0 and 1 meet for the title, far ahead of clubs 2 and 3.
   played = List.filled(400, result(0, 2, 2, 1)) + List.filled(400, result(3, 1, 1, 2))
