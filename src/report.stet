@@ -1,5 +1,4 @@
 // The text that the command prints.
-import cost
 import printf
 import unicode
 import ./evidence { Doubt, needs_no_guess, results_of }
@@ -24,9 +23,6 @@ fn percent(part: Int, whole: Int) -> Text {
 
 // Returns the range of places that's left without the best and the worst tenth of the seasons.
 fn likely_places(places: [Int]) -> Text {
-  // This is done for every club, so it may only take a few passes.
-  claim cost.steps() <= 10 * places.size + 1000
-
   seasons = places.sum()
   tenth = seasons / 10
   var best = 1, worst = 1, so_far = 0

@@ -16,7 +16,9 @@ expect likely_places([10, 40, 40, 10]) == "2-3"
 expect likely_places([11, 39, 39, 11]) == "1-4"
 
 test "a likely place is found at once, however many places there are" {
-  expect likely_places(List.filled(1_000_000, 0) + [1]) == "1000001"
+  above = each(0, 500_000, 1_000_000)
+  places = List.filled(above, 0) + [1] + List.filled(1_000_000 - above, 0)
+  expect likely_places(places) == "{above + 1}"
 }
 
 fn report_on(season: League, seasons: Size) -> Report {
