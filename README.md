@@ -39,7 +39,7 @@ It's UTF-8 CSV with a header and then a row for each match, or `-` for standard 
 - **The table.** A win is 3 points and a draw 1. Ties go to goal difference, then goals scored, then a drawing of lots in each season.
 - **`certain` and `out`** come from arithmetic, and never from the simulation. It compares a club with one rival at a time, so a club may show `<0.1%` for a while after it's really out. The likely place leaves out the best and the worst tenth of the seasons.
 - **A match's swing** is how many percentage points the club's chance moves, on average, once the match's outcome is known. Rivals' matches count too.
-- **Thin evidence** gets a `!`. `few results`: the club or a side in the match has played fewer than 8, or else a rival has, or the club or a rival has still to play a side that has. A rival is any club that could yet finish either above it or below it. `few seasons`: the club went up, or missed out, in fewer than 100 seasons, or an outcome came up in fewer than 1,000. `may be noise`: the swing fails a chi-squared test at 1%, allowing for the number of matches. `certain` and `out` are never in doubt, so a flag beside one says `(likely place)`: the place rests on few results, or the run had fewer than 200 seasons.
+- **Thin evidence** gets a `!`. `few results`: while there are matches to play, the club or a side in the match has played fewer than 8, or the club or a rival has a match left in which either side has. A rival is any club that could yet finish on either side of it, going by the points that are left. `few seasons`: the club went up, or missed out, in fewer than 100 seasons, or an outcome came up in fewer than 1,000. `may be noise`: the swing fails a chi-squared test at 1%, allowing for the number of matches. `certain` and `out` are never in doubt, so a flag beside one says `(likely place)`: the place rests on few results, or the run had fewer than 200 seasons.
 
 ## Speed
 src/batch.stet plays 64 seasons side by side in vector lanes, on all cores.
