@@ -97,3 +97,73 @@ test "a reader that goes away ends the tool with 141" with scenarios {
     expect process.wait_for_exit(1m) == 141
   })
 }
+
+test "a no-break space doesn't split the champions in two" with scenarios {
+  input = """
+    date,home,away,home_goals,away_goals
+    1 May,Ash Vale,Birch,1,0
+    8 May,Ash\u{a0}Vale,Cedar,1,0
+    15 May,Birch,Cedar,3,0
+    """
+
+  expected = """
+    3 matches played, 0 to play, 1 of 3 clubs to go up. Seasons simulated: 1,000 (seed 1).
+
+    Club      Played  GD  Points  Likely place  Promotion
+    Ash Vale       2  +2       6             1    certain
+    Birch          2  +2       3             2        out
+    Cedar          2  -4       0             3        out
+
+    """
+
+  with_tool(() => {
+    expect odds("-", input) == CommandResult { stdout: expected }
+  })
+}
+
+test "a club is shown as it was first spelled, and AshVale isn't Ash Vale" with scenarios {
+  input = """
+    date,home,away,home_goals,away_goals
+    1 May,St Mary’s,Ash Vale,2,0
+    8 May,AshVale,st  mary's,0,1
+    15 May,Ash \u{200b} Va\u{ad}le,AshVale,4,0
+    22 May,\u{200e} Ash\tVale,St Mary's\u{200b},,
+    """
+
+  expected = """
+    3 matches played, 1 to play, 1 of 3 clubs to go up. Seasons simulated: 1,000 (seed 1).
+
+    Club       Played  GD  Points  Likely place  Promotion
+    St Mary’s       2  +3       6           1-2      60.7%  ! few results
+    Ash Vale        2  +2       3           1-2      39.3%  ! few results
+    AshVale         2  -5       0             3        out  ! few results (likely place)
+
+    The matches that matter most. Swing is how many percentage points the result should move the
+    club's chance. After it comes that chance if the match is a home win, a draw or an away win.
+
+    St Mary’s: 60.7%                 Swing  Home win    Draw  Away win
+      Ash Vale v St Mary’s (22 May)   47.7     <0.1%  >99.9%    >99.9%  ! few results, few seasons
+
+    Ash Vale: 39.3%                  Swing  Home win    Draw  Away win
+      Ash Vale v St Mary’s (22 May)   47.7    >99.9%   <0.1%     <0.1%  ! few results, few seasons
+
+    ! marks thin evidence:
+      few results: it rests on a club with under 8 results, whose strength is a guess.
+      few seasons: too few simulated seasons went one of the ways; raise --seasons.
+
+    """
+
+  with_tool(() => {
+    expect odds("-", input) == CommandResult { stdout: expected }
+  })
+}
+
+test "a name that doesn't show is missing, and a club can't play its other spelling"
+    with scenarios {
+  with_tool(() => {
+    expect odds("-", "date,{header}1 May,Ash Vale,Birch,1,0\n8 May,Ash  Vale,Ash Vale\u{200b},,\n")
+      == refusal(1, "line 3: a club can't play itself")
+    expect odds("-", "date,{header}1 May,Ash,Birch,1,0\n8 May,Birch,\u{200b} \u{2060},,\n")
+      == refusal(1, "line 3: a club's name is missing")
+  })
+}
