@@ -1,3 +1,5 @@
+import random
+
 const header = "home,away,home_goals,away_goals\n"
 
 test "a row with a score is a result, and one without is still to play" {
@@ -124,4 +126,100 @@ test "whatever the quotes, every match counts or the file is refused" {
 
 fn number_in(season: League, club: Club) -> Size {
   season.clubs.find_where(name => name == club.name) else panic("it has a match")
+}
+
+const invisibles = ["\u{ad}", "\u{34f}", "\u{200b}", "\u{200e}", "\u{feff}", "\u{e0001}"]
+const spaces = [" ", "\t", "\u{b}", "\u{85}", "\u{a0}", "\u{2003}", "\u{202f}", "\u{3000}"]
+const apostrophes = ["'", "‘", "’"]
+
+fn some_of(choices: [Str], count: Int, edit rng: random.Rng) -> Text {
+  var text = ""
+  for _ in 0..count { text.add(choices[rng.below(choices.size)]) }
+  text
+}
+
+// Returns another spelling of the same name, which may differ in every allowed way at once.
+fn respelled(name: Str, edit rng: random.Rng) -> Text {
+  var text = some_of(spaces[..] + invisibles, rng.below(4), edit rng)
+  for c in (if rng.chance(0.5) { unicode.nfd(name) } else { unicode.nfc(name) }).chars {
+    match c {
+      ' ' => for _ in 0..rng.between(1, 3) {
+        text.add(some_of(invisibles, rng.below(2), edit rng) + some_of(spaces, 1, edit rng))
+      }
+      '\'' => text.add(some_of(apostrophes, 1, edit rng))
+      else => text.push_char(if rng.chance(0.5) { unicode.upper_char(c) } else { c })
+    }
+
+    text.add(some_of(invisibles, rng.below(2), edit rng))
+  }
+
+  text + some_of(spaces[..] + invisibles, rng.below(4), edit rng)
+}
+
+// These are all different clubs, however alike.
+table Namesake | spelling: Str {
+  two_words    | "Ash Vale"
+  one_word     | "AshVale"
+  hyphenated   | "Ash-Vale"
+  accented     | "Ash Valé"
+  possessive   | "Ash Vale's"
+  plural       | "Ash Vales"
+}
+
+test "however its rows are spelled, a league is the same, with each club's first spelling" (
+  rows: List<(Namesake, Namesake, Bool)>,
+  seed: u32,
+) {
+  var rng = random.new(seed), first_spellings = Map<Namesake, Text>()
+  var tidy: Text = header, untidy: Text = header
+  for (home, away, is_played) in rows.filter(row => row.0 != row.1) {
+    for club in [home, away] {
+      typed = respelled(club.spelling, edit rng)
+      _ = first_spellings.get_or_insert(club, unicode.trim(typed))
+      tidy.add("{club.spelling},")
+      untidy.add("{typed},")
+    }
+
+    score = if is_played { "1,0\n" } else { ",\n" }
+    tidy.add(score)
+    untidy.add(score)
+  }
+
+  expect parse(untidy) == League { ..parse(tidy), clubs: first_spellings.values() }
+}
+
+test "no spelling lets a club play itself, or have no name" (club: Namesake, seed: u32) {
+  var rng = random.new(seed)
+  (name, blank) = (respelled(club.spelling, edit rng), respelled("", edit rng))
+  expect parse("{header}{name},{respelled(club.spelling, edit rng)},1,0\n") fails BadRow {
+    line: 2,
+    problem: :plays_itself,
+  }
+
+  expect parse(header + each("{name},{blank},,\n", "{blank},{name},,\n")) fails BadRow {
+    line: 2,
+    problem: :blank_name,
+  }
+}
+
+test "only what's invisible, a space or an apostrophe makes no difference inside a name" {
+  // This tries every character as far as the last white space, and every invisible one after it.
+  for code in 0..=0x10ffff {
+    c = Char.of(u32(code)) else continue
+    is_invisible = unicode.is_default_ignorable(c)
+    if code > 0x3000 and not is_invisible { continue }
+
+    cell = "Ash{c}Vale".replace("\"", "\"\"")
+    season = parse("{header}AshVale,Ash Vale,,\nAsh'Vale,Birch,,\n\"{cell}\",Birch,1,0\n")
+    expect season.played[0].home
+      == if is_invisible {
+        0
+      } else if c.is_space() {
+        1
+      } else if apostrophes.has("{c}") {
+        2
+      } else {
+        4
+      }
+  }
 }
