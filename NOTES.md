@@ -3,7 +3,7 @@
 ## Open questions
 - Should a league's own rules be settings? The program gives three points for a win and one for a draw, and knows nothing of points deductions, head-to-head tie-breaks or play-offs. SPEC.md names none of them, but a league that has them gets odds for slightly different rules.
 - Is `few results` too eager? It's raised wherever a remaining match of a club with few results could change a figure, however little, so in mid-season one newcomer flags most of the table. The alternative is to flag only figures that it could move by more than some amount, which would take more simulations.
-- Should likely slips in the file be refused? Two names that differ only by an invisible character, or by the spaces inside them, are two clubs, though they may print alike. And if a result is added as a new row and its fixture is left in, that match is played again. Either changes the odds with no warning.
+- Should likely slips in the file be refused? If a result is added as a new row and its fixture is left in, that match is played again. That changes the odds with no warning.
 - Should `certain` and `out` be exact? They miss that two rivals who have still to meet can't both drop points. So a club that's really out can show `<0.1%  ! few seasons`, which no number of seasons will change. The alternative is a search of the remaining results, which can be slow.
 
 ## Rules that must always hold
@@ -15,7 +15,6 @@
 6. A figure that rests on few results, or on few simulated seasons, is flagged.
 
 ## Other rules
-- Names that differ only in case, or in spaces at either end, are one club, shown as it was first spelled. Any other spelling is another club.
 - Two clubs may meet any number of times, so a repeated row is another match.
 - A line break inside quotes is refused if its row has a whole row's commas on each side of it, since stray quotes or ditto marks may be hiding a match there. A long note with a line break and many commas is refused too.
 - A played score above 99 is refused, and never cut down to the cap.

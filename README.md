@@ -33,6 +33,14 @@ It's UTF-8 CSV with a header and then a row for each match, or `-` for standard 
     1 May,Ash,Birch,2,0
     8 May,Birch,Ash,,
 
+**Names** are one club, shown as it was first spelled, when they differ only in any of these:
+- case, or whether an accented letter is typed as one character or two;
+- characters that don't show (Unicode's default ignorable ones, such as a zero-width space or a soft hyphen), which count as if they weren't there;
+- white space at either end, or its kind or amount between words;
+- ' against ‘ or ’.
+
+Any other spelling is another club, so `AshVale` isn't `Ash Vale`. A name with nothing visible is refused as missing, and a match between two spellings of one club as a club playing itself.
+
 ## How it works
 - **Strengths.** A side's mean score is the league's home or away rate, times its attack, times its opponent's leakiness. These are fitted to the results, with four imaginary average matches added for each club. They stay fixed for the rest of the season, so the odds know nothing of form or injuries.
 - **Scores** are independent Poisson draws, capped at 99.

@@ -72,15 +72,34 @@ data Row { home: Text, away: Text, home_goals: Text?, away_goals: Text?, date: T
 
 Row is csv.Csv
 
+// Returns the same text for every spelling of a club's name. It's empty if nothing in it shows.
+fn club_key(name: Str) -> Text {
+  // This comes first, since an invisible character may part two spaces, or a letter and its accent.
+  var visible = ""
+  for c in name.chars {
+    if unicode.is_default_ignorable(c) { continue }
+    visible.push_char(if c is '‘' | '’' { '\'' } else { c })
+  }
+
+  unicode.name_key(unicode.words(visible).join(" "))
+}
+
 // Numbers the clubs in the order that they first appear, and keeps each one's first spelling.
-type Roster { names: List<Text> = [], numbers: Map<Text, Size> = Map() }
+type Roster {
+  names: List<Text> = [],
+  by_key: Map<Text, Size> = Map(),
+  by_spelling: Map<Text, Size> = Map(),  // This saves working out a key on every row.
+}
 
 fn Roster.number_of(edit self, typed: Str) -> Size {
-  name = unicode.trim(typed)
-  if name.is_empty() { fail Problem.blank_name }
+  if @by_spelling.get(typed) is some(known) { return known }
 
-  number = @numbers.get_or_insert(unicode.name_key(name), @names.size)
-  if number == @names.size { @names.push(name) }
+  key = club_key(typed)
+  if key.is_empty() { fail Problem.blank_name }
+
+  number = @by_key.get_or_insert(key, @names.size)
+  if number == @names.size { @names.push(unicode.trim(typed)) }
+  @by_spelling[typed] = number
   number
 }
 
