@@ -167,3 +167,76 @@ test "a name that doesn't show is missing, and a club can't play its other spell
       == refusal(1, "line 3: a club's name is missing")
   })
 }
+
+test "a result is refused while its fixture is still in the file" with scenarios {
+  input = """
+    date,home,away,home_goals,away_goals
+    1 May,Ash,Birch,1,0
+    8 May,Ash,Cedar,1,1
+    15 May,Birch,Cedar,,
+    15 May,Birch,Cedar,3,0
+    """
+
+  with_tool(() => {
+    expect odds(each("-", "- --counts"), input) == refusal(
+      1,
+      "line 5: this match is also on line 4; remove one, or give them different dates",
+    )
+  })
+}
+
+test "the first repeat is named, however its clubs are spelled" with scenarios {
+  input = """
+    date,home,away,home_goals,away_goals
+    1 May,Ash Vale,Birch,1,0
+    8 May,Birch,Cedar,,
+     1 May ,ash\u{a0}vale,BIRCH,2,0
+    8 May,Birch,Cedar,,
+    """
+
+  with_tool(() => {
+    expect odds("-", input) == refusal(
+      1,
+      "line 4: this match is also on line 2; remove one, or give them different dates",
+    )
+  })
+}
+
+test "a double-header, a return match and rows with no date all count" with scenarios {
+  input = """
+    date,home,away,home_goals,away_goals
+    1 May,Ash,Birch,1,0
+    1 May (2),Ash,Birch,1,0
+    1 May,Birch,Ash,2,0
+    ,Birch,Cedar,1,1
+    ,Birch,Cedar,1,1
+    ,Birch,Cedar,,
+    """
+
+  expected = """
+    5 matches played, 1 to play, 1 of 3 clubs to go up. Seasons simulated: 1,000 (seed 1).
+
+    Club   Played  GD  Points  Likely place  Promotion
+    Ash         3   0       6           1-2      27.1%  ! few results
+    Birch       5   0       5           1-3      72.9%  ! few results
+    Cedar       2   0       2           2-3        out  ! few results (likely place)
+
+    The matches that matter most. Swing is how many percentage points the result should move the
+    club's chance. After it comes that chance if the match is a home win, a draw or an away win.
+
+    Ash: 27.1%       Swing  Home win    Draw  Away win
+      Birch v Cedar   39.5     <0.1%   <0.1%    >99.9%  ! few results, few seasons
+
+    Birch: 72.9%     Swing  Home win    Draw  Away win
+      Birch v Cedar   39.5    >99.9%  >99.9%     <0.1%  ! few results, few seasons
+
+    ! marks thin evidence:
+      few results: it rests on a club with under 8 results, whose strength is a guess.
+      few seasons: too few simulated seasons went one of the ways; raise --seasons.
+
+    """
+
+  with_tool(() => {
+    expect odds("-", input) == CommandResult { stdout: expected }
+  })
+}
