@@ -240,3 +240,58 @@ test "a double-header, a return match and rows with no date all count" with scen
     expect odds("-", input) == CommandResult { stdout: expected }
   })
 }
+
+table Pairing | cells: Str        | clubs: Str {
+  first_leg   | "Ash Vale,Birch"  | "AB"
+  respelled   | "ash  vale,BIRCH" | "AB"
+  return_leg  | "Birch,Ash Vale"  | "BA"
+  other_guest | "Ash Vale,Cedar"  | "AC"
+  other_host  | "Cedar,Birch"     | "CB"
+}
+
+// Two cells have the same date if they have the same `day`.
+table Date | cell: Str        | day: Int? {
+  empty    | ""               | none
+  blank    | " \u{a0}"        | none
+  plain    | "1 May"          | 1
+  padded   | "\u{a0} 1 May\t" | 1
+  quoted   | "\"1 May \""     | 1
+  lower    | "1 may"          | 2
+  spaced   | "1  May"         | 3
+  hidden   | "1 May\u{200b}"  | 4
+  labeled  | "1 May (2)"      | 5
+}
+
+data Entry { date: Date, pairing: Pairing, is_played: Bool }
+
+test "every row counts once, unless it's a repeat, and then the first is refused" (
+  entries: List<Entry>,
+) with scenarios {
+  var input = "date,{header},Ash Vale,Birch,0,0\n", played = 1, first_repeat: (Int, Int)? = none
+  for at, entry in entries {
+    // With a blank row after each, entry `at` is on line `3 + 2 * at`.
+    score = if entry.is_played { "{at % 3},0" } else { "," }
+    input.add("{entry.date.cell},{entry.pairing.cells},{score}\n,,,,\n")
+    played += Int(entry.is_played)
+    if first_repeat is not none or entry.date.day is none { continue }
+
+    first_repeat = entries[..at]
+      .find_where(
+        other => other.date.day == entry.date.day and other.pairing.clubs == entry.pairing.clubs
+      )
+      .map(earlier => (3 + 2 * at, 3 + 2 * earlier))
+  }
+
+  with_tool(() => {
+    answer = run_command("- --promoted 1 --seasons 1 --plain", input: input)
+    if first_repeat is some((line, earlier)) {
+      advice = "remove one, or give them different dates"
+      expect answer == refusal(1, "line {line}: this match is also on line {earlier}; {advice}")
+    } else {
+      to_play = 1 + entries.size - played
+      expect answer.stdout.starts_with(
+        "{played.with_noun("match", "matches")} played, {to_play} to play"
+      )
+    }
+  })
+}
