@@ -3,7 +3,6 @@
 ## Open questions
 - Should a league's own rules be settings? The program gives three points for a win and one for a draw, and knows nothing of points deductions, head-to-head tie-breaks or play-offs. SPEC.md names none of them, but a league that has them gets odds for slightly different rules.
 - Is `few results` too eager? It's raised wherever a remaining match of a club with few results could change a figure, however little, so in mid-season one newcomer flags most of the table. The alternative is to flag only figures that it could move by more than some amount, which would take more simulations.
-- Should likely slips in the file be refused? If a result is added as a new row and its fixture is left in, that match is played again. That changes the odds with no warning.
 - Should `certain` and `out` be exact? They miss that two rivals who have still to meet can't both drop points. So a club that's really out can show `<0.1%  ! few seasons`, which no number of seasons will change. The alternative is a search of the remaining results, which can be slow.
 
 ## Rules that must always hold
@@ -13,9 +12,12 @@
 4. Every simulated season promotes exactly the allowed number of clubs.
 5. I'm never told that we can't go up while we still can, or that we're up while we can still miss out.
 6. A figure that rests on few results, or on few simulated seasons, is flagged.
+7. Respelling a club's later rows, in the ways that README.md gives, changes nothing in the answer.
+8. A match with the same home club, away club and date never counts twice.
 
 ## Other rules
-- Two clubs may meet any number of times, so a repeated row is another match.
+- Any of Unicode's white space, such as a no-break space, counts as a space at the end of a date, and a date with nothing else is no date. An invisible character makes it another date.
+- A file is refused at its first bad row. If a repeat has a mistake of its own, such as half a score, that's the one that's named.
 - A line break inside quotes is refused if its row has a whole row's commas on each side of it, since stray quotes or ditto marks may be hiding a match there. A long note with a line break and many commas is refused too.
 - A played score above 99 is refused, and never cut down to the cap.
 - A file with more than 21,691,754 matches is refused, since a club's goals have to fit in 32 bits.

@@ -41,6 +41,15 @@ It's UTF-8 CSV with a header and then a row for each match, or `-` for standard 
 
 Any other spelling is another club, so `AshVale` isn't `Ash Vale`. A name with nothing visible is refused as missing, and a match between two spellings of one club as a club playing itself.
 
+**A repeated match is refused.** That's a row with the same home club, away club and date as an earlier one, with or without scores, so put a result in its fixture's own row. The first repeat is named, and no report or counts are printed:
+
+    promotion-odds: line 5: this match is also on line 4; remove one, or give them different dates
+
+A row with no date is always another match, so a repeat with no date isn't caught. Nor is a repeat under another date, as when a postponed match's old row is left in. Dates are compared as typed, apart from spaces at either end, so `1 May` and `1 may` are two dates. For a double-header, give each match its own label:
+
+    1 May,Ash,Birch,2,0
+    1 May (2),Ash,Birch,1,1
+
 ## How it works
 - **Strengths.** A side's mean score is the league's home or away rate, times its attack, times its opponent's leakiness. These are fitted to the results, with four imaginary average matches added for each club. They stay fixed for the rest of the season, so the odds know nothing of form or injuries.
 - **Scores** are independent Poisson draws, capped at 99.

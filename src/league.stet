@@ -57,13 +57,26 @@ pub fn matches_left(club_count: Size, remaining: [Fixture]) -> List<Size> {
   left
 }
 
-pub table Problem | message: Str {
-  blank_name      | "a club's name is missing"
-  plays_itself    | "a club can't play itself"
-  half_a_score    | "give both scores, or neither for a match that's still to play"
-  bad_score       | "a score has to be a whole number from 0 to 99"
-  stray_quote     | "a quote seems to take in the next row; remove it, or the line break inside it"
-  too_many        | "there are too many matches to add up their goals"
+pub type Problem =
+  | blank_name
+  | plays_itself
+  | half_a_score
+  | bad_score
+  | stray_quote
+  | too_many
+  | also_on_line(Int)
+
+pub fn Problem.message(self) -> Text {
+  match self {
+    :blank_name => "a club's name is missing"
+    :plays_itself => "a club can't play itself"
+    :half_a_score => "give both scores, or neither for a match that's still to play"
+    :bad_score => "a score has to be a whole number from 0 to 99"
+    :stray_quote => "a quote seems to take in the next row; remove it, or the line break inside it"
+    :too_many => "there are too many matches to add up their goals"
+    :also_on_line(line) =>
+      "this match is also on line {line}; remove one, or give them different dates"
+  }
 }
 
 pub data BadRow { line: Int, problem: Problem }
@@ -103,6 +116,18 @@ fn Roster.number_of(edit self, typed: Str) -> Size {
   number
 }
 
+// The line of each match that has a date, whether or not it's been played.
+type Calendar { lines: Map<Fixture, Int> = Map() }
+
+fn Calendar.add(edit self, home: Size, away: Size, typed_date: Str, line: Int) {
+  date = unicode.trim(typed_date)
+  if date.is_empty() { return }
+
+  if @lines.put(Fixture { home, away, date }, line) is some(earlier) {
+    fail Problem.also_on_line(earlier)
+  }
+}
+
 fn parse_goals(cell: Str) -> Goals {
   number = cell.parse_digits(10) else fail Problem.bad_score
   Goals.of(number) else fail Problem.bad_score
@@ -128,7 +153,8 @@ fn may_hide_a_row(cells: [Text]) -> Bool {
 pub fn parse(text: Str, limit: Size = max_matches) -> League {
   require limit <= max_matches
 
-  var roster = Roster {}, played = List<Result>(), remaining = List<Fixture>()
+  var roster = Roster {}, calendar = Calendar {}
+  var played = List<Result>(), remaining = List<Fixture>()
   var rows = csv.named_reader(text, ',')
   if may_hide_a_row(rows.names) { fail BadRow { line: rows.line, problem: :stray_quote } }
   rows.rename_columns(name => name.trim().lower_ascii())
@@ -156,6 +182,8 @@ pub fn parse(text: Str, limit: Size = max_matches) -> League {
         })
         else => fail Problem.half_a_score
       }
+
+      if row.date is some(date) { calendar.add(home, away, date, rows.line) }
     } catch problem {
       fail BadRow { line: rows.line, problem }
     }

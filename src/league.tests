@@ -111,8 +111,8 @@ test "whatever the quotes, every match counts or the file is refused" {
   for choice in 0..Label.all.size.pow(6) {
     labels = List.filled_by(6, at => Label.all[choice / Label.all.size.pow(at) % Label.all.size])
     var text = "date,home,away,pitch,home_goals,away_goals,note"
-    for row in labels.chunks(3) {
-      text.add("{ending}{row[0].cell},Ash,Birch,{row[1].cell},1,0,{row[2].cell}")
+    for (row, clubs) in [(labels[..3], "Ash,Birch"), (labels[3..], "Birch,Ash")] {
+      text.add("{ending}{row[0].cell},{clubs},{row[1].cell},1,0,{row[2].cell}")
     }
 
     season = parse(text) catch _ {

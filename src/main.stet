@@ -35,7 +35,7 @@ fn read_league(file: cli.FileOrDash) -> League {
   text = bytes.utf8() else fail Failure.bad_input("the file isn't UTF-8 text")
   league.parse(text) catch e {
     fail Failure.bad_input(match e {
-      league.BadRow(row) => "line {row.line}: {row.problem.message}"
+      league.BadRow(row) => "line {row.line}: {row.problem.message()}"
       csv.ParseError(reason) => "{reason}"
       csv.RecordError(reason) => "{reason}"
     })
