@@ -56,7 +56,7 @@ A row with no date is always another match, so a repeat with no date isn't caugh
 - **The table.** A win is 3 points and a draw 1. Ties go to goal difference, then goals scored, then a drawing of lots in each season.
 - **`certain` and `out`** come from arithmetic, and never from the simulation. It compares a club with one rival at a time, so a club may show `<0.1%` for a while after it's really out. The likely place leaves out the best and the worst tenth of the seasons.
 - **A match's swing** is how many percentage points the club's chance moves, on average, once the match's outcome is known. Rivals' matches count too.
-- **Thin evidence** gets a `!`. `few results`: while there are matches to play, the club or a side in the match has played fewer than 8, or the club or a rival has a match left in which either side has. A rival is any club that could yet finish on either side of it, going by the points that are left. `few seasons`: the club went up, or missed out, in fewer than 100 seasons, or an outcome came up in fewer than 1,000. `may be noise`: the swing fails a chi-squared test at 1%, allowing for the number of matches. `certain` and `out` are never in doubt, so a flag beside one says `(likely place)`: the place rests on few results, or the run had fewer than 200 seasons.
+- **Thin evidence** gets a `!`. `few results`: while there are matches to play, the club or a side in the match has played fewer than 8, or the club or a rival has a match left in which either side has. A rival is any club that could yet finish on either side of it, going by the points that are left: each can still reach the other's present total. `few seasons`: the club went up, or missed out, in fewer than 100 seasons, or an outcome came up in fewer than 1,000. `may be noise`: the swing fails a chi-squared test at 1%, allowing for the number of matches. `certain` and `out` are never in doubt, so a flag beside one says `(likely place)`: the place rests on few results, or the run had fewer than 200 seasons.
 
 ## Speed
 src/batch.stet plays 64 seasons side by side in vector lanes, on all cores.
@@ -85,7 +85,7 @@ Proved of both versions, for every league, seed and number of seasons:
 
 Proved of the report:
 - **`certain` and `out` are never wrong,** whatever the remaining scores and lots, and no simulated season goes against them. That they're shown at all, once a club's fate is plain, is only tested.
-- **Thin evidence is flagged.** A chance or a swing gets `few seasons` in just the cases given above. If a club's row has no flag, or one of its key matches has no `few results`, then no remaining match of a side with fewer than 8 results can change its place. While there are matches to play, a club's row always has a flag if it has played fewer than 8, or the run had fewer than 200 seasons. So does any row whose simulated chance has fewer than 100 seasons either way. That each flag is printed on its own row, and that such a match flags no club beyond its sides' rivals, is only tested.
+- **Thin evidence is flagged.** A club's row or a key match gets `few results`, and a chance or a swing gets `few seasons`, in exactly the cases given above. If a club's row has no flag, or one of its key matches has no `few results`, then no remaining match of a side with fewer than 8 results can change its place. While there are matches to play, a club's row always has a flag if it has played fewer than 8, or the run had fewer than 200 seasons. So does any row whose simulated chance has fewer than 100 seasons either way. That each flag is printed on its own row is only tested.
 
 Checked on every run:
 - The league is within the limit on matches, and each match is between two different clubs of its own.

@@ -36,6 +36,29 @@ spec fn is_guessed(season: League, game: Fixture) -> Bool {
   results_of(season, game.home) < 8 or results_of(season, game.away) < 8
 }
 
+// Whether a club would have at least the other's present points, if it won all its matches.
+spec fn can_catch(season: League, club: Int, other: Int) -> Bool {
+  standings.totals_from(season.played, club).points + 3 * league.matches_of(season.remaining, club)
+    >= standings.totals_from(season.played, other).points
+}
+
+// Whether either could yet finish above the other, going by points. A club is its own rival.
+spec fn are_rivals(season: League, club: Int, other: Int) -> Bool {
+  can_catch(season, club, other) and can_catch(season, other, club)
+}
+
+spec fn has_rival_in_a_guess(season: League, club: Int) -> Bool {
+  any game in season.remaining {
+    is_guessed(season, game)
+      and (are_rivals(season, club, game.home) or are_rivals(season, club, game.away))
+  }
+}
+
+// The cases in which README.md says that a club's figures get `few results`.
+pub spec fn is_due_a_flag(season: League, club: Int) -> Bool {
+  (season.remaining.size > 0 and results_of(season, club) < 8) or has_rival_in_a_guess(season, club)
+}
+
 spec fn differ_only_in_guesses(season: League, rest: [Result], other: [Result]) -> Bool {
   league.are_results_of(rest, season.remaining)
     and league.are_results_of(other, season.remaining)
@@ -77,21 +100,37 @@ pub fn resting_on_few_results(season: League) -> List<Bool> {
     only_rivals_matter(season, field, club)
   }
 
+  prove every club in 0..field.size {
+    meets_a_guess(field[club], field, season.remaining) == has_rival_in_a_guess(season, club)
+  } by {
+    rivals_go_by_points(season, field, club)
+  }
+
   field.map(
     club => (has_few_results(club.standing.played) and not season.remaining.is_empty())
       or meets_a_guess(club, field, season.remaining)
   )
 }
 
-// Whether every club that needs the flag has it, and none has it with no guess to blame.
+// Whether just the right clubs have the flag, and no guess can move a club that lacks it.
 pub spec fn are_warranted(flags: [Bool], season: League) -> Bool {
   flags.size == season.clubs.size and every club, is_flagged in flags {
-    is_new = season.remaining.size > 0 and results_of(season, club) < 8
-    if is_flagged {
-      is_new or season.remaining.any(game => is_guessed(season, game))
-    } else {
-      not is_new and needs_no_guess(season, club)
-    }
+    is_flagged == is_due_a_flag(season, club) and (is_flagged or needs_no_guess(season, club))
+  }
+}
+
+// A side in a remaining match has a match left, so no tie-break against it is settled yet.
+proof fn rivals_go_by_points(season: League, field: [Contender], club: Size) {
+  require race.is_field_of(field, season), club < field.size
+  claim meets_a_guess(field[club], field, season.remaining) == has_rival_in_a_guess(season, club)
+
+  prove every game in season.remaining {
+    field[game.home].matches_left > 0 and field[game.away].matches_left > 0
+  }
+
+  prove every game in season.remaining {
+    field[club].is_rival_of(field[game.home]) == are_rivals(season, club, game.home)
+      and field[club].is_rival_of(field[game.away]) == are_rivals(season, club, game.away)
   }
 }
 

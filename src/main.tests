@@ -295,3 +295,54 @@ test "every row counts once, unless it's a repeat, and then the first is refused
     }
   })
 }
+
+test "a club that nobody can catch has no flag, among thirty newcomers" with scenarios {
+  var input = "date,{header}" + ",Ash,Birch,1,0\n".repeat(8)
+  for club in 1..30 by 2 { input.add(",New {club},New {club + 1},,\n") }
+
+  expected = """
+    8 matches played, 15 to play, 1 of 32 clubs to go up. Seasons simulated: 1,000 (seed 1).
+
+    Club    Played  GD  Points  Likely place  Promotion
+    Ash          8  +8      24             1    certain
+    New 1        0   0       0          3-25        out  ! few results (likely place)
+    New 2        0   0       0          8-30        out  ! few results (likely place)
+    New 3        0   0       0          4-25        out  ! few results (likely place)
+    New 4        0   0       0          8-29        out  ! few results (likely place)
+    New 5        0   0       0          3-26        out  ! few results (likely place)
+    New 6        0   0       0          8-30        out  ! few results (likely place)
+    New 7        0   0       0          3-25        out  ! few results (likely place)
+    New 8        0   0       0          8-30        out  ! few results (likely place)
+    New 9        0   0       0          3-25        out  ! few results (likely place)
+    New 10       0   0       0          8-30        out  ! few results (likely place)
+    New 11       0   0       0          3-25        out  ! few results (likely place)
+    New 12       0   0       0          8-30        out  ! few results (likely place)
+    New 13       0   0       0          3-25        out  ! few results (likely place)
+    New 14       0   0       0          8-30        out  ! few results (likely place)
+    New 15       0   0       0          3-25        out  ! few results (likely place)
+    New 16       0   0       0          8-30        out  ! few results (likely place)
+    New 17       0   0       0          3-25        out  ! few results (likely place)
+    New 18       0   0       0          8-30        out  ! few results (likely place)
+    New 19       0   0       0          3-25        out  ! few results (likely place)
+    New 20       0   0       0          8-30        out  ! few results (likely place)
+    New 21       0   0       0          3-25        out  ! few results (likely place)
+    New 22       0   0       0          8-30        out  ! few results (likely place)
+    New 23       0   0       0          3-26        out  ! few results (likely place)
+    New 24       0   0       0          7-30        out  ! few results (likely place)
+    New 25       0   0       0          4-26        out  ! few results (likely place)
+    New 26       0   0       0          7-29        out  ! few results (likely place)
+    New 27       0   0       0          3-25        out  ! few results (likely place)
+    New 28       0   0       0          8-30        out  ! few results (likely place)
+    New 29       0   0       0          3-26        out  ! few results (likely place)
+    New 30       0   0       0          8-30        out  ! few results (likely place)
+    Birch        8  -8       0            32        out  ! few results (likely place)
+
+    ! marks thin evidence:
+      few results: it rests on a club with under 8 results, whose strength is a guess.
+
+    """
+
+  with_tool(() => {
+    expect odds("- --matches 0", input) == CommandResult { stdout: expected }
+  })
+}

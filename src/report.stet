@@ -141,6 +141,7 @@ fn Report.doubts_about_match(self, club: Size, key: KeyMatch) -> List<Doubt> {
 // Returns the text that flags these doubts, and adds them to the ones that need explaining.
 fn flag(doubts: [Doubt], edit flagged: Set<Doubt>) -> Text {
   claim result.starts_with("!") == (doubts.size > 0)
+  claim result.starts_with("! few results") == (doubts.first() == :few_results)
 
   flagged.extend(doubts)
   if doubts.is_empty() { "" } else { "! {doubts.map(doubt => doubt.label).join(", ")}" }
@@ -149,6 +150,8 @@ fn flag(doubts: [Doubt], edit flagged: Set<Doubt>) -> Text {
 // Returns the flag for a club's row of the table. Any doubt about the place of a club that's still
 // in the race is a doubt about its chance too, so one flag serves for both.
 fn Report.row_flag(self, club: Size, edit flagged: Set<Doubt>) -> Text {
+  claim result.starts_with("! few results") == evidence.is_due_a_flag(@season, club)
+
   // While there are matches to play, no row that rests on little goes without a flag.
   claim if @season.remaining.size > 0 and (results_of(@season, club) < 8 or @plan.seasons < 200) {
     result.starts_with("!")
