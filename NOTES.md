@@ -2,8 +2,6 @@
 
 ## Open questions
 - Should a league's own rules be settings? The program gives three points for a win and one for a draw, and knows nothing of points deductions, head-to-head tie-breaks or play-offs. SPEC.md names none of them, but a league that has them gets odds for slightly different rules.
-- Is `few results` too eager? It's raised wherever a remaining match of a club with few results could change a figure, however little, so in mid-season one newcomer flags most of the table. The alternative is to flag only figures that it could move by more than some amount, which would take more simulations.
-- Should `certain` and `out` be exact? They miss that two rivals who have still to meet can't both drop points. So a club that's really out can show `<0.1%  ! few seasons`, which no number of seasons will change. The alternative is a search of the remaining results, which can be slow.
 
 ## Rules that must always hold
 1. With the same seed, I get exactly the counts of a plain version that plays one season at a time and sorts its table normally.
@@ -14,6 +12,7 @@
 6. A figure that rests on few results, or on few simulated seasons, is flagged.
 7. Respelling a club's later rows, in the ways that README.md gives, changes nothing in the answer.
 8. A match with the same home club, away club and date never counts twice.
+9. `few results` is raised in exactly the cases that README.md gives.
 
 ## Other rules
 - Any of Unicode's white space, such as a no-break space, counts as a space at the end of a date, and a date with nothing else is no date. An invisible character makes it another date.
