@@ -92,7 +92,7 @@ Checked on every run:
 - Each side's score thresholds are in order, and stop at the cap.
 
 Only tested:
-- Reading the file and the options, and passing them on. slow/most_matches.sh tries the real limit on matches, and the gate a lower one.
+- Reading the file and the options, and passing them on. That includes which names are one club, and refusing a repeated match, which are both tried on generated files. slow/most_matches.sh tries the real limit on matches, and the gate a lower one.
 - The strengths, that the thresholds are Poisson's, and that the dice are xoshiro128++ with a stream for each season. Both versions share these, so a mistake there would leave their counts equal.
 - That Poisson odds always have a chart. Odds with none would go to the plain version, which is right but slow.
 - The swings, the likely places, the percentages, `may be noise`, the flag on a place that goes to lots when the season is over, and the text of the report and of `--counts`.

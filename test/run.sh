@@ -30,3 +30,9 @@ expect_text err 'the output is incomplete'
 
 expect_exit 0 "$PROGRAM" --help
 expect_text out usage
+
+# A repeat is found however far back it is.
+{ echo date,home,away,home_goals,away_goals; seq 200000 | sed 's/$/,Ash,Birch,1,0/'; } > long.csv
+echo 1,Ash,Birch,, >> long.csv
+expect_exit 1 "$PROGRAM" long.csv --promoted 1
+expect_text err 'line 200002: this match is also on line 2;'
