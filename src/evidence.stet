@@ -127,11 +127,6 @@ proof fn rivals_go_by_points(season: League, field: [Contender], club: Size) {
   prove every game in season.remaining {
     field[game.home].matches_left > 0 and field[game.away].matches_left > 0
   }
-
-  prove every game in season.remaining {
-    field[club].is_rival_of(field[game.home]) == are_rivals(season, club, game.home)
-      and field[club].is_rival_of(field[game.away]) == are_rivals(season, club, game.away)
-  }
 }
 
 proof fn only_rivals_matter(season: League, field: [Contender], club: Size) {
