@@ -74,6 +74,8 @@ The usual 200,000 finishes to the sample, a made-up, half-played season of twent
 
 Memory grows with clubs times remaining matches times cores. On four cores, 200,000 finishes to a half-played league of 100 clubs take 0.5 s and 40 MB, and with 300 clubs, 7 s and 0.8 GB.
 
+Rows with dates are remembered while the file is read, to catch repeats. That only shows in a huge file: the longest allowed takes 45 s and 2.8 GB if every row has a date, and 1.4 GB if none has.
+
 ## What's proved, and what's tested
 The proofs start from the league as it was read, and from each remaining match's odds. They end at the counts, the fates and the flags. src/model.stet and src/ranking.stet say what a run has to count, src/rules.stet draws the rules from that, and src/proofs/ has the steps for the vector code.
 
