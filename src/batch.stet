@@ -28,7 +28,7 @@ fn play_batches(season: League, odds: SideOdds, plan: Plan, first: Int, end: Int
   proved require is_playable(run), 0 <= first < end <= plan.seasons.ceil_div(lanes)
   claim has_counted(result, run, first, end)
 
-  start = standings.tally(season.clubs.size, season.played)
+  start = standings.table_after(season, season.played)
   var bytes = ByteTable.of(start, season.remaining), lines = List<wide_table.Line>(), misfits = 0
   var counted = Counter(season, plan.promoted, proof_only(span_of(run, first, first)))
   var wins = List.filled(counter.padded_sides(season), Seasons(0)), recent = scores.Recent()

@@ -1,4 +1,4 @@
-import ./helpers { league_of, random_league, result }
+import ./helpers { league_of, random_league, result, ruled_league }
 import ./plain
 
 fn expect_plain_counts(season: League, plan: Plan, workers: Int = 1) {
@@ -7,7 +7,7 @@ fn expect_plain_counts(season: League, plan: Plan, workers: Int = 1) {
 }
 
 test "the counts are the plain version's" (league_seed: u32, seed: Int, seasons: u8, pick: u8) {
-  season = random_league(league_seed)
+  season = each(random_league(league_seed), ruled_league(league_seed))
   promoted = 1 + Int(pick) % season.clubs.size
   expect_plain_counts(season, Plan { seasons, seed, promoted }, workers: 1 + Int(pick) % 5)
 }

@@ -31,6 +31,18 @@ pub spec fn results_of(season: League, club: Int) -> Int {
   standings.totals_from(season.played, club).played
 }
 
+pub spec fn are_result_counts(counts: [Size], season: League) -> Bool {
+  counts.size == season.clubs.size
+    and every club, count in counts { count == results_of(season, club) }
+}
+
+// Returns how many results each club has. A walkover isn't one.
+pub fn result_counts(season: League) -> List<Size> {
+  claim are_result_counts(result, season)
+
+  standings.tally(season.clubs.size, season.played).map(standing => standing.played)
+}
+
 // Whether a match's odds are largely a guess.
 spec fn is_guessed(season: League, game: Fixture) -> Bool {
   results_of(season, game.home) < 8 or results_of(season, game.away) < 8
@@ -38,8 +50,8 @@ spec fn is_guessed(season: League, game: Fixture) -> Bool {
 
 // Whether a club would have at least the other's present points, if it won all its matches.
 spec fn can_catch(season: League, club: Int, other: Int) -> Bool {
-  standings.totals_from(season.played, club).points + 3 * league.matches_of(season.remaining, club)
-    >= standings.totals_from(season.played, other).points
+  standings.totals_now(season, club).points + 3 * league.matches_of(season.remaining, club)
+    >= standings.totals_now(season, other).points
 }
 
 // Whether either could yet finish above the other, going by points. A club is its own rival.
@@ -77,14 +89,18 @@ pub spec fn needs_no_guess(season: League, club: Int) -> Bool {
 }
 
 // Whether the club, or a rival for its place, has a guessed match to play.
-fn meets_a_guess(club: Contender, field: [Contender], remaining: [Fixture]) -> Bool {
-  proved require league.are_between(remaining, field.size)
+fn meets_a_guess(
+  club: Contender,
+  field: [Contender],
+  results: [Size],
+  remaining: [Fixture],
+) -> Bool {
+  proved require league.are_between(remaining, field.size), results.size == field.size
   claim never panics
 
   remaining.any(game => {
-    (home, away) = (field[game.home], field[game.away])
-    has_few_results(min(home.standing.played, away.standing.played))
-      and (club.is_rival_of(home) or club.is_rival_of(away))
+    has_few_results(min(results[game.home], results[game.away]))
+      and (club.is_rival_of(field[game.home]) or club.is_rival_of(field[game.away]))
   })
 }
 
@@ -94,21 +110,26 @@ pub fn resting_on_few_results(season: League) -> List<Bool> {
   claim are_warranted(result, season)
 
   field = race.field_of(season)
+  results = result_counts(season)
   prove every club in 0..field.size {
-    if not meets_a_guess(field[club], field, season.remaining) { needs_no_guess(season, club) }
+    if not meets_a_guess(field[club], field, results, season.remaining) {
+      needs_no_guess(season, club)
+    }
   } by {
-    only_rivals_matter(season, field, club)
+    only_rivals_matter(season, field, results, club)
   }
 
   prove every club in 0..field.size {
-    meets_a_guess(field[club], field, season.remaining) == has_rival_in_a_guess(season, club)
+    meets_a_guess(field[club], field, results, season.remaining)
+      == has_rival_in_a_guess(season, club)
   } by {
-    rivals_go_by_points(season, field, club)
+    rivals_go_by_points(season, field, results, club)
   }
 
-  field.map(
-    club => (has_few_results(club.standing.played) and not season.remaining.is_empty())
-      or meets_a_guess(club, field, season.remaining)
+  List.filled_by(
+    field.size,
+    club => (has_few_results(results[club]) and not season.remaining.is_empty())
+      or meets_a_guess(field[club], field, results, season.remaining),
   )
 }
 
@@ -120,18 +141,19 @@ pub spec fn are_warranted(flags: [Bool], season: League) -> Bool {
 }
 
 // A side in a remaining match has a match left, so no tie-break against it is settled yet.
-proof fn rivals_go_by_points(season: League, field: [Contender], club: Size) {
-  require race.is_field_of(field, season), club < field.size
-  claim meets_a_guess(field[club], field, season.remaining) == has_rival_in_a_guess(season, club)
+proof fn rivals_go_by_points(season: League, field: [Contender], results: [Size], club: Size) {
+  require race.is_field_of(field, season), are_result_counts(results, season), club < field.size
+  claim meets_a_guess(field[club], field, results, season.remaining)
+    == has_rival_in_a_guess(season, club)
 
   prove every game in season.remaining {
     field[game.home].matches_left > 0 and field[game.away].matches_left > 0
   }
 }
 
-proof fn only_rivals_matter(season: League, field: [Contender], club: Size) {
-  require race.is_field_of(field, season), club < field.size
-  require not meets_a_guess(field[club], field, season.remaining)
+proof fn only_rivals_matter(season: League, field: [Contender], results: [Size], club: Size) {
+  require race.is_field_of(field, season), are_result_counts(results, season), club < field.size
+  require not meets_a_guess(field[club], field, results, season.remaining)
   claim needs_no_guess(season, club)
 
   prove every rest: List<Result>, other: List<Result>, lots: Dice {

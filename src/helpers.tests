@@ -1,6 +1,6 @@
 // Ways to make leagues for tests.
 import random
-import ./league { Fixture, Goals, League, Result }
+import ./league { Fixture, Goals, League, Result, Walkover }
 import ./scores { SideOdds }
 import ./simulation { MatchOdds }
 
@@ -39,4 +39,18 @@ pub fn random_league(seed: u32) -> League {
   }
 
   league_of(club_count, played, remaining)
+}
+
+// Returns the same league as `random_league`, with up to three walkovers.
+pub fn ruled_league(seed: u32) -> League {
+  season = random_league(seed)
+  var rng = random.new(~seed), walkovers = List<Walkover>()
+  (club_count, goals) = (season.clubs.size, [0, 0, 3, league.max_goals][rng.below(4)])
+  for _ in 0..rng.below(4) {
+    winner = rng.below(club_count)
+    loser = (winner + rng.between(1, club_count - 1)) % club_count
+    walkovers.push(Walkover { winner, loser, goals })
+  }
+
+  League { ..season, walkovers }
 }

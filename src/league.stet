@@ -14,10 +14,19 @@ pub const max_matches = Int(i32.max_value()) / max_goals
 pub data Fixture { home: Size, away: Size, date: Text = "" }
 pub data Result { home: Size, away: Size, home_goals: Goals, away_goals: Goals }
 
-pub data League { clubs: List<Text>, played: List<Result>, remaining: List<Fixture> }
-  where played.size + remaining.size <= max_matches
+// A match that was awarded. It's in the table, but it isn't a result, so it's no evidence.
+pub data Walkover { winner: Size, loser: Size, goals: Goals }
+
+pub data League {
+  clubs: List<Text>,
+  played: List<Result>,
+  walkovers: List<Walkover> = [],
+  remaining: List<Fixture>,
+}
+  where played.size + walkovers.size + remaining.size <= max_matches
     and clubs.size <= 2 * max_matches
     and every result in played { are_opponents(result.home, result.away, clubs.size) }
+    and every walkover in walkovers { are_opponents(walkover.winner, walkover.loser, clubs.size) }
     and every fixture in remaining { are_opponents(fixture.home, fixture.away, clubs.size) }
 
 fn are_opponents(home: Size, away: Size, club_count: Size) -> Bool {
@@ -150,11 +159,11 @@ fn may_hide_a_row(cells: [Text]) -> Bool {
 }
 
 // Tests pass a lower `limit` on the number of matches.
-pub fn parse(text: Str, limit: Size = max_matches) -> League {
+pub fn parse(text: Str, walkover_goals: Goals = 0, limit: Size = max_matches) -> League {
   require limit <= max_matches
 
   var roster = Roster {}, calendar = Calendar {}
-  var played = List<Result>(), remaining = List<Fixture>()
+  var played = List<Result>(), walkovers = List<Walkover>(), remaining = List<Fixture>()
   var rows = csv.named_reader(text, ',')
   if may_hide_a_row(rows.names) { fail BadRow { line: rows.line, problem: :stray_quote } }
   rows.rename_columns(name => name.trim().lower_ascii())
@@ -166,7 +175,7 @@ pub fn parse(text: Str, limit: Size = max_matches) -> League {
     row = rows.decode<Row>(csv.RecordOptions { allow_missing: ["date"], trim_cells: true })
     {
       if may_hide_a_row(rows.row) { fail Problem.stray_quote }
-      if played.size + remaining.size == limit { fail Problem.too_many }
+      if played.size + walkovers.size + remaining.size == limit { fail Problem.too_many }
 
       home = roster.number_of(row.home)
       away = roster.number_of(row.away)
@@ -174,6 +183,10 @@ pub fn parse(text: Str, limit: Size = max_matches) -> League {
 
       match (row.home_goals, row.away_goals) {
         (none, none) => remaining.push(Fixture { home, away, date: row.date else "" })
+        (some("W" | "w"), some("L" | "l")) =>
+          walkovers.push(Walkover { winner: home, loser: away, goals: walkover_goals })
+        (some("L" | "l"), some("W" | "w")) =>
+          walkovers.push(Walkover { winner: away, loser: home, goals: walkover_goals })
         (some(scored), some(conceded)) => played.push(Result {
           home,
           away,
@@ -190,5 +203,5 @@ pub fn parse(text: Str, limit: Size = max_matches) -> League {
   }
 
   // allow(slow-guard): it's one pass over the matches, once in a run.
-  League { clubs: roster.names, played, remaining }
+  League { clubs: roster.names, played, walkovers, remaining }
 }

@@ -23,6 +23,23 @@ test "a spreadsheet's file is read, whatever its columns' order" {
   }
 }
 
+test "W beside L is a walkover, either way round and in either case" {
+  (won, lost) = (each("W", "w", " W "), each("L", "l"))
+  season = parse("{header}Ash,Birch,{won},{lost}\nAsh,Cedar,{lost},{won}\n", walkover_goals: 3)
+  expect season.walkovers
+    == [Walkover { winner: 0, loser: 1, goals: 3 }, Walkover { winner: 2, loser: 0, goals: 3 }]
+  expect season.played.is_empty() and season.remaining.is_empty()
+}
+
+test "a walkover can't repeat a match, or be repeated" {
+  other = each("W,L", "L,W", "1,0", ",")
+  (first, second) = each(("W,L", other), (other, "W,L"))
+  expect parse("date,{header}1 May,Ash,Birch,{first}\n1 May,Ash,Birch,{second}\n") fails BadRow {
+    line: 3,
+    problem: :also_on_line(2),
+  }
+}
+
 table Mistake | row: Str          | problem: Problem {
   no_home     | " ,Birch,1,0"     | :blank_name
   no_away     | "Ash,,,"          | :blank_name
@@ -32,6 +49,12 @@ table Mistake | row: Str          | problem: Problem {
   negative    | "Ash,Birch,-1,0"  | :bad_score
   above_cap   | "Ash,Birch,0,100" | :bad_score
   postponed   | "Ash,Birch,P,P"   | :bad_score
+  both_won    | "Ash,Birch,W,w"   | :bad_score
+  both_lost   | "Ash,Birch,L,L"   | :bad_score
+  won_to_nil  | "Ash,Birch,W,0"   | :bad_score
+  lost_to_3   | "Ash,Birch,3,L"   | :bad_score
+  only_won    | "Ash,Birch,W,"    | :half_a_score
+  only_lost   | "Ash,Birch,,L"    | :half_a_score
 }
 
 test "a bad row is refused, with its line" {
@@ -61,6 +84,12 @@ test "results and remaining matches both count toward the limit, and blank rows 
     line: 6,
     problem: :too_many,
   }
+}
+
+test "walkovers count toward the limit" {
+  text = header + "Ash,Birch,W,L\n".repeat(3)
+  expect parse(text, limit: 3).walkovers.size == 3
+  expect parse(text, limit: 2) fails BadRow { line: 4, problem: :too_many }
 }
 
 test "a file without scores' columns isn't taken for a list of fixtures" {

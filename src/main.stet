@@ -6,7 +6,7 @@ import io
 import system
 import ./batch
 import ./counts_file
-import ./league { League }
+import ./league { Goals, League }
 import ./plain
 import ./report { Report }
 import ./simulation { Plan }
@@ -16,13 +16,14 @@ type Count = Int where 1 <= it
 // Simulates the rest of a league's season, to show each club its chance of promotion and the
 // matches that matter most.
 data Options {
-  file: cli.FileOrDash,      // a CSV file with the columns home, away, home_goals and away_goals
-  promoted: Count,           // how many clubs go up
-  matches: Size = 3,         // how many matches to show for each club
-  seasons: Count = 200_000,  // how many times to play out the season
-  seed: Int = 1,             // the same seed gives the same answer
-  counts: Bool,              // print the exact counts as CSV, in place of the report
-  plain: Bool,               // play one season at a time, which gives the same answer more slowly
+  file: cli.FileOrDash,       // a CSV file with the columns home, away, home_goals and away_goals
+  promoted: Count,            // how many clubs go up
+  walkover_goals: Goals = 0,  // the winner's goals in a walkover, whose scores are W and L
+  matches: Size = 3,          // how many matches to show for each club
+  seasons: Count = 200_000,   // how many times to play out the season
+  seed: Int = 1,              // the same seed gives the same answer
+  counts: Bool,               // print the exact counts as CSV, in place of the report
+  plain: Bool,                // play one season at a time, which gives the same answer more slowly
 }
 
 Options is cli.Cli { file as "FILE" }
@@ -30,10 +31,10 @@ Options is cli.Cli { file as "FILE" }
 // The ways that a run can fail. Each one holds the message for the user.
 type Failure = bad_input(Text) | read_failed(Text) | write_failed(Text)
 
-fn read_league(file: cli.FileOrDash) -> League {
+fn read_league(file: cli.FileOrDash, walkover_goals: Goals) -> League {
   bytes = io.reader_or_stdin(file.path()).read_all() catch e { fail Failure.read_failed("{e}") }
   text = bytes.utf8() else fail Failure.bad_input("the file isn't UTF-8 text")
-  league.parse(text) catch e {
+  league.parse(text, walkover_goals) catch e {
     fail Failure.bad_input(match e {
       league.BadRow(row) => "line {row.line}: {row.problem.message()}"
       csv.ParseError(reason) => "{reason}"
@@ -46,7 +47,7 @@ fn run(options: Options) {
   // Or else the scripts would compare the vector version with itself.
   claim if options.plain { batch.simulate never called }
 
-  season = read_league(options.file)
+  season = read_league(options.file, options.walkover_goals)
   if season.clubs.is_empty() { fail Failure.bad_input("the file has no matches") }
   if options.promoted > season.clubs.size {
     fail Failure.bad_input("{options.promoted} can't go up from {season.clubs.size} clubs")

@@ -126,7 +126,7 @@ pub fn simulate(season: League, odds: [MatchOdds], plan: Plan) -> Counts {
     prove are_outcomes(outcomes, run, number)
     add_outcomes(edit counts.outcomes, outcomes)
 
-    totals = standings.tally(season.clubs.size, results)
+    totals = standings.table_after(season, results)
     prove totals.map(standing => standing.totals())
       == standings.ending_with(season, model.drawn(season.remaining, odds, run.dice(number)))
     entries = final_table(totals, edit dice)

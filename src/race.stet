@@ -21,7 +21,7 @@ pub fn Contender.is_rival_of(self, other: Contender) -> Bool {
 
 pub spec fn is_field_of(field: [Contender], season: League) -> Bool {
   field.size == season.clubs.size and every club, contender in field {
-    contender.standing.totals() == standings.totals_from(season.played, club)
+    contender.standing.totals() == standings.totals_now(season, club)
       and contender.matches_left == league.matches_of(season.remaining, club)
   }
 }
@@ -29,7 +29,7 @@ pub spec fn is_field_of(field: [Contender], season: League) -> Bool {
 pub fn field_of(season: League) -> List<Contender> {
   claim is_field_of(result, season)
 
-  current = standings.tally(season.clubs.size, season.played)
+  current = standings.table_after(season, season.played)
   left = league.matches_left(current.size, season.remaining)
   List.filled_by(current.size, club => Contender {
     standing: current[club],

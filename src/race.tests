@@ -1,4 +1,4 @@
-import ./helpers { league_of, random_league, result }
+import ./helpers { league_of, random_league, result, ruled_league }
 
 test "a club that can only draw level on points is still in it" {
   season = league_of(3, [result(0, 2, 9, 0)], [(1, 2)])
@@ -19,7 +19,7 @@ test "when the season is over, only a drawing of lots is open" {
 }
 
 test "no way of finishing the season goes against a settled fate" (seed: u32) {
-  whole = random_league(seed)
+  whole = each(random_league(seed), ruled_league(seed))
   season = League { ..whole, remaining: whole.remaining.first_items(3) }
   promoted = 1 + Int(seed) % season.clubs.size
   told = fates(season, promoted)
@@ -32,7 +32,7 @@ test "no way of finishing the season goes against a settled fate" (seed: u32) {
       results.push(result(fixture.home, fixture.away, home_goals, away_goals))
     }
 
-    totals = standings.tally(season.clubs.size, results)
+    totals = standings.table_after(season, results)
     for club, total in totals {
       place_with_best_lot = 1 + totals.count(other => other.is_ahead_of(total))
       place_with_worst_lot = totals.count(other => not total.is_ahead_of(other))

@@ -40,21 +40,25 @@ pub type Report {
   plan: Plan,
   counts: Counts,
   current: List<Standing>,
+  results: List<Size>,
   fates: List<Fate>,
   rests_on_few_results: List<Bool>,
 }
   claim race.are_sure(@fates, @season, @plan.promoted)
   claim evidence.are_warranted(@rests_on_few_results, @season)
   claim @current.size == @season.clubs.size
-  claim every club, standing in @current { standing.played == results_of(@season, club) }
+  claim every club, standing in @current {
+    standing.totals() == standings.totals_now(@season, club)
+  }
+  claim evidence.are_result_counts(@results, @season)
 
 pub fn Report.new(season: League, plan: Plan, take counts: Counts) -> Report {
-  current = standings.tally(season.clubs.size, season.played)
   Report {
     season,
     plan,
     counts,
-    current,
+    current: standings.table_after(season, season.played),
+    results: evidence.result_counts(season),
     fates: race.fates(season, plan.promoted),
     rests_on_few_results: evidence.resting_on_few_results(season),
   }
@@ -122,8 +126,8 @@ fn Report.doubts_about_match(self, club: Size, key: KeyMatch) -> List<Doubt> {
 
   var doubts = List<Doubt>()
   fixture = @season.remaining[key.fixture]
-  least_played = min(@current[fixture.home].played, @current[fixture.away].played)
-  if @rests_on_few_results[club] or evidence.has_few_results(least_played) {
+  fewest_results = min(@results[fixture.home], @results[fixture.away])
+  if @rests_on_few_results[club] or evidence.has_few_results(fewest_results) {
     doubts.push(:few_results)
   }
 
@@ -184,7 +188,8 @@ fn doubt_legend(flagged: Set<Doubt>) -> Text {
 }
 
 fn Report.heading(self) -> Text {
-  "{@season.played.size.with_noun("match", "matches")} played, "
+  played = @season.played.size + @season.walkovers.size
+  "{played.with_noun("match", "matches")} played, "
     + "{@season.remaining.size.with_commas()} to play, "
     + "{@plan.promoted} of {@season.clubs.size} clubs to go up. "
     + "Seasons simulated: {@plan.seasons.with_commas()} (seed {@plan.seed}).\n"

@@ -1,5 +1,5 @@
 // The league table: what a result is worth, and which club is ahead of which.
-import ./league { Fixture, Goals, League, Result }
+import ./league { Fixture, Goals, League, Result, Walkover }
 
 pub const points_for_win = 3
 pub const points_for_draw = 1
@@ -82,9 +82,29 @@ pub spec fn totals_from(results: [Result], club: Int) -> Totals {
   }
 }
 
+// What a club has from these walkovers.
+spec fn totals_awarded(walkovers: [Walkover], club: Int) -> Totals {
+  Totals {
+    played: walkovers.sum(game => Int(club == game.winner) + Int(club == game.loser)),
+    points: walkovers.sum(game => if club == game.winner { 3 } else { 0 }),
+    scored: walkovers.sum(game => if club == game.winner { game.goals } else { 0 }),
+    conceded: walkovers.sum(game => if club == game.loser { game.goals } else { 0 }),
+  }
+}
+
+// What a club has in the league's table after these results.
+pub spec fn totals_after(season: League, results: [Result], club: Int) -> Totals {
+  totals_from(results, club).plus(totals_awarded(season.walkovers, club))
+}
+
+// What a club has in the table as it stands.
+pub spec fn totals_now(season: League, club: Int) -> Totals {
+  totals_after(season, season.played, club)
+}
+
 // Each club's totals, if the remaining matches have the results in `rest`.
 pub spec fn ending_with(season: League, rest: [Result]) -> [Totals] {
-  range_list(0, season.clubs.size).map(club => totals_from(season.played + rest, club))
+  range_list(0, season.clubs.size).map(club => totals_after(season, season.played + rest, club))
 }
 
 // A club that has results for these fixtures gains up to three points from each of its own.
@@ -127,7 +147,7 @@ pub proof fn totals_are_limited(results: [Result], club: Int) {
   if results.size > 0 { totals_are_limited(results[..results.size - 1], club) }
 }
 
-// Returns each club's standing after these results.
+// Returns what each club has from these results alone.
 pub fn tally(club_count: Size, results: [Result]) -> List<Standing> {
   claim result.size == club_count
 
@@ -142,6 +162,29 @@ pub fn tally(club_count: Size, results: [Result]) -> List<Standing> {
 
     standings[game.home].add(game.home_goals, game.away_goals)
     standings[game.away].add(game.away_goals, game.home_goals)
+  }
+
+  standings
+}
+
+// Returns each club's standing in the league's table, which has its walkovers as well as these
+// results.
+pub fn table_after(season: League, results: [Result]) -> List<Standing> {
+  claim result.size == season.clubs.size
+  claim every club, standing in result { standing.totals() == totals_after(season, results, club) }
+
+  var standings = tally(season.clubs.size, results)
+  for done, game in season.walkovers {
+    invariant every club, standing in standings {
+      standing.totals()
+        == totals_from(results, club).plus(totals_awarded(season.walkovers[..done], club))
+    }
+
+    standings[game.winner].played += 1
+    standings[game.winner].points += points_for_win
+    standings[game.winner].scored += game.goals
+    standings[game.loser].played += 1
+    standings[game.loser].conceded += game.goals
   }
 
   standings

@@ -1,3 +1,5 @@
+import ./helpers { league_of, result }
+
 test "a win is worth three points, and a draw one" {
   results = [
     Result { home: 0, away: 1, home_goals: 3, away_goals: 1 },
@@ -10,6 +12,15 @@ test "a win is worth three points, and a draw one" {
     Standing { played: 2, points: 1, scored: 3, conceded: 5 },
     Standing { played: 2, points: 4, scored: 3, conceded: 2 },
     Standing {},
+  ]
+}
+
+test "a walkover is worth three points, even with no goals" {
+  goals = each(0, 3)
+  season = League { ..league_of(2, []), walkovers: [Walkover { winner: 1, loser: 0, goals }] }
+  expect table_after(season, [result(0, 1, 1, 1)]) == [
+    Standing { played: 2, points: 1, scored: 1, conceded: 1 + goals },
+    Standing { played: 2, points: 4, scored: 1 + goals, conceded: 1 },
   ]
 }
 

@@ -68,7 +68,7 @@ proof fn ranks_are_right(current: [Standing], run: Run, dice: Dice) {
 
   require current.size == season.clubs.size
   require every club, standing in current {
-    standing.totals() == standings.totals_from(season.played, club)
+    standing.totals() == standings.totals_now(season, club)
   }
 
   spec ranks = model.before_lots(current, fixtures, run.odds, dice)
