@@ -48,3 +48,9 @@ test "the counts are right where no batch fits in bytes, and trying them stops" 
   season = league_of(3, List.filled(2, result(0, 1, 62, 0)), [(0, 1), (0, 2)])
   expect_plain_counts(season, Plan { seasons: 20 * lanes, seed: 1, promoted: 2 })
 }
+
+test "the counts are right where a ruling takes points to either end of a byte, or past it" {
+  var season = league_of(3, [result(0, 1, 1, 0)], [(0, 1), (1, 2), (2, 0)])
+  season.clubs[0].adjustment = each(-999, -6, -4, -3, 246, 247, 999)
+  expect_plain_counts(season, Plan { seasons: 200, seed: 1, promoted: 2 })
+}

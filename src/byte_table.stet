@@ -68,6 +68,7 @@ pub spec fn ByteTable.is_like(self, other: ByteTable) -> Bool {
 }
 
 // Returns none if the places, the goals so far or the points that can be won don't fit in a byte.
+// Points below zero don't.
 pub fn ByteTable.of(current: [Standing], remaining: [Fixture]) -> ByteTable? {
   proved require league.are_between(remaining, current.size)
   claim if result is some(made) { made.current == current and made.remaining == remaining }
@@ -77,6 +78,7 @@ pub fn ByteTable.of(current: [Standing], remaining: [Fixture]) -> ByteTable? {
   var starts = List<Start>()
   left = league.matches_left(current.size, remaining)
   for club, standing in current {
+    if standing.points < 0 { return none }
     if zero + standing.points + points_for_win * left[club] > full { return none }
     starts.push(Start {
       points: i8(zero + standing.points + points_for_draw * left[club]),

@@ -27,7 +27,7 @@ pub fn text(season: League, counts: Counts) -> Text {
   var rows = List<Row>()
   add_outcomes(edit rows, "outcome", none, counts.outcomes)
   for number, counted in counts.clubs {
-    club = season.clubs[number]
+    club = season.clubs[number].name
     rows.push(Row { count: "promoted", club, seasons: counted.promotions })
     add_outcomes(edit rows, "promoted", club, counted.promotions_with)
     for at, seasons in counted.places {

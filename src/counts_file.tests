@@ -1,4 +1,4 @@
-import ./helpers { league_of }
+import ./helpers { clubs_named, league_of }
 import ./simulation { ClubCounts }
 
 test "every count has a row" {
@@ -32,6 +32,6 @@ test "every count has a row" {
 }
 
 test "a spreadsheet won't run a name as a formula" {
-  season = League { clubs: ["=1+1"], played: [], remaining: [] }
+  season = League { clubs: clubs_named(["=1+1"]), played: [], remaining: [] }
   expect text(season, Counts.zero(season)).count("'=1+1") == 2
 }

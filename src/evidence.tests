@@ -17,6 +17,15 @@ test "a newcomer's match flags the rivals of both its sides, and no other club" 
   expect not resting_on_few_results(league_of(5, played)).has(true)
 }
 
+test "a deduction changes who's a rival" {
+  // Club 0 has 24 points, out of reach of the newcomers 2 and 3.
+  var season = league_of(4, List.filled(8, result(0, 1, 1, 0)), [(2, 3)])
+  season.clubs[0].adjustment = -20
+  expect not resting_on_few_results(season)[0]
+  season.clubs[0].adjustment = -21
+  expect resting_on_few_results(season)[0]
+}
+
 test "a chance needs a hundred seasons each way" {
   expect is_chance_thin(each(0, 99, 901, 1000), 1000)
   expect not is_chance_thin(each(100, 900), 1000)

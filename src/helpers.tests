@@ -1,6 +1,6 @@
 // Ways to make leagues for tests.
 import random
-import ./league { Fixture, Goals, League, Result, Walkover }
+import ./league { Club, Fixture, Goals, League, Result, Walkover }
 import ./scores { SideOdds }
 import ./simulation { MatchOdds }
 
@@ -8,9 +8,11 @@ pub fn result(home: Size, away: Size, home_goals: Goals, away_goals: Goals) -> R
   Result { home, away, home_goals, away_goals }
 }
 
+pub fn clubs_named(names: [Str]) -> List<Club> { names.map(name => Club { name }) }
+
 pub fn league_of(club_count: Size, played: [Result], remaining: [(Size, Size)] = []) -> League {
   League {
-    clubs: List.filled_by(club_count, club => "Club {club}"),
+    clubs: List.filled_by(club_count, club => Club { name: "Club {club}" }),
     played,
     remaining: remaining.map(((home, away)) => Fixture { home, away }),
   }
@@ -41,7 +43,7 @@ pub fn random_league(seed: u32) -> League {
   league_of(club_count, played, remaining)
 }
 
-// Returns the same league as `random_league`, with up to three walkovers.
+// Returns the same league as `random_league`, with up to three walkovers, and some rulings.
 pub fn ruled_league(seed: u32) -> League {
   season = random_league(seed)
   var rng = random.new(~seed), walkovers = List<Walkover>()
@@ -52,5 +54,10 @@ pub fn ruled_league(seed: u32) -> League {
     walkovers.push(Walkover { winner, loser, goals })
   }
 
-  League { ..season, walkovers }
+  var clubs = copy season.clubs
+  for _ in 0..rng.below(3) {
+    clubs[rng.below(club_count)].adjustment = [-999, -3, -1, 1, 2, 3, 250, 999][rng.below(8)]
+  }
+
+  League { ..season, clubs, walkovers }
 }

@@ -10,7 +10,12 @@ pub type Goals = Int where 0 <= it <= max_goals
 // With more matches than this, a club's goals might not fit in a vector's 32-bit lane.
 pub const max_matches = Int(i32.max_value()) / max_goals
 
-// A club is its position in `League.clubs`. The date is only a label, and may be empty.
+// The points that rulings have given a club, or taken from it.
+pub type Adjustment = Int where -999 <= it <= 999
+
+pub data Club { name: Text, adjustment: Adjustment = 0 }
+
+// In a match, a club is its position in `League.clubs`. The date is only a label, and may be empty.
 pub data Fixture { home: Size, away: Size, date: Text = "" }
 pub data Result { home: Size, away: Size, home_goals: Goals, away_goals: Goals }
 
@@ -18,7 +23,7 @@ pub data Result { home: Size, away: Size, home_goals: Goals, away_goals: Goals }
 pub data Walkover { winner: Size, loser: Size, goals: Goals }
 
 pub data League {
-  clubs: List<Text>,
+  clubs: List<Club>,
   played: List<Result>,
   walkovers: List<Walkover> = [],
   remaining: List<Fixture>,
@@ -108,7 +113,7 @@ fn club_key(name: Str) -> Text {
 
 // Numbers the clubs in the order that they first appear, and keeps each one's first spelling.
 type Roster {
-  names: List<Text> = [],
+  clubs: List<Club> = [],
   by_key: Map<Text, Size> = Map(),
   by_spelling: Map<Text, Size> = Map(),  // This saves working out a key on every row.
 }
@@ -119,8 +124,8 @@ fn Roster.number_of(edit self, typed: Str) -> Size {
   key = club_key(typed)
   if key.is_empty() { fail Problem.blank_name }
 
-  number = @by_key.get_or_insert(key, @names.size)
-  if number == @names.size { @names.push(unicode.trim(typed)) }
+  number = @by_key.get_or_insert(key, @clubs.size)
+  if number == @clubs.size { @clubs.push(Club { name: unicode.trim(typed) }) }
   @by_spelling[typed] = number
   number
 }
@@ -203,5 +208,5 @@ pub fn parse(text: Str, walkover_goals: Goals = 0, limit: Size = max_matches) ->
   }
 
   // allow(slow-guard): it's one pass over the matches, once in a run.
-  League { clubs: roster.names, played, walkovers, remaining }
+  League { clubs: roster.clubs, played, walkovers, remaining }
 }

@@ -1,10 +1,11 @@
 import random
+import ./helpers { clubs_named }
 
 const header = "home,away,home_goals,away_goals\n"
 
 test "a row with a score is a result, and one without is still to play" {
   expect parse(header + "Ash,Birch,2,1\nCedar,Ash,,\nCedar,Ash,,\n") == League {
-    clubs: ["Ash", "Birch", "Cedar"],
+    clubs: clubs_named(["Ash", "Birch", "Cedar"]),
     played: [Result { home: 0, away: 1, home_goals: 2, away_goals: 1 }],
     remaining: [Fixture { home: 2, away: 0 }, Fixture { home: 2, away: 0 }],
   }
@@ -17,7 +18,7 @@ test "a spreadsheet's file is read, whatever its columns' order" {
     + "8 May, élan , , ,\"ASH, THE\",south\r\n"
 
   expect parse(text) == League {
-    clubs: ["Ash, The", "Élan"],
+    clubs: clubs_named(["Ash, The", "Élan"]),
     played: [Result { home: 0, away: 1, home_goals: 0, away_goals: 99 }],
     remaining: [Fixture { home: 1, away: 0, date: "8 May" }],
   }
@@ -96,10 +97,10 @@ test "a file without scores' columns isn't taken for a list of fixtures" {
   expect parse("home,away,score\nAsh,Birch,1-0\n") fails csv.RecordError { .. }
 }
 
-type Club = ash | birch | cedar | damson
+type Team = ash | birch | cedar | damson
 
 test "every result and fixture is read as it was written" (
-  rows: List<(Club, Club, (Goals, Goals)?)>,
+  rows: List<(Team, Team, (Goals, Goals)?)>,
 ) {
   matches = rows.filter(row => row.0 != row.1)
   var text: Text = header
@@ -153,8 +154,8 @@ test "whatever the quotes, every match counts or the file is refused" {
   }
 }
 
-fn number_in(season: League, club: Club) -> Size {
-  season.clubs.find_where(name => name == club.name) else panic("it has a match")
+fn number_in(season: League, club: Team) -> Size {
+  season.clubs.find_where(listed => listed.name == club.name) else panic("it has a match")
 }
 
 const invisibles = ["\u{ad}", "\u{34f}", "\u{200b}", "\u{200e}", "\u{feff}", "\u{e0001}"]
@@ -214,7 +215,8 @@ test "however its rows are spelled, a league is the same, with each club's first
     untidy.add(score)
   }
 
-  expect parse(untidy) == League { ..parse(tidy), clubs: first_spellings.values() }
+  expect parse(untidy)
+    == League { ..parse(tidy), clubs: first_spellings.values().map(name => Club { name }) }
 }
 
 test "no spelling lets a club play itself, or have no name" (club: Namesake, seed: u32) {

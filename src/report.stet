@@ -200,7 +200,7 @@ fn Report.league_table(self, edit flagged: Set<Doubt>) -> Text {
   for club in standings.table_order(@current) {
     standing = @current[club]
     rows.push([
-      @season.clubs[club],
+      @season.clubs[club].name,
       "{standing.played}",
       signed(standing.difference()),
       "{standing.points}",
@@ -213,11 +213,23 @@ fn Report.league_table(self, edit flagged: Set<Doubt>) -> Text {
   unicode.format_table(rows, [:left, :right, :right, :right, :right, :right])
 }
 
+fn Report.points_rulings(self) -> Text {
+  var adjusted = List<Text>()
+  for number in standings.table_order(@current) {
+    club = @season.clubs[number]
+    if club.adjustment != 0 {
+      adjusted.push("{printf.replace_control_chars(club.name)} {signed(club.adjustment)}")
+    }
+  }
+
+  if adjusted.is_empty() { "" } else { "\nPoints include rulings: {adjusted.join(", ")}.\n" }
+}
+
 fn Report.match_row(self, club: Size, key: KeyMatch) -> List<Text> {
   fixture = @season.remaining[key.fixture]
   date = if fixture.date.is_empty() { "" } else { " ({fixture.date})" }
   var row: List<Text> = [
-    "  {@season.clubs[fixture.home]} v {@season.clubs[fixture.away]}{date}",
+    "  {@season.clubs[fixture.home].name} v {@season.clubs[fixture.away].name}{date}",
     if key.swing < 0.001 { "<0.1" } else { (100.0 * key.swing).to_fixed(1) },
   ]
 
@@ -243,14 +255,20 @@ fn Report.key_matches(self, limit: Size, edit flagged: Set<Doubt>) -> Text {
     keys = importance.key_matches(@counts, club, limit)
     if keys.is_empty() {
       if @fates[club] is :open {
-        unmoved.push(printf.replace_control_chars(@season.clubs[club]))
+        unmoved.push(printf.replace_control_chars(@season.clubs[club].name))
       }
 
       continue
     }
 
     rows.push([])
-    rows.push(["{@season.clubs[club]}: {@chance(club)}", "Swing", "Home win", "Draw", "Away win"])
+    rows.push([
+      "{@season.clubs[club].name}: {@chance(club)}",
+      "Swing",
+      "Home win",
+      "Draw",
+      "Away win",
+    ])
     for key in keys {
       var row = @match_row(club, key)
       row.push(flag(@doubts_about_match(club, key), edit flagged))
@@ -275,5 +293,5 @@ pub fn Report.text(self, matches_per_club: Size) -> Text {
   var flagged = Set<Doubt>()
   chances = @league_table(edit flagged)
   matches = @key_matches(matches_per_club, edit flagged)
-  "{@heading()}\n{chances}{matches}{doubt_legend(flagged)}"
+  "{@heading()}\n{chances}{@points_rulings()}{matches}{doubt_legend(flagged)}"
 }

@@ -1,6 +1,6 @@
 import ./batch
-import ./helpers { league_of, random_league, result }
-import ./league { Result }
+import ./helpers { league_of, random_league, result, ruled_league }
+import ./league { Club, Result }
 import ./poisson { GoalOdds }
 import ./simulation { MatchOdds }
 
@@ -68,7 +68,7 @@ test "when the season is over, only a place that goes to lots is flagged" {
 }
 
 test "each printed row has its own club's fate and flags" (seed: u32, seasons: u8) {
-  whole = random_league(seed)
+  whole = each(random_league(seed), ruled_league(seed))
   season = League { ..whole, played: whole.played + whole.played }
   run = 1 + Int(seasons)
   report = report_on(season, run)
@@ -92,7 +92,7 @@ test "each printed row has its own club's fate and flags" (seed: u32, seasons: u
 
 // Returns a league in which some clubs are likely to have enough results, and some too few.
 fn uneven_league(seed: u32) -> League {
-  whole = random_league(seed)
+  whole = each(random_league(seed), ruled_league(seed))
   League { ..whole, played: whole.played.flat_map(game => [game, game, game, game]) }
 }
 
@@ -102,7 +102,7 @@ test "a wrong guess at a club with few results changes no row that lacks the fla
   var odds = simulation.match_odds(season)
   (home_mean, away_mean) = each((9.0, 0.0), (0.0, 9.0))
   for at, game in season.remaining {
-    if min(report.current[game.home].played, report.current[game.away].played) < 8 {
+    if min(report.results[game.home], report.results[game.away]) < 8 {
       odds[at] = MatchOdds {
         home: GoalOdds.with_mean(home_mean),
         away: GoalOdds.with_mean(away_mean),
@@ -169,8 +169,9 @@ test "among many matches that can't matter, none passes for one that does" {
 }
 
 test "no name or date can send a control character to the terminal" {
+  adjustment = each(0, -1)
   season = League {
-    clubs: ["A\u{1b}", "B\u{1b}", "C\u{1b}"],
+    clubs: ["A\u{1b}", "B\u{1b}", "C\u{1b}"].map(name => Club { name, adjustment }),
     played: [result(0, 2, each(1, 90), 0)],
     remaining: [league.Fixture { home: 1, away: 2, date: "\u{1b}" }],
   }

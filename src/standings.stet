@@ -4,7 +4,7 @@ import ./league { Fixture, Goals, League, Result, Walkover }
 pub const points_for_win = 3
 pub const points_for_draw = 1
 
-pub data Standing { played: Size = 0, points: Size = 0, scored: Size = 0, conceded: Size = 0 }
+pub data Standing { played: Size = 0, points: Int = 0, scored: Size = 0, conceded: Size = 0 }
 
 pub fn Standing.difference(self) -> Int { @scored - @conceded }
 
@@ -94,7 +94,8 @@ spec fn totals_awarded(walkovers: [Walkover], club: Int) -> Totals {
 
 // What a club has in the league's table after these results.
 pub spec fn totals_after(season: League, results: [Result], club: Int) -> Totals {
-  totals_from(results, club).plus(totals_awarded(season.walkovers, club))
+  earned = totals_from(results, club).plus(totals_awarded(season.walkovers, club))
+  Totals { ..earned, points: earned.points + (season.clubs.get(club)?.adjustment else 0) }
 }
 
 // What a club has in the table as it stands.
@@ -167,8 +168,8 @@ pub fn tally(club_count: Size, results: [Result]) -> List<Standing> {
   standings
 }
 
-// Returns each club's standing in the league's table, which has its walkovers as well as these
-// results.
+// Returns each club's standing in the league's table, which has its walkovers and points rulings as
+// well as these results.
 pub fn table_after(season: League, results: [Result]) -> List<Standing> {
   claim result.size == season.clubs.size
   claim every club, standing in result { standing.totals() == totals_after(season, results, club) }
@@ -186,6 +187,8 @@ pub fn table_after(season: League, results: [Result]) -> List<Standing> {
     standings[game.loser].played += 1
     standings[game.loser].conceded += game.goals
   }
+
+  for number, club in season.clubs { standings[number].points += club.adjustment }
 
   standings
 }

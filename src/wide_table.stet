@@ -57,7 +57,7 @@ pub fn Line.starting_at(standing: Standing) -> Line {
   }
 }
 
-// Starts a line for each club, from the results that have been played.
+// Starts a line for each club, from the table as it stands.
 pub fn restart(edit lines: List<Line>, current: [Standing]) {
   claim lines.size == current.size
   claim every club, line in lines {
