@@ -71,6 +71,7 @@ pub fn matches_left(club_count: Size, remaining: [Fixture]) -> List<Size> {
   left
 }
 
+// What can be wrong with a row of the match file, or of the rulings file.
 pub type Problem =
   | blank_name
   | plays_itself
@@ -79,6 +80,10 @@ pub type Problem =
   | stray_quote
   | too_many
   | also_on_line(Int)
+  | no_rulings_header
+  | unknown_club
+  | bad_ruling
+  | too_many_points
 
 pub fn Problem.message(self) -> Text {
   match self {
@@ -90,6 +95,10 @@ pub fn Problem.message(self) -> Text {
     :too_many => "there are too many matches to add up their goals"
     :also_on_line(line) =>
       "this match is also on line {line}; remove one, or give them different dates"
+    :no_rulings_header => "the first row has to name the columns club and ruling"
+    :unknown_club => "this club isn't in any match; check its spelling"
+    :bad_ruling => "a ruling has to be a whole number of points from -999 to 999"
+    :too_many_points => "this takes the club's total outside -999 to 999"
   }
 }
 
@@ -100,7 +109,7 @@ data Row { home: Text, away: Text, home_goals: Text?, away_goals: Text?, date: T
 Row is csv.Csv
 
 // Returns the same text for every spelling of a club's name. It's empty if nothing in it shows.
-fn club_key(name: Str) -> Text {
+pub fn club_key(name: Str) -> Text {
   // This comes first, since an invisible character may part two spaces, or a letter and its accent.
   var visible = ""
   for c in name.chars {
@@ -149,7 +158,7 @@ fn parse_goals(cell: Str) -> Goals {
 
 // Two stray quotes make valid CSV, in which the text between them is one cell. The sign of that is
 // a line break with a whole row's commas on each side of it.
-fn may_hide_a_row(cells: [Text]) -> Bool {
+pub fn may_hide_a_row(cells: [Text]) -> Bool {
   if not cells.any(cell => cell.has('\n')) { return false }
 
   text = cells.join(",")
@@ -163,20 +172,31 @@ fn may_hide_a_row(cells: [Text]) -> Bool {
   false
 }
 
+// Returns a reader for the rows after the header, with the columns' names in lower case.
+pub fn read_header(text: Str) -> csv.Reader {
+  var rows = csv.named_reader(text, ',')
+  if may_hide_a_row(rows.names) { fail BadRow { line: rows.line, problem: :stray_quote } }
+  rows.rename_columns(name => name.trim().lower_ascii())
+  rows
+}
+
+// Like `rows.next()`, but skips a row of empty cells, which is how a spreadsheet saves a blank one.
+pub fn next_row(edit rows: csv.Reader) -> Bool {
+  while rows.next() {
+    if not rows.row.all(cell => cell.is_blank()) { return true }
+  }
+
+  false
+}
+
 // Tests pass a lower `limit` on the number of matches.
 pub fn parse(text: Str, walkover_goals: Goals = 0, limit: Size = max_matches) -> League {
   require limit <= max_matches
 
   var roster = Roster {}, calendar = Calendar {}
   var played = List<Result>(), walkovers = List<Walkover>(), remaining = List<Fixture>()
-  var rows = csv.named_reader(text, ',')
-  if may_hide_a_row(rows.names) { fail BadRow { line: rows.line, problem: :stray_quote } }
-  rows.rename_columns(name => name.trim().lower_ascii())
-
-  while rows.next() {
-    // This is how a spreadsheet saves a blank row.
-    if rows.row.all(cell => cell.is_blank()) { continue }
-
+  var rows = read_header(text)
+  while next_row(edit rows) {
     row = rows.decode<Row>(csv.RecordOptions { allow_missing: ["date"], trim_cells: true })
     {
       if may_hide_a_row(rows.row) { fail Problem.stray_quote }

@@ -6,9 +6,10 @@ import io
 import system
 import ./batch
 import ./counts_file
-import ./league { Goals, League }
+import ./league { Club, Goals, League }
 import ./plain
 import ./report { Report }
+import ./rulings
 import ./simulation { Plan }
 
 type Count = Int where 1 <= it
@@ -18,6 +19,7 @@ type Count = Int where 1 <= it
 data Options {
   file: cli.FileOrDash,       // a CSV file with the columns home, away, home_goals and away_goals
   promoted: Count,            // how many clubs go up
+  rulings: cli.FileOrDash?,   // a CSV file with the columns club and ruling, such as -3
   walkover_goals: Goals = 0,  // the winner's goals in a walkover, whose scores are W and L
   matches: Size = 3,          // how many matches to show for each club
   seasons: Count = 200_000,   // how many times to play out the season
@@ -25,15 +27,21 @@ data Options {
   counts: Bool,               // print the exact counts as CSV, in place of the report
   plain: Bool,                // play one season at a time, which gives the same answer more slowly
 }
+  where not (file.path() is none and rulings is some(other) and other.path() is none),
+    "FILE and --rulings can't both be standard input"
 
 Options is cli.Cli { file as "FILE" }
 
 // The ways that a run can fail. Each one holds the message for the user.
 type Failure = bad_input(Text) | read_failed(Text) | write_failed(Text)
 
-fn read_league(file: cli.FileOrDash, walkover_goals: Goals) -> League {
+fn read_text(file: cli.FileOrDash, description: Str) -> Text {
   bytes = io.reader_or_stdin(file.path()).read_all() catch e { fail Failure.read_failed("{e}") }
-  text = bytes.utf8() else fail Failure.bad_input("the file isn't UTF-8 text")
+  bytes.into_text() else fail Failure.bad_input("{description} isn't UTF-8 text")
+}
+
+fn read_league(file: cli.FileOrDash, walkover_goals: Goals) -> League {
+  text = read_text(file, "the file")
   league.parse(text, walkover_goals) catch e {
     fail Failure.bad_input(match e {
       league.BadRow(row) => "line {row.line}: {row.problem.message()}"
@@ -43,12 +51,24 @@ fn read_league(file: cli.FileOrDash, walkover_goals: Goals) -> League {
   }
 }
 
+fn read_rulings(file: cli.FileOrDash, edit clubs: [Club]) {
+  text = read_text(file, "the rulings file")
+  rulings.apply(text, edit clubs) catch e {
+    fail Failure.bad_input(match e {
+      league.BadRow(row) => "rulings line {row.line}: {row.problem.message()}"
+      csv.ParseError(reason) => "rulings line {reason.line}: {reason.kind.message()}"
+      csv.RecordError(reason) => "rulings line {reason.line}: {reason.message}"
+    })
+  }
+}
+
 fn run(options: Options) {
   // Or else the scripts would compare the vector version with itself.
   claim if options.plain { batch.simulate never called }
 
-  season = read_league(options.file, options.walkover_goals)
+  var season = read_league(options.file, options.walkover_goals)
   if season.clubs.is_empty() { fail Failure.bad_input("the file has no matches") }
+  if options.rulings is some(file) { read_rulings(file, edit season.clubs) }
   if options.promoted > season.clubs.size {
     fail Failure.bad_input("{options.promoted} can't go up from {season.clubs.size} clubs")
   }

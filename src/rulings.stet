@@ -1,0 +1,41 @@
+// The CSV file of a league's rulings on its clubs.
+import csv
+import ./league { Adjustment, BadRow, Club, Problem, club_key }
+
+data Row { club: Text, ruling: Text }
+
+Row is csv.Csv
+
+fn apply_one(ruling: Str, edit club: Club) {
+  number = ruling.to_int() else fail Problem.bad_ruling
+  points = Adjustment.of(number) else fail Problem.bad_ruling
+  club.adjustment = Adjustment.of(club.adjustment + points) else fail Problem.too_many_points
+}
+
+// Applies each of a file's rulings to the club that it names.
+pub fn apply(text: Str, edit clubs: [Club]) {
+  var rows = league.read_header(text)
+
+  // Otherwise a lone ruling would pass for a header, and be lost.
+  if not rows.names.has("club") or not rows.names.has("ruling") {
+    fail BadRow { line: rows.line, problem: :no_rulings_header }
+  }
+
+  var numbers = Map<Text, Size>()
+  for number, club in clubs { numbers[club_key(club.name)] = number }
+
+  while league.next_row(edit rows) {
+    row = rows.decode<Row>(csv.RecordOptions { trim_cells: true })
+    {
+      if league.may_hide_a_row(rows.row) { fail Problem.stray_quote }
+
+      key = club_key(row.club)
+      if key.is_empty() { fail Problem.blank_name }
+
+      number = numbers.get(key) else fail Problem.unknown_club
+      apply_one(row.ruling, edit clubs[number])
+    } catch problem {
+      fail BadRow { line: rows.line, problem }
+    }
+  }
+}
