@@ -11,6 +11,7 @@ import ./lane_dice { LaneDice }
 import ./league { League }
 import ./model { Event, Run }
 import ./plain
+import ./promotion { Quota }
 import ./ranking
 import ./rows { Seasons, lanes }
 import ./scores { SideOdds }
@@ -29,8 +30,9 @@ fn play_batches(season: League, odds: SideOdds, plan: Plan, first: Int, end: Int
   claim has_counted(result, run, first, end)
 
   start = standings.table_after(season, season.played)
+  quota = Quota(season.clubs, plan.promoted)
   var bytes = ByteTable.of(start, season.remaining), lines = List<wide_table.Line>(), misfits = 0
-  var counted = Counter(season, plan.promoted, proof_only(span_of(run, first, first)))
+  var counted = Counter(season, proof_only(span_of(run, first, first)))
   var wins = List.filled(counter.padded_sides(season), Seasons(0)), recent = scores.Recent()
   for batch in first..end {
     invariant has_counted(counted, run, first, batch) and wins.size == counter.padded_sides(season)
@@ -54,7 +56,7 @@ fn play_batches(season: League, odds: SideOdds, plan: Plan, first: Int, end: Int
         }
 
         narrow.rank(edit dice)
-        narrow.count_places(edit counted, in_use)
+        narrow.count_places(quota, edit counted, in_use)
         counted.end_batch(wins, in_use)
         continue
       }
@@ -83,7 +85,7 @@ fn play_batches(season: League, odds: SideOdds, plan: Plan, first: Int, end: Int
     }
 
     wide_table.rank(edit lines, edit dice)
-    wide_table.count_places(lines, edit counted, in_use)
+    wide_table.count_places(lines, quota, edit counted, in_use)
     counted.end_batch(wins, in_use)
   }
 

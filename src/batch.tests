@@ -1,4 +1,4 @@
-import ./helpers { league_of, random_league, result, ruled_league }
+import ./helpers { league_of, random_league, result, ruled_league, some_promoted }
 import ./plain
 
 fn expect_plain_counts(season: League, plan: Plan, workers: Int = 1) {
@@ -8,7 +8,7 @@ fn expect_plain_counts(season: League, plan: Plan, workers: Int = 1) {
 
 test "the counts are the plain version's" (league_seed: u32, seed: Int, seasons: u8, pick: u8) {
   season = each(random_league(league_seed), ruled_league(league_seed))
-  promoted = 1 + Int(pick) % season.clubs.size
+  promoted = some_promoted(season, pick)
   expect_plain_counts(season, Plan { seasons, seed, promoted }, workers: 1 + Int(pick) % 5)
 }
 
@@ -53,4 +53,10 @@ test "the counts are right where a ruling takes points to either end of a byte, 
   var season = league_of(3, [result(0, 1, 1, 0)], [(0, 1), (1, 2), (2, 0)])
   season.clubs[0].adjustment = each(-999, -6, -4, -3, 246, 247, 999)
   expect_plain_counts(season, Plan { seasons: 200, seed: 1, promoted: 2 })
+}
+
+test "the counts are right with nearly every club barred, in bytes and in wide lanes" {
+  var season = league_of(each(255, 256), [result(3, 4, 1, 0)], [(0, 254), (1, 2)])
+  for number, edit club in season.clubs { club.is_barred = number % 100 != 4 }
+  expect_plain_counts(season, Plan { seasons: 3, seed: 1, promoted: each(1, 3) })
 }

@@ -9,6 +9,7 @@ import ./dice { Dice }
 import ./lane_dice { LaneDice, Rolls }
 import ./league { Fixture }
 import ./model
+import ./promotion { Quota }
 import ./ranking { Rank }
 import ./rows { GoalRow, Seasons, are_capped, lanes }
 import ./scores { Recent, SideOdds }
@@ -370,7 +371,24 @@ simd fn ByteTable.draw_lots(edit self, edit dice: LaneDice, start: ProofOnly<Lis
   }
 }
 
-pub simd fn ByteTable.count_places(self, edit counted: Counter, in_use: Seasons) {
+// Does the same as `wide_table.going_up`.
+inline fn going_up(lines: [Line], quota: Quota, club: Size) -> Seasons {
+  place = lines[club].place
+  var in_line = copy place
+  for barred in quota.barred {
+    if barred == club { return 0 }
+
+    other = lines[barred].place
+    for k in 0..lanes {
+      in_line[k] = if other[k] < place[k] { in_line[k] -% 1 } else { in_line[k] }
+    }
+  }
+
+  promoted = u8(quota.promoted)
+  masks.bitmask_x64(k => in_line[k] < promoted)
+}
+
+pub simd fn ByteTable.count_places(self, quota: Quota, edit counted: Counter, in_use: Seasons) {
   spec span = old counted.span
   proved require counted.is_right(0),
     counted.can_take(in_use),
@@ -383,5 +401,7 @@ pub simd fn ByteTable.count_places(self, edit counted: Counter, in_use: Seasons)
 
   simd512.enable()
 
-  for club, line in @lines { counted.add_byte_places(club, line.place, in_use) }
+  for club, line in @lines {
+    counted.add_byte_places(club, line.place, going_up(@lines, quota, club), in_use)
+  }
 }

@@ -39,7 +39,6 @@ pub const max_batches = Int(u32.max_value()) / lanes
 data Selection { waiting: Block, seasons: Int, wins: List<[u32; strip_size]> }
 
 pub type Counter {
-  promoted: Size,
   waiting_batches: Int where 0 <= it < batches_per_block = 0,
 
   // For each strip and then each group, the seasons that each side won.
@@ -86,17 +85,14 @@ pub spec fn is_won(seasons: Seasons, span: Span, side: Int) -> Bool {
 // Returns the size that a list of wins needs, which is a whole number of strips.
 pub fn padded_sides(season: League) -> Size { (2 * season.remaining.size).round_up(strip_size) }
 
-pub fn Counter.new(season: League, promoted: Size, span: ProofOnly<Span>) -> Counter {
-  proved require span.run.season == season,
-    span.run.plan.promoted == promoted,
-    promoted <= season.clubs.size
+pub fn Counter.new(season: League, span: ProofOnly<Span>) -> Counter {
+  proved require span.run.season == season
   proved require 0 <= span.first, span.first == span.end, span.end <= span.run.plan.seasons
   claim result.is_right(0) and result.span == span
 
   clubs = season.clubs.size
   strips = padded_sides(season) / strip_size
   Counter {
-    promoted,
     waiting_wins: List.filled(strips * groups_per_block, [0; strip_size]),
     selections: List.filled_by(clubs + 1, _ => Selection {
       waiting: [0; groups_per_block],
@@ -249,8 +245,15 @@ inline fn cut_into_groups(wins: [Seasons], edit groups: [[Group; strip_size]]) {
   }
 }
 
-// Counts a club's place in each season of this batch. The last batch may not have all `in_use`.
-pub inline fn Counter.add_places(edit self, club: Size, places: [i32; lanes], in_use: Seasons) {
+// Counts a club's place in each season of this batch, and the seasons in which it `went_up`. The
+// last batch may not have all `in_use`.
+pub inline fn Counter.add_places(
+  edit self,
+  club: Size,
+  places: [i32; lanes],
+  went_up: Seasons,
+  in_use: Seasons,
+) {
   proved require @is_right(club), @can_take(in_use), club < @span.run.season.clubs.size
   proved require every k in 0..lanes { places[k] == @span.run.place(@span.end + k, club) }
   claim @is_right(club + 1) and @span == old @span
@@ -263,10 +266,8 @@ pub inline fn Counter.add_places(edit self, club: Size, places: [i32; lanes], in
     bands[Size(place) / band_size][Size(place) % band_size] += (in_use >> lane) & 1
   }
 
-  promoted = i32(@promoted)
-  high_enough = masks.bitmask_x64(k => places[k] < promoted)
-  @selections[club].add(high_enough & in_use, @waiting_batches)
-  proof one_more_club(old self, self, high_enough & in_use, club)
+  @selections[club].add(went_up & in_use, @waiting_batches)
+  proof one_more_club(old self, self, went_up & in_use, club)
 }
 
 // For each position in a band, all seasons if the position lacks this bit, and otherwise none.
@@ -303,7 +304,13 @@ inline fn by_position(places: [u8; lanes], in_use: Seasons) -> [Seasons; band_si
 }
 
 // Does the same as `add_places`, for places in bytes.
-pub inline fn Counter.add_byte_places(edit self, club: Size, places: [u8; lanes], in_use: Seasons) {
+pub inline fn Counter.add_byte_places(
+  edit self,
+  club: Size,
+  places: [u8; lanes],
+  went_up: Seasons,
+  in_use: Seasons,
+) {
   proved require @is_right(club), @can_take(in_use), club < @span.run.season.clubs.size <= 255
   proved require every k in 0..lanes { places[k] == @span.run.place(@span.end + k, club) }
   claim @is_right(club + 1) and @span == old @span
@@ -336,10 +343,8 @@ pub inline fn Counter.add_byte_places(edit self, club: Size, places: [u8; lanes]
     }
   }
 
-  promoted = u8(@promoted)
-  high_enough = masks.bitmask_x64(k => places[k] < promoted)
-  @selections[club].add(high_enough & in_use, @waiting_batches)
-  proof one_more_club(old self, self, high_enough & in_use, club)
+  @selections[club].add(went_up & in_use, @waiting_batches)
+  proof one_more_club(old self, self, went_up & in_use, club)
 }
 
 // Ends a batch whose places have all been added. `wins` has the seasons that each side won.

@@ -59,5 +59,13 @@ pub fn ruled_league(seed: u32) -> League {
     clubs[rng.below(club_count)].adjustment = [-999, -3, -1, 1, 2, 3, 250, 999][rng.below(8)]
   }
 
+  // This leaves at least one club that may go up.
+  for _ in 0..rng.below(club_count) { clubs[rng.below(club_count)].is_barred = true }
+
   League { ..season, clubs, walkovers }
+}
+
+// Returns a number of promotions that the command would accept for this league.
+pub fn some_promoted(season: League, pick: u32) -> Size {
+  1 + Int(pick) % season.clubs.count(club => not club.is_barred)
 }

@@ -13,7 +13,11 @@ pub const max_matches = Int(i32.max_value()) / max_goals
 // The points that rulings have given a club, or taken from it.
 pub type Adjustment = Int where -999 <= it <= 999
 
-pub data Club { name: Text, adjustment: Adjustment = 0 }
+pub data Club { name: Text, adjustment: Adjustment = 0, is_barred: Bool = false }
+
+pub spec fn may_go_up(clubs: [Club], club: Int) -> Bool {
+  0 <= club < clubs.size and not clubs[club].is_barred
+}
 
 // In a match, a club is its position in `League.clubs`. The date is only a label, and may be empty.
 pub data Fixture { home: Size, away: Size, date: Text = "" }

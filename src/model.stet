@@ -3,6 +3,7 @@
 // Each version is proved to return these counts, so what's proved of them here is true of both.
 import ./dice { Dice }
 import ./league { Fixture, Goals, League, Result }
+import ./promotion
 import ./ranking { Rank }
 import ./simulation { ByOutcome, ClubCounts, Counts, MatchOdds, Plan }
 import ./standings { Standing, Totals }
@@ -147,8 +148,13 @@ pub spec fn Run.place(self, number: Int, club: Int) -> Int {
   ranking.place_in(@ranks(number), club)
 }
 
+pub spec fn Run.goes_up(self, number: Int, club: Int) -> Bool {
+  opaque
+  promotion.goes_up(@ranks(number), @season.clubs, @plan.promoted, club)
+}
+
 pub spec fn Run.happens(self, event: Event, number: Int) -> Bool {
-  (if event.went_up is some(club) { @place(number, club) < @plan.promoted })
+  (if event.went_up is some(club) { @goes_up(number, club) })
     and (if event.placed is some((club, place)) { @place(number, club) == place })
     and (if event.ended is some((at, outcome)) { outcome_of(@odds, @dice(number), at) == outcome })
 }

@@ -131,6 +131,7 @@ pub fn simulate(season: League, odds: [MatchOdds], plan: Plan) -> Counts {
       == standings.ending_with(season, model.drawn(season.remaining, odds, run.dice(number)))
     entries = final_table(totals, edit dice)
     prove every place, entry in entries { run.place(number, entry.club) == place }
+    var gone_up = 0
     for place, entry in entries {
       invariant every other, counted in counts.clubs {
         run.has_club(
@@ -147,7 +148,8 @@ pub fn simulate(season: League, odds: [MatchOdds], plan: Plan) -> Counts {
       edit club = counts.clubs[entry.club]
       prove run.has_club(club, entry.club, number)
       club.places[place] += 1
-      if place < plan.promoted {
+      if gone_up < plan.promoted and not season.clubs[entry.club].is_barred {
+        gone_up += 1
         club.promotions += 1
         add_outcomes(edit club.promotions_with, outcomes)
       }

@@ -1,4 +1,4 @@
-import ./helpers { league_of, random_league, result }
+import ./helpers { league_of, random_league, result, ruled_league, some_promoted }
 
 fn counts_of(season: League, seasons: Size, promoted: Size, seed: Int = 1) -> Counts {
   simulate(season, simulation.match_odds(season), Plan { seasons, seed, promoted })
@@ -11,6 +11,16 @@ test "a finished season always ends as it did" {
 
   expect counts.clubs.map(club => club.places.find(10)) == [2, 1, 0, 3]
   expect counts.clubs.map(club => club.promotions) == [0, 10, 10, 0]
+}
+
+test "a barred club keeps its place, and its promotion passes down" {
+  var season = league_of(4, [result(0, 3, 3, 0), result(1, 3, 2, 0), result(2, 3, 1, 0)])
+  season.clubs[0].is_barred = true
+  season.clubs[2].is_barred = true
+  counts = counts_of(season, 10, 2)
+
+  expect counts.clubs.map(club => club.places.find(10)) == [0, 1, 2, 3]
+  expect counts.clubs.map(club => club.promotions) == [0, 10, 0, 10]
 }
 
 test "lots give level clubs the same chance" {
@@ -30,12 +40,13 @@ test "a deciding match goes as two Poisson scores would" {
 }
 
 test "each club gets its own place, and the allowed number go up" (seed: u32) {
-  season = random_league(seed)
-  promoted = 1 + Int(seed) % season.clubs.size
+  season = each(random_league(seed), ruled_league(seed))
+  promoted = some_promoted(season, seed)
   counts = counts_of(season, 1, promoted, seed)
 
   expect counts.clubs.sum(club => club.promotions) == promoted
   for at, club in counts.clubs {
+    if season.clubs[at].is_barred { expect club.promotions == 0 }
     expect club.places.sum() == 1
     expect counts.clubs.sum(other => other.places[at]) == 1
   }

@@ -7,6 +7,7 @@ import ./counter { Counter }
 import ./lane_dice { LaneDice, Rolls }
 import ./league { Fixture }
 import ./model
+import ./promotion { Quota }
 import ./ranking { Rank }
 import ./rows { GoalRow, Seasons, are_capped, lanes }
 import ./scores { Recent, SideOdds }
@@ -233,7 +234,24 @@ pub simd fn rank(edit lines: [Line], edit dice: LaneDice) {
   }
 }
 
-pub simd fn count_places(lines: [Line], edit counted: Counter, in_use: Seasons) {
+// Returns the seasons in which a club goes up. Each barred club above it moves it up the line.
+inline fn going_up(lines: [Line], quota: Quota, club: Size) -> Seasons {
+  place = lines[club].place
+  var in_line = copy place
+  for barred in quota.barred {
+    if barred == club { return 0 }
+
+    other = lines[barred].place
+    for k in 0..lanes {
+      in_line[k] = if other[k] < place[k] { in_line[k] -% 1 } else { in_line[k] }
+    }
+  }
+
+  promoted = i32(quota.promoted)
+  masks.bitmask_x64(k => in_line[k] < promoted)
+}
+
+pub simd fn count_places(lines: [Line], quota: Quota, edit counted: Counter, in_use: Seasons) {
   spec span = old counted.span
   proved require counted.is_right(0),
     counted.can_take(in_use),
@@ -244,5 +262,7 @@ pub simd fn count_places(lines: [Line], edit counted: Counter, in_use: Seasons) 
 
   claim counted.is_right(lines.size) and counted.span == span
 
-  for club, line in lines { counted.add_places(club, line.place, in_use) }
+  for club, line in lines {
+    counted.add_places(club, line.place, going_up(lines, quota, club), in_use)
+  }
 }

@@ -6,8 +6,6 @@ spec fn Counter.has_its_shape(self) -> Bool {
   @places.size == season.clubs.size
     and @selections.size == @places.size + 1
     and @waiting_wins.size == padded_sides(season) / strip_size * groups_per_block
-    and @promoted == plan.promoted
-    and @promoted <= @places.size
     and 0 <= @span.first <= @span.end <= plan.seasons
     and @span.end - @span.first <= max_batches * lanes
 }
@@ -238,9 +236,7 @@ proof fn batch_is_counted(before: Counter, now: Counter, wins: [Seasons], in_use
   spec batch = before.waiting_batches
 
   require before.is_right(clubs), before.can_take(in_use), before.are_wins(wins)
-  require now.span == before.span.next(),
-    now.places == before.places,
-    now.promoted == before.promoted
+  require now.span == before.span.next(), now.places == before.places
   require has_new_batch(
     now.waiting_wins,
     before.waiting_wins,

@@ -1,0 +1,25 @@
+// Who goes up: the highest clubs that aren't barred.
+import ./league { Club, may_go_up }
+import ./ranking { Rank, is_above }
+
+// A club's place among those that may go up, so 0 is the first in line.
+pub spec fn place_in_line(ranks: [Rank], clubs: [Club], club: Int) -> Int {
+  opaque
+  range_list(0, ranks.size).count(rival => may_go_up(clubs, rival) and is_above(ranks, rival, club))
+}
+
+pub spec fn goes_up(ranks: [Rank], clubs: [Club], promoted: Int, club: Int) -> Bool {
+  may_go_up(clubs, club) and place_in_line(ranks, clubs, club) < promoted
+}
+
+// How many clubs go up, and which can't, in the form that the vector tables use.
+pub data Quota { promoted: Size, barred: List<Size> }
+
+pub fn Quota.new(clubs: [Club], promoted: Size) -> Quota {
+  var barred = List<Size>()
+  for number, club in clubs {
+    if club.is_barred { barred.push(number) }
+  }
+
+  Quota { promoted, barred }
+}
