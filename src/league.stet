@@ -101,7 +101,7 @@ pub fn Problem.message(self) -> Text {
       "this match is also on line {line}; remove one, or give them different dates"
     :no_rulings_header => "the first row has to name the columns club and ruling"
     :unknown_club => "this club isn't in any match; check its spelling"
-    :bad_ruling => "a ruling has to be a whole number of points from -999 to 999"
+    :bad_ruling => "a ruling has to be barred, or a whole number of points from -999 to 999"
     :too_many_points => "this takes the club's total outside -999 to 999"
   }
 }

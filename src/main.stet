@@ -19,7 +19,7 @@ type Count = Int where 1 <= it
 data Options {
   file: cli.FileOrDash,       // a CSV file with the columns home, away, home_goals and away_goals
   promoted: Count,            // how many clubs go up
-  rulings: cli.FileOrDash?,   // a CSV file with the columns club and ruling, such as -3
+  rulings: cli.FileOrDash?,   // a CSV file with the columns club and ruling (points, or barred)
   walkover_goals: Goals = 0,  // the winner's goals in a walkover, whose scores are W and L
   matches: Size = 3,          // how many matches to show for each club
   seasons: Count = 200_000,   // how many times to play out the season
@@ -71,6 +71,12 @@ fn run(options: Options) {
   if options.rulings is some(file) { read_rulings(file, edit season.clubs) }
   if options.promoted > season.clubs.size {
     fail Failure.bad_input("{options.promoted} can't go up from {season.clubs.size} clubs")
+  }
+
+  eligible = season.clubs.count(club => not club.is_barred)
+  if options.promoted > eligible {
+    barred = "{season.clubs.size - eligible} of the {season.clubs.size} clubs barred"
+    fail Failure.bad_input("{options.promoted} can't go up with {barred}")
   }
 
   plan = Plan { seasons: options.seasons, seed: options.seed, promoted: options.promoted }

@@ -1,6 +1,7 @@
 // Who goes up: the highest clubs that aren't barred.
 import ./league { Club, may_go_up }
 import ./ranking { Rank, is_above }
+import ./standings { Totals }
 
 // A club's place among those that may go up, so 0 is the first in line.
 pub spec fn place_in_line(ranks: [Rank], clubs: [Club], club: Int) -> Int {
@@ -10,6 +11,23 @@ pub spec fn place_in_line(ranks: [Rank], clubs: [Club], club: Int) -> Int {
 
 pub spec fn goes_up(ranks: [Rank], clubs: [Club], promoted: Int, club: Int) -> Bool {
   may_go_up(clubs, club) and place_in_line(ranks, clubs, club) < promoted
+}
+
+// A club's place in line if it wins every drawing of lots.
+pub spec fn best_in_line(totals: [Totals], clubs: [Club], club: Int) -> Int {
+  require 0 <= club < totals.size
+
+  range_list(0, totals.size)
+    .count(rival => may_go_up(clubs, rival) and totals[rival].is_ahead_of(totals[club]))
+}
+
+// The same if it loses them all, for a club that may go up.
+pub spec fn worst_in_line(totals: [Totals], clubs: [Club], club: Int) -> Int {
+  require 0 <= club < totals.size
+
+  range_list(0, totals.size)
+      .count(rival => may_go_up(clubs, rival) and not totals[club].is_ahead_of(totals[rival]))
+    - 1
 }
 
 // How many clubs go up, and which can't, in the form that the vector tables use.

@@ -1,4 +1,4 @@
-import ./helpers { league_of, random_league, result, ruled_league }
+import ./helpers { league_of, random_league, result, ruled_league, some_promoted }
 
 test "a club that can only draw level on points is still in it" {
   season = league_of(3, [result(0, 2, 9, 0)], [(1, 2)])
@@ -18,10 +18,20 @@ test "when the season is over, only a drawing of lots is open" {
   expect fates(season, 2) == [:up, :open, :open, :out]
 }
 
+test "a barred club is in nobody's way, and nobody is safe just for being above it" {
+  var season = league_of(4, [result(0, 3, 2, 0), result(1, 3, 1, 0), result(2, 3, 1, 0)])
+  season.clubs[3].is_barred = true
+  expect fates(season, 2) == [:up, :open, :open, :barred]
+  season.clubs[0].is_barred = true
+  expect fates(season, 1) == [:barred, :open, :open, :barred]
+  season.clubs[1].is_barred = true
+  expect fates(season, 1) == [:barred, :barred, :up, :barred]
+}
+
 test "no way of finishing the season goes against a settled fate" (seed: u32) {
   whole = each(random_league(seed), ruled_league(seed))
   season = League { ..whole, remaining: whole.remaining.first_items(3) }
-  promoted = 1 + Int(seed) % season.clubs.size
+  promoted = some_promoted(season, seed)
   told = fates(season, promoted)
 
   scores = [(99, 0), (0, 99), (0, 0), (99, 99)]
@@ -33,9 +43,15 @@ test "no way of finishing the season goes against a settled fate" (seed: u32) {
     }
 
     totals = standings.table_after(season, results)
+    var in_line = List<Standing>()
     for club, total in totals {
-      place_with_best_lot = 1 + totals.count(other => other.is_ahead_of(total))
-      place_with_worst_lot = totals.count(other => not total.is_ahead_of(other))
+      if not season.clubs[club].is_barred { in_line.push(total) }
+    }
+
+    for club, total in totals {
+      expect (told[club] is :barred) == season.clubs[club].is_barred
+      place_with_best_lot = 1 + in_line.count(other => other.is_ahead_of(total))
+      place_with_worst_lot = in_line.count(other => not total.is_ahead_of(other))
       if told[club] is :out { expect place_with_best_lot > promoted }
       if told[club] is :up { expect place_with_worst_lot <= promoted }
     }

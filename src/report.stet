@@ -65,13 +65,15 @@ pub fn Report.new(season: League, plan: Plan, take counts: Counts) -> Report {
 }
 
 fn Report.chance(self, club: Size) -> Text {
-  // These two words are only shown for a fate that's sure.
+  // These words are only shown for a fate that's sure.
   claim (result == "certain") == (@fates[club] is :up)
   claim (result == "out") == (@fates[club] is :out)
+  claim (result == "barred") == @season.clubs[club].is_barred
 
   match @fates[club] {
     :up => "certain"
     :out => "out"
+    :barred => "barred"
     :open => percent(@counts.clubs[club].promotions, @plan.seasons)
   }
 }

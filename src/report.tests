@@ -76,6 +76,7 @@ test "each printed row has its own club's fate and flags" (seed: u32, seasons: u
   for club, fate in race.fates(season, 1) {
     row = lines.first_where(line => line.starts_with("Club {club} ")) else panic("it has a row")
     expect row.contains("certain") == (fate is :up) and row.contains(" out") == (fate is :out)
+    expect row.contains("barred") == season.clubs[club].is_barred
     if season.remaining.is_empty() { continue }
 
     results = season.played.count(game => game.home == club or game.away == club)
@@ -188,4 +189,10 @@ test "a club that's in the race but never went up is told why it has no matches"
   report = report_on(league_of(3, [result(0, 2, 90, 0)], [(1, 2)]), 10)
   expect report.text(3).contains("chances in this run: Club 0, Club 1, Club 2.\n")
   expect not report.text(0).contains("No match")
+}
+
+test "a barred club isn't among those that no match moved" {
+  var season = league_of(3, [result(0, 2, 90, 0)], [(1, 2)])
+  season.clubs[1].is_barred = true
+  expect report_on(season, 10).text(3).contains("chances in this run: Club 0, Club 2.\n")
 }

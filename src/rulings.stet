@@ -7,6 +7,11 @@ data Row { club: Text, ruling: Text }
 Row is csv.Csv
 
 fn apply_one(ruling: Str, edit club: Club) {
+  if ruling.lower_ascii() == "barred" {
+    club.is_barred = true
+    return
+  }
+
   number = ruling.to_int() else fail Problem.bad_ruling
   points = Adjustment.of(number) else fail Problem.bad_ruling
   club.adjustment = Adjustment.of(club.adjustment + points) else fail Problem.too_many_points

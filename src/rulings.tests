@@ -34,6 +34,12 @@ test "ditto marks don't hide the ruling between them" {
 
 expect adjustments_after(header + "Ash Vale,-999\nSt Mary’s,998\nSt Mary’s,1\n") == [-999, 999]
 
+test "barred may have any capitals, be said twice, and go with points" {
+  word = each("barred", "Barred", " BARRED ")
+  expect clubs_after("{header}Ash Vale,{word}\nAsh Vale,-2\n" + each("", "Ash Vale,barred\n"))
+    == [Club { name: "Ash Vale", adjustment: -2, is_barred: true }, Club { name: "St Mary’s" }]
+}
+
 // Each of these follows a ruling that takes 999 points from Ash Vale.
 table Mistake   | row: Str                        | problem: Problem {
   no_name       | "\u{200b},1"                    | :blank_name
