@@ -29,7 +29,17 @@ fn play_batches(season: League, odds: SideOdds, plan: Plan, first: Int, end: Int
   proved require is_playable(run), 0 <= first < end <= plan.seasons.ceil_div(lanes)
   claim has_counted(result, run, first, end)
 
+  prove every club in 0..season.clubs.size {
+    fits_a_lane(standings.totals_from(season.played, club))
+  } by {
+    standings.totals_are_limited(season.played, club)
+  }
+
   start = standings.table_after(season, season.played)
+  prove every club, standing in start { fits_a_lane(standing.totals()) } by {
+    standings.table_is_limited(season, club)
+  }
+
   quota = Quota(season.clubs, plan.promoted)
   var bytes = ByteTable.of(start, season.remaining), lines = List<wide_table.Line>(), misfits = 0
   var counted = Counter(season, proof_only(span_of(run, first, first)))
@@ -70,7 +80,7 @@ fn play_batches(season: League, odds: SideOdds, plan: Plan, first: Int, end: Int
     spec rolled = dice
     wide_table.restart(edit lines, start)
     prove every club, line in lines { line.has_room(season.remaining.size) } by {
-      standings.totals_are_limited(season.played, club)
+      standings.table_is_limited(season, club)
       prove every k in 0..lanes { line.rank(k) == ranking.Rank.of(start[club].totals(), 0) }
     }
 

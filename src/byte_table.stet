@@ -14,6 +14,7 @@ import ./ranking { Rank }
 import ./rows { GoalRow, Seasons, are_capped, lanes }
 import ./scores { Recent, SideOdds }
 import ./simulation { MatchOdds }
+import ./span as spans { Span }
 import ./standings { Standing, Totals, points_for_draw, points_for_win }
 
 part proofs/byte_sums, proofs/byte_places
@@ -372,10 +373,26 @@ simd fn ByteTable.draw_lots(edit self, edit dice: LaneDice, start: ProofOnly<Lis
 }
 
 // Does the same as `wide_table.going_up`.
-inline fn going_up(lines: [Line], quota: Quota, club: Size) -> Seasons {
+inline fn going_up(lines: [Line], quota: Quota, club: Size, span: ProofOnly<Span>) -> Seasons {
+  spec run = span.run
+  spec clubs = span.run.season.clubs
+  proved require quota.is_for(clubs, run.plan.promoted), quota.promoted <= clubs.size <= 255
+  proved require club < lines.size, lines.size == clubs.size
+  proved require every other, line in lines {
+    every k in 0..lanes { line.place[k] == run.place(span.end + k, other) }
+  }
+
+  claim every k in 0..lanes { has_bit(result, k) == run.goes_up(span.end + k, club) }
+
+  proof spans.quota_decides(span, quota, club)
   place = lines[club].place
   var in_line = copy place
-  for barred in quota.barred {
+  for at, barred in quota.barred {
+    invariant not quota.barred[..at].has(club)
+    invariant every k in 0..lanes {
+      in_line[k] == quota.place_without(at, run.ranks(span.end + k), club)
+    }
+
     if barred == club { return 0 }
 
     other = lines[barred].place
@@ -390,6 +407,8 @@ inline fn going_up(lines: [Line], quota: Quota, club: Size) -> Seasons {
 
 pub simd fn ByteTable.count_places(self, quota: Quota, edit counted: Counter, in_use: Seasons) {
   spec span = old counted.span
+  proved require quota.is_for(span.run.season.clubs, span.run.plan.promoted)
+  proved require quota.promoted <= span.run.season.clubs.size
   proved require counted.is_right(0),
     counted.can_take(in_use),
     @current.size == span.run.season.clubs.size
@@ -402,6 +421,7 @@ pub simd fn ByteTable.count_places(self, quota: Quota, edit counted: Counter, in
   simd512.enable()
 
   for club, line in @lines {
-    counted.add_byte_places(club, line.place, going_up(@lines, quota, club), in_use)
+    went_up = going_up(@lines, quota, club, counted.span)
+    counted.add_byte_places(club, line.place, went_up, in_use)
   }
 }

@@ -256,6 +256,10 @@ pub inline fn Counter.add_places(
 ) {
   proved require @is_right(club), @can_take(in_use), club < @span.run.season.clubs.size
   proved require every k in 0..lanes { places[k] == @span.run.place(@span.end + k, club) }
+  proved require every k in 0..lanes {
+    has_bit(went_up, k) == @span.run.goes_up(@span.end + k, club)
+  }
+
   claim @is_right(club + 1) and @span == old @span
 
   spec (run, first, end) = (@span.run, @span.first, @span.end)
@@ -313,6 +317,10 @@ pub inline fn Counter.add_byte_places(
 ) {
   proved require @is_right(club), @can_take(in_use), club < @span.run.season.clubs.size <= 255
   proved require every k in 0..lanes { places[k] == @span.run.place(@span.end + k, club) }
+  proved require every k in 0..lanes {
+    has_bit(went_up, k) == @span.run.goes_up(@span.end + k, club)
+  }
+
   claim @is_right(club + 1) and @span == old @span
 
   at_position = by_position(places, in_use)

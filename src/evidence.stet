@@ -1,6 +1,7 @@
 // When a figure rests on too little to be trusted.
 import ./dice { Dice }
 import ./league { Fixture, League, Result }
+import ./promotion
 import ./race { Contender }
 import ./ranking
 import ./simulation { ByOutcome }
@@ -77,13 +78,18 @@ spec fn differ_only_in_guesses(season: League, rest: [Result], other: [Result]) 
     and every at, game in season.remaining { is_guessed(season, game) or rest[at] == other[at] }
 }
 
-// Whether a club finishes in the same place, however the guessed matches go.
+// A club's place in the table, and in the line for promotion.
+spec fn places_with(season: League, rest: [Result], lots: Dice, club: Int) -> (Int, Int) {
+  ranks = ranking.with_lots(ending_with(season, rest), lots)
+  (ranking.place_in(ranks, club), promotion.place_in_line(ranks, season.clubs, club))
+}
+
+// Whether a club finishes in the same places, however the guessed matches go.
 pub spec fn needs_no_guess(season: League, club: Int) -> Bool {
   opaque
   every rest: List<Result>, other: List<Result>, lots: Dice {
     if differ_only_in_guesses(season, rest, other) {
-      ranking.place_in(ranking.with_lots(ending_with(season, rest), lots), club)
-        == ranking.place_in(ranking.with_lots(ending_with(season, other), lots), club)
+      places_with(season, rest, lots, club) == places_with(season, other, lots, club)
     }
   }
 }
@@ -158,8 +164,7 @@ proof fn only_rivals_matter(season: League, field: [Contender], results: [Size],
 
   prove every rest: List<Result>, other: List<Result>, lots: Dice {
     if differ_only_in_guesses(season, rest, other) {
-      ranking.place_in(ranking.with_lots(ending_with(season, rest), lots), club)
-        == ranking.place_in(ranking.with_lots(ending_with(season, other), lots), club)
+      places_with(season, rest, lots, club) == places_with(season, other, lots, club)
     }
   } by {
     race.ends_in_reach(field, season, rest)
@@ -179,6 +184,8 @@ proof fn only_rivals_matter(season: League, field: [Contender], results: [Size],
 
     unfold ranking.place_in(ranks, club)
     unfold ranking.place_in(other_ranks, club)
+    unfold promotion.place_in_line(ranks, season.clubs, club)
+    unfold promotion.place_in_line(other_ranks, season.clubs, club)
   }
 }
 

@@ -62,9 +62,17 @@ fn read_rulings(file: cli.FileOrDash, edit clubs: [Club]) {
   }
 }
 
+spec fn can_fill(season: League, plan: Plan) -> Bool {
+  plan.promoted <= season.clubs.count(club => not club.is_barred)
+}
+
 fn run(options: Options) {
   // Or else the scripts would compare the vector version with itself.
   claim if options.plain { batch.simulate never called }
+
+  // With fewer clubs that may go up, a season couldn't promote the allowed number.
+  claim before plain.simulate(simulated, _, asked) { can_fill(simulated, asked) }
+  claim before batch.simulate(season: simulated, plan: asked) { can_fill(simulated, asked) }
 
   var season = read_league(options.file, options.walkover_goals)
   if season.clubs.is_empty() { fail Failure.bad_input("the file has no matches") }

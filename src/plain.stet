@@ -3,6 +3,7 @@
 import ./dice { Dice }
 import ./league { League, Result }
 import ./model { Run }
+import ./promotion
 import ./ranking { Rank }
 import ./simulation { ByOutcome, Counts, MatchOdds, Outcome, Plan }
 import ./standings { Standing }
@@ -133,6 +134,8 @@ pub fn simulate(season: League, odds: [MatchOdds], plan: Plan) -> Counts {
     prove every place, entry in entries { run.place(number, entry.club) == place }
     var gone_up = 0
     for place, entry in entries {
+      invariant gone_up
+        == min(promotion.eligible_in_top(run.ranks(number), season.clubs, place), plan.promoted)
       invariant every other, counted in counts.clubs {
         run.has_club(
           counted,
@@ -145,10 +148,14 @@ pub fn simulate(season: League, odds: [MatchOdds], plan: Plan) -> Counts {
         (run.place(number, other) == place) == (other == entry.club)
       }
 
+      goes_up = gone_up < plan.promoted and not season.clubs[entry.club].is_barred
+      proof promotion.line_follows_the_table(run.ranks(number), season.clubs, entry.club)
+      prove goes_up == run.goes_up(number, entry.club)
+
       edit club = counts.clubs[entry.club]
       prove run.has_club(club, entry.club, number)
       club.places[place] += 1
-      if gone_up < plan.promoted and not season.clubs[entry.club].is_barred {
+      if goes_up {
         gone_up += 1
         club.promotions += 1
         add_outcomes(edit club.promotions_with, outcomes)

@@ -97,13 +97,15 @@ proof fn settled_fates_hold(
 
 // Whether each club's fate holds, whatever the scores of the remaining matches.
 pub spec fn are_sure(told: [Fate], season: League, promoted: Int) -> Bool {
-  told.size == season.clubs.size and every rest: List<Result> {
-    if league.are_results_of(rest, season.remaining) {
-      every club in 0..told.size {
-        told[club].holds_in(ending_with(season, rest), season.clubs, club, promoted)
+  told.size == season.clubs.size
+    and (every club, fate in told { (fate is :barred) == season.clubs[club].is_barred })
+    and every rest: List<Result> {
+      if league.are_results_of(rest, season.remaining) {
+        every club in 0..told.size {
+          told[club].holds_in(ending_with(season, rest), season.clubs, club, promoted)
+        }
       }
     }
-  }
 }
 
 // Returns each club's fate.

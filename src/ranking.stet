@@ -103,30 +103,21 @@ pub proof fn places_are_own(ranks: [Rank]) {
   pigeonhole_in_range(clubs, club => place_in(ranks, club), 0, ranks.size)
 }
 
-// Exactly as many clubs finish in the promotion places as there are places.
-pub proof fn allowed_number_go_up(ranks: [Rank], promoted: Int) {
-  require 0 <= promoted <= ranks.size
-  claim range_list(0, ranks.size).count(club => place_in(ranks, club) < promoted) == promoted
-
-  clubs = range_list(0, ranks.size)
-  if promoted > 0 {
-    allowed_number_go_up(ranks, promoted - 1)
-    prove clubs_at(ranks, promoted - 1) == 1 by { places_are_own(ranks) }
-    one_more_place(ranks, clubs, promoted)
-  }
-}
-
-proof fn one_more_place(ranks: [Rank], clubs: [Int], places: Int) {
-  claim clubs.count(club => place_in(ranks, club) < places)
-    == clubs.count(club => place_in(ranks, club) < places - 1)
-      + clubs.count(club => place_in(ranks, club) == places - 1)
-
-  if clubs.size > 0 { one_more_place(ranks, clubs[..clubs.size - 1], places) }
-}
-
 // A club that's above another has a better place.
 pub proof fn above_is_higher(ranks: [Rank], club: Int, rival: Int) {
   claim if is_above(ranks, club, rival) { place_in(ranks, club) < place_in(ranks, rival) }
+}
+
+// The clubs with a better place than this one are just those above it, and no other has its place.
+pub proof fn higher_is_above(ranks: [Rank], club: Int) {
+  require 0 <= club < ranks.size
+  claim every rival in 0..ranks.size {
+    (place_in(ranks, rival) < place_in(ranks, club)) == is_above(ranks, rival, club)
+      and (place_in(ranks, rival) == place_in(ranks, club)) == (rival == club)
+  } by {
+    above_is_higher(ranks, rival, club)
+    above_is_higher(ranks, club, rival)
+  }
 }
 
 // If every club is listed above all those after it, its position in the list is its place.
@@ -139,22 +130,4 @@ pub proof fn sorted_gives_places(ranks: [Rank], order: [Int]) {
   prove every at in 1..order.size { places[at - 1] < places[at] } by {
     above_is_higher(ranks, order[at - 1], order[at])
   }
-}
-
-// Whatever the lots, a club is below all that are ahead of it, and above all that it's ahead of.
-pub proof fn lots_only_settle_ties(totals: [Totals], dice: Dice, club: Int) {
-  require 0 <= club < totals.size
-
-  spec place = place_in(with_lots(totals, dice), club)
-  claim place >= totals.count(rival => rival.is_ahead_of(totals[club]))
-  claim place < totals.size - totals.count(rival => totals[club].is_ahead_of(rival))
-
-  ranks = with_lots(totals, dice)
-  clubs = range_list(0, totals.size)
-  unfold place_in(ranks, club)
-  prove clubs.count(rival => is_above(ranks, rival, club))
-    >= clubs.count(rival => totals[rival].is_ahead_of(totals[club]))
-  prove clubs.count(rival => is_above(ranks, rival, club))
-      + clubs.count(rival => totals[club].is_ahead_of(totals[rival]))
-    < totals.size
 }

@@ -1,5 +1,6 @@
 // The rules in NOTES.md, as facts about a run's counts. Nothing here is compiled.
 import ./model { Event, Run }
+import ./promotion
 import ./race { Fate }
 import ./ranking
 import ./simulation { Counts }
@@ -25,13 +26,29 @@ pub proof fn each_club_has_its_own_place(run: Run, counts: Counts) {
   }
 }
 
-// Rule 4: in all, the allowed number of clubs have gone up in each season.
+// Rules 4 and 10: in all, the allowed number of clubs have gone up in each season.
 pub proof fn allowed_number_go_up(run: Run, counts: Counts) {
-  require run.has_counts(counts, run.plan.seasons), run.plan.promoted <= run.season.clubs.size
+  require run.has_counts(counts, run.plan.seasons),
+    run.plan.promoted <= run.season.clubs.count(club => not club.is_barred)
 
   claim counts.clubs.sum(club => club.promotions) == run.plan.promoted * run.plan.seasons
 
   promotions_add_up(run, run.plan.seasons)
+}
+
+// Rule 10: a barred club has gone up in no season, whatever the outcome of any match.
+pub proof fn barred_club_never_goes_up(run: Run, counts: Counts, club: Size) {
+  require run.has_counts(counts, run.plan.seasons), club < counts.clubs.size
+  require run.season.clubs[club].is_barred
+
+  claim counts.clubs[club].promotions == 0
+  claim every at, seasons in counts.clubs[club].promotions_with {
+    every outcome in 0..3 { seasons[outcome] == 0 }
+  } by {
+    barred_so_far(run, club, (at, outcome), run.plan.seasons)
+  }
+
+  barred_so_far(run, club, none, run.plan.seasons)
 }
 
 // Rule 5: a club that's told it's out goes up in no season, and one that's up does in all of them.
@@ -82,7 +99,7 @@ proof fn one_club_a_season(run: Run, place: Int, seasons: Int) {
 }
 
 proof fn promotions_add_up(run: Run, seasons: Int) {
-  require run.plan.promoted <= run.season.clubs.size, seasons >= 0
+  require run.plan.promoted <= run.season.clubs.count(club => not club.is_barred), seasons >= 0
   claim range_list(0, run.season.clubs.size)
       .sum(club => run.times(Event { went_up: club }, 0, seasons))
     == run.plan.promoted * seasons
@@ -91,7 +108,7 @@ proof fn promotions_add_up(run: Run, seasons: Int) {
   if seasons > 0 {
     promotions_add_up(run, seasons - 1)
     add_a_season(run, clubs, club => Event { went_up: club }, seasons)
-    ranking.allowed_number_go_up(run.ranks(seasons - 1), run.plan.promoted)
+    promotion.allowed_number_go_up(run.ranks(seasons - 1), run.season.clubs, run.plan.promoted)
     prove clubs.count(club => run.happens(Event { went_up: club }, seasons - 1))
       == run.plan.promoted
   }
@@ -106,6 +123,13 @@ proof fn add_a_season(run: Run, items: [Int], event: fn(Int) -> Event, seasons: 
   if items.size > 0 { add_a_season(run, items[..items.size - 1], event, seasons) }
 }
 
+proof fn barred_so_far(run: Run, club: Size, ended: (Int, Int)?, seasons: Int) {
+  require club < run.season.clubs.size, run.season.clubs[club].is_barred
+  claim run.times(Event { went_up: club, ended }, 0, seasons) == 0
+
+  if seasons > 0 { barred_so_far(run, club, ended, seasons - 1) }
+}
+
 proof fn fate_holds_so_far(run: Run, told: [Fate], club: Size, seasons: Int) {
   require race.are_sure(told, run.season, run.plan.promoted), club < told.size, seasons >= 0
   claim if told[club] is :out { run.times(Event { went_up: club }, 0, seasons) == 0 }
@@ -116,6 +140,9 @@ proof fn fate_holds_so_far(run: Run, told: [Fate], club: Size, seasons: Int) {
     dice = run.dice(seasons - 1)
     ending = standings.ending_with(run.season, model.drawn(run.season.remaining, run.odds, dice))
     unfold model.final_ranks(run.season, run.odds, dice)
-    ranking.lots_only_settle_ties(ending, dice.after(2 * run.season.remaining.size), club)
+    if not run.season.clubs[club].is_barred {
+      lots = dice.after(2 * run.season.remaining.size)
+      promotion.lots_only_settle_ties(ending, run.season.clubs, lots, club)
+    }
   }
 }

@@ -1,5 +1,6 @@
 // The seasons that one worker has counted, as the claims state them. Nothing here is compiled.
 import ./model { Event, Run }
+import ./promotion { Quota }
 import ./rows { Seasons, lanes }
 
 // The seasons from `first` up to `end`. The next batch has season `end + k` in lane `k`.
@@ -52,5 +53,24 @@ pub proof fn outcomes_add_up(span: Span, went_up: Int?, fixture: Int) {
 
   if span.first < span.end {
     outcomes_add_up(Span { ..span, end: span.end - 1 }, went_up, fixture)
+  }
+}
+
+// In each season of the next batch, a club goes up if it isn't barred, and is high enough once the
+// barred clubs are left out.
+pub proof fn quota_decides(span: Span, quota: Quota, club: Size) {
+  spec run = span.run
+  spec clubs = span.run.season.clubs
+
+  require quota.is_for(clubs, run.plan.promoted), club < clubs.size
+
+  claim every k in 0..lanes {
+    ranks = run.ranks(span.end + k)
+    is_high_enough = quota.place_without(quota.barred.size, ranks, club) < quota.promoted
+    run.goes_up(span.end + k, club) == (is_high_enough and not quota.barred.has(club))
+      and every count in 0..=quota.barred.size { quota.place_without(count, ranks, club) >= 0 }
+  } by {
+    promotion.leaving_out_the_barred(quota, run.ranks(span.end + k), clubs, club)
+    unfold run.goes_up(span.end + k, club)
   }
 }

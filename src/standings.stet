@@ -4,7 +4,10 @@ import ./league { Fixture, Goals, League, Result, Walkover }
 pub const points_for_win = 3
 pub const points_for_draw = 1
 
-pub data Standing { played: Size = 0, points: Int = 0, scored: Size = 0, conceded: Size = 0 }
+// This is a Size, except that rulings can take it below zero.
+pub type Points = Int where -999 <= it <= 1 << 56
+
+pub data Standing { played: Size = 0, points: Points = 0, scored: Size = 0, conceded: Size = 0 }
 
 pub fn Standing.difference(self) -> Int { @scored - @conceded }
 
@@ -137,12 +140,31 @@ pub proof fn only_own_results_count(results: [Result], others: [Result], club: I
   }
 }
 
+// No club has more than a win and the cap from each match, and the most that rulings can give.
+pub proof fn table_is_limited(season: League, club: Int) {
+  spec totals = totals_now(season, club)
+  spec matches = season.played.size + season.walkovers.size
+  claim totals.played <= 2 * matches and -999 <= totals.points <= 3 * matches + 999
+  claim totals.scored <= 99 * matches and totals.conceded <= 99 * matches
+
+  totals_are_limited(season.played, club)
+  awards_are_limited(season.walkovers, club)
+}
+
+proof fn awards_are_limited(walkovers: [Walkover], club: Int) {
+  spec totals = totals_awarded(walkovers, club)
+  claim totals.played <= 2 * walkovers.size and totals.points <= 3 * walkovers.size
+  claim totals.scored <= 99 * walkovers.size and totals.conceded <= 99 * walkovers.size
+
+  if walkovers.size > 0 { awards_are_limited(walkovers[..walkovers.size - 1], club) }
+}
+
 // No club has more than the cap from each result.
 pub proof fn totals_are_limited(results: [Result], club: Int) {
   require every game in results { game.home != game.away }
 
   spec totals = totals_from(results, club)
-  claim totals.points <= 3 * results.size
+  claim totals.played <= results.size and totals.points <= 3 * results.size
   claim totals.scored <= 99 * results.size and totals.conceded <= 99 * results.size
 
   if results.size > 0 { totals_are_limited(results[..results.size - 1], club) }
@@ -181,6 +203,8 @@ pub fn table_after(season: League, results: [Result]) -> List<Standing> {
         == totals_from(results, club).plus(totals_awarded(season.walkovers[..done], club))
     }
 
+    proof awards_are_limited(season.walkovers[..done], game.winner)
+    proof awards_are_limited(season.walkovers[..done], game.loser)
     standings[game.winner].played += 1
     standings[game.winner].points += points_for_win
     standings[game.winner].scored += game.goals

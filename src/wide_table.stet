@@ -12,6 +12,7 @@ import ./ranking { Rank }
 import ./rows { GoalRow, Seasons, are_capped, lanes }
 import ./scores { Recent, SideOdds }
 import ./simulation { MatchOdds }
+import ./span as spans { Span }
 import ./standings { Standing, Totals, points_for_draw, points_for_win }
 
 part proofs/wide_table
@@ -41,7 +42,9 @@ pub spec fn ranks_in(lines: [Line], k: Int) -> [Rank] {
 pub spec fn Line.has_room(self, matches: Int) -> Bool {
   room = i32.max_value() - league.max_goals * matches
   every k in 0..lanes {
-    @points[k] <= room and @scored[k] <= room and -room <= @difference[k] <= room
+    @points[k] <= i32.max_value() - 3 * matches
+      and @scored[k] <= room
+      and -room <= @difference[k] <= room
   }
 }
 
@@ -235,10 +238,26 @@ pub simd fn rank(edit lines: [Line], edit dice: LaneDice) {
 }
 
 // Returns the seasons in which a club goes up. Each barred club above it moves it up the line.
-inline fn going_up(lines: [Line], quota: Quota, club: Size) -> Seasons {
+inline fn going_up(lines: [Line], quota: Quota, club: Size, span: ProofOnly<Span>) -> Seasons {
+  spec run = span.run
+  spec clubs = span.run.season.clubs
+  proved require quota.is_for(clubs, run.plan.promoted), quota.promoted <= clubs.size
+  proved require club < lines.size, lines.size == clubs.size
+  proved require every other, line in lines {
+    every k in 0..lanes { line.place[k] == run.place(span.end + k, other) }
+  }
+
+  claim every k in 0..lanes { has_bit(result, k) == run.goes_up(span.end + k, club) }
+
+  proof spans.quota_decides(span, quota, club)
   place = lines[club].place
   var in_line = copy place
-  for barred in quota.barred {
+  for at, barred in quota.barred {
+    invariant not quota.barred[..at].has(club)
+    invariant every k in 0..lanes {
+      in_line[k] == quota.place_without(at, run.ranks(span.end + k), club)
+    }
+
     if barred == club { return 0 }
 
     other = lines[barred].place
@@ -253,6 +272,8 @@ inline fn going_up(lines: [Line], quota: Quota, club: Size) -> Seasons {
 
 pub simd fn count_places(lines: [Line], quota: Quota, edit counted: Counter, in_use: Seasons) {
   spec span = old counted.span
+  proved require quota.is_for(span.run.season.clubs, span.run.plan.promoted)
+  proved require quota.promoted <= span.run.season.clubs.size
   proved require counted.is_right(0),
     counted.can_take(in_use),
     lines.size == span.run.season.clubs.size
@@ -263,6 +284,7 @@ pub simd fn count_places(lines: [Line], quota: Quota, edit counted: Counter, in_
   claim counted.is_right(lines.size) and counted.span == span
 
   for club, line in lines {
-    counted.add_places(club, line.place, going_up(lines, quota, club), in_use)
+    went_up = going_up(lines, quota, club, counted.span)
+    counted.add_places(club, line.place, went_up, in_use)
   }
 }

@@ -5,6 +5,10 @@ spec fn is_playable(run: Run) -> Bool {
   run.odds.size == run.season.remaining.size and run.plan.promoted <= run.season.clubs.size
 }
 
+spec fn fits_a_lane(totals: standings.Totals) -> Bool {
+  max(max(totals.played, totals.points), max(totals.scored, totals.conceded)) <= i32.max_value()
+}
+
 // The number of seasons in a run's first `batches`.
 spec fn seasons_in(run: Run, batches: Int) -> Int { min(batches * lanes, run.plan.seasons) }
 

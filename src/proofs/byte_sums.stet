@@ -5,6 +5,7 @@ spec fn are_starts(starts: [Start], current: [Standing], remaining: [Fixture]) -
   starts.size == current.size and every club, start in starts {
     (standing, left) = (current[club], league.matches_of(remaining, club))
     start.points == zero + standing.points + left
+      and standing.points >= 0
       and zero + standing.points + 3 * left <= full
       and start.scored == zero + standing.scored
       and start.conceded == zero + standing.conceded
@@ -36,7 +37,8 @@ spec fn Sums.has_added(self, before: Sums, scored: Int, conceded: Int, k: Int) -
 spec fn Sums.has(self, standing: Standing, left: Int, gains: Totals, k: Int) -> Bool {
   require 0 <= k < lanes
 
-  zero + standing.points + 3 * left <= full
+  standing.points >= 0
+    and zero + standing.points + 3 * left <= full
     and @points[k] == zero + standing.points + gains.points + left - gains.played
     and @scored[k] == min(zero + standing.scored + gains.scored, full)
     and @conceded[k] == min(zero + standing.conceded + gains.conceded, full)
