@@ -4,7 +4,8 @@
 set -eu
 
 # Makes up a league from its numbers of clubs, results and remaining matches and its highest score,
-# and plays it out the given number of times.
+# and plays it out the given number of times. It does that again with the top two thirds of the
+# table barred.
 compare() {
   awk -v clubs="$1" -v played="$2" -v left="$3" -v most="$4" '
     function below(n) { state = (state * 16807) % 2147483647; return int(state / 64) % n }
@@ -21,6 +22,14 @@ compare() {
   "$PROGRAM" league.csv --promoted 2 --seasons "$5" --counts --plain > plain
   STET_CORES=3 "$PROGRAM" league.csv --promoted 2 --seasons "$5" --counts > fast
   cmp plain fast || { echo "the counts differ for: $*"; exit 1; }
+
+  echo club,ruling > rulings.csv
+  "$PROGRAM" league.csv --promoted 1 --seasons 1 --matches 0 \
+    | awk '/^C[0-9]/ { print $1 ",barred" }' | head -n $((2 * $1 / 3)) >> rulings.csv
+  options="--promoted $((1 + $1 / 6)) --seasons $5 --counts --rulings rulings.csv"
+  "$PROGRAM" league.csv $options --plain > plain
+  STET_CORES=3 "$PROGRAM" league.csv $options > fast
+  cmp plain fast || { echo "with barred clubs, the counts differ for: $*"; exit 1; }
 }
 
 compare 24 0 552 0 10001   # nothing played, so there are several strips of sides
