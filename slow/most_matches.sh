@@ -24,3 +24,12 @@ code=0
 refusal=$(routs 21691754 | "$PROGRAM" - --promoted 1 2>&1) || code=$?
 [ "$code" = 1 ] || { echo "expected exit code 1, but got $code"; exit 1; }
 expect_line "$refusal" 'line 21691756: there are too many matches'
+
+# The same goals from walkovers, with the largest rulings, and B going up in A's place.
+rulings=$(mktemp)
+trap 'rm -f "$rulings"' EXIT
+printf 'club,ruling\nA,999\nA,barred\nB,-999\n' > "$rulings"
+report=$(routs 21691753 | sed 's/99,0$/W,L/' \
+  | "$PROGRAM" - --promoted 1 --seasons 1000 --walkover-goals 99 --rulings "$rulings")
+expect_line "$report" '^A +21691753 +\+2147483547 +65076258 +1 +barred +! few results'
+expect_line "$report" '^B +21691753 +-2147483547 +-999 +2 +certain +! few results'
