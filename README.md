@@ -18,13 +18,15 @@ The report has the table, and then each club's key matches. Here is a part of ea
 | Option | Meaning |
 |-|-|
 | `--promoted N` | How many clubs go up. This is required. |
+| `--rulings FILE` | A CSV file of points rulings and barred clubs |
+| `--walkover-goals N` | The winner's goals in every walkover, from 0 to 99 (0) |
 | `--matches N` | How many matches to show for each club (3) |
 | `--seasons N` | How many times to play out the season (200,000) |
-| `--seed N` | The same seed and file give the same answer, on any number of cores (1) |
+| `--seed N` | The same seed and files give the same answer, on any number of cores (1) |
 | `--counts` | Print the exact counts as CSV: each match's outcomes, each club's places, and its promotions, in all and with each outcome |
 | `--plain` | Use the plain version, which plays one season at a time and sorts its table |
 
-It exits with 1 for a mistake in the file or more promotions than clubs, 2 for a wrong option or a file that can't be read, and 3 if output was lost. A closed pipe, as with `| head`, ends it quietly with 141.
+It exits with 1 for a mistake in either file or more promotions than clubs that may go up, 2 for a wrong option or a file that can't be read, and 3 if output was lost. A closed pipe, as with `| head`, ends it quietly with 141.
 
 ## The file
 It's UTF-8 CSV with a header and then a row for each match, or `-` for standard input. Leave both scores empty for a match that's still to play. The date is an optional label, and other columns are ignored, though no two may have the same name.
@@ -32,6 +34,9 @@ It's UTF-8 CSV with a header and then a row for each match, or `-` for standard 
     date,home,away,home_goals,away_goals
     1 May,Ash,Birch,2,0
     8 May,Birch,Ash,,
+    15 May,Ash,Cedar,W,L
+
+**A walkover** has `W` for the winner's score and `L` for the loser's, in upper or lower case. Either beside anything else is refused. It counts as played, with three points for the winner and a score of 0–0, or N–0 with `--walkover-goals N`. It isn't a result, so it's left out of the strengths, the league's scoring rates and the 8 results that `few results` asks for.
 
 **Names** are one club, shown as it was first spelled, when they differ only in any of these:
 - case, or whether an accented letter is typed as one character or two;
@@ -50,18 +55,36 @@ A row with no date is always another match, so a repeat with no date isn't caugh
     1 May,Ash,Birch,2,0
     1 May (2),Ash,Birch,1,1
 
+## Rulings
+`--rulings` names a second CSV file, which is read as the first is. It has the columns `club` and `ruling`, and others are ignored. Any spelling that's the same club will do, and a header alone means no rulings.
+
+    club,ruling
+    Ash Vale,-6
+    Birch,+1
+    Cedar Reserves,barred
+
+**A whole number** adds points or takes them away. A club's numbers add up, and its points may go below zero. The adjusted points are used everywhere, and strengths don't change. A line under the table has each club whose total isn't zero:
+
+    Points include rulings: Birch +1, Ash Vale -6.
+
+**`barred`,** however it's capitalized, means that the club can't go up, so its promotion passes down to the next club that may. It still plays its matches, keeps its place, counts as a rival for `few results`, and may have points rulings too. Its Promotion cell says `barred`, and it has no key matches, though its matches can be key for others.
+
+A club that's in no match, any other ruling, and a number or a club's running total outside -999 to 999 are refused. The first bad row is named, and no report or counts are printed:
+
+    promotion-odds: rulings line 3: this club isn't in any match; check its spelling
+
 ## How it works
 - **Strengths.** A side's mean score is the league's home or away rate, times its attack, times its opponent's leakiness. These are fitted to the results, with four imaginary average matches added for each club. They stay fixed for the rest of the season, so the odds know nothing of form or injuries.
 - **Scores** are independent Poisson draws, capped at 99.
-- **The table.** A win is 3 points and a draw 1. Ties go to goal difference, then goals scored, then a drawing of lots in each season.
-- **`certain` and `out`** come from arithmetic, and never from the simulation. It compares a club with one rival at a time, so a club may show `<0.1%` for a while after it's really out. The likely place leaves out the best and the worst tenth of the seasons.
+- **The table.** A win is 3 points and a draw 1. Ties go to goal difference, then goals scored, then a drawing of lots in each season. The highest `--promoted` clubs that aren't barred go up. Three points for a win and the tie-breaks stay fixed, and there are no play-offs.
+- **`certain` and `out`** come from arithmetic, and never from the simulation. It compares a club with one rival at a time, among those that aren't barred, so a club may show `<0.1%` for a while after it's really out. The likely place leaves out the best and the worst tenth of the seasons.
 - **A match's swing** is how many percentage points the club's chance moves, on average, once the match's outcome is known. Rivals' matches count too.
-- **Thin evidence** gets a `!`. `few results`: while there are matches to play, the club or a side in the match has played fewer than 8, or the club or a rival has a match left in which either side has. A rival is any club that could yet finish on either side of it, going by the points that are left: each can still reach the other's present total. `few seasons`: the club went up, or missed out, in fewer than 100 seasons, or an outcome came up in fewer than 1,000. `may be noise`: the swing fails a chi-squared test at 1%, allowing for the number of matches. `certain` and `out` are never in doubt, so a flag beside one says `(likely place)`: the place rests on few results, or the run had fewer than 200 seasons.
+- **Thin evidence** gets a `!`. `few results`: while there are matches to play, the club or a side in the match has fewer than 8 results, or the club or a rival has a match left in which either side has. A rival is any club that could yet finish on either side of it, going by the points that are left: each can still reach the other's present total. `few seasons`: the club went up, or missed out, in fewer than 100 seasons, or an outcome came up in fewer than 1,000. `may be noise`: the swing fails a chi-squared test at 1%, allowing for the number of matches. `certain`, `out` and `barred` are never in doubt, so a flag beside one says `(likely place)`: the place rests on few results, or the run had fewer than 200 seasons.
 
 ## Speed
 src/batch.stet plays 64 seasons side by side in vector lanes, on all cores.
 - **Scores.** It works out only the top 14 bits of each random number, in 16-bit lanes, and looks the goals up in a small chart. About one draw in 300 is too close to call that way, and is redone exactly.
-- **The table** has a byte for each season, and is ranked by masked comparisons of every pair of clubs. Lots are drawn only when clubs are level. A league whose points, goals or places don't fit in a byte gets 32-bit lanes instead, and the same answers.
+- **The table** has a byte for each season, and is ranked by masked comparisons of every pair of clubs. Lots are drawn only when clubs are level. A league whose points, goals or places don't fit in a byte gets 32-bit lanes instead, and the same answers. So does one in which a club's points are below zero, and the sample then takes a little over twice as long.
 - **Counting** uses a bit for each season, and skips seasons in which a club didn't go up.
 
 The usual 200,000 finishes to the sample, a made-up, half-played season of twenty clubs, take about 0.01 s, or 3 s with `--plain`. These times are for 50,000,000, on a shared Intel Xeon while it was busy. When it was quiet, the first was under 1.2 s.
@@ -77,25 +100,29 @@ Memory grows with clubs times remaining matches times cores. On four cores, 200,
 Rows with dates are remembered while the file is read, to catch repeats. That only shows in a huge file: the longest allowed takes 45 s and 2.8 GB if every row has a date, and 1.4 GB if none has.
 
 ## What's proved, and what's tested
-The proofs start from the league as it was read, and from each remaining match's odds. They end at the counts, the fates and the flags. src/model.stet and src/ranking.stet say what a run has to count, src/rules.stet draws the rules from that, and src/proofs/ has the steps for the vector code.
+The proofs start from the league and its rulings as they were read, and from each remaining match's odds. They end at the counts, the fates and the flags. src/model.stet, src/ranking.stet and src/promotion.stet say what a run has to count, src/rules.stet draws the rules from that, and src/proofs/ has the steps for the vector code.
 
-Proved of both versions, for every league, seed and number of seasons:
+Proved of both versions, for every league, seed and number of seasons, with any walkovers and rulings:
 - **The counts are the same.** Wherever the plain version gives an answer, the vector version gives exactly that one, on any number of cores, and doesn't panic or hang. That covers its rough rolls, its charts, both of its tables and its counting, so no sum that wraps or stops at the top of a byte can change a count. `--plain` never runs the vector version. Running out of memory isn't covered.
 - **Played results count.** Every simulated season's table has the points and the goals of every played result, as it was, and of one result for each remaining match.
+- **Walkovers and points rulings count exactly once.** That table also has each walkover's points and goals, and each club's total from rulings, and nothing else.
 - **Each club has its own place** in every season, by points, then goal difference, then goals scored, then lots.
-- **Exactly the allowed number go up** in every season.
+- **Exactly the allowed number go up** in every season, and they're the highest that aren't barred. The command never simulates a league in which too few may go up.
+- **A barred club never goes up.**
 
 Proved of the report:
 - **`certain` and `out` are never wrong,** whatever the remaining scores and lots, and no simulated season goes against them. That they're shown at all, once a club's fate is plain, is only tested.
-- **Thin evidence is flagged.** A club's row or a key match gets `few results`, and a chance or a swing gets `few seasons`, in exactly the cases given above. If a club's row has no flag, or one of its key matches has no `few results`, then no remaining match of a side with fewer than 8 results can change its place. While there are matches to play, a club's row always has a flag if it has played fewer than 8, or the run had fewer than 200 seasons. So does any row whose simulated chance has fewer than 100 seasons either way. That each flag is printed on its own row is only tested.
+- **A club's chance is `barred`** exactly when the club is.
+- **Thin evidence is flagged.** A club's row or a key match gets `few results`, and a chance or a swing gets `few seasons`, in exactly the cases given above. If a club's row has no flag, or one of its key matches has no `few results`, then no remaining match of a side with fewer than 8 results can change its place, or whether it goes up. While there are matches to play, a club's row always has a flag if it has fewer than 8 results, or the run had fewer than 200 seasons. So does any row whose simulated chance has fewer than 100 seasons either way. That each flag is printed on its own row is only tested.
 
 Checked on every run:
 - The league is within the limit on matches, and each match is between two different clubs of its own.
 - Each side's score thresholds are in order, and stop at the cap.
 
 Only tested:
-- Reading the file and the options, and passing them on. That includes which names are one club, and refusing a repeated match, which are both tried on generated files. slow/most_matches.sh tries the real limit on matches, and the gate a lower one.
+- Reading the files and the options, and passing them on. That includes which names are one club, refusing a repeated match, and adding up a club's rulings, which are all tried on generated files. slow/most_matches.sh tries the real limit on matches, and the gate a lower one.
 - The strengths, that the thresholds are Poisson's, and that the dice are xoshiro128++ with a stream for each season. Both versions share these, so a mistake there would leave their counts equal.
+- That no walkover or ruling changes the odds of a remaining match, which is tried on generated leagues and on the sample.
 - That Poisson odds always have a chart. Odds with none would go to the plain version, which is right but slow.
 - The swings, the likely places, the percentages, `may be noise`, the flag on a place that goes to lots when the season is over, and the text of the report and of `--counts`.
-- That the built program's vector instructions do what the proved code says. The scripts in test/ compare it with `--plain` on all 200,000 seasons of the sample, and on unusual leagues.
+- That the built program's vector instructions do what the proved code says. The scripts in test/ compare it with `--plain` on all 200,000 seasons of the sample, and on unusual leagues, with and without rulings. Run them with `stet test --thorough --scripts`, since without `--thorough` they get a development build, which is too slow for their time limits.
