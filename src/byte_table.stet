@@ -207,7 +207,6 @@ pub simd fn ByteTable.play_out(
     invariant are_sums(sums, current, remaining, odds.source, start, max(at, 0))
     invariant scores.are_wins(won, odds.source, start, at) and won.size == 2 * remaining.size
 
-    prove scores.are_goals(home_goals, away_goals, odds.source, start, at)
     prove are_capped(home_goals) and are_capped(away_goals)
     spec before = sums
     (home, away) = fixtures[at]
@@ -269,8 +268,10 @@ pub simd fn ByteTable.rank(edit self, edit dice: LaneDice) {
   spec start = @lines
   @tied.clear()
   for later in 0..@lines.size {
-    // The clubs so far are ranked among themselves, and those that need a lot are listed.
+    // The clubs so far are ranked among themselves.
     invariant every club in 0..later { @lines[club].is_placed(start, club, later) }
+
+    // Those that need a lot are listed.
     invariant lists_ties(@tied, start, later)
 
     (points, difference, scored) =
@@ -302,16 +303,10 @@ pub simd fn ByteTable.rank(edit self, edit dice: LaneDice) {
     }
 
     @lines[later].place = place
-    spec listed = @tied
     if masks.bitmask_x64(k => closest[k] == 0) != 0 { @tied.push(later) }
-    proof lists_one_more(listed, @tied, start, later)
   }
 
-  prove are_settled(@lines, start, dice, 0, 0) by {
-    prove every club, line in @lines { line.is_settled(start, dice, club, 0) } by {
-      none_are_settled(line, start, dice, club)
-    }
-  }
+  prove are_settled(@lines, start, dice, 0, 0)
 
   if not @tied.is_empty() { @draw_lots(edit dice, proof_only(start)) }
   proof all_are_settled(@lines, start, old dice, after_ties(@tied, @tied.size))
@@ -388,7 +383,6 @@ inline fn going_up(lines: [Line], quota: Quota, club: Size, span: ProofOnly<Span
   place = lines[club].place
   var in_line = copy place
   for at, barred in quota.barred {
-    invariant not quota.barred[..at].has(club)
     invariant every k in 0..lanes {
       in_line[k] == quota.place_without(at, run.ranks(span.end + k), club)
     }

@@ -128,7 +128,6 @@ simd fn Selection.flush(edit self, wins: [[Group; strip_size]]) {
 
   occupied = u64(masks.bitmask_x32(group => @waiting[group] != 0))
   if occupied == 0 {
-    prove every group in 0..groups_per_block { @waiting[group] == 0 }
     prove every strip, totals in @wins { is_flushed(totals, totals, @waiting, wins, strip) }
 
     return
@@ -180,8 +179,6 @@ simd fn Selection.flush(edit self, wins: [[Group; strip_size]]) {
     proof skip_empty_groups(@waiting, wins, strip, from, groups_per_block)
     spec before = totals
     for row in 0..strip_size / 32 {
-      invariant is_partly_flushed(totals, before, @waiting, wins, strip, row, 0)
-
       for k in 0..16 {
         invariant is_partly_flushed(totals, before, @waiting, wins, strip, row, k)
 
@@ -236,7 +233,6 @@ inline fn cut_into_groups(wins: [Seasons], edit groups: [[Group; strip_size]]) {
         for k in 0..16 {
           invariant is_cut(group, wins, 2 * half + quarter, 32 * row + 2 * k)
 
-          proof cut_twice(wins[32 * row + k], half, quarter)
           group[32 * row + 2 * k] = Group.wrap(first[k] >> (group_size * quarter))
           group[32 * row + 2 * k + 1] = Group.wrap(second[k] >> (group_size * quarter))
         }
@@ -425,7 +421,6 @@ pub fn Counter.finish(take self, edit counts: Counts) {
     club.promotions += @selections[number].seasons
     @selections[number].add_outcomes_to(edit club.promotions_with, @span, proof_only(number))
     for place, edit seasons in club.places {
-      invariant club.places.size == @places.size
       invariant every other, count in club.places {
         count == span.run.times(
           Event { placed: (number, other) },
@@ -434,11 +429,7 @@ pub fn Counter.finish(take self, edit counts: Counts) {
         )
       }
 
-      proof spans.spans_join(span, Event { placed: (number, place) })
-      prove is_band(@places[number][place / band_size], span, number, place / band_size)
       seasons += Int(@places[number][place / band_size][place % band_size])
     }
-
-    prove span.run.has_club(club, number, span.end)
   }
 }

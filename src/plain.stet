@@ -118,6 +118,7 @@ pub fn simulate(season: League, odds: [MatchOdds], plan: Plan) -> Counts {
 
   var counts = Counts.zero(season)
   for number in 0..plan.seasons {
+    // The counts are those of the seasons so far.
     invariant run.has_counts(counts, number)
 
     var dice = Dice.for_season(plan.seed, number)
@@ -153,15 +154,12 @@ pub fn simulate(season: League, odds: [MatchOdds], plan: Plan) -> Counts {
       prove goes_up == run.goes_up(number, entry.club)
 
       edit club = counts.clubs[entry.club]
-      prove run.has_club(club, entry.club, number)
       club.places[place] += 1
       if goes_up {
         gone_up += 1
         club.promotions += 1
         add_outcomes(edit club.promotions_with, outcomes)
       }
-
-      prove run.has_club(club, entry.club, number + 1)
     }
   }
 

@@ -48,6 +48,7 @@ pub fn Quota.new(clubs: [Club], promoted: Size) -> Quota {
 
   var barred = List<Size>()
   for number, club in clubs {
+    // These are the barred clubs so far, each once.
     invariant barred == range_list(0, number).filter(other => not may_go_up(clubs, other))
 
     if club.is_barred { barred.push(number) }

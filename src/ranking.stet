@@ -115,7 +115,6 @@ pub proof fn higher_is_above(ranks: [Rank], club: Int) {
     (place_in(ranks, rival) < place_in(ranks, club)) == is_above(ranks, rival, club)
       and (place_in(ranks, rival) == place_in(ranks, club)) == (rival == club)
   } by {
-    above_is_higher(ranks, rival, club)
     above_is_higher(ranks, club, rival)
   }
 }

@@ -80,18 +80,16 @@ pub inline fn from_exact(dice: LaneDice, parity: Int) -> RoughDice {
     invariant every done in 0..word { is_split(rough, words, parity, done, half) }
 
     for k in 0..half {
-      invariant is_split(rough, words, parity, word, k)
-
       rough[2 * word][k] = u16(words[word][2 * k + parity] >> 16)
       rough[2 * word + 1][k] = u16.wrap(words[word][2 * k + parity])
     }
   }
 
+  // The first two words are split in every lane.
   prove is_split(rough, words, parity, 0, half) and is_split(rough, words, parity, 1, half)
+
+  // So are the other two words.
   prove is_split(rough, words, parity, 2, half) and is_split(rough, words, parity, 3, half)
-  prove every k in 0..half { dice_at(rough, k) == dice.lane(2 * k + parity) } by {
-    holds_dice(column(rough, k), dice.lane(2 * k + parity))
-  }
 
   rough
 }

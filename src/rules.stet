@@ -48,6 +48,7 @@ pub proof fn barred_club_never_goes_up(run: Run, counts: Counts, club: Size) {
     barred_so_far(run, club, (at, outcome), run.plan.seasons)
   }
 
+  // The total follows in the same way, with no outcome named.
   barred_so_far(run, club, none, run.plan.seasons)
 }
 

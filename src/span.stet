@@ -71,6 +71,5 @@ pub proof fn quota_decides(span: Span, quota: Quota, club: Size) {
       and every count in 0..=quota.barred.size { quota.place_without(count, ranks, club) >= 0 }
   } by {
     promotion.leaving_out_the_barred(quota, run.ranks(span.end + k), clubs, club)
-    unfold run.goes_up(span.end + k, club)
   }
 }

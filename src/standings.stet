@@ -148,15 +148,6 @@ pub proof fn table_is_limited(season: League, club: Int) {
   claim totals.scored <= 99 * matches and totals.conceded <= 99 * matches
 
   totals_are_limited(season.played, club)
-  awards_are_limited(season.walkovers, club)
-}
-
-proof fn awards_are_limited(walkovers: [Walkover], club: Int) {
-  spec totals = totals_awarded(walkovers, club)
-  claim totals.played <= 2 * walkovers.size and totals.points <= 3 * walkovers.size
-  claim totals.scored <= 99 * walkovers.size and totals.conceded <= 99 * walkovers.size
-
-  if walkovers.size > 0 { awards_are_limited(walkovers[..walkovers.size - 1], club) }
 }
 
 // No club has more than the cap from each result.
@@ -203,8 +194,6 @@ pub fn table_after(season: League, results: [Result]) -> List<Standing> {
         == totals_from(results, club).plus(totals_awarded(season.walkovers[..done], club))
     }
 
-    proof awards_are_limited(season.walkovers[..done], game.winner)
-    proof awards_are_limited(season.walkovers[..done], game.loser)
     standings[game.winner].played += 1
     standings[game.winner].points += points_for_win
     standings[game.winner].scored += game.goals

@@ -135,10 +135,8 @@ pub simd fn play_out(
     invariant every line in lines { line.has_room(fixtures.size - max(at, 0)) }
     invariant scores.are_wins(wins, odds.source, start, at) and wins.size == (old wins).size
 
-    prove scores.are_goals(home_goals, away_goals, odds.source, start, at)
     prove are_capped(home_goals) and are_capped(away_goals)
     spec before = lines
-    prove lines[fixtures[at].home].has_room(1) and lines[fixtures[at].away].has_room(1)
     lines[fixtures[at].home].add(home_goals, away_goals)
     lines[fixtures[at].away].add(away_goals, home_goals)
     proof one_more_match(
@@ -253,7 +251,6 @@ inline fn going_up(lines: [Line], quota: Quota, club: Size, span: ProofOnly<Span
   place = lines[club].place
   var in_line = copy place
   for at, barred in quota.barred {
-    invariant not quota.barred[..at].has(club)
     invariant every k in 0..lanes {
       in_line[k] == quota.place_without(at, run.ranks(span.end + k), club)
     }

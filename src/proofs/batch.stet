@@ -82,7 +82,5 @@ proof fn ranks_are_right(current: [Standing], run: Run, dice: Dice) {
   rest = model.drawn(fixtures, run.odds, dice)
   prove every club in 0..current.size {
     ranks[club] == ranking.Rank.of(standings.ending_with(season, rest)[club], 0)
-  } by {
-    unfold model.gained(fixtures, run.odds, dice, club, fixtures.size)
   }
 }

@@ -68,12 +68,6 @@ spec fn lists_ties(tied: [Size], start: [Line], clubs: Int) -> Bool {
     }
 }
 
-proof fn lists_one_more(before: [Size], now: [Size], start: [Line], club: Size) {
-  require lists_ties(before, start, club)
-  require now == before + [club] or (now == before and has_no_tie(start, club))
-  claim lists_ties(now, start, club + 1)
-}
-
 spec fn are_lots(lots: [Rolls], first: LaneDice, now: LaneDice) -> Bool {
   (every k in 0..lanes { now.lane(k) == first.lane(k).after(lots.size) })
     and every club, lot in lots { is_lot(lot, first, club) }
@@ -108,11 +102,6 @@ spec fn are_settled(
   lines.size == start.size and every club, line in lines {
     line.is_settled(start, dice, club, ranking.rivals_met(club, later, earlier))
   }
-}
-
-proof fn none_are_settled(line: Line, start: [Line], dice: LaneDice, club: Int) {
-  require line.is_placed(start, club, start.size)
-  claim line.is_settled(start, dice, club, 0)
 }
 
 spec fn are_swapped(

@@ -97,7 +97,7 @@ proof fn adding_a_batch(
   claim now.is_right(wins, batch, span, went_up, true)
 
   spans.a_set_adds_its_size(span, seasons, Event { went_up })
-  prove now.batch(batch) == seasons by { groups_join(seasons) }
+  prove now.batch(batch) == seasons
   prove every side in 0..2 * span.run.season.remaining.size {
     now.wins_of(wins, batch, side) == before.wins_of(wins, batch, side)
   } by {

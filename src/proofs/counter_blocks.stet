@@ -57,14 +57,6 @@ proof fn same_groups(
   }
 }
 
-proof fn groups_join(seasons: Seasons) {
-  claim u64(group_of(seasons, 0))
-      | (u64(group_of(seasons, 1)) << 16)
-      | (u64(group_of(seasons, 2)) << 32)
-      | (u64(group_of(seasons, 3)) << 48)
-    == seasons by bits
-}
-
 spec fn are_sums(
   sums: [u16; 32],
   waiting: Block,
@@ -136,12 +128,6 @@ spec fn are_cut_up_to(groups: [[Group; strip_size]], wins: [Seasons], row: Int, 
   groups.size == groups_per_batch and every group in 0..groups_per_batch {
     is_cut(groups[group], wins, group, 32 * if group < done { row + 1 } else { row })
   }
-}
-
-proof fn cut_twice(seasons: Seasons, half: Int, quarter: Int) {
-  require 0 <= half < 2, 0 <= quarter < 2
-  claim Group.wrap(u32.wrap(seasons >> (32 * half)) >> (group_size * quarter))
-    == group_of(seasons, 2 * half + quarter)
 }
 
 // Whether a block has this batch's wins in its first `strips`, and is otherwise as it was.

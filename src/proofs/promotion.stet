@@ -20,9 +20,6 @@ pub proof fn line_follows_the_table(ranks: [Rank], clubs: [Club], club: Int) {
   claim eligible_in_top(ranks, clubs, place + 1) == above + Int(may_go_up(clubs, club))
 
   ranking.higher_is_above(ranks, club)
-  unfold place_in_line(ranks, clubs, club)
-  unfold eligible_in_top(ranks, clubs, place)
-  unfold eligible_in_top(ranks, clubs, place + 1)
   count_differs_at(
     range_list(0, ranks.size),
     club,
@@ -37,7 +34,6 @@ pub proof fn allowed_number_go_up(ranks: [Rank], clubs: [Club], promoted: Int) {
   claim range_list(0, ranks.size).count(club => goes_up(ranks, clubs, promoted, club)) == promoted
 
   places_fill_from_the_top(ranks, clubs, promoted, ranks.size)
-  unfold eligible_in_top(ranks, clubs, ranks.size)
   prove range_list(0, ranks.size).count(club => may_go_up(clubs, club))
     == clubs.count(club => not club.is_barred)
 }
@@ -53,9 +49,7 @@ proof fn places_fill_from_the_top(ranks: [Rank], clubs: [Club], promoted: Int, p
     places_fill_from_the_top(ranks, clubs, promoted, places - 1)
     prove ranking.clubs_at(ranks, places - 1) == 1 by { ranking.places_are_own(ranks) }
     last = numbers.find_where(club => place_in(ranks, club) == places - 1) else 0
-    prove 0 <= last < ranks.size and place_in(ranks, last) == places - 1
     line_follows_the_table(ranks, clubs, last)
-    ranking.higher_is_above(ranks, last)
     count_differs_at(
       numbers,
       last,
@@ -92,20 +86,6 @@ pub proof fn leaving_out_the_barred(quota: Quota, ranks: [Rank], clubs: [Club], 
   claim every count in 0..=quota.barred.size { quota.place_without(count, ranks, club) >= 0 }
 
   each_barred_club_counts_once(quota, quota.barred.size, ranks, club)
-  each_rival_is_barred_or_in_line(range_list(0, ranks.size), ranks, clubs, club)
-  unfold place_in(ranks, club)
-  unfold place_in_line(ranks, clubs, club)
-}
-
-proof fn each_rival_is_barred_or_in_line(rivals: [Int], ranks: [Rank], clubs: [Club], club: Int) {
-  spec barred = rivals.filter(rival => not may_go_up(clubs, rival))
-  claim rivals.count(rival => is_above(ranks, rival, club))
-    == barred.count(rival => is_above(ranks, rival, club))
-      + rivals.count(rival => may_go_up(clubs, rival) and is_above(ranks, rival, club))
-
-  if rivals.size > 0 {
-    each_rival_is_barred_or_in_line(rivals[..rivals.size - 1], ranks, clubs, club)
-  }
 }
 
 proof fn each_barred_club_counts_once(quota: Quota, count: Int, ranks: [Rank], club: Int) {

@@ -75,10 +75,3 @@ spec fn is_split(rough: RoughDice, words: [Rolls; 4], parity: Int, word: Int, en
     whole(rough[2 * word][k], rough[2 * word + 1][k]) == words[word][2 * k + parity]
   }
 }
-
-proof fn holds_dice(own: Column, real: Dice) {
-  require whole(own.a_high, own.a_low) == real.a, whole(own.b_high, own.b_low) == real.b
-  require whole(own.next_high, own.next_low) == real.a ^ real.b ^ real.c
-  require whole(own.turn_high, own.turn_low) == real.d.rotate_right(11)
-  claim own.dice() == real
-}
