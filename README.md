@@ -84,7 +84,7 @@ A club that's in no match, any other ruling, and a number or a club's running to
 ## Speed
 src/batch.stet plays 64 seasons side by side in vector lanes, on all cores.
 - **Scores.** It works out only the top 14 bits of each random number, in 16-bit lanes, and looks the goals up in a small chart. About one draw in 300 is too close to call that way, and is redone exactly.
-- **The table** has a byte for each season, and is ranked by masked comparisons of every pair of clubs. Lots are drawn only when clubs are level. A league whose points, goals or places don't fit in a byte gets 32-bit lanes instead, and the same answers. So does one in which a club's points are below zero, and the sample then takes a little over twice as long.
+- **The table** has a byte for each season, and is ranked by masked comparisons of every pair of clubs. Lots are drawn only when clubs are level. A league whose points, goals or places don't fit in a byte gets 32-bit lanes instead, and the same answers. So does one in which a club's points are below zero, and the sample then takes two to three times as long.
 - **Counting** uses a bit for each season, and skips seasons in which a club didn't go up.
 
 The usual 200,000 finishes to the sample, a made-up, half-played season of twenty clubs, take about 0.01 s, or 3 s with `--plain`. These times are for 50,000,000, on a shared Intel Xeon while it was busy. When it was quiet, the first was under 1.2 s.
