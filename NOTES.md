@@ -1,7 +1,8 @@
 # Notes
 
 ## Open questions
-None.
+- Are `<1%` and `>99%` right for the `--club` message? The ticket rounds every chance to a whole percent, but `0% to go up` or `100% to go up` would break rule 5 for a club that's still in the race. So a chance that would round to either is shown in those ways.
+- How should that message flag thin evidence? The ticket gives it no flags, but rule 6 asks for them. So a line with thin figures ends with the report's flag, such as `! few results`. The report's explanation of the flags is left out, to keep the message short.
 
 ## Rules that must always hold
 1. With the same seed, I get exactly the counts of a plain version that plays one season at a time and sorts its table normally.
@@ -15,8 +16,9 @@ None.
 9. `few results` is raised in exactly the cases that README.md gives.
 10. A barred club never goes up, and exactly the allowed number of others do, in every season.
 11. A walkover or a ruling counts exactly once in every season, and never changes the odds of a remaining match.
+12. The `--club` message's chances come from the same simulated seasons as the report's, given the same files and options.
 
-Rules 1 and 5 hold with any walkovers, points rulings and barred clubs.
+Rules 1 and 5 hold with any walkovers, points rulings and barred clubs. Rules 5, 6 and 9 hold for the message too.
 
 ## Other rules
 - Any of Unicode's white space, such as a no-break space, counts as a space at the end of a date, and a date with nothing else is no date. An invisible character makes it another date.
@@ -27,7 +29,9 @@ Rules 1 and 5 hold with any walkovers, points rulings and barred clubs.
 - A rulings file whose first row doesn't name both columns is refused with 1, even if it's empty or has no other row, since a lone ruling would otherwise pass for a header and be lost. One that isn't UTF-8 exits with 1, as a match file does.
 - `--rulings -` reads standard input, and exits with 2 if the matches come from there too.
 - If both files have a mistake, the match file's is the one that's named.
-- A simulated chance is never shown as 0% or 100%, but as `<0.1%` or `>99.9%`. An outcome that never came up is shown as `-`.
+- A simulated chance is never shown as 0% or 100%, but as `<0.1%` or `>99.9%`, and in the message as `<1%` or `>99%`. An outcome that never came up is shown as `-`.
+- The message never says `may be noise`, since it shows no swing. Its `certain`, `out` and `barred` lines have no flag, since it shows no likely place.
+- A mistake in either file, or too many promotions, is named ahead of a `--club` that's no club's name. A `--club` with nothing visible is no club's name.
 - A match that didn't move a club's chance at all isn't listed for it.
 - In the printed table, clubs that are level are in the order that the file first names them. That order also settles equal lots, which happen about once in four billion ties.
 - `--counts` numbers the remaining matches from 1 in the file's order, and puts a ' before a name that a spreadsheet would run as a formula or change as a number, such as 007. One that looks like a date, such as 1 May, is left as it is.
