@@ -124,6 +124,12 @@ pub fn club_key(name: Str) -> Text {
   unicode.name_key(unicode.words(visible).join(" "))
 }
 
+// Returns the club that has this name, in any spelling.
+pub fn League.find_club(self, name: Str) -> Size? {
+  key = club_key(name)
+  @clubs.find_where(club => club_key(club.name) == key)
+}
+
 // Numbers the clubs in the order that they first appear, and keeps each one's first spelling.
 type Roster {
   clubs: List<Club> = [],

@@ -24,13 +24,15 @@ data Options {
   matches: Size = 3,          // how many matches to show for each club
   seasons: Count = 200_000,   // how many times to play out the season
   seed: Int = 1,              // the same seed gives the same answer
+  club: Text?,                // print a short message for this club, in place of the report
   counts: Bool,               // print the exact counts as CSV, in place of the report
   plain: Bool,                // play one season at a time, which gives the same answer more slowly
 }
   where not (file.path() is none and rulings is some(other) and other.path() is none),
-    "FILE and --rulings can't both be standard input"
+    "FILE and --rulings can't both be standard input",
+    not (counts and club is not none), "--club and --counts can't be used together"
 
-Options is cli.Cli { file as "FILE" }
+Options is cli.Cli { file as "FILE", club as "--club NAME" }
 
 // The ways that a run can fail. Each one holds the message for the user.
 type Failure = bad_input(Text) | read_failed(Text) | write_failed(Text)
@@ -62,6 +64,11 @@ fn read_rulings(file: cli.FileOrDash, edit clubs: [Club]) {
   }
 }
 
+fn club_named(season: League, name: Str) -> Size {
+  season.find_club(name)
+    else fail Failure.bad_input("the club \"{name}\" isn't in any match; check its spelling")
+}
+
 spec fn can_fill(season: League, plan: Plan) -> Bool {
   plan.promoted <= season.clubs.count(club => not club.is_barred)
 }
@@ -87,6 +94,7 @@ fn run(options: Options) {
     fail Failure.bad_input("{options.promoted} can't go up with {barred}")
   }
 
+  club = options.club.map(name => club_named(season, name))
   plan = Plan { seasons: options.seasons, seed: options.seed, promoted: options.promoted }
   odds = simulation.match_odds(season)
   counts = if options.plain {
@@ -97,6 +105,8 @@ fn run(options: Options) {
 
   output = if options.counts {
     counts_file.text(season, counts)
+  } else if club is some(number) {
+    Report(season, plan, counts).message(number)
   } else {
     Report(season, plan, counts).text(options.matches)
   }

@@ -695,3 +695,111 @@ test "enough clubs have to be left to go up" with scenarios {
       == refusal(1, "3 can't go up with 2 of the 4 clubs barred")
   })
 }
+
+const seven_clubs = """
+  date,home,away,home_goals,away_goals
+  week 1,Birch,Gorse,0,1
+  week 1,Fir Hill,Cedar,1,1
+  week 1,Dale,Elm Park,1,3
+  week 2,Ash Vale,Gorse,2,0
+  week 2,Birch,Elm Park,1,1
+  week 2,Dale,Cedar,1,2
+  week 3,Fir Hill,Ash Vale,2,3
+  week 3,Gorse,Elm Park,1,0
+  week 3,Birch,Cedar,2,3
+  week 4,Ash Vale,Elm Park,1,1
+  week 4,Dale,Fir Hill,2,5
+  week 4,Gorse,Cedar,2,2
+  week 5,Dale,Ash Vale,0,2
+  week 5,Elm Park,Cedar,2,5
+  week 5,Birch,Fir Hill,2,3
+  week 6,Ash Vale,Cedar,1,4
+  week 6,Birch,Dale,1,3
+  week 6,Gorse,Fir Hill,1,1
+  week 7,Birch,Ash Vale,0,1
+  week 7,Gorse,Dale,2,0
+  week 7,Elm Park,Fir Hill,4,4
+  week 8,Gorse,Birch,5,2
+  week 8,Cedar,Fir Hill,0,1
+  week 8,Elm Park,Dale,3,0
+  week 9,Gorse,Ash Vale,2,0
+  week 9,Elm Park,Birch,2,1
+  week 9,Cedar,Dale,3,0
+  week 10,Ash Vale,Fir Hill,0,0
+  week 10,Elm Park,Gorse,4,1
+  week 10,Cedar,Birch,3,0
+  week 11,Elm Park,Ash Vale,,
+  week 11,Fir Hill,Dale,,
+  week 11,Cedar,Gorse,,
+  week 12,Ash Vale,Dale,,
+  week 12,Cedar,Elm Park,,
+  week 12,Fir Hill,Birch,,
+  week 13,Cedar,Ash Vale,,
+  week 13,Dale,Birch,,
+  week 13,Fir Hill,Gorse,,
+  week 14,Ash Vale,Birch,,
+  week 14,Dale,Gorse,,
+  week 14,Fir Hill,Elm Park,,
+  """
+
+fn message_for(club: Str, arguments: Str = "", input: Str = seven_clubs) -> CommandResult {
+  run_command("- --promoted 2 --seasons 10000 --club \"{club}\" {arguments}", input: input)
+}
+
+test "a club with no match left is told just its chance" with scenarios {
+  input = seven_clubs
+    .replace("Cedar,Gorse,,", "Cedar,Gorse,1,1")
+    .replace("Fir Hill,Gorse,,", "Fir Hill,Gorse,1,1")
+    .replace("Dale,Gorse,,", "Dale,Gorse,1,1")
+
+  with_tool(() => {
+    expect message_for("Gorse", input: input) == CommandResult { stdout: "Gorse: 9% to go up.\n" }
+  })
+}
+
+test "a settled fate takes one line" with scenarios {
+  with_tool(() => {
+    scenarios.write_file("awarded.csv", "club,ruling\nCedar,+12\n")
+    scenarios.write_file("barred.csv", "club,ruling\nCedar,barred\n")
+    expect message_for("Cedar", "--rulings awarded.csv")
+      == CommandResult { stdout: "Cedar: certain to go up.\n" }
+    expect message_for("Dale") == CommandResult { stdout: "Dale: out of the race.\n" }
+    expect message_for("Cedar", "--rulings barred.csv")
+      == CommandResult { stdout: "Cedar: barred from going up.\n" }
+
+    // The report flags this club's likely place, which the message doesn't show.
+    expect odds("league.csv --club birch") == CommandResult { stdout: "Birch: out of the race.\n" }
+  })
+}
+
+test "--club needs a club's name, and can't go with --counts" with scenarios {
+  with_tool(() => {
+    name = each("Fir", "FirHill", "")
+    expect message_for(name)
+      == refusal(1, "the club \"{name}\" isn't in any match; check its spelling")
+
+    answer = message_for("Fir Hill", "--counts")
+    expect answer.exit_code == 2 and answer.stdout == ""
+    expect answer.stderr.contains("--club and --counts can't be used together")
+  })
+}
+
+test "a club is found by any spelling, and shown as the report shows it" with scenarios {
+  input = header + "St\u{200e} Mary’s\u{1b},Birch,1,0\n"
+  shown = "St Mary’s\u{fffd}"
+  with_tool(() => {
+    expect odds("-", input).stdout.contains("\n{shown}  ")
+    expect odds("- --club \" ST\u{a0} mary's\u{1b}\"", input)
+      == CommandResult { stdout: "{shown}: certain to go up.\n" }
+  })
+}
+
+test "a long shot isn't told 0%, nor a near certainty 100%, and both are flagged" with scenarios {
+  // Ash have finished, and Birch would have to win by 90 goals to pass them.
+  input = header + "Ash,Cedar,90,0\nBirch,Cedar,,\n"
+  with_tool(() => {
+    expect odds("- --club Ash", input).stdout == "Ash: >99% to go up. ! few results, few seasons\n"
+    expect odds("- --club Birch", input).stdout
+      == "Birch: <1% to go up. ! few results, few seasons\n"
+  })
+}

@@ -1,4 +1,6 @@
 // The text that the command prints.
+part message
+
 import printf
 import unicode
 import ./evidence { Doubt, needs_no_guess, results_of }
@@ -144,13 +146,17 @@ fn Report.doubts_about_match(self, club: Size, key: KeyMatch) -> List<Doubt> {
   doubts
 }
 
+fn flag_text(doubts: [Doubt]) -> Text {
+  if doubts.is_empty() { "" } else { "! {doubts.map(doubt => doubt.label).join(", ")}" }
+}
+
 // Returns the text that flags these doubts, and adds them to the ones that need explaining.
 fn flag(doubts: [Doubt], edit flagged: Set<Doubt>) -> Text {
   claim result.starts_with("!") == (doubts.size > 0)
   claim result.starts_with("! few results") == (doubts.first() == :few_results)
 
   flagged.extend(doubts)
-  if doubts.is_empty() { "" } else { "! {doubts.map(doubt => doubt.label).join(", ")}" }
+  flag_text(doubts)
 }
 
 // Returns the flag for a club's row of the table. Any doubt about the place of a club that's still
