@@ -116,10 +116,11 @@ fn Report.doubts_about_place(self, club: Size) -> List<Doubt> {
   doubts
 }
 
-fn Report.doubts_about_match(self, club: Size, key: KeyMatch) -> List<Doubt> {
-  spec game = @season.remaining[key.fixture]
-  spec seasons = @counts.outcomes[key.fixture]
-  spec promotions = @counts.clubs[club].promotions_with[key.fixture].sum()
+// `at` is a position in `League.remaining`.
+fn Report.doubts_about_match(self, club: Size, at: Size) -> List<Doubt> {
+  spec game = @season.remaining[at]
+  spec seasons = @counts.outcomes[at]
+  spec promotions = @counts.clubs[club].promotions_with[at].sum()
   claim result.has(:few_results)
     == (@rests_on_few_results[club]
       or results_of(@season, game.home) < 8
@@ -129,14 +130,14 @@ fn Report.doubts_about_match(self, club: Size, key: KeyMatch) -> List<Doubt> {
   claim result.has(:few_results) or needs_no_guess(@season, club)
 
   var doubts = List<Doubt>()
-  fixture = @season.remaining[key.fixture]
+  fixture = @season.remaining[at]
   fewest_results = min(@results[fixture.home], @results[fixture.away])
   if @rests_on_few_results[club] or evidence.has_few_results(fewest_results) {
     doubts.push(:few_results)
   }
 
-  outcomes = @counts.outcomes[key.fixture]
-  promotions_with = @counts.clubs[club].promotions_with[key.fixture]
+  outcomes = @counts.outcomes[at]
+  promotions_with = @counts.clubs[club].promotions_with[at]
   if evidence.is_swing_thin(outcomes, promotions_with) {
     doubts.push(:few_seasons)
   } else if evidence.may_be_noise(outcomes, promotions_with, @season.remaining.size) {
@@ -279,7 +280,7 @@ fn Report.key_matches(self, limit: Size, edit flagged: Set<Doubt>) -> Text {
     ])
     for key in keys {
       var row = @match_row(club, key)
-      row.push(flag(@doubts_about_match(club, key), edit flagged))
+      row.push(flag(@doubts_about_match(club, key.fixture), edit flagged))
       rows.push(row)
     }
   }

@@ -33,7 +33,7 @@ test "only the figures with thin evidence are flagged" {
   report = report_on(league_of(5, played, [(0, 1), (2, 3), (2, 4)]), 6000)
 
   expect report.doubts_about_chance(each(0..5)) == []
-  expect [0, 1, 2].map(fixture => report.doubts_about_match(0, KeyMatch { fixture, swing: 0.1 }))
+  expect [0, 1, 2].map(fixture => report.doubts_about_match(0, fixture))
     == [[], [:noise], [:few_results, :noise]]
 
   // Club 4 could pass clubs 2 and 3, but can't reach the other two.
@@ -150,7 +150,7 @@ test "each club and each key match is printed with its own figures and flag" (se
         expect (cells[2 + outcome] == "-") == (seasons == 0)
       }
 
-      expect cells[5..].join("") == flag(report.doubts_about_match(club, key), edit flagged)
+      expect cells[5..].join("") == flag(report.doubts_about_match(club, key.fixture), edit flagged)
     }
   }
 }
