@@ -746,6 +746,49 @@ fn message_for(club: Str, arguments: Str = "", input: Str = seven_clubs) -> Comm
   run_command("- --promoted 2 --seasons 10000 --club \"{club}\" {arguments}", input: input)
 }
 
+test "a club is told its chance, and what its next match means" with scenarios {
+  expected = """
+    Fir Hill: 33% to go up.
+    Next: home to Dale (week 11). 39% with a win, 21% with a draw, 12% with a loss.
+
+    """
+
+  with_tool(() => {
+    expect message_for("Fir Hill") == CommandResult { stdout: expected }
+  })
+}
+
+test "an away win is the club's own, and 40.5% rounds up" with scenarios {
+  expected = """
+    Gorse: 41% to go up.
+    Next: away to Cedar (week 11). 70% with a win, 37% with a draw, 26% with a loss.
+
+    """
+
+  with_tool(() => {
+    expect message_for("GORSE", "--seed 1935 --plain --matches 0")
+      == CommandResult { stdout: expected }
+  })
+}
+
+test "a next match with no date has no brackets" with scenarios {
+  date = each("", "\u{a0}")
+  input = "date,{header}"
+    + seven_clubs.lines()[1..].map(row => "{date},{row.cut(',').1 else ""}\n").join("")
+
+  expected = """
+    Elm Park: 30% to go up.
+    Next: home to Ash Vale. 54% with a win, 23% with a draw, 9% with a loss.
+
+    """
+
+  with_tool(() => {
+    scenarios.write_file("rulings.csv", "club,ruling\nCedar,barred\n")
+    expect message_for("elm  park", "--rulings rulings.csv", input)
+      == CommandResult { stdout: expected }
+  })
+}
+
 test "a club with no match left is told just its chance" with scenarios {
   input = seven_clubs
     .replace("Cedar,Gorse,,", "Cedar,Gorse,1,1")
@@ -801,5 +844,19 @@ test "a long shot isn't told 0%, nor a near certainty 100%, and both are flagged
     expect odds("- --club Ash", input).stdout == "Ash: >99% to go up. ! few results, few seasons\n"
     expect odds("- --club Birch", input).stdout
       == "Birch: <1% to go up. ! few results, few seasons\n"
+        + "Next: home to Cedar. <1% with a win, <1% with a draw, - with a loss."
+        + " ! few results, few seasons\n"
+  })
+}
+
+test "a match that decides it all isn't told as 100% or 0%" with scenarios {
+  expected = """
+    Cedar: 38% to go up. ! few results
+    Next: away to Ash (15 May). >99% with a win, <1% with a draw, <1% with a loss. ! few results, few seasons
+
+    """
+
+  with_tool(() => {
+    expect_from_both("league.csv --promoted 1 --seasons 1000 --club Cedar", "", expected)
   })
 }

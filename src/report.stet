@@ -7,7 +7,7 @@ import ./evidence { Doubt, needs_no_guess, results_of }
 import ./importance { KeyMatch }
 import ./league { League }
 import ./race { Fate }
-import ./simulation { Counts, Plan }
+import ./simulation { Counts, Outcome, Plan }
 import ./standings { Standing }
 
 fn signed(number: Int) -> Text {
