@@ -4,6 +4,11 @@ part of report
 // A club would take 0% for out and 100% for certain, so this never says either.
 fn whole_percent(share: Int, whole: Int) -> Text {
   require 0 <= share <= whole, whole > 0
+  claim result != "0%" and result != "100%"
+
+  // Otherwise it's the nearest whole percent, with halves going up.
+  spec nearest = (200 * share + whole) / (2 * whole)
+  claim result == if nearest == 0 { "<1%" } else if nearest == 100 { ">99%" } else { "{nearest}%" }
 
   match share.mul_div(100, whole, :half_up) else never {
     0 => "<1%"
@@ -18,6 +23,19 @@ fn with_flag(sentence: Str, doubts: [Doubt]) -> Text {
 
 // Returns what follows the club's name.
 fn Report.outlook(self, club: Size) -> Text {
+  // These words are only shown for a fate that's sure.
+  claim (result == "certain to go up.") == (@fates[club] is :up)
+  claim (result == "out of the race.") == (@fates[club] is :out)
+  claim (result == "barred from going up.") == @season.clubs[club].is_barred
+
+  // A chance that rests on little has a flag.
+  spec promotions = @counts.clubs[club].promotions
+  claim result.contains("!")
+    == (@fates[club] is :open
+      and (evidence.is_due_a_flag(@season, club)
+        or promotions < 100
+        or @plan.seasons - promotions < 100))
+
   match @fates[club] {
     :up => "certain to go up."
     :out => "out of the race."
@@ -29,8 +47,17 @@ fn Report.outlook(self, club: Size) -> Text {
   }
 }
 
+spec fn plays_in(game: league.Fixture, club: Int) -> Bool { game.home == club or game.away == club }
+
 // Returns the position in `remaining` of the match that the club is told about, if there is one.
 fn Report.next_match(self, club: Size) -> Size? {
+  spec games = @season.remaining
+  claim (result is none)
+    == (@fates[club] is not :open or every game in games { not plays_in(game, club) })
+  claim if result is some(at) {
+    plays_in(games[at], club) and every game in games[..at] { not plays_in(game, club) }
+  }
+
   if @fates[club] is not :open { return none }
   @season.remaining.find_where(fixture => fixture.home == club or fixture.away == club)
 }
@@ -42,6 +69,15 @@ fn Report.chance_with(self, club: Size, at: Size, outcome: Outcome) -> Text {
 }
 
 fn Report.next_line(self, club: Size, at: Size) -> Text {
+  // Only chances that rest on enough go without a flag.
+  spec promotions = @counts.clubs[club].promotions_with[at].sum()
+  claim if result.ends_with(".") {
+    not evidence.is_due_a_flag(@season, club)
+      and needs_no_guess(@season, club)
+      and 100 <= promotions <= @counts.outcomes[at].sum() - 100
+      and @counts.outcomes[at].all(seasons => seasons >= 1000)
+  }
+
   fixture = @season.remaining[at]
   (venue, opponent, win, loss) = if fixture.home == club {
     ("home", fixture.away, Outcome.home_win, Outcome.away_win)
