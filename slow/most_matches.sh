@@ -1,6 +1,6 @@
 #!/bin/sh
-# Gives the built program the most matches that it allows, and then one more. This takes about a
-# minute and 1.4 GB, so the gate leaves it out. Run it with `PROGRAM=tmp/main slow/most_matches.sh`.
+# Gives the built program the most matches that it allows, and then one more. This takes about two
+# minutes and 1.4 GB, so the gate leaves it out. Run it with `PROGRAM=tmp/main slow/most_matches.sh`.
 set -eu
 
 # Prints a league in which A has won 99-0 this many times, and has one more match to play.
@@ -33,3 +33,10 @@ report=$(routs 21691753 | sed 's/99,0$/W,L/' \
   | "$PROGRAM" - --promoted 1 --seasons 1000 --walkover-goals 99 --rulings "$rulings")
 expect_line "$report" '^A +21691753 +\+2147483547 +65076258 +1 +barred +! few results'
 expect_line "$report" '^B +21691753 +-2147483547 +-999 +2 +certain +! few results'
+
+# A club's message, whose next match is the file's last row. A needs to win it.
+printf 'club,ruling\nA,-2\n' > "$rulings"
+message=$(routs 21691753 | sed 's/99,0$/1,1/' \
+  | "$PROGRAM" - --promoted 1 --seasons 10000 --rulings "$rulings" --club a)
+expect_line "$message" '^A: 3[0-9]% to go up\.$'
+expect_line "$message" '^Next: home to B\. >99% with a win, <1% with a draw, <1% with a loss\.$'
