@@ -23,10 +23,29 @@ The report has the table, and then each club's key matches. Here is a part of ea
 | `--matches N` | How many matches to show for each club (3) |
 | `--seasons N` | How many times to play out the season (200,000) |
 | `--seed N` | The same seed and files give the same answer, on any number of cores (1) |
+| `--club NAME` | Print a short message for that club's group chat, in place of the report |
 | `--counts` | Print the exact counts as CSV: each match's outcomes, each club's places, and its promotions, in all and with each outcome |
 | `--plain` | Use the plain version, which plays one season at a time and sorts its table |
 
-It exits with 1 for a mistake in either file or more promotions than clubs that may go up, 2 for a wrong option or a file that can't be read, and 3 if output was lost. A closed pipe, as with `| head`, ends it quietly with 141.
+It exits with 1 for a mistake in either file, more promotions than clubs that may go up or a `--club` that isn't in any match, 2 for a wrong option, `--club` with `--counts` or a file that can't be read, and 3 if output was lost. A closed pipe, as with `| head`, ends it quietly with 141.
+
+## A message for one club
+`--club "Cinder Lane"` prints a message to paste into a chat. Any spelling that's the same club will do. Its chances come from the same simulated seasons as the report's. `--matches` has no effect on it, and the other options work as they do for the report.
+
+    Cinder Lane: 68% to go up.
+    Next: home to Redbrook Rangers (2027-01-09). 74% with a win, 64% with a draw, 56% with a loss.
+
+The next match is the club's first in the file that's still to play, and a club with none gets no `Next:` line. A win and a loss are the club's own, wherever it plays. Chances are rounded to the nearest whole percent, with halves going up, but one that would be 0% or 100% is shown as `<1%` or `>99%`. An outcome that never came up has `-`.
+
+A line whose figures rest on thin evidence ends with `few results`, `few seasons` or both, in the same cases as the report's row for that club or that match (see below):
+
+    Saltley Arms: <1% to go up. ! few seasons
+
+Where the report says `certain`, `out` or `barred`, the message is one of these lines:
+
+    Ash Vale: certain to go up.
+    Ash Vale: out of the race.
+    Ash Vale: barred from going up.
 
 ## The file
 It's UTF-8 CSV with a header and then a row for each match, or `-` for standard input. Leave both scores empty for a match that's still to play. The date is an optional label, and other columns are ignored, though no two may have the same name.
@@ -115,6 +134,12 @@ Proved of the report:
 - **A club's chance is `barred`** exactly when the club is.
 - **Thin evidence is flagged.** A club's row or a key match gets `few results`, and a chance or a swing gets `few seasons`, in exactly the cases given above. If a club's row has no flag, or one of its key matches has no `few results`, then no remaining match of a side with fewer than 8 results can change its place, or whether it goes up. While there are matches to play, a club's row always has a flag if it has fewer than 8 results, or the run had fewer than 200 seasons. So does any row whose simulated chance has fewer than 100 seasons either way. That each flag is printed on its own row is only tested.
 
+Proved of the parts of a club's message, though putting them together is only tested:
+- **Its words for `certain`, `out` and `barred`** are chosen exactly when the report's are.
+- **A chance is rounded** as described above, and never to 0% or 100%. That each is worked out from the right counts is only tested.
+- **The next match** is the club's first that's still to play. There's one exactly when the club has a match left and its fate isn't settled.
+- **Thin evidence is flagged.** The club's chance has a flag exactly when it's due `few results` or `few seasons`. The `Next:` line has one if the club is due `few results`, or the match `few seasons`. The flags' words, and that a `Next:` line has no needless one, are only tested.
+
 Checked on every run:
 - The league is within the limit on matches, and each match is between two different clubs of its own.
 - Each side's score thresholds are in order, and stop at the cap.
@@ -125,4 +150,5 @@ Only tested:
 - That no walkover or ruling changes the odds of a remaining match, which is tried on generated leagues and on the sample.
 - That Poisson odds always have a chart. Odds with none would go to the plain version, which is right but slow.
 - The swings, the likely places, the percentages, `may be noise`, the flag on a place that goes to lots when the season is over, and the text of the report and of `--counts`.
+- That `--club` finds the right club, and that its message comes from the same seasons as the report. The message is compared with a simple model on generated leagues, and with `--counts` on the sample.
 - That the built program's vector instructions do what the proved code says. The scripts in test/ compare it with `--plain` on all 200,000 seasons of the sample, and on unusual leagues, with and without rulings. Run them with `stet test --thorough --scripts`, since without `--thorough` they get a development build, which is too slow for their time limits.
