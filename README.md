@@ -119,10 +119,12 @@ Memory grows with clubs times remaining matches times cores. On four cores, 200,
 Rows with dates are remembered while the file is read, to catch repeats. That only shows in a huge file: the longest allowed takes 45 s and 2.8 GB if every row has a date, and 1.4 GB if none has.
 
 ## What's proved, and what's tested
-The proofs start from the league and its rulings as they were read, and from each remaining match's odds. They end at the counts, the fates and the flags. src/model.stet, src/ranking.stet and src/promotion.stet say what a run has to count, src/rules.stet draws the rules from that, and src/proofs/ has the steps for the vector code.
+The proofs take the league and its rulings as they were read, and each remaining match's odds, on trust. So if a fixture is missing from the file, or one club is read as two, even `certain` and `out` can be wrong. They also stop short of the printed page: that each figure, word and flag appears on the right row is only tested.
 
-Proved of both versions, for every league, seed and number of seasons, with any walkovers and rulings:
-- **The counts are the same.** Wherever the plain version gives an answer, the vector version gives exactly that one, on any number of cores, and doesn't panic or hang. That covers its rough rolls, its charts, both of its tables and its counting, so no sum that wraps or stops at the top of a byte can change a count. `--plain` never runs the vector version. Running out of memory isn't covered.
+src/model.stet, src/ranking.stet and src/promotion.stet say what a run has to count, src/rules.stet draws the rules from that, and src/proofs/ has the steps for the vector code.
+
+Proved of both the usual vector version and `--plain`, for every league, seed and number of seasons, with any walkovers and rulings:
+- **The counts are the same.** Wherever the plain version gives an answer, the vector version gives exactly that one, on any number of cores, and doesn't panic or hang. That covers every shortcut under Speed. `--plain` never runs the vector version. Running out of memory isn't covered.
 - **Played results count.** Every simulated season's table has the points and the goals of every played result, as it was, and of one result for each remaining match.
 - **Walkovers and points rulings count exactly once.** That table also has each walkover's points and goals, and each club's total from rulings, and nothing else.
 - **Each club has its own place** in every season, by points, then goal difference, then goals scored, then lots.
@@ -130,17 +132,19 @@ Proved of both versions, for every league, seed and number of seasons, with any 
 - **A barred club never goes up.**
 
 Proved of the report:
-- **`certain` and `out` are never wrong,** whatever the remaining scores and lots, and no simulated season goes against them. That they're shown at all, once a club's fate is plain, is only tested.
+- **`certain` and `out` are never wrong,** whatever the remaining scores and lots, and no simulated season goes against them. That a settled club gets one of these words at all, and not a percentage, is only tested.
 - **A club's chance is `barred`** exactly when the club is.
-- **Thin evidence is flagged.** A club's row or a key match gets `few results`, and a chance or a swing gets `few seasons`, in exactly the cases given above. If a club's row has no flag, or one of its key matches has no `few results`, then no remaining match of a side with fewer than 8 results can change its place, or whether it goes up. While there are matches to play, a club's row always has a flag if it has fewer than 8 results, or the run had fewer than 200 seasons. So does any row whose simulated chance has fewer than 100 seasons either way. That each flag is printed on its own row is only tested.
+- **Thin evidence is found.** A club's chance and a key match are judged to rest on `few results` or `few seasons` in exactly the cases under How it works.
+- **A club's row is flagged.** It says `few results` in exactly those cases. It has some flag if its chance rests on few seasons, or if there are matches to play and the run had fewer than 200 seasons. That the flag then says `few seasons` is only tested.
+- **No guess is hidden.** If a club's row has no flag, then no remaining match of a side with fewer than 8 results can change its place, or whether it goes up. The same holds if one of its key matches has no `few results`.
 
 Proved of the parts of a club's message, though putting them together is only tested:
 - **Its words for `certain`, `out` and `barred`** are chosen exactly when the report's are.
 - **A chance is rounded** as described above, and never to 0% or 100%. That each is worked out from the right counts is only tested.
-- **The next match** is the club's first that's still to play. There's one exactly when the club has a match left and its fate isn't settled.
-- **Thin evidence is flagged.** The club's chance has a flag exactly when it's due `few results` or `few seasons`. The `Next:` line has one if the club is due `few results`, or the match `few seasons`. The flags' words, and that a `Next:` line has no needless one, are only tested.
+- **The next match** is the club's first that's still to play. There's one exactly when the club has a match left and isn't `certain`, `out` or `barred`.
+- **Thin evidence is flagged.** The club's chance has a flag exactly when it rests on few results or few seasons. For the `Next:` line, it's only proved that it never ends in a full stop when the evidence is thin. That a flag is what follows, that it has no needless one, and the words of both lines' flags are only tested.
 
-Checked on every run:
+Checked on every run, which stops if one fails:
 - The league is within the limit on matches, and each match is between two different clubs of its own.
 - Each side's score thresholds are in order, and stop at the cap.
 
@@ -148,7 +152,7 @@ Only tested:
 - Reading the files and the options, and passing them on. That includes which names are one club, refusing a repeated match, and adding up a club's rulings, which are all tried on generated files. slow/most_matches.sh tries the real limit on matches, and the gate a lower one.
 - The strengths, that the thresholds are Poisson's, and that the dice are xoshiro128++ with a stream for each season. Both versions share these, so a mistake there would leave their counts equal.
 - That no walkover or ruling changes the odds of a remaining match, which is tried on generated leagues and on the sample.
-- That Poisson odds always have a chart. Odds with none would go to the plain version, which is right but slow.
+- That Poisson odds always have a chart for looking up goals. Odds with none would go to the plain version, which is right but slow.
 - The swings, the likely places, the percentages, `may be noise`, the flag on a place that goes to lots when the season is over, and the text of the report and of `--counts`.
 - That `--club` finds the right club, and that its message comes from the same seasons as the report. The message is compared with a simple model on generated leagues, and with `--counts` on the sample.
 - That the built program's vector instructions do what the proved code says. The scripts in test/ compare it with `--plain` on all 200,000 seasons of the sample, and on unusual leagues, with and without rulings. Run them with `stet test --thorough --scripts`, since without `--thorough` they get a development build, which is too slow for their time limits.
