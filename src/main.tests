@@ -3,6 +3,8 @@ import server/scenarios { CommandResult, run_command, start_command }
 
 const header = "home,away,home_goals,away_goals\n"
 
+const sample: Str = embed "../samples/half-season.csv"
+
 const small_league = """
   date,home,away,home_goals,away_goals
   1 May,Ash,Birch,2,0
@@ -858,5 +860,14 @@ test "a match that decides it all isn't told as 100% or 0%" with scenarios {
 
   with_tool(() => {
     expect_from_both("league.csv --promoted 1 --seasons 1000 --club Cedar", "", expected)
+  })
+}
+
+test "a club that's up only because fixtures are missing can see that they are" with scenarios {
+  // These are the sample's results, and its fixtures of 2027-01-09.
+  input = sample.lines()[..201].join("\n")
+  with_tool(() => {
+    expect run_command("- --promoted 3 --seasons 1000 --club Larkfield", input: input)
+      == CommandResult { stdout: "Larkfield: certain to go up, with 1 match left.\n" }
   })
 }
