@@ -21,12 +21,23 @@ fn with_flag(sentence: Str, doubts: [Doubt]) -> Text {
   if doubts.is_empty() { sentence } else { "{sentence} {flag_text(doubts)}" }
 }
 
+spec fn ends_with_matches_left(sentence: [u8], left: Int) -> Bool {
+  if left == 0 { return sentence.ends_with(", with no matches left.") }
+  if left == 1 { return sentence.ends_with(", with 1 match left.") }
+  sentence.ends_with(", with " + decimal_with_commas(left) + " matches left.")
+}
+
 // Returns what follows the club's name.
 fn Report.outlook(self, club: Size) -> Text {
   // These words are only shown for a fate that's sure.
-  claim (result == "certain to go up.") == (@fates[club] is :up)
-  claim (result == "out of the race.") == (@fates[club] is :out)
+  claim result.starts_with("certain to go up") == (@fates[club] is :up)
+  claim result.starts_with("out of the race") == (@fates[club] is :out)
   claim (result == "barred from going up.") == @season.clubs[club].is_barred
+
+  // Up and out are only sure if no fixture is missing, so the club is given a way to check.
+  claim if @fates[club] is :up | :out {
+    ends_with_matches_left(result, league.matches_of(@season.remaining, club))
+  }
 
   // A chance that rests on little has a flag.
   spec promotions = @counts.clubs[club].promotions

@@ -33,9 +33,15 @@ table model_flag(few_results: Bool, few_seasons: Bool) -> Str {
 // The message as README.md describes it, for a league with no dates.
 fn model_message(report: Report, club: Size) -> Text {
   name = "Club {club}"
+  left = match report.season.remaining.count(game => game.home == club or game.away == club) {
+    0 => "no matches"
+    1 => "1 match"
+    more => "{more} matches"
+  }
+
   match report.chance(club) {
-    "certain" => return "{name}: certain to go up.\n"
-    "out" => return "{name}: out of the race.\n"
+    "certain" => return "{name}: certain to go up, with {left} left.\n"
+    "out" => return "{name}: out of the race, with {left} left.\n"
     "barred" => return "{name}: barred from going up.\n"
     else => {}
   }
