@@ -1,8 +1,7 @@
 # Notes
 
 ## Open questions
-- Are `<1%` and `>99%` right for the `--club` message? The ticket rounds every chance to a whole percent, but `0% to go up` or `100% to go up` would break rule 5 for a club that's still in the race. So a chance that would round to either is shown in those ways.
-- How should that message flag thin evidence? The ticket gives it no flags, but rule 6 asks for them. So a line with thin figures ends with the report's flag, such as `! few results`. The report's explanation of the flags is left out, to keep the message short.
+None.
 
 ## Rules that must always hold
 1. With the same seed, I get exactly the counts of a plain version that plays one season at a time and sorts its table normally.
@@ -17,6 +16,7 @@
 10. A barred club never goes up, and exactly the allowed number of others do, in every season.
 11. A walkover or a ruling counts exactly once in every season, and never changes the odds of a remaining match.
 12. The `--club` message's chances come from the same simulated seasons as the report's, given the same files and options.
+13. A message that says we're up or out also says exactly how many of our matches the file has left.
 
 Rules 1 and 5 hold with any walkovers, points rulings and barred clubs. Rules 5, 6 and 9 hold for the message too.
 

@@ -43,12 +43,15 @@ A line whose figures rest on thin evidence ends with `few results`, `few seasons
 
 Where the report says `certain`, `out` or `barred`, the message is one of these lines:
 
-    Ash Vale: certain to go up.
-    Ash Vale: out of the race.
-    Ash Vale: barred from going up.
+    Larkfield: certain to go up, with 1 match left.
+    Ash Vale: out of the race, with 2 matches left.
+    Birch: out of the race, with no matches left.
+    Cedar Reserves: barred from going up.
+
+The number is the club's own matches that are still to play in the file. If the club really has more, fixtures are missing from the file, and the message may be wrong.
 
 ## The file
-It's UTF-8 CSV with a header and then a row for each match, or `-` for standard input. Leave both scores empty for a match that's still to play. The date is an optional label, and other columns are ignored, though no two may have the same name.
+It's UTF-8 CSV with a header and then a row for each match, or `-` for standard input. **Every remaining match must be there,** with both scores empty, since the season is taken to end with the file's matches. The date is an optional label, and other columns are ignored, though no two may have the same name.
 
     date,home,away,home_goals,away_goals
     1 May,Ash,Birch,2,0
@@ -140,6 +143,7 @@ Proved of the report:
 
 Proved of the parts of a club's message, though putting them together is only tested:
 - **Its words for `certain`, `out` and `barred`** are chosen exactly when the report's are.
+- **`certain` and `out` give the club's number of matches left,** among those that were read from the file.
 - **A chance is rounded** as described above, and never to 0% or 100%. That each is worked out from the right counts is only tested.
 - **The next match** is the club's first that's still to play. There's one exactly when the club has a match left and isn't `certain`, `out` or `barred`.
 - **Thin evidence is flagged.** The club's chance has a flag exactly when it rests on few results or few seasons. For the `Next:` line, it's only proved that it never ends in a full stop when the evidence is thin. That a flag is what follows, that it has no needless one, and the words of both lines' flags are only tested.

@@ -807,13 +807,15 @@ test "a settled fate takes one line" with scenarios {
     scenarios.write_file("awarded.csv", "club,ruling\nCedar,+12\n")
     scenarios.write_file("barred.csv", "club,ruling\nCedar,barred\n")
     expect message_for("Cedar", "--rulings awarded.csv")
-      == CommandResult { stdout: "Cedar: certain to go up.\n" }
-    expect message_for("Dale") == CommandResult { stdout: "Dale: out of the race.\n" }
+      == CommandResult { stdout: "Cedar: certain to go up, with 3 matches left.\n" }
+    expect message_for("Dale")
+      == CommandResult { stdout: "Dale: out of the race, with 4 matches left.\n" }
     expect message_for("Cedar", "--rulings barred.csv")
       == CommandResult { stdout: "Cedar: barred from going up.\n" }
 
     // The report flags this club's likely place, which the message doesn't show.
-    expect odds("league.csv --club birch") == CommandResult { stdout: "Birch: out of the race.\n" }
+    expect odds("league.csv --club birch")
+      == CommandResult { stdout: "Birch: out of the race, with 1 match left.\n" }
   })
 }
 
@@ -835,7 +837,7 @@ test "a club is found by any spelling, and shown as the report shows it" with sc
   with_tool(() => {
     expect odds("-", input).stdout.contains("\n{shown}  ")
     expect odds("- --club \" ST\u{a0} mary's\u{1b}\"", input)
-      == CommandResult { stdout: "{shown}: certain to go up.\n" }
+      == CommandResult { stdout: "{shown}: certain to go up, with no matches left.\n" }
   })
 }
 

@@ -47,9 +47,11 @@ fn Report.outlook(self, club: Size) -> Text {
         or promotions < 100
         or @plan.seasons - promotions < 100))
 
+  left = league.matches_left(@season.clubs.size, @season.remaining)[club]
+  matches = if left == 0 { "no matches" } else { left.with_noun("match", "matches") }
   match @fates[club] {
-    :up => "certain to go up."
-    :out => "out of the race."
+    :up => "certain to go up, with {matches} left."
+    :out => "out of the race, with {matches} left."
     :barred => "barred from going up."
     :open => with_flag(
       "{whole_percent(@counts.clubs[club].promotions, @plan.seasons)} to go up.",
