@@ -873,3 +873,37 @@ test "a club that's up only because fixtures are missing can see that they are" 
       == CommandResult { stdout: "Larkfield: certain to go up, with 1 match left.\n" }
   })
 }
+
+test "a second rulings file doesn't take the place of the first" with scenarios {
+  with_tool(() => {
+    scenarios.write_file("barred.csv", "club,ruling\nLarkfield,barred\n")
+    scenarios.write_file("points.csv", "club,ruling\nCinder Lane,-6\n")
+    arguments = "- --promoted 3 --rulings barred.csv --rulings points.csv --club Larkfield"
+    answer = run_command(arguments, input: sample)
+    expect answer.exit_code == 2 and answer.stdout == ""
+    expect answer.stderr.contains("--rulings was given twice")
+  })
+}
+
+test "no option can be given twice, even with the same value" with scenarios {
+  joint = each(" ", "=")
+  with_tool(() => {
+    scenarios.write_file("1", "club,ruling\n")
+
+    // The options come from the help, so that a new one is tried too.
+    usages = run_command("--help").stdout
+      .lines()
+      .map(line => line.trim().cut_text("  ").0)
+      .filter(usage => usage.starts_with("--"))
+    expect usages.size >= 9
+
+    for usage in usages {
+      (name, value) = usage.cut(' ')
+      option = if value is none { name } else { "{name}{joint}1" }
+      promoted = if name == "--promoted" { "" } else { "--promoted 1" }
+      answer = run_command("{option} league.csv {promoted} {option}")
+      expect answer.exit_code == 2 and answer.stdout == ""
+      expect answer.stderr.contains("{name} was given twice")
+    }
+  })
+}
