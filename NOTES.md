@@ -17,6 +17,7 @@ None.
 11. A walkover or a ruling counts exactly once in every season, and never changes the odds of a remaining match.
 12. The `--club` message's chances come from the same simulated seasons as the report's, given the same files and options.
 13. A message that says we're up or out also says exactly how many of our matches the file has left.
+14. No match, ruling or option that I gave is silently dropped.
 
 Rules 1 and 5 hold with any walkovers, points rulings and barred clubs. Rules 5, 6 and 9 hold for the message too.
 

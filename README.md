@@ -18,7 +18,7 @@ The report has the table, and then each club's key matches. Here is a part of ea
 | Option | Meaning |
 |-|-|
 | `--promoted N` | How many clubs go up. This is required. |
-| `--rulings FILE` | A CSV file of points rulings and barred clubs |
+| `--rulings FILE` | One CSV file with all the points rulings and barred clubs |
 | `--walkover-goals N` | The winner's goals in every walkover, from 0 to 99 (0) |
 | `--matches N` | How many matches to show for each club (3) |
 | `--seasons N` | How many times to play out the season (200,000) |
@@ -27,7 +27,7 @@ The report has the table, and then each club's key matches. Here is a part of ea
 | `--counts` | Print the exact counts as CSV: each match's outcomes, each club's places, and its promotions, in all and with each outcome |
 | `--plain` | Use the plain version, which plays one season at a time and sorts its table |
 
-It exits with 1 for a mistake in either file, more promotions than clubs that may go up or a `--club` that isn't in any match, 2 for a wrong option, `--club` with `--counts` or a file that can't be read, and 3 if output was lost. A closed pipe, as with `| head`, ends it quietly with 141.
+It exits with 1 for a mistake in either file, more promotions than clubs that may go up or a `--club` that isn't in any match, 2 for a wrong option, one that's given twice (even with the same value), `--club` with `--counts` or a file that can't be read, and 3 if output was lost. A closed pipe, as with `| head`, ends it quietly with 141.
 
 ## A message for one club
 `--club "Cinder Lane"` prints a message to paste into a chat. Any spelling that's the same club will do. Its chances come from the same simulated seasons as the report's. `--matches` has no effect on it, and the other options work as they do for the report.

@@ -34,6 +34,21 @@ data Options {
 
 Options is cli.Cli { file as "FILE", club as "--club NAME" }
 
+fn read_options() -> Options {
+  options = cli.read<Options>("promotion-odds", reject_repeats: true)
+
+  // That only refuses repeats of options that take a value. After `--`, there's only the file.
+  var given = Set<Text>()
+  for argument in Env.args() {
+    if argument == "--" { break }
+    if argument.starts_with("--") and not given.add(argument) {
+      fail cli.invalid("promotion-odds", "{system.unquoted_line(argument)} was given twice")
+    }
+  }
+
+  options
+}
+
 // The ways that a run can fail. Each one holds the message for the user.
 type Failure = bad_input(Text) | read_failed(Text) | write_failed(Text)
 
@@ -122,7 +137,7 @@ fn report_error(exit_code: u8, message: Str) -> u8 {
 }
 
 fn main() -> u8 {
-  options = cli.read<Options>("promotion-odds") catch e { return cli.report(e) }
+  options = read_options() catch e { return cli.report(e) }
   run(options) catch failure {
     return match failure {
       :bad_input(message) => report_error(1, message)

@@ -907,3 +907,10 @@ test "no option can be given twice, even with the same value" with scenarios {
     }
   })
 }
+
+test "a value or a file's name isn't taken for a repeat" with scenarios {
+  with_tool(() => {
+    scenarios.write_file("--plain", small_league)
+    expect odds("--seed 1 --matches 1 --plain -- --plain") == odds("league.csv --matches 1")
+  })
+}
