@@ -914,3 +914,35 @@ test "a value or a file's name isn't taken for a repeat" with scenarios {
     expect odds("--seed 1 --matches 1 --plain -- --plain") == odds("league.csv --matches 1")
   })
 }
+
+test "a Turkish name in capitals doesn't split the champions in two" with scenarios {
+  input = """
+    date,home,away,home_goals,away_goals
+    ,Kasımpaşa,Ash,1,0
+    ,Ash,KASIMPAŞA,0,1
+    ,Ash,Birch,5,0
+    ,Birch,Ash,0,0
+    """
+
+  expected = """
+    4 matches played, 0 to play, 1 of 3 clubs to go up. Seasons simulated: 1,000 (seed 1).
+
+    Club       Played  GD  Points  Likely place  Promotion
+    Kasımpaşa       2  +2       6             1    certain
+    Ash             4  +3       4             2        out
+    Birch           2  -5       1             3        out
+
+    """
+
+  with_tool(() => {
+    expect odds("- --matches 3", input) == CommandResult { stdout: expected }
+  })
+}
+
+test "--club and a ruling find a Turkish name in lower case" with scenarios {
+  with_tool(() => {
+    scenarios.write_file("rulings.csv", "club,ruling\nkasimpaşa,+4\n")
+    expect odds("- --rulings rulings.csv --club inegöl", header + "İnegöl,Kasımpaşa,1,0\n")
+      == CommandResult { stdout: "İnegöl: out of the race, with no matches left.\n" }
+  })
+}
