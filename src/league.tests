@@ -161,6 +161,7 @@ fn number_in(season: League, club: Team) -> Size {
 const invisibles = ["\u{ad}", "\u{34f}", "\u{200b}", "\u{200e}", "\u{feff}", "\u{e0001}"]
 const spaces = [" ", "\t", "\u{b}", "\u{85}", "\u{a0}", "\u{2003}", "\u{202f}", "\u{3000}"]
 const apostrophes = ["'", "‘", "’"]
+const forms_of_i = ["i", "I", "ı", "İ", "I\u{307}", "i\u{307}", "I\u{200b}\u{307}"]
 
 fn some_of(choices: [Str], count: Int, edit rng: random.Rng) -> Text {
   var text = ""
@@ -177,6 +178,7 @@ fn respelled(name: Str, edit rng: random.Rng) -> Text {
         text.add(some_of(invisibles, rng.below(2), edit rng) + some_of(spaces, 1, edit rng))
       }
       '\'' => text.add(some_of(apostrophes, 1, edit rng))
+      'i' => text.add(some_of(forms_of_i, 1, edit rng))
       else => text.push_char(if rng.chance(0.5) { unicode.upper_char(c) } else { c })
     }
 
@@ -194,6 +196,10 @@ table Namesake | spelling: Str {
   accented     | "Ash Valé"
   possessive   | "Ash Vale's"
   plural       | "Ash Vales"
+  with_i       | "Izmir Vale"
+  acute_i      | "Izmír Vale"
+  dot_below    | "Izmịr Vale"
+  dotted_z     | "Iżmir Vale"
 }
 
 test "however its rows are spelled, a league is the same, with each club's first spelling" (
@@ -252,5 +258,19 @@ test "only what's invisible, a space or an apostrophe makes no difference inside
       } else {
         4
       }
+  }
+}
+
+test "every letter is the same in each of its cases, as one character or several" {
+  for code in 0..=0x10ffff {
+    c = Char.of(u32(code)) else continue
+    others = [unicode.upper_char(c), unicode.lower_char(c), unicode.title_char(c)]
+    if others.all(other => other == c) { continue }
+
+    name = "A{c}z"
+    season = parse("{header}{name},Birch,,\n")
+    for other in others.map(other => "A{other}z") + [unicode.upper(name), unicode.lower(name)] {
+      expect season.find_club(other) == 0 and season.find_club(unicode.nfd(other)) == 0
+    }
   }
 }
