@@ -62,6 +62,7 @@ It's UTF-8 CSV with a header and then a row for each match, or `-` for standard 
 
 **Names** are one club, shown as it was first spelled, when they differ only in any of these:
 - case, or whether an accented letter is typed as one character or two;
+- i, I, ı and İ, which are all one letter, so `KASIMPAŞA` is `Kasımpaşa`. The limit is that `Kır` and `Kir` are one club too;
 - characters that don't show (Unicode's default ignorable ones, such as a zero-width space or a soft hyphen), which count as if they weren't there;
 - white space at either end, or its kind or amount between words;
 - ' against ‘ or ’.

@@ -112,6 +112,19 @@ data Row { home: Text, away: Text, home_goals: Text?, away_goals: Text?, date: T
 
 Row is csv.Csv
 
+// Turkish pairs i with İ and ı with I, where other languages pair i with I, so all four are one
+// letter here. In lower case and decomposed, İ is an i with a dot above among its marks.
+fn with_one_i(lower_case: Str) -> Text {
+  var text = "", is_on_i = false
+  for c in unicode.nfd(lower_case).chars {
+    if unicode.category(c) is not :nonspacing_mark { is_on_i = c is 'i' | 'ı' }
+    if is_on_i and c == '\u{307}' { continue }
+    text.push_char(if c == 'ı' { 'i' } else { c })
+  }
+
+  text
+}
+
 // Returns the same text for every spelling of a club's name. It's empty if nothing in it shows.
 pub fn club_key(name: Str) -> Text {
   // This comes first, since an invisible character may part two spaces, or a letter and its accent.
@@ -121,7 +134,7 @@ pub fn club_key(name: Str) -> Text {
     visible.push_char(if c is '‘' | '’' { '\'' } else { c })
   }
 
-  unicode.name_key(unicode.words(visible).join(" "))
+  with_one_i(unicode.name_key(unicode.words(visible).join(" ")))
 }
 
 // Returns the club that has this name, in any spelling.

@@ -274,3 +274,5 @@ test "every letter is the same in each of its cases, as one character or several
     }
   }
 }
+
+expect parse("{header}Kır,Kir,1,0\n") fails BadRow { line: 2, problem: :plays_itself }
