@@ -946,3 +946,34 @@ test "--club and a ruling find a Turkish name in lower case" with scenarios {
       == CommandResult { stdout: "İnegöl: out of the race, with no matches left.\n" }
   })
 }
+
+const stray_quote = "a quote seems to take in the next row; remove it, or the line break inside it"
+
+test "ditto marks don't hide a fixture that lacks its last commas" with scenarios {
+  input = """
+    date,home,away,home_goals,away_goals
+    1 May,Ash,Birch,1,0
+    ",Cedar,Ash
+    ",Birch,Cedar,0,0
+    """
+
+  with_tool(() => {
+    expect odds("-", input) == refusal(1, "line 3: {stray_quote}")
+  })
+}
+
+test "a note of two lines is refused, but not one with commas and quotes" with scenarios {
+  input = """
+    date,home,away,home_goals,away_goals,note
+    1 May,Ash,Birch,1,0,"wet, ""very"" wet"
+    8 May,Cedar,Ash,2,2,"late start
+    no referee"
+    15 May,Birch,Cedar,,,
+    """
+
+  with_tool(() => {
+    expect odds("-", input) == refusal(1, "line 3: {stray_quote}")
+    expect odds("league.csv --rulings -", "club,ruling,why\nAsh,-3,\"late start\nno referee\"\n")
+      == refusal(1, "rulings line 2: {stray_quote}")
+  })
+}
