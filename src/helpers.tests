@@ -69,3 +69,23 @@ pub fn ruled_league(seed: u32) -> League {
 pub fn some_promoted(season: League, pick: u32) -> Size {
   1 + Int(pick) % season.clubs.count(club => not club.is_barred)
 }
+
+// Returns rows of 1 to 7 cells, in which a quote is still open at the end of the first line.
+pub fn rows_with_a_line_break() -> List<Text> {
+  var rows = List<Text>()
+  for line_break in ["\n", "\r\n", "\r"] {
+    // These are a blank cell, a note, ditto marks, a quote that ends mid-cell and one that never
+    // does.
+    for cell in ["\"|\"", "\"a \"\"b\"\"|c\"", "\",A,B|\"", "\"|\"a", "\"a|b"] {
+      for commas in 0..7 {
+        for before in 0..=commas {
+          rows.push(
+            ",".repeat(before) + cell.replace("|", line_break) + ",".repeat(commas - before)
+          )
+        }
+      }
+    }
+  }
+
+  rows
+}

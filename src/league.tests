@@ -130,7 +130,7 @@ test "every result and fixture is read as it was written" (
 table Label | cell: Str         | is_stray: Bool {
   empty     | ""                | false
   quoted    | "\"wet, windy\""  | false
-  wrapped   | "\"Sat,\n1 May\"" | false
+  wrapped   | "\"Sat,\n1 May\"" | true
   ditto     | "\""              | true
   unclosed  | "\"late"          | true
   inches    | "6\""             | true
@@ -152,6 +152,42 @@ test "whatever the quotes, every match counts or the file is refused" {
 
     expect season.played.size == 2
   }
+}
+
+test "however short its rows, every line is a match or the file is refused" (
+  rows: List<(Label, u8)>,
+) {
+  var text = "date,{header}"
+  for (date, dropped) in rows.first_items(3) {
+    cells = [date.cell, "Ash", "Birch", "", ""]
+    text.add(cells[..5 - dropped % 3].join(",") + each("\n", "\r"))
+  }
+
+  season = parse(text) catch _ { return }
+  expect season.remaining.size == text.count("\n") + text.count("\r") - 1
+}
+
+test "a line break inside quotes is refused at its row, in any column, with any commas" {
+  for (above, line) in [("", 1), ("\r\n", 2), ("date,{header}\n1,Ash,Birch,1,0\n", 4)] {
+    for row in helpers.rows_with_a_line_break() {
+      expect parse("{above}{row}\n2,Ash,Birch,1,0\n") fails BadRow { line, problem: :stray_quote }
+    }
+  }
+}
+
+test "a mistake ahead of a line break, or a quote with no row to take in, is named as it is" {
+  expect parse("{header}Ash,Ash,,\n\"Ash\n\",Birch,,\n") fails BadRow {
+    line: 2,
+    problem: :plays_itself,
+  }
+
+  (row, kind) = each(
+    ("6\",Birch,,\nAsh,Birch,,\n", csv.ErrorKind.bare_quote),
+    ("Ash,Birch,,\rAsh,Birch,,\n", csv.ErrorKind.bare_cr),
+    ("\"Ash,Birch,,\n", csv.ErrorKind.unclosed_quote),
+  )
+
+  expect parse(header + row) fails csv.ParseError { line: 2, kind }
 }
 
 fn number_in(season: League, club: Team) -> Size {

@@ -32,6 +32,14 @@ test "ditto marks don't hide the ruling between them" {
   }
 }
 
+test "a line break inside quotes is refused at its row, in any column, with any commas" {
+  for (above, line) in [("", 1), ("why,{header}\n,Ash Vale,1\n", 4)] {
+    for row in helpers.rows_with_a_line_break() {
+      expect clubs_after("{above}{row}\n,Ash Vale,1\n") fails BadRow { line, problem: :stray_quote }
+    }
+  }
+}
+
 expect adjustments_after(header + "Ash Vale,-999\nSt Mary’s,998\nSt Mary’s,1\n") == [-999, 999]
 
 test "barred may have any capitals, be said twice, and go with points" {
