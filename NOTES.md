@@ -24,7 +24,7 @@ Rules 1 and 5 hold with any walkovers, points rulings and barred clubs. Rules 5,
 ## Other rules
 - Any of Unicode's white space, such as a no-break space, counts as a space at the end of a date, and a date with nothing else is no date. An invisible character makes it another date.
 - A file is refused at its first bad row. If a repeat has a mistake of its own, such as half a score, that's the one that's named.
-- A line break inside quotes is refused if its row has a whole row's commas on each side of it, since stray quotes or ditto marks may be hiding a match there. A long note with a line break and many commas is refused too.
+- A line break inside quotes is an LF, a CR or both. A quote that's never closed gets the same message as any other that takes in the next row, unless nothing follows its line: then it's `a quote isn't closed`.
 - A played score above 99 is refused, and never cut down to the cap.
 - A file with more than 21,691,754 matches, counting walkovers, is refused, since a club's goals have to fit in 32 bits.
 - A rulings file whose first row doesn't name both columns is refused with 1, even if it's empty or has no other row, since a lone ruling would otherwise pass for a header and be lost. One that isn't UTF-8 exits with 1, as a match file does.

@@ -58,6 +58,10 @@ It's UTF-8 CSV with a header and then a row for each match, or `-` for standard 
     8 May,Birch,Ash,,
     15 May,Ash,Cedar,W,L
 
+**A row is one line.** Commas and doubled quotes may go inside quotes, but a line break there is refused, in any column or in the header, since stray quotes or ditto marks could be hiding a match. So a note of two lines is refused too:
+
+    promotion-odds: line 3: a quote seems to take in the next row; remove it, or the line break inside it
+
 **A walkover** has `W` for the winner's score and `L` for the loser's, in upper or lower case. Either beside anything else is refused. It counts as played, with three points for the winner and a score of 0–0, or N–0 with `--walkover-goals N`. It isn't a result, so it's left out of the strengths, the league's scoring rates and the 8 results that `few results` asks for.
 
 **Names** are one club, shown as it was first spelled, when they differ only in any of these:

@@ -1,5 +1,6 @@
 // A league's clubs, results and remaining matches, and the CSV file that they're read from.
 import csv
+import system
 import unicode
 
 // The cap on one side's score. A simulated score stops here, and a result above it is refused.
@@ -179,34 +180,74 @@ fn parse_goals(cell: Str) -> Goals {
   Goals.of(number) else fail Problem.bad_score
 }
 
-// Two stray quotes make valid CSV, in which the text between them is one cell. The sign of that is
-// a line break with a whole row's commas on each side of it.
-pub fn may_hide_a_row(cells: [Text]) -> Bool {
-  if not cells.any(cell => cell.has('\n')) { return false }
+// Returns the first mistake in a line of CSV that's read by itself.
+fn mistake_in(line: Str) -> csv.ErrorKind? {
+  _ = csv.rows(line, ',') catch e { return e.kind }
+  none
+}
 
-  text = cells.join(",")
-  var before = 0, after = text.count(",")
-  for line in text.lines() {
-    commas = line.count(",")
-    (before, after) = (before + commas, after - commas)
-    if min(before, after) >= cells.size - 1 { return true }
+// Counting the quotes saves reading every line twice.
+fn leaves_a_quote_open(line: Str) -> Bool {
+  line.count("\"") % 2 == 1 and mistake_in(line) == :unclosed_quote
+}
+
+// Reads the match file or the rulings file, in which a row is one line. Otherwise two stray quotes
+// would make valid CSV, with the rows between them hidden in one cell.
+pub unique type Sheet { rest: Str, pub readonly line: Int = 0, pub readonly reader: csv.LineReader }
+
+// Returns the next line, with its ending.
+fn Sheet.next_line(edit self) -> Str? {
+  if @rest.is_empty() { return none }
+
+  line = @rest[..min(@rest.bytes.find_or_end('\n') + 1, @rest.size)]
+  @line += 1
+
+  // A lone CR is a line break too, though the reader only allows one inside quotes.
+  before_break = line.cut('\r').0.trim_suffix("\n")
+  if leaves_a_quote_open(before_break) and not @rest[before_break.size..].is_blank() {
+    fail BadRow { line: @line, problem: :stray_quote }
   }
 
-  false
+  @rest = @rest[line.size..]
+  line
 }
 
-// Returns a reader for the rows after the header, with the columns' names in lower case.
-pub fn read_header(text: Str) -> csv.Reader {
-  var rows = csv.named_reader(text, ',')
-  if may_hide_a_row(rows.names) { fail BadRow { line: rows.line, problem: :stray_quote } }
-  rows.rename_columns(name => name.trim().lower_ascii())
-  rows
+// Returns true if the reader now has a row, and false for the header or a blank line.
+fn Sheet.read(edit self, line: Str) -> Bool {
+  kind = match @reader.add_line(line) {
+    :row => return true
+    :need_input if not @reader.is_mid_row() => return false
+    // The reader is still inside quotes, and holds back any mistake that came before them.
+    :need_input => mistake_in(line) else :unclosed_quote
+    :invalid(reason) => reason
+  }
+
+  fail csv.ParseError { line: @line, kind }
 }
 
-// Like `rows.next()`, but skips a row of empty cells, which is how a spreadsheet saves a blank one.
-pub fn next_row(edit rows: csv.Reader) -> Bool {
-  while rows.next() {
-    if not rows.row.all(cell => cell.is_blank()) { return true }
+// Reads as far as the header, and puts the columns' names in lower case.
+pub fn Sheet.new(text: Str) -> Sheet {
+  options = csv.Options { max_row_bytes: system.no_limit }
+  var sheet = Sheet { rest: text, reader: csv.named_line_reader_with(options) }
+  while sheet.reader.names.is_empty() and sheet.next_line() is some(line) {
+    rows = csv.rows(line, ',') catch e { fail csv.ParseError { ..e, line: sheet.line } }
+    var header = ""
+    for headings in rows {
+      csv.add_exact_row(edit header, headings.map(name => name.trim().lower_ascii()), ',')
+    }
+
+    _ = sheet.read(header)
+  }
+
+  // A header that's missing belongs on the first line.
+  if sheet.reader.names.is_empty() { sheet.line = 1 }
+  sheet
+}
+
+// Moves to the next row. It skips one of empty cells, which is how a spreadsheet saves a blank one.
+pub fn Sheet.next_row(edit self) -> Bool {
+  while @next_line() is some(line) {
+    if @read(line) and not @reader.row.all(cell => cell.is_blank()) { return true }
   }
 
   false
@@ -218,11 +259,10 @@ pub fn parse(text: Str, walkover_goals: Goals = 0, limit: Size = max_matches) ->
 
   var roster = Roster {}, calendar = Calendar {}
   var played = List<Result>(), walkovers = List<Walkover>(), remaining = List<Fixture>()
-  var rows = read_header(text)
-  while next_row(edit rows) {
-    row = rows.decode<Row>(csv.RecordOptions { allow_missing: ["date"], trim_cells: true })
+  var rows = Sheet(text)
+  while rows.next_row() {
+    row = rows.reader.decode<Row>(csv.RecordOptions { allow_missing: ["date"], trim_cells: true })
     {
-      if may_hide_a_row(rows.row) { fail Problem.stray_quote }
       if played.size + walkovers.size + remaining.size == limit { fail Problem.too_many }
 
       home = roster.number_of(row.home)

@@ -183,11 +183,17 @@ test "a mistake ahead of a line break, or a quote with no row to take in, is nam
 
   (row, kind) = each(
     ("6\",Birch,,\nAsh,Birch,,\n", csv.ErrorKind.bare_quote),
+    ("6\",\"Birch,,\nAsh,Birch,,\n", csv.ErrorKind.bare_quote),
+    ("\u{feff}\"Ash,\",Birch,,\nAsh,Birch,,\n", csv.ErrorKind.unclosed_quote),
     ("Ash,Birch,,\rAsh,Birch,,\n", csv.ErrorKind.bare_cr),
     ("\"Ash,Birch,,\n", csv.ErrorKind.unclosed_quote),
   )
 
   expect parse(header + row) fails csv.ParseError { line: 2, kind }
+}
+
+test "a line can be any length" {
+  expect parse("note,{header}{"a".repeat(2_000_000)},Ash,Birch,1,0\n").played.size == 1
 }
 
 fn number_in(season: League, club: Team) -> Size {
@@ -283,8 +289,13 @@ test "only what's invisible, a space or an apostrophe makes no difference inside
     if code > 0x3000 and not is_invisible { continue }
 
     cell = "Ash{c}Vale".replace("\"", "\"\"")
-    season = parse("{header}AshVale,Ash Vale,,\nAsh'Vale,Birch,,\n\"{cell}\",Birch,1,0\n")
-    expect season.played[0].home
+    text = "{header}AshVale,Ash Vale,,\nAsh'Vale,Birch,,\n\"{cell}\",Birch,1,0\n"
+    if c is '\n' | '\r' {
+      expect parse(text) fails BadRow { line: 4, problem: :stray_quote }
+      continue
+    }
+
+    expect parse(text).played[0].home
       == if is_invisible {
         0
       } else if c.is_space() {

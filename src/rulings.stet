@@ -19,21 +19,19 @@ fn apply_one(ruling: Str, edit club: Club) {
 
 // Applies each of a file's rulings to the club that it names.
 pub fn apply(text: Str, edit clubs: [Club]) {
-  var rows = league.read_header(text)
+  var rows = league.Sheet(text)
 
   // Otherwise a lone ruling would pass for a header, and be lost.
-  if not rows.names.has("club") or not rows.names.has("ruling") {
+  if not rows.reader.names.has("club") or not rows.reader.names.has("ruling") {
     fail BadRow { line: rows.line, problem: :no_rulings_header }
   }
 
   var numbers = Map<Text, Size>()
   for number, club in clubs { numbers[club_key(club.name)] = number }
 
-  while league.next_row(edit rows) {
-    row = rows.decode<Row>(csv.RecordOptions { trim_cells: true })
+  while rows.next_row() {
+    row = rows.reader.decode<Row>(csv.RecordOptions { trim_cells: true })
     {
-      if league.may_hide_a_row(rows.row) { fail Problem.stray_quote }
-
       key = club_key(row.club)
       if key.is_empty() { fail Problem.blank_name }
 
