@@ -977,3 +977,60 @@ test "a note of two lines is refused, but not one with commas and quotes" with s
       == refusal(1, "rulings line 2: {stray_quote}")
   })
 }
+
+test "a repeat is refused though the date's heading has a character that doesn't show"
+    with scenarios {
+  input = sample.replace("date", "date{each("\u{a0}", "\u{200b}")}")
+    + "2027-01-09,Kiln Road,Juniper Vale,2,0\n"
+
+  with_tool(() => {
+    expect run_command("- --promoted 3", input: input) == refusal(
+      1,
+      "line 382: this match is also on line 201; remove one, or give them different dates",
+    )
+  })
+}
+
+test "a rulings file is read though its headings have characters that don't show" with scenarios {
+  input = """
+    date,home,away,home_goals,away_goals
+    1 May,İnegöl,"Ash, Old Boys",2,0
+    8 May,Kasımpaşa,I\u{307}NEGÖL,1,1
+    15 May,"Ash, Old Boys",KASIMPAŞA,,
+    """
+
+  with_tool(() => {
+    scenarios.write_file("rulings.csv", "\u{200b}club,ruling\u{a0}\nkasimpaşa,+4\n")
+    expect odds("- --rulings rulings.csv --club inegöl", input)
+      == CommandResult { stdout: "İnegöl: out of the race, with no matches left.\n" }
+  })
+}
+
+test "a date that's only a no-break space has no brackets in the report" with scenarios {
+  expected = """
+    1 match played, 1 to play, 1 of 2 clubs to go up. Seasons simulated: 1,000 (seed 1).
+
+    Club  Played  GD  Points  Likely place  Promotion
+    A          1  +1       3           1-2      82.4%  ! few results
+    B          1  -1       0           1-2      17.6%  ! few results
+
+    The matches that matter most. Swing is how many percentage points the result should move the
+    club's chance. After it comes that chance if the match is a home win, a draw or an away win.
+
+    A: 82.4%  Swing  Home win    Draw  Away win
+      B v A    25.7     35.1%  >99.9%    >99.9%  ! few results, few seasons
+
+    B: 17.6%  Swing  Home win    Draw  Away win
+      B v A    25.7     64.9%   <0.1%     <0.1%  ! few results, few seasons
+
+    ! marks thin evidence:
+      few results: it rests on a club with under 8 results, whose strength is a guess.
+      few seasons: too few simulated seasons went one of the ways; raise --seasons.
+
+    """
+
+  with_tool(() => {
+    expect odds("- --matches 3", "date,{header}1,A,B,1,0\n\u{a0},B,A,,\n")
+      == CommandResult { stdout: expected }
+  })
+}
