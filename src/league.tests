@@ -1,5 +1,6 @@
 import random
 import ./helpers { clubs_named }
+import ./rulings
 
 const header = "home,away,home_goals,away_goals\n"
 
@@ -323,3 +324,53 @@ test "every letter is the same in each of its cases, as one character or several
 }
 
 expect parse("{header}Kır,Kir,1,0\n") fails BadRow { line: 2, problem: :plays_itself }
+
+// Returns a heading that looks the same, with white space around it and invisible characters in it.
+fn disguised(heading: Str, edit rng: random.Rng) -> Text {
+  var text = some_of(spaces[..] + invisibles, rng.below(3), edit rng)
+  for c in heading.chars {
+    text.add("{c}" + some_of(invisibles, rng.below(2), edit rng))
+  }
+
+  text + some_of(spaces[..] + invisibles, rng.below(3), edit rng)
+}
+
+test "what can't be seen in either file's headings changes nothing" (seed: u32) {
+  var rng = random.new(seed)
+  headings = ["Date", "home", "away", "home_goals", "away_goals", "match date", "", ""]
+  row = "\n1 May,Ash,Birch,,,2 May,,\n"
+  season = parse(headings.map(name => disguised(name, edit rng)).join(",") + row)
+  expect season == parse(headings.join(",") + row)
+  expect season.remaining[0].date == "1 May"
+
+  var clubs = copy season.clubs
+  text = "{disguised("Club", edit rng)},{disguised("ruling", edit rng)}\nAsh,-3\n"
+  rulings.apply(text, edit clubs)
+  expect clubs[0].adjustment == -3
+
+  twice = each("date", "home", "note")
+  expect parse("date,note,{disguised(twice, edit rng)},{header}") fails csv.ParseError {
+    line: 1,
+    kind: :duplicate_column,
+  }
+}
+
+test "only what's invisible or white space makes no difference at the end of a heading" {
+  for code in 0..=0x10ffff {
+    c = Char.of(u32(code)) else continue
+    is_unseen = unicode.is_default_ignorable(c) or c.is_space()
+    if (code > 0x3000 and not is_unseen) or c is '\n' | '\r' | '"' { continue }
+
+    // The other two columns have no names, unless this character shows.
+    others = if is_unseen { "{c},{c}" } else { "," }
+    season = parse("\"date{c}\",{others},{header}1 May,,,Ash,Birch,,\n")
+    expect season.remaining[0].date == if is_unseen { "1 May" } else { "" }
+  }
+}
+
+test "a date has no white space at either end" (seed: u32) {
+  var rng = random.new(seed)
+  date = each("", "1\u{a0} May")
+  cell = some_of(spaces, rng.below(3), edit rng) + date + some_of(spaces, rng.below(3), edit rng)
+  expect parse("date,{header}{cell},Ash,Birch,,\n").remaining[0].date == date
+}
