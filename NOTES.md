@@ -18,11 +18,13 @@ None.
 12. The `--club` message's chances come from the same simulated seasons as the report's, given the same files and options.
 13. A message that says we're up or out also says exactly how many of our matches the file has left.
 14. No match, ruling or option that I gave is silently dropped.
+15. Characters that I can't see in a heading change nothing in the answer.
 
 Rules 1 and 5 hold with any walkovers, points rulings and barred clubs. Rules 5, 6 and 9 hold for the message too.
 
 ## Other rules
 - Any of Unicode's white space, such as a no-break space, counts as a space at the end of a date, and a date with nothing else is no date. An invisible character makes it another date.
+- If a heading is in quotes, they have to be its cell's first and last characters, as in any cell. Otherwise the file is refused, even if what's outside them doesn't show.
 - A file is refused at its first bad row. If a repeat has a mistake of its own, such as half a score, that's the one that's named.
 - A line break inside quotes is an LF, a CR or both. A quote that's never closed gets the same message as any other that takes in the next row, unless nothing follows its line: then it's `a quote isn't closed`.
 - A played score above 99 is refused, and never cut down to the cap.

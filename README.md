@@ -51,12 +51,14 @@ Where the report says `certain`, `out` or `barred`, the message is one of these 
 The number is the club's own matches that are still to play in the file. If the club really has more, fixtures are missing from the file, and the message may be wrong.
 
 ## The file
-It's UTF-8 CSV with a header and then a row for each match, or `-` for standard input. **Every remaining match must be there,** with both scores empty, since the season is taken to end with the file's matches. The date is an optional label, and other columns are ignored, though no two may have the same name.
+It's UTF-8 CSV with a header and then a row for each match, or `-` for standard input. **Every remaining match must be there,** with both scores empty, since the season is taken to end with the file's matches. The date is an optional label, and other columns are ignored.
 
     date,home,away,home_goals,away_goals
     1 May,Ash,Birch,2,0
     8 May,Birch,Ash,,
     15 May,Ash,Cedar,W,L
+
+**Headings** may have any capitals. White space at either end is ignored, and so are characters that don't show, as in names. Two headings that are then alike are refused, unless they're empty.
 
 **A row is one line.** Commas and doubled quotes may go inside quotes, but a line break there is refused, in any column or in the header, since stray quotes or ditto marks could be hiding a match. So a note of two lines is refused too:
 
@@ -77,7 +79,7 @@ Any other spelling is another club, so `AshVale` isn't `Ash Vale`. A name with n
 
     promotion-odds: line 5: this match is also on line 4; remove one, or give them different dates
 
-A row with no date is always another match, so a repeat with no date isn't caught. Nor is a repeat under another date, as when a postponed match's old row is left in. Dates are compared as typed, apart from spaces at either end, so `1 May` and `1 may` are two dates. For a double-header, give each match its own label:
+Catching repeats needs the heading `date`, since `match date` or any other is just a column to ignore. A row with no date is always another match, so a repeat with no date isn't caught. Nor is a repeat under another date, as when a postponed match's old row is left in. Dates are compared as typed, apart from spaces at either end, so `1 May` and `1 may` are two dates. For a double-header, give each match its own label:
 
     1 May,Ash,Birch,2,0
     1 May (2),Ash,Birch,1,1
@@ -158,7 +160,7 @@ Checked on every run, which stops if one fails:
 - Each side's score thresholds are in order, and stop at the cap.
 
 Only tested:
-- Reading the files and the options, and passing them on. That includes which names are one club, refusing a repeated match, and adding up a club's rulings, which are all tried on generated files. slow/most_matches.sh tries the real limit on matches, and the gate a lower one.
+- Reading the files and the options, and passing them on. That includes which names are one club, which headings are alike, refusing a repeated match or a line break inside quotes, and adding up a club's rulings, which are all tried on generated files. Each option is tried twice over. slow/most_matches.sh tries the real limit on matches, and the gate a lower one.
 - The strengths, that the thresholds are Poisson's, and that the dice are xoshiro128++ with a stream for each season. Both versions share these, so a mistake there would leave their counts equal.
 - That no walkover or ruling changes the odds of a remaining match, which is tried on generated leagues and on the sample.
 - That Poisson odds always have a chart for looking up goals. Odds with none would go to the plain version, which is right but slow.

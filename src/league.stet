@@ -113,6 +113,10 @@ data Row { home: Text, away: Text, home_goals: Text?, away_goals: Text?, date: T
 
 Row is csv.Csv
 
+fn without_invisibles(typed: Str) -> Text {
+  Text.from_chars(typed.char_list().filter(c => not unicode.is_default_ignorable(c)))
+}
+
 // Turkish pairs i with İ and ı with I, where other languages pair i with I, so all four are one
 // letter here. In lower case and decomposed, İ is an i with a dot above among its marks.
 fn with_one_i(lower_case: Str) -> Text {
@@ -129,12 +133,7 @@ fn with_one_i(lower_case: Str) -> Text {
 // Returns the same text for every spelling of a club's name. It's empty if nothing in it shows.
 pub fn club_key(name: Str) -> Text {
   // This comes first, since an invisible character may part two spaces, or a letter and its accent.
-  var visible = ""
-  for c in name.chars {
-    if unicode.is_default_ignorable(c) { continue }
-    visible.push_char(if c is '‘' | '’' { '\'' } else { c })
-  }
-
+  visible = without_invisibles(name).replace("‘", "'").replace("’", "'")
   with_one_i(unicode.name_key(unicode.words(visible).join(" ")))
 }
 
@@ -166,8 +165,7 @@ fn Roster.number_of(edit self, typed: Str) -> Size {
 // The line of each match that has a date, whether or not it's been played.
 type Calendar { lines: Map<Fixture, Int> = Map() }
 
-fn Calendar.add(edit self, home: Size, away: Size, typed_date: Str, line: Int) {
-  date = unicode.trim(typed_date)
+fn Calendar.add(edit self, home: Size, away: Size, date: Str, line: Int) {
   if date.is_empty() { return }
 
   if @lines.put(Fixture { home, away, date }, line) is some(earlier) {
@@ -225,7 +223,9 @@ fn Sheet.read(edit self, line: Str) -> Bool {
   fail csv.ParseError { line: @line, kind }
 }
 
-// Reads as far as the header, and puts the columns' names in lower case.
+fn column_name(heading: Str) -> Text { unicode.trim(without_invisibles(heading)).lower_ascii() }
+
+// Reads as far as the header. The reader is given the columns' names in place of the headings.
 pub fn Sheet.new(text: Str) -> Sheet {
   options = csv.Options { max_row_bytes: system.no_limit }
   var sheet = Sheet { rest: text, reader: csv.named_line_reader_with(options) }
@@ -233,7 +233,7 @@ pub fn Sheet.new(text: Str) -> Sheet {
     rows = csv.rows(line, ',') catch e { fail csv.ParseError { ..e, line: sheet.line } }
     var header = ""
     for headings in rows {
-      csv.add_exact_row(edit header, headings.map(name => name.trim().lower_ascii()), ',')
+      csv.add_exact_row(edit header, headings.map(column_name), ',')
     }
 
     _ = sheet.read(header)
@@ -269,8 +269,9 @@ pub fn parse(text: Str, walkover_goals: Goals = 0, limit: Size = max_matches) ->
       away = roster.number_of(row.away)
       if home == away { fail Problem.plays_itself }
 
+      date = if row.date is some(typed) { unicode.trim(typed) } else { "" }
       match (row.home_goals, row.away_goals) {
-        (none, none) => remaining.push(Fixture { home, away, date: row.date else "" })
+        (none, none) => remaining.push(Fixture { home, away, date })
         (some("W" | "w"), some("L" | "l")) =>
           walkovers.push(Walkover { winner: home, loser: away, goals: walkover_goals })
         (some("L" | "l"), some("W" | "w")) =>
@@ -284,7 +285,7 @@ pub fn parse(text: Str, walkover_goals: Goals = 0, limit: Size = max_matches) ->
         else => fail Problem.half_a_score
       }
 
-      if row.date is some(date) { calendar.add(home, away, date, rows.line) }
+      calendar.add(home, away, date, rows.line)
     } catch problem {
       fail BadRow { line: rows.line, problem }
     }

@@ -98,8 +98,7 @@ fn Report.next_line(self, club: Size, at: Size) -> Text {
     ("away", fixture.home, Outcome.away_win, Outcome.home_win)
   }
 
-  date = unicode.trim(fixture.date)
-  label = if date.is_empty() { "" } else { " ({date})" }
+  label = if fixture.date.is_empty() { "" } else { " ({fixture.date})" }
   sentences = "Next: {venue} to {@season.clubs[opponent].name}{label}. "
     + "{@chance_with(club, at, win)} with a win, "
     + "{@chance_with(club, at, :draw)} with a draw, "
