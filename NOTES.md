@@ -1,7 +1,7 @@
 # Notes
 
 ## Open questions
-None.
+- Should white space or an invisible character outside a heading's quotes be ignored too? Rule 15 could mean that, but quotes are to be read as they were. So it's ignored inside them, and outside them the file is refused, as it is for any cell.
 
 ## Rules that must always hold
 1. With the same seed, I get exactly the counts of a plain version that plays one season at a time and sorts its table normally.
@@ -24,7 +24,6 @@ Rules 1 and 5 hold with any walkovers, points rulings and barred clubs. Rules 5,
 
 ## Other rules
 - Any of Unicode's white space, such as a no-break space, counts as a space at the end of a date, and a date with nothing else is no date. An invisible character makes it another date.
-- If a heading is in quotes, they have to be its cell's first and last characters, as in any cell. Otherwise the file is refused, even if what's outside them doesn't show.
 - A file is refused at its first bad row. If a repeat has a mistake of its own, such as half a score, that's the one that's named.
 - A line break inside quotes is an LF, a CR or both. A quote that's never closed gets the same message as any other that takes in the next row, unless nothing follows its line: then it's `a quote isn't closed`.
 - A played score above 99 is refused, and never cut down to the cap.

@@ -160,7 +160,7 @@ Checked on every run, which stops if one fails:
 - Each side's score thresholds are in order, and stop at the cap.
 
 Only tested:
-- Reading the files and the options, and passing them on. That includes which names are one club, which headings are alike, refusing a repeated match or a line break inside quotes, and adding up a club's rulings, which are all tried on generated files. Each option is tried twice over. slow/most_matches.sh tries the real limit on matches, and the gate a lower one.
+- Reading the files and the options, and passing them on. That includes which names are one club, which headings are alike, refusing a repeated match or a line break inside quotes, and adding up a club's rulings, which are all tried on generated files. Refusing a repeat is tried for every option in the table above. slow/most_matches.sh tries the real limit on matches, and the gate a lower one.
 - The strengths, that the thresholds are Poisson's, and that the dice are xoshiro128++ with a stream for each season. Both versions share these, so a mistake there would leave their counts equal.
 - That no walkover or ruling changes the odds of a remaining match, which is tried on generated leagues and on the sample.
 - That Poisson odds always have a chart for looking up goals. Odds with none would go to the plain version, which is right but slow.
