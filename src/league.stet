@@ -178,15 +178,21 @@ fn parse_goals(cell: Str) -> Goals {
   Goals.of(number) else fail Problem.bad_score
 }
 
+const line_breaks = ascii_set("\r\n")
+
 // Returns the first mistake in a line of CSV that's read by itself.
 fn mistake_in(line: Str) -> csv.ErrorKind? {
   _ = csv.rows(line, ',') catch e { return e.kind }
   none
 }
 
-// Counting the quotes saves reading every line twice.
+// Whether a line's first break is inside quotes. A lone CR counts, as it could hide a row too.
 fn leaves_a_quote_open(line: Str) -> Bool {
-  line.count("\"") % 2 == 1 and mistake_in(line) == :unclosed_quote
+  if not line.has('"') { return false }
+
+  // Counting the quotes saves reading the line twice.
+  before_break = line.cut('\r').0
+  before_break.bytes.count(c => c == '"') % 2 == 1 and mistake_in(before_break) == :unclosed_quote
 }
 
 // Reads the match file or the rulings file, in which a row is one line. Otherwise two stray quotes
@@ -200,9 +206,8 @@ fn Sheet.next_line(edit self) -> Str? {
   line = @rest[..min(@rest.bytes.find_or_end('\n') + 1, @rest.size)]
   @line += 1
 
-  // A lone CR is a line break too, though the reader only allows one inside quotes.
-  before_break = line.cut('\r').0.trim_suffix("\n")
-  if leaves_a_quote_open(before_break) and not @rest[before_break.size..].is_blank() {
+  // At the end of the file, an open quote has no row to take in, and the reader refuses it.
+  if leaves_a_quote_open(line) and @rest.trim_end().bytes.find_in(line_breaks) is not none {
     fail BadRow { line: @line, problem: :stray_quote }
   }
 
