@@ -27,7 +27,7 @@ The report has the table, and then each club's key matches. Here is a part of ea
 | `--counts` | Print the exact counts as CSV: each match's outcomes, each club's places, and its promotions, in all and with each outcome |
 | `--plain` | Use the plain version, which plays one season at a time and sorts its table |
 
-It exits with 1 for a mistake in either file, more promotions than clubs that may go up or a `--club` that isn't in any match, 2 for a wrong option, one that's given twice (even with the same value), `--club` with `--counts` or a file that can't be read, and 3 if output was lost. A closed pipe, as with `| head`, ends it quietly with 141.
+It exits with 1 for a mistake in either file (such as not being UTF-8), more promotions than clubs that may go up or a `--club` that isn't in any match, 2 for a wrong option, one that's given twice (even with the same value), `--club` with `--counts` or a file that can't be read, and 3 if output was lost. A closed pipe, as with `| head`, ends it quietly with 141.
 
 ## A message for one club
 `--club "Cinder Lane"` prints a message to paste into a chat. Any spelling that's the same club will do. Its chances come from the same simulated seasons as the report's. `--matches` has no effect on it, and the other options work as they do for the report.
@@ -35,13 +35,13 @@ It exits with 1 for a mistake in either file, more promotions than clubs that ma
     Cinder Lane: 68% to go up.
     Next: home to Redbrook Rangers (2027-01-09). 74% with a win, 64% with a draw, 56% with a loss.
 
-The next match is the club's first in the file that's still to play, and a club with none gets no `Next:` line. A win and a loss are the club's own, wherever it plays. Chances are rounded to the nearest whole percent, with halves going up, but one that would be 0% or 100% is shown as `<1%` or `>99%`. An outcome that never came up has `-`.
+The next match is the club's first in the file that's still to play, and a club with none gets no `Next:` line. A win and a loss are the club's own, wherever it plays. Chances are rounded to the nearest whole percent, with halves going up, but one that would be 0% or 100% is shown as `<1%` or `>99%`. An outcome that never came up has `-`, as it does in the report.
 
 A line whose figures rest on thin evidence ends with `few results`, `few seasons` or both, in the same cases as the report's row for that club or that match (see below):
 
     Saltley Arms: <1% to go up. ! few seasons
 
-Where the report says `certain`, `out` or `barred`, the message is one of these lines:
+It never says `may be noise`, since it shows no swing. Where the report says `certain`, `out` or `barred`, the message is one of these lines, with no flag:
 
     Larkfield: certain to go up, with 1 match left.
     Ash Vale: out of the race, with 2 matches left.
@@ -79,7 +79,7 @@ Any other spelling is another club, so `AshVale` isn't `Ash Vale`. A name with n
 
     promotion-odds: line 5: this match is also on line 4; remove one, or give them different dates
 
-Catching repeats needs the heading `date`, since `match date` or any other is just a column to ignore. A row with no date is always another match, so a repeat with no date isn't caught. Nor is a repeat under another date, as when a postponed match's old row is left in. Dates are compared as typed, apart from spaces at either end, so `1 May` and `1 may` are two dates. For a double-header, give each match its own label:
+Catching repeats needs the heading `date`, since `match date` or any other is just a column to ignore. A row with no date is always another match, so a repeat with no date isn't caught. Nor is a repeat under another date, as when a postponed match's old row is left in. Dates are compared as typed, apart from spaces at either end, so `1 May` and `1 may` are two dates, and an invisible character makes another. For a double-header, give each match its own label:
 
     1 May,Ash,Birch,2,0
     1 May (2),Ash,Birch,1,1

@@ -26,7 +26,7 @@ pub proof fn each_club_has_its_own_place(run: Run, counts: Counts) {
   }
 }
 
-// Rules 4 and 10: in all, the allowed number of clubs have gone up in each season.
+// Rule 4: in all, the allowed number of clubs have gone up in each season.
 pub proof fn allowed_number_go_up(run: Run, counts: Counts) {
   require run.has_counts(counts, run.plan.seasons),
     run.plan.promoted <= run.season.clubs.count(club => not club.is_barred)
@@ -36,7 +36,7 @@ pub proof fn allowed_number_go_up(run: Run, counts: Counts) {
   promotions_add_up(run, run.plan.seasons)
 }
 
-// Rule 10: a barred club has gone up in no season, whatever the outcome of any match.
+// Rule 4: a barred club has gone up in no season, whatever the outcome of any match.
 pub proof fn barred_club_never_goes_up(run: Run, counts: Counts, club: Size) {
   require run.has_counts(counts, run.plan.seasons), club < counts.clubs.size
   require run.season.clubs[club].is_barred
