@@ -1034,3 +1034,153 @@ test "a date that's only a no-break space has no brackets in the report" with sc
       == CommandResult { stdout: expected }
   })
 }
+
+test "a spreadsheet's file gives a report, in which a slight swing may be noise" with scenarios {
+  var input = "\u{feff}\"Home\",Home_Goals,Away_Goals, Away ,Pitch,Date\r\n"
+  for week in 1..=8 {
+    input.add("\"Ash, Old Boys\",2,1,Cedar,north,week {week}\r\n")
+    input.add("Dale,1,2,Birch,north,week {week}\r\n")
+  }
+
+  input.add(",,,,,\r\n")
+  input.add("\"Ash, Old Boys\",,,Birch,north,\"the \"\"decider\"\"\"\r\n")
+  input.add("Cedar,,,Dale,north,week 9\r\n")
+
+  expected = """
+    16 matches played, 2 to play, 1 of 4 clubs to go up. Seasons simulated: 6,000 (seed 1).
+
+    Club           Played  GD  Points  Likely place  Promotion
+    Ash, Old Boys       8  +8      24           1-2      50.4%
+    Birch               8  +8      24           1-2      49.6%
+    Cedar               8  -8       0           3-4        out
+    Dale                8  -8       0           3-4        out
+
+    The matches that matter most. Swing is how many percentage points the result should move the
+    club's chance. After it comes that chance if the match is a home win, a draw or an away win.
+
+    Ash, Old Boys: 50.4%                     Swing  Home win   Draw  Away win
+      Ash, Old Boys v Birch (the "decider")   38.2    >99.9%  51.6%     <0.1%
+      Cedar v Dale (week 9)                    0.5     51.0%  50.2%     49.8%  ! may be noise
+
+    Birch: 49.6%                             Swing  Home win   Draw  Away win
+      Ash, Old Boys v Birch (the "decider")   38.2     <0.1%  48.4%    >99.9%
+      Cedar v Dale (week 9)                    0.5     49.0%  49.8%     50.2%  ! may be noise
+
+    ! marks thin evidence:
+      may be noise: the luck of the simulation could explain a swing of this size.
+
+    """
+
+  with_tool(() => {
+    expect_from_both("- --promoted 1 --seasons 6000 --matches 3", input, expected)
+  })
+}
+
+test "a short run has an outcome that never came up, and a club that no match moved"
+    with scenarios {
+  input = """
+    date,home,away,home_goals,away_goals
+    day 1,Dale,Birch,2,1
+    day 2,Dale,Cedar,0,1
+    day 3,Ash,Dale,5,0
+    day 4,Cedar,Ash,5,1
+    day 5,Ash,Dale,5,0
+    day 6,Cedar,Ash,,
+    day 7,Cedar,Dale,,
+    """
+
+  expected = """
+    5 matches played, 2 to play, 1 of 4 clubs to go up. Seasons simulated: 20 (seed 1).
+
+    Club   Played   GD  Points  Likely place  Promotion
+    Ash         3   +6       6           1-2      15.0%  ! few results, few seasons
+    Cedar       2   +5       6           1-2      85.0%  ! few results, few seasons
+    Dale        4  -10       3             3      <0.1%  ! few results, few seasons
+    Birch       1   -1       0             4        out  ! few results, few seasons (likely place)
+
+    The matches that matter most. Swing is how many percentage points the result should move the
+    club's chance. After it comes that chance if the match is a home win, a draw or an away win.
+
+    Ash: 15.0%              Swing  Home win    Draw  Away win
+      Cedar v Ash (day 6)    24.0     <0.1%   <0.1%     75.0%  ! few results, few seasons
+      Cedar v Dale (day 7)    7.0     11.1%   50.0%         -  ! few results, few seasons
+
+    Cedar: 85.0%            Swing  Home win    Draw  Away win
+      Cedar v Ash (day 6)    24.0    >99.9%  >99.9%     25.0%  ! few results, few seasons
+      Cedar v Dale (day 7)    7.0     88.9%   50.0%         -  ! few results, few seasons
+
+    No match moved these clubs' chances in this run: Dale.
+
+    ! marks thin evidence:
+      few results: it rests on a club with under 8 results, whose strength is a guess.
+      few seasons: too few simulated seasons went one of the ways; raise --seasons.
+
+    """
+
+  with_tool(() => {
+    expect_from_both("- --promoted 1 --seasons 20 --matches 2", input, expected)
+  })
+}
+
+test "a finished season's report flags just the places that go to lots" with scenarios {
+  input = """
+    date,home,away,home_goals,away_goals
+    1 May,Ash,Birch,1,0
+    8 May,Ash,Cedar,1,0
+    15 May,Birch,Cedar,2,2
+    """
+
+  expected = """
+    3 matches played, 0 to play, 1 of 3 clubs to go up. Seasons simulated: 150 (seed 1).
+
+    Club   Played  GD  Points  Likely place  Promotion
+    Ash         2  +2       6             1    certain
+    Birch       2  -1       1           2-3        out  ! few seasons (likely place)
+    Cedar       2  -1       1           2-3        out  ! few seasons (likely place)
+
+    ! marks thin evidence:
+      few seasons: too few simulated seasons went one of the ways; raise --seasons.
+
+    """
+
+  with_tool(() => {
+    expect_from_both("- --promoted 1 --seasons 150 --matches 3", input, expected)
+  })
+}
+
+test "a message can take its rulings from standard input" with scenarios {
+  expected = """
+    Birch: <1% to go up. ! few results, few seasons
+    Next: home to Cedar (8 May). <1% with a win, <1% with a draw, - with a loss. ! few results, few seasons
+
+    """
+
+  with_tool(() => {
+    scenarios.write_file("rout.csv", "date,{header}1 May,Ash,Cedar,90,0\n8 May,Birch,Cedar,,\n")
+    expect odds("rout.csv --rulings - --club birch", "club,ruling\nCedar,-1\n")
+      == CommandResult { stdout: expected }
+  })
+}
+
+test "what can't be seen is refused outside a heading's quotes" with scenarios {
+  advice = "a quote inside a quoted cell has to be doubled"
+  rows = "1 May,Ash,Birch,2,0\n1 May,Cedar,Dale,1,1\n8 May,Ash,Cedar,,\n"
+  with_tool(() => {
+    expect odds("-", "\"date\"{each("\u{a0}", " ", "\u{200b}")},{header}{rows}")
+      == refusal(1, "there's text after a cell's closing quote, on line 1 ({advice})")
+  })
+}
+
+test "only the first mistake is named, in its own file's words" with scenarios {
+  input = "date,{header}1 May,Ash,Birch,2,0\n1 May,Cedar,Dale,1,1\n8 May,Ash,Cedar,,\n"
+  with_tool(() => {
+    scenarios.write_file("short.csv", "club,ruling\nAsh,-3\nBirch\n")
+    scenarios.write_file("barred.csv", "club,ruling\nAsh,barred\nBirch,barred\n")
+    expect odds("- --rulings short.csv", input + "\"15 May,Birch,Dale,,\n")
+      == refusal(1, "a quote isn't closed, on line 5")
+    expect odds("- --rulings short.csv", input)
+      == refusal(1, "rulings line 3: a row has a different number of cells than the header")
+    expect run_command("- --promoted 3 --rulings barred.csv --club Elm", input: input)
+      == refusal(1, "3 can't go up with 2 of the 4 clubs barred")
+  })
+}
