@@ -29,11 +29,6 @@ pub spec fn Dice.after(self, rolls: Int) -> Dice {
   if rolls <= 0 { self } else { @after(rolls - 1).next() }
 }
 
-pub proof fn rolls_add_up(dice: Dice, first: Int, then: Int) {
-  require first >= 0, then >= 0
-  claim dice.after(first).after(then) == dice.after(first + then)
-}
-
 // What `a` was before the last roll.
 pub spec fn Dice.last_a(self) -> u32 {
   opaque

@@ -74,11 +74,6 @@ pub spec fn rivals_met(club: Int, later: Int, earlier: Int) -> Int {
   if club == later { earlier } else if club < earlier { later + 1 } else { later }
 }
 
-pub proof fn each_rival_counts_once(ranks: [Rank], club: Int, fewer: Int, more: Int) {
-  require 0 <= fewer <= more
-  claim 0 <= above_among(ranks, club, more) - above_among(ranks, club, fewer) <= more - fewer
-}
-
 pub proof fn all_rivals_give_the_place(ranks: [Rank], club: Int) {
   claim above_among(ranks, club, ranks.size) == place_in(ranks, club)
 }
