@@ -2,6 +2,7 @@
 import csv
 import system
 import unicode
+import ./names { Roster }
 
 // The cap on one side's score. A simulated score stops here, and a result above it is refused.
 pub const max_goals = 99
@@ -113,55 +114,6 @@ data Row { home: Text, away: Text, home_goals: Text?, away_goals: Text?, date: T
 
 Row is csv.Csv
 
-fn without_invisibles(typed: Str) -> Text {
-  Text.from_chars(typed.char_list().filter(c => not unicode.is_default_ignorable(c)))
-}
-
-// Turkish pairs i with İ and ı with I, where other languages pair i with I, so all four are one
-// letter here. In lower case and decomposed, İ is an i with a dot above among its marks.
-fn with_one_i(lower_case: Str) -> Text {
-  var text = "", is_on_i = false
-  for c in unicode.nfd(lower_case).chars {
-    if unicode.category(c) is not :nonspacing_mark { is_on_i = c is 'i' | 'ı' }
-    if is_on_i and c == '\u{307}' { continue }
-    text.push_char(if c == 'ı' { 'i' } else { c })
-  }
-
-  text
-}
-
-// Returns the same text for every spelling of a club's name. It's empty if nothing in it shows.
-pub fn club_key(name: Str) -> Text {
-  // This comes first, since an invisible character may part two spaces, or a letter and its accent.
-  visible = without_invisibles(name).replace("‘", "'").replace("’", "'")
-  with_one_i(unicode.name_key(unicode.words(visible).join(" ")))
-}
-
-// Returns the club that has this name, in any spelling.
-pub fn League.find_club(self, name: Str) -> Size? {
-  key = club_key(name)
-  @clubs.find_where(club => club_key(club.name) == key)
-}
-
-// Numbers the clubs in the order that they first appear, and keeps each one's first spelling.
-type Roster {
-  clubs: List<Club> = [],
-  by_key: Map<Text, Size> = Map(),
-  by_spelling: Map<Text, Size> = Map(),  // This saves working out a key on every row.
-}
-
-fn Roster.number_of(edit self, typed: Str) -> Size {
-  if @by_spelling.get(typed) is some(known) { return known }
-
-  key = club_key(typed)
-  if key.is_empty() { fail Problem.blank_name }
-
-  number = @by_key.get_or_insert(key, @clubs.size)
-  if number == @clubs.size { @clubs.push(Club { name: unicode.trim(typed) }) }
-  @by_spelling[typed] = number
-  number
-}
-
 // The line of each match that has a date, whether or not it's been played.
 type Calendar { lines: Map<Fixture, Int> = Map() }
 
@@ -228,7 +180,9 @@ fn Sheet.read(edit self, line: Str) -> Bool {
   fail csv.ParseError { line: @line, kind }
 }
 
-fn column_name(heading: Str) -> Text { unicode.trim(without_invisibles(heading)).lower_ascii() }
+fn column_name(heading: Str) -> Text {
+  unicode.trim(names.without_invisibles(heading)).lower_ascii()
+}
 
 // Reads as far as the header. The reader is given the columns' names in place of the headings.
 pub fn Sheet.new(text: Str) -> Sheet {
@@ -262,7 +216,7 @@ pub fn Sheet.next_row(edit self) -> Bool {
 pub fn parse(text: Str, walkover_goals: Goals = 0, limit: Size = max_matches) -> League {
   require limit <= max_matches
 
-  var roster = Roster {}, calendar = Calendar {}
+  var roster = Roster.of([]), calendar = Calendar {}
   var played = List<Result>(), walkovers = List<Walkover>(), remaining = List<Fixture>()
   var rows = Sheet(text)
   while rows.next_row() {
@@ -270,8 +224,8 @@ pub fn parse(text: Str, walkover_goals: Goals = 0, limit: Size = max_matches) ->
     {
       if played.size + walkovers.size + remaining.size == limit { fail Problem.too_many }
 
-      home = roster.number_of(row.home)
-      away = roster.number_of(row.away)
+      home = roster.find_or_add(row.home) else fail Problem.blank_name
+      away = roster.find_or_add(row.away) else fail Problem.blank_name
       if home == away { fail Problem.plays_itself }
 
       date = if row.date is some(typed) { unicode.trim(typed) } else { "" }

@@ -316,9 +316,9 @@ test "every letter is the same in each of its cases, as one character or several
     if others.all(other => other == c) { continue }
 
     name = "A{c}z"
-    season = parse("{header}{name},Birch,,\n")
+    roster = Roster.of(parse("{header}{name},Birch,,\n").clubs)
     for other in others.map(other => "A{other}z") + [unicode.upper(name), unicode.lower(name)] {
-      expect season.find_club(other) == 0 and season.find_club(unicode.nfd(other)) == 0
+      expect roster.find(other) == 0 and roster.find(unicode.nfd(other)) == 0
     }
   }
 }

@@ -7,6 +7,7 @@ import system
 import ./batch
 import ./counts_file
 import ./league { Club, Goals, League }
+import ./names { Roster }
 import ./plain
 import ./report { Report }
 import ./rulings
@@ -80,7 +81,7 @@ fn read_rulings(file: cli.FileOrDash, edit clubs: [Club]) {
 }
 
 fn club_named(season: League, name: Str) -> Size {
-  season.find_club(name)
+  Roster.of(season.clubs).find(name)
     else fail Failure.bad_input("the club \"{name}\" isn't in any match; check its spelling")
 }
 

@@ -1,6 +1,7 @@
 // The CSV file of a league's rulings on its clubs.
 import csv
-import ./league { Adjustment, BadRow, Club, Problem, club_key }
+import ./league { Adjustment, BadRow, Club, Problem }
+import ./names { Roster }
 
 data Row { club: Text, ruling: Text }
 
@@ -26,16 +27,12 @@ pub fn apply(text: Str, edit clubs: [Club]) {
     fail BadRow { line: rows.line, problem: :no_rulings_header }
   }
 
-  var numbers = Map<Text, Size>()
-  for number, club in clubs { numbers[club_key(club.name)] = number }
-
+  roster = Roster.of(clubs)
   while rows.next_row() {
     row = rows.reader.decode<Row>(csv.RecordOptions { trim_cells: true })
     {
-      key = club_key(row.club)
-      if key.is_empty() { fail Problem.blank_name }
-
-      number = numbers.get(key) else fail Problem.unknown_club
+      number = roster.find(row.club)
+        else fail if names.is_blank(row.club) { Problem.blank_name } else { Problem.unknown_club }
       apply_one(row.ruling, edit clubs[number])
     } catch problem {
       fail BadRow { line: rows.line, problem }
