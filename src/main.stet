@@ -7,10 +7,12 @@ import system
 import ./batch
 import ./counts_file
 import ./league { Club, Goals, League }
+import ./match_file
 import ./names { Roster }
 import ./plain
 import ./report { Report }
 import ./rulings
+import ./sheet
 import ./simulation { Plan }
 
 type Count = Int where 1 <= it
@@ -60,9 +62,10 @@ fn read_text(file: cli.FileOrDash, description: Str) -> Text {
 
 fn read_league(file: cli.FileOrDash, walkover_goals: Goals) -> League {
   text = read_text(file, "the file")
-  league.parse(text, walkover_goals) catch e {
+  match_file.parse(text, walkover_goals) catch e {
     fail Failure.bad_input(match e {
-      league.BadRow(row) => "line {row.line}: {row.problem.message()}"
+      match_file.BadRow(row) => "line {row.line}: {row.problem.message()}"
+      sheet.StrayQuote(quote) => "line {quote.line}: {sheet.stray_quote_message}"
       csv.ParseError(reason) => "{reason}"
       csv.RecordError(reason) => "{reason}"
     })
@@ -73,7 +76,8 @@ fn read_rulings(file: cli.FileOrDash, edit clubs: [Club]) {
   text = read_text(file, "the rulings file")
   rulings.apply(text, edit clubs) catch e {
     fail Failure.bad_input(match e {
-      league.BadRow(row) => "rulings line {row.line}: {row.problem.message()}"
+      rulings.BadRow(row) => "rulings line {row.line}: {row.problem.message}"
+      sheet.StrayQuote(quote) => "rulings line {quote.line}: {sheet.stray_quote_message}"
       csv.ParseError(reason) => "rulings line {reason.line}: {reason.kind.message()}"
       csv.RecordError(reason) => "rulings line {reason.line}: {reason.message}"
     })

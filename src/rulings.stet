@@ -1,7 +1,18 @@
 // The CSV file of a league's rulings on its clubs.
 import csv
-import ./league { Adjustment, BadRow, Club, Problem }
+import ./league { Adjustment, Club }
 import ./names { Roster }
+import ./sheet as sheets { Sheet }
+
+pub table Problem | message: Str {
+  no_header       | "the first row has to name the columns club and ruling"
+  blank_name      | "a club's name is missing"
+  unknown_club    | "this club isn't in any match; check its spelling"
+  bad_ruling      | "a ruling has to be barred, or a whole number of points from -999 to 999"
+  too_many_points | "this takes the club's total outside -999 to 999"
+}
+
+pub data BadRow { line: Int, problem: Problem }
 
 data Row { club: Text, ruling: Text }
 
@@ -20,22 +31,22 @@ fn apply_one(ruling: Str, edit club: Club) {
 
 // Applies each of a file's rulings to the club that it names.
 pub fn apply(text: Str, edit clubs: [Club]) {
-  var rows = league.Sheet(text)
+  var sheet = Sheet(text)
 
   // Otherwise a lone ruling would pass for a header, and be lost.
-  if not rows.reader.names.has("club") or not rows.reader.names.has("ruling") {
-    fail BadRow { line: rows.line, problem: :no_rulings_header }
+  if not sheet.reader.names.has("club") or not sheet.reader.names.has("ruling") {
+    fail BadRow { line: sheet.line, problem: :no_header }
   }
 
   roster = Roster.of(clubs)
-  while rows.next_row() {
-    row = rows.reader.decode<Row>(csv.RecordOptions { trim_cells: true })
+  while sheet.next_row() {
+    row = sheet.reader.decode<Row>(csv.RecordOptions { trim_cells: true })
     {
       number = roster.find(row.club)
         else fail if names.is_blank(row.club) { Problem.blank_name } else { Problem.unknown_club }
       apply_one(row.ruling, edit clubs[number])
     } catch problem {
-      fail BadRow { line: rows.line, problem }
+      fail BadRow { line: sheet.line, problem }
     }
   }
 }

@@ -1,4 +1,5 @@
 import ./helpers { clubs_named }
+import ./sheet { StrayQuote }
 
 const header = "club,ruling\n"
 
@@ -17,7 +18,7 @@ test "a header alone means no rulings" {
 test "a file without its header isn't taken for one with no rulings" {
   expect clubs_after(
     each("", "Ash Vale,-3\n", "club,points\n", "team,ruling\nAsh Vale,1\n")
-  ) fails BadRow { line: 1, problem: :no_rulings_header }
+  ) fails BadRow { line: 1, problem: :no_header }
 }
 
 test "a spreadsheet's file is read, whatever its columns' order" {
@@ -26,16 +27,15 @@ test "a spreadsheet's file is read, whatever its columns' order" {
 }
 
 test "ditto marks don't hide the ruling between them" {
-  expect clubs_after("date,{header}1 May,Ash Vale,1\n\",Ash Vale,2\n\",Ash Vale,3\n") fails BadRow {
-    line: 3,
-    problem: :stray_quote,
-  }
+  expect clubs_after(
+    "date,{header}1 May,Ash Vale,1\n\",Ash Vale,2\n\",Ash Vale,3\n"
+  ) fails StrayQuote { line: 3 }
 }
 
 test "a line break inside quotes is refused at its row, in any column, with any commas" {
   for (above, line) in [("", 1), ("why,{header}\n,Ash Vale,1\n", 4)] {
     for row in helpers.rows_with_a_line_break() {
-      expect clubs_after("{above}{row}\n,Ash Vale,1\n") fails BadRow { line, problem: :stray_quote }
+      expect clubs_after("{above}{row}\n,Ash Vale,1\n") fails StrayQuote { line }
     }
   }
 }

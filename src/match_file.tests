@@ -1,5 +1,7 @@
 import random
 import ./helpers { clubs_named }
+import ./league { Club }
+import ./sheet { StrayQuote }
 import ./rulings
 
 const header = "home,away,home_goals,away_goals\n"
@@ -69,12 +71,12 @@ test "a bad row is refused, with its line" {
 
 test "ditto marks don't hide the result between them" {
   text = "date,{header}1 May,Ash,Birch,1,0\n\",Cedar,Damson,5,0\n\",Elm,Fir,1,0\n"
-  expect parse(text) fails BadRow { line: 3, problem: :stray_quote }
+  expect parse(text) fails StrayQuote { line: 3 }
 }
 
 test "a stray quote in the header doesn't hide the first result" {
   text = "\"note,{header}\",Ash,Birch,1,0\n,Elm,Fir,1,0\n"
-  expect parse(text) fails BadRow { line: 1, problem: :stray_quote }
+  expect parse(text) fails StrayQuote { line: 1 }
 }
 
 expect max_matches == 21_691_754
@@ -171,7 +173,7 @@ test "however short its rows, every line is a match or the file is refused" (
 test "a line break inside quotes is refused at its row, in any column, with any commas" {
   for (above, line) in [("", 1), ("\r\n", 2), ("date,{header}\n1,Ash,Birch,1,0\n", 4)] {
     for row in helpers.rows_with_a_line_break() {
-      expect parse("{above}{row}\n2,Ash,Birch,1,0\n") fails BadRow { line, problem: :stray_quote }
+      expect parse("{above}{row}\n2,Ash,Birch,1,0\n") fails StrayQuote { line }
     }
   }
 }
@@ -292,7 +294,7 @@ test "only what's invisible, a space or an apostrophe makes no difference inside
     cell = "Ash{c}Vale".replace("\"", "\"\"")
     text = "{header}AshVale,Ash Vale,,\nAsh'Vale,Birch,,\n\"{cell}\",Birch,1,0\n"
     if c is '\n' | '\r' {
-      expect parse(text) fails BadRow { line: 4, problem: :stray_quote }
+      expect parse(text) fails StrayQuote { line: 4 }
       continue
     }
 
