@@ -79,7 +79,6 @@ fn read_rulings(file: cli.FileOrDash, edit clubs: [Club]) {
       rulings.BadRow(row) => "rulings line {row.line}: {row.problem.message}"
       sheet.StrayQuote(quote) => "rulings line {quote.line}: {sheet.stray_quote_message}"
       csv.ParseError(reason) => "rulings line {reason.line}: {reason.kind.message()}"
-      csv.RecordError(reason) => "rulings line {reason.line}: {reason.message}"
     })
   }
 }

@@ -1,5 +1,7 @@
 // The CSV file of a league's results, walkovers and remaining matches.
 import csv
+import error
+import system
 import unicode
 import ./league { Fixture, Goals, League, Result, Walkover, max_matches }
 import ./names { Roster }
@@ -27,9 +29,34 @@ pub fn Problem.message(self) -> Text {
 
 pub data BadRow { line: Int, problem: Problem }
 
-data Row { home: Text, away: Text, home_goals: Text?, away_goals: Text?, date: Text? }
+const known_columns = ["home", "away", "home_goals", "away_goals", "date"]
 
-Row is csv.Csv
+fn quoted(column: Str) -> Text {
+  start = Text.from_chars(column.char_list().first_items(40))
+  "'{error.printable(start, system.no_limit)}'"
+}
+
+// The hint lists the first few columns that aren't used, since one may be this one misspelled.
+fn missing_column(sheet: Sheet, column: Str) -> csv.RecordError {
+  unused = sheet.columns.filter(name => not known_columns.has(name))
+  var listed = unused.first_items(3).map(quoted)
+  if unused.size > listed.size { listed.push("some more") }
+
+  hint = if listed.is_empty() { "" } else { "no field matches {listed.join(" or ")}" }
+  csv.RecordError { column, line: sheet.line, message: "there's no column with this name", hint }
+}
+
+data Row { home: Str, away: Str, home_goals: Str, away_goals: Str, date: Str }
+
+fn current_row(sheet: Sheet) -> Row {
+  Row {
+    home: sheet.cell("home") else fail missing_column(sheet, "home"),
+    away: sheet.cell("away") else fail missing_column(sheet, "away"),
+    home_goals: sheet.cell("home_goals") else fail missing_column(sheet, "home_goals"),
+    away_goals: sheet.cell("away_goals") else fail missing_column(sheet, "away_goals"),
+    date: unicode.trim(sheet.cell("date") else ""),
+  }
+}
 
 // The line of each match that has a date, whether or not it's been played.
 type Calendar { lines: Map<Fixture, Int> = Map() }
@@ -55,7 +82,7 @@ pub fn parse(text: Str, walkover_goals: Goals = 0, limit: Size = max_matches) ->
   var played = List<Result>(), walkovers = List<Walkover>(), remaining = List<Fixture>()
   var sheet = Sheet(text)
   while sheet.next_row() {
-    row = sheet.reader.decode<Row>(csv.RecordOptions { allow_missing: ["date"], trim_cells: true })
+    row = current_row(sheet)
     {
       if played.size + walkovers.size + remaining.size == limit { fail Problem.too_many }
 
@@ -63,23 +90,22 @@ pub fn parse(text: Str, walkover_goals: Goals = 0, limit: Size = max_matches) ->
       away = roster.find_or_add(row.away) else fail Problem.blank_name
       if home == away { fail Problem.plays_itself }
 
-      date = if row.date is some(typed) { unicode.trim(typed) } else { "" }
       match (row.home_goals, row.away_goals) {
-        (none, none) => remaining.push(Fixture { home, away, date })
-        (some("W" | "w"), some("L" | "l")) =>
+        ("", "") => remaining.push(Fixture { home, away, date: row.date })
+        ("", _) | (_, "") => fail Problem.half_a_score
+        ("W" | "w", "L" | "l") =>
           walkovers.push(Walkover { winner: home, loser: away, goals: walkover_goals })
-        (some("L" | "l"), some("W" | "w")) =>
+        ("L" | "l", "W" | "w") =>
           walkovers.push(Walkover { winner: away, loser: home, goals: walkover_goals })
-        (some(scored), some(conceded)) => played.push(Result {
+        (scored, conceded) => played.push(Result {
           home,
           away,
           home_goals: parse_goals(scored),
           away_goals: parse_goals(conceded),
         })
-        else => fail Problem.half_a_score
       }
 
-      calendar.add(home, away, date, sheet.line)
+      calendar.add(home, away, row.date, sheet.line)
     } catch problem {
       fail BadRow { line: sheet.line, problem }
     }

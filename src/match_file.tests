@@ -100,6 +100,32 @@ test "a file without scores' columns isn't taken for a list of fixtures" {
   expect parse("home,away,score\nAsh,Birch,1-0\n") fails csv.RecordError { .. }
 }
 
+test "a missing column is named, with the first few that aren't used" {
+  (headings, column, hint) = each(
+    ("date,home,away", "home_goals", ""),
+    ("Hom,away,pitch", "home", "no field matches 'hom' or 'pitch'"),
+    ("home,a,,b,c", "away", "no field matches 'a' or '' or 'b' or some more"),
+    ("\u{1b}" + "é".repeat(40), "home", "no field matches '\\u\{1b}{"é".repeat(39)}'"),
+  )
+
+  expect parse("{headings}\n\n1{",1".repeat(headings.count(","))}\n") fails csv.RecordError {
+    column,
+    line: 3,
+    hint,
+    ..,
+  }
+}
+
+test "a row needs a cell for each column, and no more" {
+  row = each("Ash,Birch,1", "Ash,Birch,1,0,", "Ash,Birch,1,0,1,6\"", " ")
+  expect parse("{header}{row}\n") fails csv.ParseError { line: 2, kind: :wrong_cell_count }
+}
+
+test "a byte-order mark is dropped before the header, but not from a row" {
+  text = each("", "\n") + "\u{feff}\"date\",{header}\u{feff}1 May,Ash,Birch,,\n"
+  expect parse(text).remaining[0].date == "\u{feff}1 May"
+}
+
 type Team = ash | birch | cedar | damson
 
 test "every result and fixture is read as it was written" (

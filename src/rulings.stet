@@ -1,5 +1,4 @@
 // The CSV file of a league's rulings on its clubs.
-import csv
 import ./league { Adjustment, Club }
 import ./names { Roster }
 import ./sheet as sheets { Sheet }
@@ -13,10 +12,6 @@ pub table Problem | message: Str {
 }
 
 pub data BadRow { line: Int, problem: Problem }
-
-data Row { club: Text, ruling: Text }
-
-Row is csv.Csv
 
 fn apply_one(ruling: Str, edit club: Club) {
   if ruling.lower_ascii() == "barred" {
@@ -34,17 +29,18 @@ pub fn apply(text: Str, edit clubs: [Club]) {
   var sheet = Sheet(text)
 
   // Otherwise a lone ruling would pass for a header, and be lost.
-  if not sheet.reader.names.has("club") or not sheet.reader.names.has("ruling") {
+  if not sheet.columns.has("club") or not sheet.columns.has("ruling") {
     fail BadRow { line: sheet.line, problem: :no_header }
   }
 
   roster = Roster.of(clubs)
   while sheet.next_row() {
-    row = sheet.reader.decode<Row>(csv.RecordOptions { trim_cells: true })
+    (some(name), some(ruling)) =
+      (sheet.cell("club"), sheet.cell("ruling")) else panic("the header has both columns")
     {
-      number = roster.find(row.club)
-        else fail if names.is_blank(row.club) { Problem.blank_name } else { Problem.unknown_club }
-      apply_one(row.ruling, edit clubs[number])
+      number = roster.find(name)
+        else fail if names.is_blank(name) { Problem.blank_name } else { Problem.unknown_club }
+      apply_one(ruling, edit clubs[number])
     } catch problem {
       fail BadRow { line: sheet.line, problem }
     }

@@ -29,7 +29,12 @@ fn leaves_a_quote_open(line: Str) -> Bool {
 
 // A row has to be one line. Otherwise two stray quotes would make valid CSV, with the rows between
 // them hidden in one cell.
-pub unique type Sheet { rest: Str, pub readonly line: Int = 0, pub readonly reader: csv.LineReader }
+pub unique type Sheet {
+  rest: Str,
+  reader: csv.LineReader,
+  pub readonly line: Int = 0,
+  pub readonly columns: List<Text> = [],  // The `column_name` of each heading.
+}
 
 // Returns the next line, with its ending.
 fn Sheet.next_line(edit self) -> Str? {
@@ -47,10 +52,11 @@ fn Sheet.next_line(edit self) -> Str? {
   line
 }
 
-// Returns true if the reader now has a row, and false for the header or a blank line.
+// Returns true if the reader now has a row, and false for a blank line.
 fn Sheet.read(edit self, line: Str) -> Bool {
   kind = match @reader.add_line(line) {
-    :row => return true
+    :row if @reader.row.size == @columns.size => return true
+    :row | :invalid(:too_many_cells) => csv.ErrorKind.wrong_cell_count
     :need_input if not @reader.is_mid_row() => return false
     // The reader is still inside quotes, and holds back any mistake that came before them.
     :need_input => mistake_in(line) else :unclosed_quote
@@ -64,22 +70,33 @@ fn column_name(heading: Str) -> Text {
   unicode.trim(names.without_invisibles(heading)).lower_ascii()
 }
 
-// Reads as far as the header. The reader is given the columns' names in place of the headings.
-pub fn Sheet.new(text: Str) -> Sheet {
-  options = csv.Options { max_row_bytes: system.no_limit }
-  var sheet = Sheet { rest: text, reader: csv.named_line_reader_with(options) }
-  while sheet.reader.names.is_empty() and sheet.next_line() is some(line) {
-    rows = csv.rows(line, ',') catch e { fail csv.ParseError { ..e, line: sheet.line } }
-    var header = ""
-    for headings in rows {
-      csv.add_exact_row(edit header, headings.map(column_name), ',')
+fn Sheet.read_header(edit self) {
+  while @next_line() is some(line) {
+    parsed = csv.rows(line, ',') catch e { fail csv.ParseError { ..e, line: @line } }
+    headings = parsed.first() else continue
+    @columns = headings.map(column_name)
+
+    named = @columns.filter(column => not column.is_empty())
+    if Set.of(named).size < named.size {
+      fail csv.ParseError { line: @line, kind: :duplicate_column }
     }
 
-    _ = sheet.read(header)
+    return
   }
 
   // A header that's missing belongs on the first line.
-  if sheet.reader.names.is_empty() { sheet.line = 1 }
+  @line = 1
+}
+
+// Reads as far as the header.
+pub fn Sheet.new(text: Str) -> Sheet {
+  options = csv.Options { max_row_bytes: system.no_limit }
+  var sheet = Sheet { rest: text, reader: csv.line_reader_with(options) }
+  sheet.read_header()
+  sheet.reader.max_cells = sheet.columns.size
+
+  // This stands in for the header, or the reader would drop a byte-order mark from the first row.
+  _ = sheet.reader.add_line("")
   sheet
 }
 
@@ -90,4 +107,12 @@ pub fn Sheet.next_row(edit self) -> Bool {
   }
 
   false
+}
+
+const padding = ascii_set(" \t")
+
+// Returns the current row's cell, without its padding, or none if there's no such column.
+pub fn Sheet.cell(self, column: Str) -> Str? {
+  at = try @columns.find_where(name => name == column)
+  @reader.row[at].trim_chars(padding)
 }
