@@ -68,7 +68,7 @@ spec fn has_rival_in_a_guess(season: League, club: Int) -> Bool {
 }
 
 // The cases in which README.md says that a club's figures get `few results`.
-pub spec fn is_due_a_flag(season: League, club: Int) -> Bool {
+pub spec fn is_due_few_results(season: League, club: Int) -> Bool {
   (season.remaining.size > 0 and results_of(season, club) < 8) or has_rival_in_a_guess(season, club)
 }
 
@@ -113,7 +113,7 @@ fn meets_a_guess(
 // Returns, for each club, whether its figures rest on few results. Strengths are only in doubt
 // while there are matches to play.
 pub fn resting_on_few_results(season: League) -> List<Bool> {
-  claim are_warranted(result, season)
+  claim are_few_results_flags(result, season)
 
   field = race.field_of(season)
   results = result_counts(season)
@@ -139,10 +139,10 @@ pub fn resting_on_few_results(season: League) -> List<Bool> {
   )
 }
 
-// Whether just the right clubs have the flag, and no guess can move a club that lacks it.
-pub spec fn are_warranted(flags: [Bool], season: League) -> Bool {
+// Whether just the right clubs have `few results`, and no guess can move a club that lacks it.
+pub spec fn are_few_results_flags(flags: [Bool], season: League) -> Bool {
   flags.size == season.clubs.size and every club, is_flagged in flags {
-    is_flagged == is_due_a_flag(season, club) and (is_flagged or needs_no_guess(season, club))
+    is_flagged == is_due_few_results(season, club) and (is_flagged or needs_no_guess(season, club))
   }
 }
 
@@ -187,6 +187,11 @@ proof fn only_rivals_matter(season: League, field: [Contender], results: [Size],
     unfold promotion.place_in_line(ranks, season.clubs, club)
     unfold promotion.place_in_line(other_ranks, season.clubs, club)
   }
+}
+
+// The cases in which README.md says that a chance gets `few seasons`.
+pub spec fn is_due_few_seasons(promotions: Int, seasons: Int) -> Bool {
+  promotions < 100 or seasons - promotions < 100
 }
 
 pub fn is_chance_thin(promotions: Int, seasons: Int) -> Bool {

@@ -43,9 +43,7 @@ fn Report.outlook(self, club: Size) -> Text {
   spec promotions = @counts.clubs[club].promotions
   claim result.contains("!")
     == (@fates[club] is :open
-      and (evidence.is_due_a_flag(@season, club)
-        or promotions < 100
-        or @plan.seasons - promotions < 100))
+      and (is_due_few_results(@season, club) or is_due_few_seasons(promotions, @plan.seasons)))
 
   left = league.matches_left(@season.clubs.size, @season.remaining)[club]
   matches = if left == 0 { "no matches" } else { left.with_noun("match", "matches") }
@@ -85,9 +83,9 @@ fn Report.next_line(self, club: Size, at: Size) -> Text {
   // Only chances that rest on enough go without a flag.
   spec promotions = @counts.clubs[club].promotions_with[at].sum()
   claim if result.ends_with(".") {
-    not evidence.is_due_a_flag(@season, club)
+    not is_due_few_results(@season, club)
       and needs_no_guess(@season, club)
-      and 100 <= promotions <= @counts.outcomes[at].sum() - 100
+      and not is_due_few_seasons(promotions, @counts.outcomes[at].sum())
       and @counts.outcomes[at].all(seasons => seasons >= 1000)
   }
 

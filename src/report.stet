@@ -3,7 +3,7 @@ part message
 
 import printf
 import unicode
-import ./evidence { Doubt, needs_no_guess, results_of }
+import ./evidence { Doubt, is_due_few_results, is_due_few_seasons, needs_no_guess, results_of }
 import ./importance { KeyMatch }
 import ./league { League }
 import ./race { Fate }
@@ -47,7 +47,7 @@ pub type Report {
   rests_on_few_results: List<Bool>,
 }
   claim race.are_sure(@fates, @season, @plan.promoted)
-  claim evidence.are_warranted(@rests_on_few_results, @season)
+  claim evidence.are_few_results_flags(@rests_on_few_results, @season)
   claim @current.size == @season.clubs.size
   claim every club, standing in @current {
     standing.totals() == standings.totals_now(@season, club)
@@ -85,8 +85,7 @@ fn Report.doubts_about_chance(self, club: Size) -> List<Doubt> {
   spec is_open = @fates[club] is :open
   spec promotions = @counts.clubs[club].promotions
   claim result.has(:few_results) == (is_open and @rests_on_few_results[club])
-  claim result.has(:few_seasons)
-    == (is_open and (promotions < 100 or @plan.seasons - promotions < 100))
+  claim result.has(:few_seasons) == (is_open and is_due_few_seasons(promotions, @plan.seasons))
 
   var doubts = List<Doubt>()
   if @fates[club] is not :open { return doubts }
@@ -126,7 +125,7 @@ fn Report.doubts_about_match(self, club: Size, at: Size) -> List<Doubt> {
       or results_of(@season, game.home) < 8
       or results_of(@season, game.away) < 8)
   claim result.has(:few_seasons)
-    == (promotions < 100 or seasons.sum() - promotions < 100 or seasons.any(count => count < 1000))
+    == (is_due_few_seasons(promotions, seasons.sum()) or seasons.any(count => count < 1000))
   claim result.has(:few_results) or needs_no_guess(@season, club)
 
   var doubts = List<Doubt>()
@@ -163,16 +162,14 @@ fn flag(doubts: [Doubt], edit flagged: Set<Doubt>) -> Text {
 // Returns the flag for a club's row of the table. Any doubt about the place of a club that's still
 // in the race is a doubt about its chance too, so one flag serves for both.
 fn Report.row_flag(self, club: Size, edit flagged: Set<Doubt>) -> Text {
-  claim result.starts_with("! few results") == evidence.is_due_a_flag(@season, club)
+  claim result.starts_with("! few results") == is_due_few_results(@season, club)
 
-  // While there are matches to play, no row that rests on little goes without a flag.
-  claim if @season.remaining.size > 0 and (results_of(@season, club) < 8 or @plan.seasons < 200) {
-    result.starts_with("!")
-  }
+  // While there are matches to play, no row of a short run goes without a flag.
+  claim if @season.remaining.size > 0 and @plan.seasons < 200 { result.starts_with("!") }
 
   // Nor does a chance that rests on a handful of seasons, however long the run.
   spec promotions = @counts.clubs[club].promotions
-  claim if @fates[club] is :open and (promotions < 100 or @plan.seasons - promotions < 100) {
+  claim if @fates[club] is :open and is_due_few_seasons(promotions, @plan.seasons) {
     result.starts_with("!")
   }
 
