@@ -1,12 +1,6 @@
-// When a figure rests on too little to be trusted.
-import ./dice { Dice }
-import ./league { Fixture, League, Result }
-import ./promotion
-import ./race { Contender }
-import ./ranking
-import ./simulation { ByOutcome }
-import ./standings { ending_with }
-import ./strength
+// When a figure rests on too little to be trusted. The doubts about each kind of figure come first,
+// and then the tests that they use for few results, for few seasons and for noise.
+part of forecast
 
 pub table Doubt | label: Str     | meaning: Str {
   few_results   | "few results"  | "it rests on a club with under 8 results, whose strength is a guess"
@@ -26,19 +20,85 @@ const enough_outcomes = 1000
 // How often some match that doesn't matter to a club may pass for one that does.
 const false_alarm_rate = 0.01
 
-pub fn has_few_results(played: Int) -> Bool { played < enough_results }
+// A settled fate rests on neither the strengths nor the simulation.
+pub fn Forecast.doubts_about_chance(self, club: Size) -> List<Doubt> {
+  spec is_open = @fates[club] is :open
+  spec promotions = @counts.clubs[club].promotions
+  claim result.has(:few_results) == (is_open and @rests_on_few_results[club])
+  claim result.has(:few_seasons) == (is_open and is_due_few_seasons(promotions, @plan.seasons))
 
-pub spec fn results_of(season: League, club: Int) -> Int {
+  var doubts = List<Doubt>()
+  if @fates[club] is not :open { return doubts }
+
+  if @rests_on_few_results[club] { doubts.push(:few_results) }
+  if is_chance_thin(@counts.clubs[club].promotions, @plan.seasons) { doubts.push(:few_seasons) }
+
+  doubts
+}
+
+// A club's place is simulated too, until the season is over and no lot can change it.
+fn Forecast.doubts_about_place(self, club: Size) -> List<Doubt> {
+  claim result.has(:few_results) == @rests_on_few_results[club]
+  claim if @season.remaining.size > 0 { result.has(:few_seasons) == (@plan.seasons < 200) }
+
+  var doubts = List<Doubt>()
+  if @rests_on_few_results[club] { doubts.push(:few_results) }
+
+  (own, is_over) = (@current[club], @season.remaining.is_empty())
+  level = @current.count(other => not own.is_ahead_of(other) and not other.is_ahead_of(own))
+  if is_run_thin(@plan.seasons) and (not is_over or level > 1) { doubts.push(:few_seasons) }
+
+  doubts
+}
+
+// Returns the doubts about a club's row of the table. Any doubt about the place of a club that's
+// still in the race is a doubt about its chance too, so one flag serves for both.
+pub fn Forecast.doubts_about_row(self, club: Size) -> List<Doubt> {
+  if @fates[club] is :open { @doubts_about_chance(club) } else { @doubts_about_place(club) }
+}
+
+// `at` is a position in `League.remaining`.
+pub fn Forecast.doubts_about_match(self, club: Size, at: Size) -> List<Doubt> {
+  spec game = @season.remaining[at]
+  spec seasons = @counts.outcomes[at]
+  spec promotions = @counts.clubs[club].promotions_with[at].sum()
+  claim result.has(:few_results)
+    == (@rests_on_few_results[club]
+      or results_of(@season, game.home) < 8
+      or results_of(@season, game.away) < 8)
+  claim result.has(:few_seasons)
+    == (is_due_few_seasons(promotions, seasons.sum()) or seasons.any(count => count < 1000))
+  claim result.has(:few_results) or needs_no_guess(@season, club)
+
+  var doubts = List<Doubt>()
+  fixture = @season.remaining[at]
+  fewest_results = min(@results[fixture.home], @results[fixture.away])
+  if @rests_on_few_results[club] or has_few_results(fewest_results) { doubts.push(:few_results) }
+
+  outcomes = @counts.outcomes[at]
+  promotions_with = @counts.clubs[club].promotions_with[at]
+  if is_swing_thin(outcomes, promotions_with) {
+    doubts.push(:few_seasons)
+  } else if may_be_noise(outcomes, promotions_with, @season.remaining.size) {
+    doubts.push(:noise)
+  }
+
+  doubts
+}
+
+fn has_few_results(played: Int) -> Bool { played < enough_results }
+
+spec fn results_of(season: League, club: Int) -> Int {
   standings.totals_from(season.played, club).played
 }
 
-pub spec fn are_result_counts(counts: [Size], season: League) -> Bool {
+spec fn are_result_counts(counts: [Size], season: League) -> Bool {
   counts.size == season.clubs.size
     and every club, count in counts { count == results_of(season, club) }
 }
 
 // Returns how many results each club has. A walkover isn't one.
-pub fn result_counts(season: League) -> List<Size> {
+fn result_counts(season: League) -> List<Size> {
   claim are_result_counts(result, season)
 
   standings.tally(season.clubs.size, season.played).map(standing => standing.played)
@@ -112,7 +172,7 @@ fn meets_a_guess(
 
 // Returns, for each club, whether its figures rest on few results. Strengths are only in doubt
 // while there are matches to play.
-pub fn resting_on_few_results(season: League) -> List<Bool> {
+fn resting_on_few_results(season: League) -> List<Bool> {
   claim are_few_results_flags(result, season)
 
   field = race.field_of(season)
@@ -140,52 +200,9 @@ pub fn resting_on_few_results(season: League) -> List<Bool> {
 }
 
 // Whether just the right clubs have `few results`, and no guess can move a club that lacks it.
-pub spec fn are_few_results_flags(flags: [Bool], season: League) -> Bool {
+spec fn are_few_results_flags(flags: [Bool], season: League) -> Bool {
   flags.size == season.clubs.size and every club, is_flagged in flags {
     is_flagged == is_due_few_results(season, club) and (is_flagged or needs_no_guess(season, club))
-  }
-}
-
-// A side in a remaining match has a match left, so no tie-break against it is settled yet.
-proof fn rivals_go_by_points(season: League, field: [Contender], results: [Size], club: Size) {
-  require race.is_field_of(field, season), are_result_counts(results, season), club < field.size
-  claim meets_a_guess(field[club], field, results, season.remaining)
-    == has_rival_in_a_guess(season, club)
-
-  prove every game in season.remaining {
-    field[game.home].matches_left > 0 and field[game.away].matches_left > 0
-  }
-}
-
-proof fn only_rivals_matter(season: League, field: [Contender], results: [Size], club: Size) {
-  require race.is_field_of(field, season), are_result_counts(results, season), club < field.size
-  require not meets_a_guess(field[club], field, results, season.remaining)
-  claim needs_no_guess(season, club)
-
-  prove every rest: List<Result>, other: List<Result>, lots: Dice {
-    if differ_only_in_guesses(season, rest, other) {
-      places_with(season, rest, lots, club) == places_with(season, other, lots, club)
-    }
-  } by {
-    race.ends_in_reach(field, season, rest)
-    race.ends_in_reach(field, season, other)
-    (ending, other_ending) = (ending_with(season, rest), ending_with(season, other))
-    prove every rival in 0..field.size {
-      if field[club].is_rival_of(field[rival]) { ending[rival] == other_ending[rival] }
-    } by {
-      standings.only_own_results_count(rest, other, rival)
-    }
-
-    (ranks, other_ranks) = (ranking.with_lots(ending, lots), ranking.with_lots(other_ending, lots))
-    prove ending[club] == other_ending[club]
-    prove every rival in 0..field.size {
-      ranking.is_above(ranks, rival, club) == ranking.is_above(other_ranks, rival, club)
-    }
-
-    unfold ranking.place_in(ranks, club)
-    unfold ranking.place_in(other_ranks, club)
-    unfold promotion.place_in_line(ranks, season.clubs, club)
-    unfold promotion.place_in_line(other_ranks, season.clubs, club)
   }
 }
 
@@ -194,21 +211,21 @@ pub spec fn is_due_few_seasons(promotions: Int, seasons: Int) -> Bool {
   promotions < 100 or seasons - promotions < 100
 }
 
-pub fn is_chance_thin(promotions: Int, seasons: Int) -> Bool {
+fn is_chance_thin(promotions: Int, seasons: Int) -> Bool {
   min(promotions, seasons - promotions) < enough_promotions
 }
 
 // In a run this short, every chance is thin, whatever it is.
-pub fn is_run_thin(seasons: Int) -> Bool { seasons < 2 * enough_promotions }
+fn is_run_thin(seasons: Int) -> Bool { seasons < 2 * enough_promotions }
 
-pub fn is_swing_thin(outcomes: ByOutcome, promotions_with: ByOutcome) -> Bool {
+fn is_swing_thin(outcomes: ByOutcome, promotions_with: ByOutcome) -> Bool {
   is_chance_thin(promotions_with.sum(), outcomes.sum())
     or outcomes.any(seasons => seasons < enough_outcomes)
 }
 
 // This is Pearson's test of whether going up is independent of the outcome. The bar rises with the
 // number of matches, since the largest of many swings is large even if all of them are noise.
-pub fn may_be_noise(outcomes: ByOutcome, promotions_with: ByOutcome, match_count: Size) -> Bool {
+fn may_be_noise(outcomes: ByOutcome, promotions_with: ByOutcome, match_count: Size) -> Bool {
   require not is_swing_thin(outcomes, promotions_with), match_count > 0
 
   chance = F64(promotions_with.sum()) / F64(outcomes.sum())

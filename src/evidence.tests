@@ -1,4 +1,4 @@
-import ./helpers { league_of, result }
+import ./helpers { forecast_of, league_of, result }
 
 expect has_few_results(7) and not has_few_results(8)
 
@@ -24,6 +24,23 @@ test "a deduction changes who's a rival" {
   expect not resting_on_few_results(season)[0]
   season.clubs[0].adjustment = -21
   expect resting_on_few_results(season)[0]
+}
+
+test "a chance that hangs on a rival's one result is flagged" {
+  // Club 0 has finished on 24 points, so its chance is only that of club 2 falling short.
+  played = List.filled(8, result(0, 1, 2, 0)) + [result(2, 3, each(1, 5), 0)]
+  forecast = forecast_of(league_of(4, played, List.filled(10, (Size(2), Size(3)))), 1000)
+  expect forecast.doubts_about_chance(0).has(:few_results)
+}
+
+test "a drawing of lots doesn't depend on strengths" {
+  expect forecast_of(league_of(2, [result(0, 1, 1, 1)]), 1000).doubts_about_chance(0) == []
+}
+
+test "when the season is over, only a place that goes to lots is flagged" {
+  forecast = forecast_of(league_of(3, [result(0, 1, 1, 0), result(0, 2, 1, 0)]), 10)
+  expect [0, 1, 2].map(club => forecast.doubts_about_place(club))
+    == [[], [:few_seasons], [:few_seasons]]
 }
 
 test "a chance needs a hundred seasons each way" {

@@ -1,8 +1,10 @@
-// Ways to make leagues for tests.
+// Ways to make leagues, and forecasts of them, for tests.
 import random
+import ./batch
+import ./forecast { Forecast }
 import ./league { Club, Fixture, Goals, League, Result, Walkover }
 import ./scores { SideOdds }
-import ./simulation { MatchOdds }
+import ./simulation { MatchOdds, Plan }
 
 pub fn result(home: Size, away: Size, home_goals: Goals, away_goals: Goals) -> Result {
   Result { home, away, home_goals, away_goals }
@@ -68,6 +70,17 @@ pub fn ruled_league(seed: u32) -> League {
 // Returns a number of promotions that the command would accept for this league.
 pub fn some_promoted(season: League, pick: u32) -> Size {
   1 + Int(pick) % season.clubs.count(club => not club.is_barred)
+}
+
+// Returns a league in which some clubs are likely to have enough results, and some too few.
+pub fn uneven_league(seed: u32) -> League {
+  whole = each(random_league(seed), ruled_league(seed))
+  League { ..whole, played: whole.played.flat_map(game => [game, game, game, game]) }
+}
+
+pub fn forecast_of(season: League, seasons: Size, promoted: Size = 1) -> Forecast {
+  plan = Plan { seasons, seed: 1, promoted }
+  Forecast(season, plan, batch.simulate(season, simulation.match_odds(season), plan, 1))
 }
 
 // Returns rows of 1 to 7 cells, in which a quote is still open at the end of the first line.

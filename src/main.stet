@@ -6,11 +6,12 @@ import io
 import system
 import ./batch
 import ./counts_file
+import ./forecast { Forecast }
 import ./league { Club, Goals, League }
 import ./match_file
 import ./names { Roster }
 import ./plain
-import ./report { Report }
+import ./report
 import ./rulings
 import ./sheet
 import ./simulation { Plan }
@@ -125,9 +126,9 @@ fn run(options: Options) {
   output = if options.counts {
     counts_file.text(season, counts)
   } else if club is some(number) {
-    Report(season, plan, counts).message(number)
+    report.message(Forecast(season, plan, counts), number)
   } else {
-    Report(season, plan, counts).text(options.matches)
+    report.text(Forecast(season, plan, counts), options.matches)
   }
 
   io.with_stdout(printer => printer(output)) catch e {

@@ -28,32 +28,33 @@ spec fn ends_with_matches_left(sentence: [u8], left: Int) -> Bool {
 }
 
 // Returns what follows the club's name.
-fn Report.outlook(self, club: Size) -> Text {
+fn outlook(forecast: Forecast, club: Size) -> Text {
   // These words are only shown for a fate that's sure.
-  claim result.starts_with("certain to go up") == (@fates[club] is :up)
-  claim result.starts_with("out of the race") == (@fates[club] is :out)
-  claim (result == "barred from going up.") == @season.clubs[club].is_barred
+  claim result.starts_with("certain to go up") == (forecast.fates[club] is :up)
+  claim result.starts_with("out of the race") == (forecast.fates[club] is :out)
+  claim (result == "barred from going up.") == forecast.season.clubs[club].is_barred
 
   // Up and out are only sure if no fixture is missing, so the club is given a way to check.
-  claim if @fates[club] is :up | :out {
-    ends_with_matches_left(result, league.matches_of(@season.remaining, club))
+  claim if forecast.fates[club] is :up | :out {
+    ends_with_matches_left(result, league.matches_of(forecast.season.remaining, club))
   }
 
   // A chance that rests on little has a flag.
-  spec promotions = @counts.clubs[club].promotions
+  spec promotions = forecast.counts.clubs[club].promotions
   claim result.contains("!")
-    == (@fates[club] is :open
-      and (is_due_few_results(@season, club) or is_due_few_seasons(promotions, @plan.seasons)))
+    == (forecast.fates[club] is :open
+      and (is_due_few_results(forecast.season, club)
+        or is_due_few_seasons(promotions, forecast.plan.seasons)))
 
-  left = league.matches_left(@season.clubs.size, @season.remaining)[club]
+  left = league.matches_left(forecast.season.clubs.size, forecast.season.remaining)[club]
   matches = if left == 0 { "no matches" } else { left.with_noun("match", "matches") }
-  match @fates[club] {
+  match forecast.fates[club] {
     :up => "certain to go up, with {matches} left."
     :out => "out of the race, with {matches} left."
     :barred => "barred from going up."
     :open => with_flag(
-      "{whole_percent(@counts.clubs[club].promotions, @plan.seasons)} to go up.",
-      @doubts_about_chance(club),
+      "{whole_percent(forecast.counts.clubs[club].promotions, forecast.plan.seasons)} to go up.",
+      forecast.doubts_about_chance(club),
     )
   }
 }
@@ -61,35 +62,35 @@ fn Report.outlook(self, club: Size) -> Text {
 spec fn plays_in(game: league.Fixture, club: Int) -> Bool { game.home == club or game.away == club }
 
 // Returns the position in `remaining` of the match that the club is told about, if there is one.
-fn Report.next_match(self, club: Size) -> Size? {
-  spec games = @season.remaining
+fn next_match(forecast: Forecast, club: Size) -> Size? {
+  spec games = forecast.season.remaining
   claim (result is none)
-    == (@fates[club] is not :open or every game in games { not plays_in(game, club) })
+    == (forecast.fates[club] is not :open or every game in games { not plays_in(game, club) })
   claim if result is some(at) {
     plays_in(games[at], club) and every game in games[..at] { not plays_in(game, club) }
   }
 
-  if @fates[club] is not :open { return none }
-  @season.remaining.find_where(fixture => fixture.home == club or fixture.away == club)
+  if forecast.fates[club] is not :open { return none }
+  forecast.season.remaining.find_where(fixture => fixture.home == club or fixture.away == club)
 }
 
-fn Report.chance_with(self, club: Size, at: Size, outcome: Outcome) -> Text {
-  seasons = @counts.outcomes[at][Int(outcome)]
-  promotions = @counts.clubs[club].promotions_with[at][Int(outcome)]
+fn chance_with(forecast: Forecast, club: Size, at: Size, outcome: Outcome) -> Text {
+  seasons = forecast.counts.outcomes[at][Int(outcome)]
+  promotions = forecast.counts.clubs[club].promotions_with[at][Int(outcome)]
   if seasons == 0 { "-" } else { whole_percent(promotions, seasons) }
 }
 
-fn Report.next_line(self, club: Size, at: Size) -> Text {
+fn next_line(forecast: Forecast, club: Size, at: Size) -> Text {
   // Only chances that rest on enough go without a flag.
-  spec promotions = @counts.clubs[club].promotions_with[at].sum()
+  spec promotions = forecast.counts.clubs[club].promotions_with[at].sum()
   claim if result.ends_with(".") {
-    not is_due_few_results(@season, club)
-      and needs_no_guess(@season, club)
-      and not is_due_few_seasons(promotions, @counts.outcomes[at].sum())
-      and @counts.outcomes[at].all(seasons => seasons >= 1000)
+    not is_due_few_results(forecast.season, club)
+      and needs_no_guess(forecast.season, club)
+      and not is_due_few_seasons(promotions, forecast.counts.outcomes[at].sum())
+      and forecast.counts.outcomes[at].all(seasons => seasons >= 1000)
   }
 
-  fixture = @season.remaining[at]
+  fixture = forecast.season.remaining[at]
   (venue, opponent, win, loss) = if fixture.home == club {
     ("home", fixture.away, Outcome.home_win, Outcome.away_win)
   } else {
@@ -97,18 +98,18 @@ fn Report.next_line(self, club: Size, at: Size) -> Text {
   }
 
   label = if fixture.date.is_empty() { "" } else { " ({fixture.date})" }
-  sentences = "Next: {venue} to {@season.clubs[opponent].name}{label}. "
-    + "{@chance_with(club, at, win)} with a win, "
-    + "{@chance_with(club, at, :draw)} with a draw, "
-    + "{@chance_with(club, at, loss)} with a loss."
+  sentences = "Next: {venue} to {forecast.season.clubs[opponent].name}{label}. "
+    + "{chance_with(forecast, club, at, win)} with a win, "
+    + "{chance_with(forecast, club, at, :draw)} with a draw, "
+    + "{chance_with(forecast, club, at, loss)} with a loss."
 
   // Noise is a doubt about the match's swing, which isn't shown.
-  with_flag(sentences, @doubts_about_match(club, at).filter(doubt => doubt is not :noise))
+  with_flag(sentences, forecast.doubts_about_match(club, at).filter(doubt => doubt is not :noise))
 }
 
-pub fn Report.message(self, club: Size) -> Text {
-  var rows: List<List<Text>> = [["{@season.clubs[club].name}: {@outlook(club)}"]]
-  if @next_match(club) is some(at) { rows.push([@next_line(club, at)]) }
+pub fn message(forecast: Forecast, club: Size) -> Text {
+  var rows: List<List<Text>> = [["{forecast.season.clubs[club].name}: {outlook(forecast, club)}"]]
+  if next_match(forecast, club) is some(at) { rows.push([next_line(forecast, club, at)]) }
 
   // In a table's cells, names and dates lose their control characters just as in the report.
   unicode.format_table(rows, [:left])

@@ -1,6 +1,5 @@
-import ./batch
-import ./helpers { league_of, result, ruled_league, some_promoted }
-import ./league { Club, Fixture }
+import ./helpers { forecast_of, league_of, result, some_promoted, uneven_league }
+import ./league { Club, Fixture, League }
 
 expect whole_percent(404, 1000) == "40%"
 expect whole_percent(405, 1000) == "41%"
@@ -10,11 +9,6 @@ expect whole_percent(1, 200) == "1%"
 expect whole_percent(198, 199) == "99%"
 expect whole_percent(each(199, 200), 200) == ">99%"
 expect whole_percent(Int.max_value() / 2, Int.max_value()) == "50%"
-
-fn simulated(season: League, seasons: Size, promoted: Size = 1) -> Report {
-  plan = Plan { seasons, seed: 1, promoted }
-  Report(season, plan, batch.simulate(season, simulation.match_odds(season), plan, 1))
-}
 
 fn model_chance(promotions: Int, seasons: Int) -> Text {
   if seasons == 0 { return "-" }
@@ -31,29 +25,29 @@ table model_flag(few_results: Bool, few_seasons: Bool) -> Str {
 }
 
 // The message as README.md describes it, for a league with no dates.
-fn model_message(report: Report, club: Size) -> Text {
+fn model_message(forecast: Forecast, club: Size) -> Text {
   name = "Club {club}"
-  left = match report.season.remaining.count(game => game.home == club or game.away == club) {
+  left = match forecast.season.remaining.count(game => game.home == club or game.away == club) {
     0 => "no matches"
     1 => "1 match"
     more => "{more} matches"
   }
 
-  match report.chance(club) {
+  match chance(forecast, club) {
     "certain" => return "{name}: certain to go up, with {left} left.\n"
     "out" => return "{name}: out of the race, with {left} left.\n"
     "barred" => return "{name}: barred from going up.\n"
     else => {}
   }
 
-  (counted, seasons) = (report.counts.clubs[club], report.plan.seasons)
-  few_results = report.rests_on_few_results[club]
+  (counted, seasons) = (forecast.counts.clubs[club], forecast.plan.seasons)
+  few_results = forecast.rests_on_few_results[club]
   few_seasons = counted.promotions < 100 or seasons - counted.promotions < 100
   first = "{name}: {model_chance(counted.promotions, seasons)} to go up."
     + "{model_flag(few_results, few_seasons)}\n"
 
-  for at, game in report.season.remaining {
-    outcomes = report.counts.outcomes[at]
+  for at, game in forecast.season.remaining {
+    outcomes = forecast.counts.outcomes[at]
     chances = [0, 1, 2].map(k => model_chance(counted.promotions_with[at][k], outcomes[k]))
     ending = "with a loss.{model_flag(few_results, few_seasons or outcomes.any(n => n < 1000))}\n"
     if game.home == club {
@@ -71,17 +65,17 @@ fn model_message(report: Report, club: Size) -> Text {
 }
 
 test "each club's message has its own figures and flags" (seed: u32, pick: u32) {
-  // Repeating the results gives some of the clubs enough of them.
-  whole = ruled_league(seed)
-  season = League { ..whole, played: whole.played.flat_map(game => [game, game, game, game]) }
-  report = simulated(season, each(3, 5000), some_promoted(season, pick))
-  for club in 0..season.clubs.size { expect report.message(club) == model_message(report, club) }
+  season = uneven_league(seed)
+  forecast = forecast_of(season, each(3, 5000), some_promoted(season, pick))
+  for club in 0..season.clubs.size {
+    expect message(forecast, club) == model_message(forecast, club)
+  }
 }
 
 test "an outcome that never came up has a dash, and is flagged" {
   // Clubs 0 and 1 are level, and each is sure to rout club 2 again.
   played = List.filled(8, result(0, 2, 40, 0)) + List.filled(8, result(1, 2, 40, 0))
-  lines = simulated(league_of(3, played, [(0, 2), (1, 2)]), 1000).message(0).lines()
+  lines = message(forecast_of(league_of(3, played, [(0, 2), (1, 2)]), 1000), 0).lines()
   expect lines[0].ends_with("% to go up.")
   expect lines[1].ends_with("% with a win, - with a draw, - with a loss. ! few seasons")
 }
@@ -89,9 +83,9 @@ test "an outcome that never came up has a dash, and is flagged" {
 test "a next match that hardly matters is still shown, with no flag for noise" {
   // Clubs 0 and 1 are level, and one of their many matches is lost in the luck of the run.
   played = List.filled(8, result(0, 1, 1, 1))
-  report = simulated(league_of(2, played, List.filled(1000, (Size(0), Size(1)))), 4000)
-  expect report.doubts_about_match(0, 0) == [:noise]
-  expect report.message(0).ends_with("% with a loss.\n")
+  forecast = forecast_of(league_of(2, played, List.filled(1000, (Size(0), Size(1)))), 4000)
+  expect forecast.doubts_about_match(0, 0) == [:noise]
+  expect message(forecast, 0).ends_with("% with a loss.\n")
 }
 
 test "no name or date can add a line to the message, or send a control character" {
@@ -101,7 +95,7 @@ test "no name or date can add a line to the message, or send a control character
     remaining: [Fixture { home: 0, away: 1, date: "1\nMay" }],
   }
 
-  message = simulated(season, 10).message(0)
-  expect message.starts_with("A\u{fffd}B: ")
-  expect message.contains("\nNext: home to C\u{fffd} (1\u{fffd}May). ")
+  printed = message(forecast_of(season, 10), 0)
+  expect printed.starts_with("A\u{fffd}B: ")
+  expect printed.contains("\nNext: home to C\u{fffd} (1\u{fffd}May). ")
 }

@@ -1,14 +1,15 @@
-// The text that the command prints.
+// The text that the command prints. This file lays out the report.
 part message
 
 import printf
 import unicode
-import ./evidence { Doubt, is_due_few_results, is_due_few_seasons, needs_no_guess, results_of }
+import ./forecast as forecasts {
+  Doubt, Forecast, is_due_few_results, is_due_few_seasons, needs_no_guess,
+}
 import ./importance { KeyMatch }
-import ./league { League }
-import ./race { Fate }
-import ./simulation { Counts, Outcome, Plan }
-import ./standings { Standing }
+import ./league
+import ./simulation { Outcome }
+import ./standings
 
 fn signed(number: Int) -> Text {
   if number > 0 { "+{number}" } else { "{number}" }
@@ -37,113 +38,18 @@ fn likely_places(places: [Int]) -> Text {
   if best == worst { "{best}" } else { "{best}-{worst}" }
 }
 
-pub type Report {
-  season: League,
-  plan: Plan,
-  counts: Counts,
-  current: List<Standing>,
-  results: List<Size>,
-  fates: List<Fate>,
-  rests_on_few_results: List<Bool>,
-}
-  claim race.are_sure(@fates, @season, @plan.promoted)
-  claim evidence.are_few_results_flags(@rests_on_few_results, @season)
-  claim @current.size == @season.clubs.size
-  claim every club, standing in @current {
-    standing.totals() == standings.totals_now(@season, club)
-  }
-  claim evidence.are_result_counts(@results, @season)
-
-pub fn Report.new(season: League, plan: Plan, take counts: Counts) -> Report {
-  Report {
-    season,
-    plan,
-    counts,
-    current: standings.table_after(season, season.played),
-    results: evidence.result_counts(season),
-    fates: race.fates(season, plan.promoted),
-    rests_on_few_results: evidence.resting_on_few_results(season),
-  }
-}
-
-fn Report.chance(self, club: Size) -> Text {
+fn chance(forecast: Forecast, club: Size) -> Text {
   // These words are only shown for a fate that's sure.
-  claim (result == "certain") == (@fates[club] is :up)
-  claim (result == "out") == (@fates[club] is :out)
-  claim (result == "barred") == @season.clubs[club].is_barred
+  claim (result == "certain") == (forecast.fates[club] is :up)
+  claim (result == "out") == (forecast.fates[club] is :out)
+  claim (result == "barred") == forecast.season.clubs[club].is_barred
 
-  match @fates[club] {
+  match forecast.fates[club] {
     :up => "certain"
     :out => "out"
     :barred => "barred"
-    :open => percent(@counts.clubs[club].promotions, @plan.seasons)
+    :open => percent(forecast.counts.clubs[club].promotions, forecast.plan.seasons)
   }
-}
-
-// A settled fate rests on neither the strengths nor the simulation.
-fn Report.doubts_about_chance(self, club: Size) -> List<Doubt> {
-  spec is_open = @fates[club] is :open
-  spec promotions = @counts.clubs[club].promotions
-  claim result.has(:few_results) == (is_open and @rests_on_few_results[club])
-  claim result.has(:few_seasons) == (is_open and is_due_few_seasons(promotions, @plan.seasons))
-
-  var doubts = List<Doubt>()
-  if @fates[club] is not :open { return doubts }
-
-  if @rests_on_few_results[club] { doubts.push(:few_results) }
-  if evidence.is_chance_thin(@counts.clubs[club].promotions, @plan.seasons) {
-    doubts.push(:few_seasons)
-  }
-
-  doubts
-}
-
-// A club's place is simulated too, until the season is over and no lot can change it.
-fn Report.doubts_about_place(self, club: Size) -> List<Doubt> {
-  claim result.has(:few_results) == @rests_on_few_results[club]
-  claim if @season.remaining.size > 0 { result.has(:few_seasons) == (@plan.seasons < 200) }
-
-  var doubts = List<Doubt>()
-  if @rests_on_few_results[club] { doubts.push(:few_results) }
-
-  (own, is_over) = (@current[club], @season.remaining.is_empty())
-  level = @current.count(other => not own.is_ahead_of(other) and not other.is_ahead_of(own))
-  if evidence.is_run_thin(@plan.seasons) and (not is_over or level > 1) {
-    doubts.push(:few_seasons)
-  }
-
-  doubts
-}
-
-// `at` is a position in `League.remaining`.
-fn Report.doubts_about_match(self, club: Size, at: Size) -> List<Doubt> {
-  spec game = @season.remaining[at]
-  spec seasons = @counts.outcomes[at]
-  spec promotions = @counts.clubs[club].promotions_with[at].sum()
-  claim result.has(:few_results)
-    == (@rests_on_few_results[club]
-      or results_of(@season, game.home) < 8
-      or results_of(@season, game.away) < 8)
-  claim result.has(:few_seasons)
-    == (is_due_few_seasons(promotions, seasons.sum()) or seasons.any(count => count < 1000))
-  claim result.has(:few_results) or needs_no_guess(@season, club)
-
-  var doubts = List<Doubt>()
-  fixture = @season.remaining[at]
-  fewest_results = min(@results[fixture.home], @results[fixture.away])
-  if @rests_on_few_results[club] or evidence.has_few_results(fewest_results) {
-    doubts.push(:few_results)
-  }
-
-  outcomes = @counts.outcomes[at]
-  promotions_with = @counts.clubs[club].promotions_with[at]
-  if evidence.is_swing_thin(outcomes, promotions_with) {
-    doubts.push(:few_seasons)
-  } else if evidence.may_be_noise(outcomes, promotions_with, @season.remaining.size) {
-    doubts.push(:noise)
-  }
-
-  doubts
 }
 
 fn flag_text(doubts: [Doubt]) -> Text {
@@ -159,27 +65,26 @@ fn flag(doubts: [Doubt], edit flagged: Set<Doubt>) -> Text {
   flag_text(doubts)
 }
 
-// Returns the flag for a club's row of the table. Any doubt about the place of a club that's still
-// in the race is a doubt about its chance too, so one flag serves for both.
-fn Report.row_flag(self, club: Size, edit flagged: Set<Doubt>) -> Text {
-  claim result.starts_with("! few results") == is_due_few_results(@season, club)
+// Returns the flag for a club's row of the table.
+fn row_flag(forecast: Forecast, club: Size, edit flagged: Set<Doubt>) -> Text {
+  claim result.starts_with("! few results") == is_due_few_results(forecast.season, club)
 
   // While there are matches to play, no row of a short run goes without a flag.
-  claim if @season.remaining.size > 0 and @plan.seasons < 200 { result.starts_with("!") }
+  claim if forecast.season.remaining.size > 0 and forecast.plan.seasons < 200 {
+    result.starts_with("!")
+  }
 
   // Nor does a chance that rests on a handful of seasons, however long the run.
-  spec promotions = @counts.clubs[club].promotions
-  claim if @fates[club] is :open and is_due_few_seasons(promotions, @plan.seasons) {
+  spec promotions = forecast.counts.clubs[club].promotions
+  claim if forecast.fates[club] is :open and is_due_few_seasons(promotions, forecast.plan.seasons) {
     result.starts_with("!")
   }
 
   // Nothing in a row without a flag turns on a match of any club that has few results.
-  claim result.starts_with("!") or needs_no_guess(@season, club)
+  claim result.starts_with("!") or needs_no_guess(forecast.season, club)
 
-  if @fates[club] is :open { return flag(@doubts_about_chance(club), edit flagged) }
-
-  text = flag(@doubts_about_place(club), edit flagged)
-  if text.is_empty() { text } else { "{text} (likely place)" }
+  shown = flag(forecast.doubts_about_row(club), edit flagged)
+  if shown.is_empty() or forecast.fates[club] is :open { shown } else { "{shown} (likely place)" }
 }
 
 fn doubt_legend(flagged: Set<Doubt>) -> Text {
@@ -193,36 +98,36 @@ fn doubt_legend(flagged: Set<Doubt>) -> Text {
   legend
 }
 
-fn Report.heading(self) -> Text {
-  played = @season.played.size + @season.walkovers.size
+fn heading(forecast: Forecast) -> Text {
+  played = forecast.season.played.size + forecast.season.walkovers.size
   "{played.with_noun("match", "matches")} played, "
-    + "{@season.remaining.size.with_commas()} to play, "
-    + "{@plan.promoted} of {@season.clubs.size} clubs to go up. "
-    + "Seasons simulated: {@plan.seasons.with_commas()} (seed {@plan.seed}).\n"
+    + "{forecast.season.remaining.size.with_commas()} to play, "
+    + "{forecast.plan.promoted} of {forecast.season.clubs.size} clubs to go up. "
+    + "Seasons simulated: {forecast.plan.seasons.with_commas()} (seed {forecast.plan.seed}).\n"
 }
 
-fn Report.league_table(self, edit flagged: Set<Doubt>) -> Text {
+fn league_table(forecast: Forecast, edit flagged: Set<Doubt>) -> Text {
   var rows: List<List<Text>> = [["Club", "Played", "GD", "Points", "Likely place", "Promotion"]]
-  for club in standings.table_order(@current) {
-    standing = @current[club]
+  for club in standings.table_order(forecast.current) {
+    standing = forecast.current[club]
     rows.push([
-      @season.clubs[club].name,
+      forecast.season.clubs[club].name,
       "{standing.played}",
       signed(standing.difference()),
       "{standing.points}",
-      likely_places(@counts.clubs[club].places),
-      @chance(club),
-      @row_flag(club, edit flagged),
+      likely_places(forecast.counts.clubs[club].places),
+      chance(forecast, club),
+      row_flag(forecast, club, edit flagged),
     ])
   }
 
   unicode.format_table(rows, [:left, :right, :right, :right, :right, :right])
 }
 
-fn Report.points_rulings(self) -> Text {
+fn points_rulings(forecast: Forecast) -> Text {
   var adjusted = List<Text>()
-  for number in standings.table_order(@current) {
-    club = @season.clubs[number]
+  for number in standings.table_order(forecast.current) {
+    club = forecast.season.clubs[number]
     if club.adjustment != 0 {
       adjusted.push("{printf.replace_control_chars(club.name)} {signed(club.adjustment)}")
     }
@@ -231,16 +136,16 @@ fn Report.points_rulings(self) -> Text {
   if adjusted.is_empty() { "" } else { "\nPoints include rulings: {adjusted.join(", ")}.\n" }
 }
 
-fn Report.match_row(self, club: Size, key: KeyMatch) -> List<Text> {
-  fixture = @season.remaining[key.fixture]
+fn match_row(forecast: Forecast, club: Size, key: KeyMatch) -> List<Text> {
+  fixture = forecast.season.remaining[key.fixture]
   date = if fixture.date.is_empty() { "" } else { " ({fixture.date})" }
   var row: List<Text> = [
-    "  {@season.clubs[fixture.home].name} v {@season.clubs[fixture.away].name}{date}",
+    "  {forecast.season.clubs[fixture.home].name} v {forecast.season.clubs[fixture.away].name}{date}",
     if key.swing < 0.001 { "<0.1" } else { (100.0 * key.swing).to_fixed(1) },
   ]
 
-  promotions_with = @counts.clubs[club].promotions_with[key.fixture]
-  for outcome, seasons in @counts.outcomes[key.fixture] {
+  promotions_with = forecast.counts.clubs[club].promotions_with[key.fixture]
+  for outcome, seasons in forecast.counts.outcomes[key.fixture] {
     row.push(if seasons == 0 { "-" } else { percent(promotions_with[outcome], seasons) })
   }
 
@@ -253,15 +158,15 @@ const key_match_legend = """
   """
 
 // All clubs share one table, so that their columns line up.
-fn Report.key_matches(self, limit: Size, edit flagged: Set<Doubt>) -> Text {
-  if limit == 0 or @season.remaining.is_empty() { return "" }
+fn key_matches(forecast: Forecast, limit: Size, edit flagged: Set<Doubt>) -> Text {
+  if limit == 0 or forecast.season.remaining.is_empty() { return "" }
 
   var rows = List<List<Text>>(), unmoved = List<Text>()
-  for club in standings.table_order(@current) {
-    keys = importance.key_matches(@counts, club, limit)
+  for club in standings.table_order(forecast.current) {
+    keys = importance.key_matches(forecast.counts, club, limit)
     if keys.is_empty() {
-      if @fates[club] is :open {
-        unmoved.push(printf.replace_control_chars(@season.clubs[club].name))
+      if forecast.fates[club] is :open {
+        unmoved.push(printf.replace_control_chars(forecast.season.clubs[club].name))
       }
 
       continue
@@ -269,15 +174,15 @@ fn Report.key_matches(self, limit: Size, edit flagged: Set<Doubt>) -> Text {
 
     rows.push([])
     rows.push([
-      "{@season.clubs[club].name}: {@chance(club)}",
+      "{forecast.season.clubs[club].name}: {chance(forecast, club)}",
       "Swing",
       "Home win",
       "Draw",
       "Away win",
     ])
     for key in keys {
-      var row = @match_row(club, key)
-      row.push(flag(@doubts_about_match(club, key.fixture), edit flagged))
+      var row = match_row(forecast, club, key)
+      row.push(flag(forecast.doubts_about_match(club, key.fixture), edit flagged))
       rows.push(row)
     }
   }
@@ -295,9 +200,9 @@ fn Report.key_matches(self, limit: Size, edit flagged: Set<Doubt>) -> Text {
   text
 }
 
-pub fn Report.text(self, matches_per_club: Size) -> Text {
+pub fn text(forecast: Forecast, matches_per_club: Size) -> Text {
   var flagged = Set<Doubt>()
-  chances = @league_table(edit flagged)
-  matches = @key_matches(matches_per_club, edit flagged)
-  "{@heading()}\n{chances}{@points_rulings()}{matches}{doubt_legend(flagged)}"
+  chances = league_table(forecast, edit flagged)
+  matches = key_matches(forecast, matches_per_club, edit flagged)
+  "{heading(forecast)}\n{chances}{points_rulings(forecast)}{matches}{doubt_legend(flagged)}"
 }

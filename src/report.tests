@@ -1,7 +1,8 @@
 import ./batch
-import ./helpers { league_of, random_league, result, ruled_league }
-import ./league { Club, Result }
+import ./helpers { forecast_of, league_of, random_league, result, ruled_league, uneven_league }
+import ./league { Club, League, Result }
 import ./poisson { GoalOdds }
+import ./race
 import ./simulation { MatchOdds }
 
 expect percent(0, 10) == "<0.1%"
@@ -21,58 +22,40 @@ test "a likely place is found at once, however many places there are" {
   expect likely_places(places) == "{above + 1}"
 }
 
-fn report_on(season: League, seasons: Size) -> Report {
-  plan = Plan { seasons, seed: 1, promoted: 1 }
-  Report(season, plan, batch.simulate(season, simulation.match_odds(season), plan, 1))
-}
-
 test "only the figures with thin evidence are flagged" {
   // Clubs 0 and 1 meet for the title. Clubs 2 and 3 are out of it, and club 4 has yet to play.
   var played = List<Result>()
   for _ in 0..8 { played.extend([result(0, 2, 2, 1), result(3, 1, 1, 2)]) }
-  report = report_on(league_of(5, played, [(0, 1), (2, 3), (2, 4)]), 6000)
+  forecast = forecast_of(league_of(5, played, [(0, 1), (2, 3), (2, 4)]), 6000)
 
-  expect report.doubts_about_chance(each(0..5)) == []
-  expect [0, 1, 2].map(fixture => report.doubts_about_match(0, fixture))
+  expect forecast.doubts_about_chance(each(0..5)) == []
+  expect [0, 1, 2].map(fixture => forecast.doubts_about_match(0, fixture))
     == [[], [:noise], [:few_results, :noise]]
 
   // Club 4 could pass clubs 2 and 3, but can't reach the other two.
-  rows = report.text(1).lines().filter(line => line.contains("  ! "))
+  rows = text(forecast, 1).lines().filter(line => line.contains("  ! "))
   expect rows.map(row => row.first_bytes(6)) == ["Club 4", "Club 2", "Club 3"]
   expect rows.all(row => row.ends_with("out  ! few results (likely place)"))
 }
 
-test "a chance that hangs on a rival's one result is flagged" {
-  // Club 0 has finished on 24 points, so its chance is only that of club 2 falling short.
-  played = List.filled(8, result(0, 1, 2, 0)) + [result(2, 3, each(1, 5), 0)]
-  report = report_on(league_of(4, played, List.filled(10, (Size(2), Size(3)))), 1000)
-  expect report.doubts_about_chance(0).has(:few_results)
-}
-
 test "a short run early in the season is flagged twice" {
-  report = report_on(league_of(2, [], [(0, 1)]), 50)
-  expect report.doubts_about_chance(0) == [:few_results, :few_seasons]
-  expect report.text(1).count("! few results, few seasons\n") == 4
+  forecast = forecast_of(league_of(2, [], [(0, 1)]), 50)
+  expect forecast.doubts_about_chance(0) == [:few_results, :few_seasons]
+  expect text(forecast, 1).count("! few results, few seasons\n") == 4
 }
 
 test "a likely place is flagged even when the club's fate is settled" {
   season = league_of(4, [result(0, 1, 1, 0), result(0, 2, 1, 0), result(0, 3, 1, 0)], [(1, 2)])
-  expect report_on(season, each(1, 199)).text(0).count("few seasons (likely place)\n") == 4
-  expect report_on(season, 200).text(0).count("! few results (likely place)\n") == 4
-}
-
-test "when the season is over, only a place that goes to lots is flagged" {
-  report = report_on(league_of(3, [result(0, 1, 1, 0), result(0, 2, 1, 0)]), 10)
-  expect [0, 1, 2].map(club => report.doubts_about_place(club))
-    == [[], [:few_seasons], [:few_seasons]]
+  expect text(forecast_of(season, each(1, 199)), 0).count("few seasons (likely place)\n") == 4
+  expect text(forecast_of(season, 200), 0).count("! few results (likely place)\n") == 4
 }
 
 test "each printed row has its own club's fate and flags" (seed: u32, seasons: u8) {
   whole = each(random_league(seed), ruled_league(seed))
   season = League { ..whole, played: whole.played + whole.played }
   run = 1 + Int(seasons)
-  report = report_on(season, run)
-  lines = report.text(3).lines()
+  forecast = forecast_of(season, run)
+  lines = text(forecast, 3).lines()
   for club, fate in race.fates(season, 1) {
     row = lines.first_where(line => line.starts_with("Club {club} ")) else panic("it has a row")
     expect row.contains("certain") == (fate is :up) and row.contains(" out") == (fate is :out)
@@ -80,7 +63,7 @@ test "each printed row has its own club's fate and flags" (seed: u32, seasons: u
     if season.remaining.is_empty() { continue }
 
     results = season.played.count(game => game.home == club or game.away == club)
-    expect row.contains("few results") == report.rests_on_few_results[club]
+    expect row.contains("few results") == forecast.rests_on_few_results[club]
     if results < 8 { expect row.contains("few results") }
     if run < 200 { expect row.contains("few seasons") }
   }
@@ -91,19 +74,13 @@ test "each printed row has its own club's fate and flags" (seed: u32, seasons: u
   }
 }
 
-// Returns a league in which some clubs are likely to have enough results, and some too few.
-fn uneven_league(seed: u32) -> League {
-  whole = each(random_league(seed), ruled_league(seed))
-  League { ..whole, played: whole.played.flat_map(game => [game, game, game, game]) }
-}
-
 test "a wrong guess at a club with few results changes no row that lacks the flag" (seed: u32) {
   season = uneven_league(seed)
-  report = report_on(season, 64)
+  forecast = forecast_of(season, 64)
   var odds = simulation.match_odds(season)
   (home_mean, away_mean) = each((9.0, 0.0), (0.0, 9.0))
   for at, game in season.remaining {
-    if min(report.results[game.home], report.results[game.away]) < 8 {
+    if min(forecast.results[game.home], forecast.results[game.away]) < 8 {
       odds[at] = MatchOdds {
         home: GoalOdds.with_mean(home_mean),
         away: GoalOdds.with_mean(away_mean),
@@ -111,10 +88,10 @@ test "a wrong guess at a club with few results changes no row that lacks the fla
     }
   }
 
-  lines = report.text(0).lines()
-  for club, counted in batch.simulate(season, odds, report.plan, 1).clubs {
+  lines = text(forecast, 0).lines()
+  for club, counted in batch.simulate(season, odds, forecast.plan, 1).clubs {
     row = lines.first_where(line => line.starts_with("Club {club} ")) else panic("it has a row")
-    expect row.contains("few results") or counted.places == report.counts.clubs[club].places
+    expect row.contains("few results") or counted.places == forecast.counts.clubs[club].places
   }
 }
 
@@ -124,21 +101,21 @@ fn cells_of(line: Str) -> List<Text> {
 }
 
 test "each club and each key match is printed with its own figures and flag" (seed: u32) {
-  report = report_on(uneven_league(seed), 5000)
-  lines = report.text(99).lines().map(cells_of)
+  forecast = forecast_of(uneven_league(seed), 5000)
+  lines = text(forecast, 99).lines().map(cells_of)
   var flagged = Set<Doubt>()
-  for club, standing in report.current {
+  for club, standing in forecast.current {
     row = lines.first_where(cells => cells.first() == "Club {club}") else panic("it has a row")
     expect row[1..4].map(cell => cell.to_int())
       == [standing.played, standing.difference(), standing.points]
-    expect row[4] == likely_places(report.counts.clubs[club].places)
-    expect row[5] == report.chance(club)
-    expect row[6..].join("") == report.row_flag(club, edit flagged)
+    expect row[4] == likely_places(forecast.counts.clubs[club].places)
+    expect row[5] == chance(forecast, club)
+    expect row[6..].join("") == row_flag(forecast, club, edit flagged)
 
-    for at, key in importance.key_matches(report.counts, club, 99) {
+    for at, key in importance.key_matches(forecast.counts, club, 99) {
       heading = lines.find_where(cells => cells.first() == "Club {club}: {row[5]}")
         else panic("it has key matches")
-      (cells, game) = (lines[heading + 1 + at], report.season.remaining[key.fixture])
+      (cells, game) = (lines[heading + 1 + at], forecast.season.remaining[key.fixture])
       expect cells[0] == "Club {game.home} v Club {game.away}"
       expect if cells[1].to_float() is some(points) {
         (points - 100.0 * key.swing).abs() < 0.0501
@@ -146,11 +123,12 @@ test "each club and each key match is printed with its own figures and flag" (se
         key.swing < 0.001
       }
 
-      for outcome, seasons in report.counts.outcomes[key.fixture] {
+      for outcome, seasons in forecast.counts.outcomes[key.fixture] {
         expect (cells[2 + outcome] == "-") == (seasons == 0)
       }
 
-      expect cells[5..].join("") == flag(report.doubts_about_match(club, key.fixture), edit flagged)
+      expect cells[5..].join("")
+        == flag(forecast.doubts_about_match(club, key.fixture), edit flagged)
     }
   }
 }
@@ -158,15 +136,16 @@ test "each club and each key match is printed with its own figures and flag" (se
 test "an outcome that never came up has no chance beside it" {
   // Clubs 0 and 1 are level, and each is sure to rout club 2 again.
   played = List.filled(8, result(0, 2, 40, 0)) + List.filled(8, result(1, 2, 40, 0))
-  report = report_on(league_of(3, played, [(0, 2), (0, 1)]), 1000)
-  expect report.match_row(0, KeyMatch { fixture: 0, swing: 0.0 })[3..] == ["-", "-"]
+  forecast = forecast_of(league_of(3, played, [(0, 2), (0, 1)]), 1000)
+  expect match_row(forecast, 0, KeyMatch { fixture: 0, swing: 0.0 })[3..] == ["-", "-"]
 }
 
 test "among many matches that can't matter, none passes for one that does" {
   // Clubs 0 and 1 meet for the title, far ahead of clubs 2 and 3.
   played = List.filled(400, result(0, 2, 2, 1)) + List.filled(400, result(3, 1, 1, 2))
   remaining = List.filled(300, (Size(2), Size(3))) + [(0, 1)]
-  expect report_on(league_of(4, played, remaining), 6000).text(301).count("! may be noise\n") == 600
+  expect text(forecast_of(league_of(4, played, remaining), 6000), 301).count("! may be noise\n")
+    == 600
 }
 
 test "no name or date can send a control character to the terminal" {
@@ -177,22 +156,18 @@ test "no name or date can send a control character to the terminal" {
     remaining: [league.Fixture { home: 1, away: 2, date: "\u{1b}" }],
   }
 
-  expect not report_on(season, 10).text(3).contains("\u{1b}")
-}
-
-test "a drawing of lots doesn't depend on strengths" {
-  expect report_on(league_of(2, [result(0, 1, 1, 1)]), 1000).doubts_about_chance(0) == []
+  expect not text(forecast_of(season, 10), 3).contains("\u{1b}")
 }
 
 test "a club that's in the race but never went up is told why it has no matches" {
   // Club 1 would need to win by 90 goals.
-  report = report_on(league_of(3, [result(0, 2, 90, 0)], [(1, 2)]), 10)
-  expect report.text(3).contains("chances in this run: Club 0, Club 1, Club 2.\n")
-  expect not report.text(0).contains("No match")
+  forecast = forecast_of(league_of(3, [result(0, 2, 90, 0)], [(1, 2)]), 10)
+  expect text(forecast, 3).contains("chances in this run: Club 0, Club 1, Club 2.\n")
+  expect not text(forecast, 0).contains("No match")
 }
 
 test "a barred club isn't among those that no match moved" {
   var season = league_of(3, [result(0, 2, 90, 0)], [(1, 2)])
   season.clubs[1].is_barred = true
-  expect report_on(season, 10).text(3).contains("chances in this run: Club 0, Club 2.\n")
+  expect text(forecast_of(season, 10), 3).contains("chances in this run: Club 0, Club 2.\n")
 }
