@@ -17,7 +17,7 @@ fn whole_percent(share: Int, whole: Int) -> Text {
   }
 }
 
-fn with_flag(sentence: Str, doubts: [Doubt]) -> Text {
+fn sentence_with_doubts(sentence: Str, doubts: [Doubt]) -> Text {
   if doubts.is_empty() { sentence } else { "{sentence} {flag_text(doubts)}" }
 }
 
@@ -52,7 +52,7 @@ fn outlook(forecast: Forecast, club: Size) -> Text {
     :up => "certain to go up, with {matches} left."
     :out => "out of the race, with {matches} left."
     :barred => "barred from going up."
-    :open => with_flag(
+    :open => sentence_with_doubts(
       "{whole_percent(forecast.counts.clubs[club].promotions, forecast.plan.seasons)} to go up.",
       forecast.doubts_about_chance(club),
     )
@@ -104,7 +104,10 @@ fn next_line(forecast: Forecast, club: Size, at: Size) -> Text {
     + "{chance_with(forecast, club, at, loss)} with a loss."
 
   // Noise is a doubt about the match's swing, which isn't shown.
-  with_flag(sentences, forecast.doubts_about_match(club, at).filter(doubt => doubt is not :noise))
+  sentence_with_doubts(
+    sentences,
+    forecast.doubts_about_match(club, at).filter(doubt => doubt is not :noise),
+  )
 }
 
 pub fn message(forecast: Forecast, club: Size) -> Text {

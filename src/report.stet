@@ -53,20 +53,14 @@ fn chance(forecast: Forecast, club: Size) -> Text {
 }
 
 fn flag_text(doubts: [Doubt]) -> Text {
-  if doubts.is_empty() { "" } else { "! {doubts.map(doubt => doubt.label).join(", ")}" }
-}
-
-// Returns the text that flags these doubts, and adds them to the ones that need explaining.
-fn flag(doubts: [Doubt], edit flagged: Set<Doubt>) -> Text {
   claim result.starts_with("!") == (doubts.size > 0)
   claim result.starts_with("! few results") == (doubts.first() == :few_results)
 
-  flagged.extend(doubts)
-  flag_text(doubts)
+  if doubts.is_empty() { "" } else { "! {doubts.map(doubt => doubt.label).join(", ")}" }
 }
 
-// Returns the flag for a club's row of the table.
-fn row_flag(forecast: Forecast, club: Size, edit flagged: Set<Doubt>) -> Text {
+// Returns the last cell of a club's row of the table, and adds its doubts to the legend.
+fn row_flag(forecast: Forecast, club: Size, edit legend: Set<Doubt>) -> Text {
   claim result.starts_with("! few results") == is_due_few_results(forecast.season, club)
 
   // While there are matches to play, no row of a short run goes without a flag.
@@ -83,19 +77,21 @@ fn row_flag(forecast: Forecast, club: Size, edit flagged: Set<Doubt>) -> Text {
   // Nothing in a row without a flag turns on a match of any club that has few results.
   claim result.starts_with("!") or needs_no_guess(forecast.season, club)
 
-  shown = flag(forecast.doubts_about_row(club), edit flagged)
-  if shown.is_empty() or forecast.fates[club] is :open { shown } else { "{shown} (likely place)" }
+  doubts = forecast.doubts_about_row(club)
+  legend.extend(doubts)
+  flag = flag_text(doubts)
+  if flag.is_empty() or forecast.fates[club] is :open { flag } else { "{flag} (likely place)" }
 }
 
-fn doubt_legend(flagged: Set<Doubt>) -> Text {
-  if flagged.is_empty() { return "" }
+fn legend_text(legend: Set<Doubt>) -> Text {
+  if legend.is_empty() { return "" }
 
-  var legend = "\n! marks thin evidence:\n"
+  var lines = "\n! marks thin evidence:\n"
   for doubt in Doubt.all {
-    if flagged.has(doubt) { legend.add("  {doubt.label}: {doubt.meaning}.\n") }
+    if legend.has(doubt) { lines.add("  {doubt.label}: {doubt.meaning}.\n") }
   }
 
-  legend
+  lines
 }
 
 fn heading(forecast: Forecast) -> Text {
@@ -106,7 +102,7 @@ fn heading(forecast: Forecast) -> Text {
     + "Seasons simulated: {forecast.plan.seasons.with_commas()} (seed {forecast.plan.seed}).\n"
 }
 
-fn league_table(forecast: Forecast, edit flagged: Set<Doubt>) -> Text {
+fn league_table(forecast: Forecast, edit legend: Set<Doubt>) -> Text {
   var rows: List<List<Text>> = [["Club", "Played", "GD", "Points", "Likely place", "Promotion"]]
   for club in standings.table_order(forecast.current) {
     standing = forecast.current[club]
@@ -117,7 +113,7 @@ fn league_table(forecast: Forecast, edit flagged: Set<Doubt>) -> Text {
       "{standing.points}",
       likely_places(forecast.counts.clubs[club].places),
       chance(forecast, club),
-      row_flag(forecast, club, edit flagged),
+      row_flag(forecast, club, edit legend),
     ])
   }
 
@@ -158,7 +154,7 @@ const key_match_legend = """
   """
 
 // All clubs share one table, so that their columns line up.
-fn key_matches(forecast: Forecast, limit: Size, edit flagged: Set<Doubt>) -> Text {
+fn key_matches(forecast: Forecast, limit: Size, edit legend: Set<Doubt>) -> Text {
   if limit == 0 or forecast.season.remaining.is_empty() { return "" }
 
   var rows = List<List<Text>>(), unmoved = List<Text>()
@@ -181,9 +177,9 @@ fn key_matches(forecast: Forecast, limit: Size, edit flagged: Set<Doubt>) -> Tex
       "Away win",
     ])
     for key in keys {
-      var row = match_row(forecast, club, key)
-      row.push(flag(forecast.doubts_about_match(club, key.fixture), edit flagged))
-      rows.push(row)
+      doubts = forecast.doubts_about_match(club, key.fixture)
+      legend.extend(doubts)
+      rows.push(match_row(forecast, club, key) + [flag_text(doubts)])
     }
   }
 
@@ -201,8 +197,8 @@ fn key_matches(forecast: Forecast, limit: Size, edit flagged: Set<Doubt>) -> Tex
 }
 
 pub fn text(forecast: Forecast, matches_per_club: Size) -> Text {
-  var flagged = Set<Doubt>()
-  chances = league_table(forecast, edit flagged)
-  matches = key_matches(forecast, matches_per_club, edit flagged)
-  "{heading(forecast)}\n{chances}{points_rulings(forecast)}{matches}{doubt_legend(flagged)}"
+  var legend = Set<Doubt>()
+  chances = league_table(forecast, edit legend)
+  matches = key_matches(forecast, matches_per_club, edit legend)
+  "{heading(forecast)}\n{chances}{points_rulings(forecast)}{matches}{legend_text(legend)}"
 }

@@ -103,14 +103,14 @@ fn cells_of(line: Str) -> List<Text> {
 test "each club and each key match is printed with its own figures and flag" (seed: u32) {
   forecast = forecast_of(uneven_league(seed), 5000)
   lines = text(forecast, 99).lines().map(cells_of)
-  var flagged = Set<Doubt>()
+  var legend = Set<Doubt>()
   for club, standing in forecast.current {
     row = lines.first_where(cells => cells.first() == "Club {club}") else panic("it has a row")
     expect row[1..4].map(cell => cell.to_int())
       == [standing.played, standing.difference(), standing.points]
     expect row[4] == likely_places(forecast.counts.clubs[club].places)
     expect row[5] == chance(forecast, club)
-    expect row[6..].join("") == row_flag(forecast, club, edit flagged)
+    expect row[6..].join("") == row_flag(forecast, club, edit legend)
 
     for at, key in importance.key_matches(forecast.counts, club, 99) {
       heading = lines.find_where(cells => cells.first() == "Club {club}: {row[5]}")
@@ -127,8 +127,7 @@ test "each club and each key match is printed with its own figures and flag" (se
         expect (cells[2 + outcome] == "-") == (seasons == 0)
       }
 
-      expect cells[5..].join("")
-        == flag(forecast.doubts_about_match(club, key.fixture), edit flagged)
+      expect cells[5..].join("") == flag_text(forecast.doubts_about_match(club, key.fixture))
     }
   }
 }
