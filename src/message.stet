@@ -59,7 +59,7 @@ fn outlook(forecast: Forecast, club: Size) -> Text {
   }
 }
 
-spec fn plays_in(game: league.Fixture, club: Int) -> Bool { game.home == club or game.away == club }
+spec fn plays_in(game: Fixture, club: Int) -> Bool { game.home == club or game.away == club }
 
 // Returns the position in `remaining` of the match that the club is told about, if there is one.
 fn next_match(forecast: Forecast, club: Size) -> Size? {
@@ -72,12 +72,6 @@ fn next_match(forecast: Forecast, club: Size) -> Size? {
 
   if forecast.fates[club] is not :open { return none }
   forecast.season.remaining.find_where(fixture => fixture.home == club or fixture.away == club)
-}
-
-fn chance_with(forecast: Forecast, club: Size, at: Size, outcome: Outcome) -> Text {
-  seasons = forecast.counts.outcomes[at][Int(outcome)]
-  promotions = forecast.counts.clubs[club].promotions_with[at][Int(outcome)]
-  if seasons == 0 { "-" } else { whole_percent(promotions, seasons) }
 }
 
 fn next_line(forecast: Forecast, club: Size, at: Size) -> Text {
@@ -97,11 +91,10 @@ fn next_line(forecast: Forecast, club: Size, at: Size) -> Text {
     ("away", fixture.home, Outcome.away_win, Outcome.home_win)
   }
 
-  label = if fixture.date.is_empty() { "" } else { " ({fixture.date})" }
-  sentences = "Next: {venue} to {forecast.season.clubs[opponent].name}{label}. "
-    + "{chance_with(forecast, club, at, win)} with a win, "
-    + "{chance_with(forecast, club, at, :draw)} with a draw, "
-    + "{chance_with(forecast, club, at, loss)} with a loss."
+  sentences = "Next: {venue} to {forecast.season.clubs[opponent].name}{date_suffix(fixture)}. "
+    + "{chance_with(forecast, club, at, win, whole_percent)} with a win, "
+    + "{chance_with(forecast, club, at, :draw, whole_percent)} with a draw, "
+    + "{chance_with(forecast, club, at, loss, whole_percent)} with a loss."
 
   // Noise is a doubt about the match's swing, which isn't shown.
   sentence_with_doubts(

@@ -1,5 +1,5 @@
 import ./helpers { forecast_of, league_of, result, some_promoted, uneven_league }
-import ./league { Club, Fixture, League }
+import ./league { Club, League }
 
 expect whole_percent(404, 1000) == "40%"
 expect whole_percent(405, 1000) == "41%"

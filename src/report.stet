@@ -7,7 +7,7 @@ import ./forecast as forecasts {
   Doubt, Forecast, is_due_few_results, is_due_few_seasons, needs_no_guess,
 }
 import ./importance { KeyMatch }
-import ./league
+import ./league { Fixture }
 import ./simulation { Outcome }
 import ./standings
 
@@ -132,17 +132,33 @@ fn points_rulings(forecast: Forecast) -> Text {
   if adjusted.is_empty() { "" } else { "\nPoints include rulings: {adjusted.join(", ")}.\n" }
 }
 
+fn date_suffix(fixture: Fixture) -> Text {
+  if fixture.date.is_empty() { "" } else { " ({fixture.date})" }
+}
+
+// Returns a club's chance if a match has this outcome, or a dash if it never did.
+fn chance_with(
+  forecast: Forecast,
+  club: Size,
+  at: Size,
+  outcome: Outcome,
+  format: fn(Int, Int) -> Text,
+) -> Text {
+  seasons = forecast.counts.outcomes[at][Int(outcome)]
+  promotions = forecast.counts.clubs[club].promotions_with[at][Int(outcome)]
+  if seasons == 0 { "-" } else { format(promotions, seasons) }
+}
+
 fn match_row(forecast: Forecast, club: Size, key: KeyMatch) -> List<Text> {
   fixture = forecast.season.remaining[key.fixture]
-  date = if fixture.date.is_empty() { "" } else { " ({fixture.date})" }
+  clubs = forecast.season.clubs
   var row: List<Text> = [
-    "  {forecast.season.clubs[fixture.home].name} v {forecast.season.clubs[fixture.away].name}{date}",
+    "  {clubs[fixture.home].name} v {clubs[fixture.away].name}{date_suffix(fixture)}",
     if key.swing < 0.001 { "<0.1" } else { (100.0 * key.swing).to_fixed(1) },
   ]
 
-  promotions_with = forecast.counts.clubs[club].promotions_with[key.fixture]
-  for outcome, seasons in forecast.counts.outcomes[key.fixture] {
-    row.push(if seasons == 0 { "-" } else { percent(promotions_with[outcome], seasons) })
+  for outcome in Outcome.all {
+    row.push(chance_with(forecast, club, key.fixture, outcome, percent))
   }
 
   row
