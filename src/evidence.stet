@@ -1,5 +1,5 @@
 // When a figure rests on too little to be trusted. The doubts about each kind of figure come first,
-// and then the tests that they use for few results, for few seasons and for noise.
+// and then what counts as few results, as few seasons and as noise.
 part of forecast
 
 pub table Doubt | label: Str     | meaning: Str {

@@ -10,6 +10,8 @@ import ./simulation { ByOutcome, Counts, Plan }
 import ./standings { Standing, ending_with }
 import ./strength
 
+// The lists have an entry for each club: its standing in the table today, its fate, how many
+// results it has, and whether its figures get `few results`.
 pub type Forecast {
   pub readonly season: League,
   pub readonly plan: Plan,
