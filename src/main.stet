@@ -6,7 +6,7 @@ import io
 import system
 import ./batch
 import ./counts_file
-import ./forecast { Forecast }
+import ./forecast as forecasts { Forecast }
 import ./league { Club, Goals, League }
 import ./match_file
 import ./names { Roster }
@@ -14,7 +14,7 @@ import ./plain
 import ./report
 import ./rulings
 import ./sheet
-import ./simulation { Plan }
+import ./simulation { Counts, Plan }
 
 type Count = Int where 1 <= it
 
@@ -41,7 +41,8 @@ Options is cli.Cli { file as "FILE", club as "--club NAME" }
 fn read_options() -> Options {
   options = cli.read<Options>("promotion-odds", reject_repeats: true)
 
-  // That only refuses repeats of options that take a value. After `--`, there's only the file.
+  // `reject_repeats` only refuses a repeated option that takes a value, so a repeated flag such as
+  // --plain is refused here. After `--`, there's only the file.
   var given = Set<Text>()
   for argument in Env.args() {
     if argument == "--" { break }
@@ -61,7 +62,7 @@ fn read_text(file: cli.FileOrDash, description: Str) -> Text {
   bytes.into_text() else fail Failure.bad_input("{description} isn't UTF-8 text")
 }
 
-fn read_league(file: cli.FileOrDash, walkover_goals: Goals) -> League {
+fn read_matches(file: cli.FileOrDash, walkover_goals: Goals) -> League {
   text = read_text(file, "the file")
   match_file.parse(text, walkover_goals) catch e {
     fail Failure.bad_input(match e {
@@ -84,6 +85,26 @@ fn read_rulings(file: cli.FileOrDash, edit clubs: [Club]) {
   }
 }
 
+fn read_season(options: Options) -> League {
+  var season = read_matches(options.file, options.walkover_goals)
+  if season.clubs.is_empty() { fail Failure.bad_input("the file has no matches") }
+  if options.rulings is some(file) { read_rulings(file, edit season.clubs) }
+  season
+}
+
+fn check_promotions(promoted: Count, clubs: [Club]) {
+  eligible = clubs.count(club => not club.is_barred)
+  if promoted <= eligible { return }
+
+  fail Failure.bad_input(
+    if promoted > clubs.size {
+      "{promoted} can't go up from {clubs.size} clubs"
+    } else {
+      "{promoted} can't go up with {clubs.size - eligible} of the {clubs.size} clubs barred"
+    }
+  )
+}
+
 fn club_named(season: League, name: Str) -> Size {
   Roster.of(season.clubs).find(name)
     else fail Failure.bad_input("the club \"{name}\" isn't in any match; check its spelling")
@@ -91,6 +112,41 @@ fn club_named(season: League, name: Str) -> Size {
 
 spec fn can_fill(season: League, plan: Plan) -> Bool {
   plan.promoted <= season.clubs.count(club => not club.is_barred)
+}
+
+fn simulate(season: League, plan: Plan, is_plain: Bool) -> Counts {
+  proved require can_fill(season, plan)
+
+  odds = simulation.match_odds(season)
+  if is_plain {
+    plain.simulate(season, odds, plan)
+  } else {
+    batch.simulate(season, odds, plan, cores.count())
+  }
+}
+
+// `club` is the one that --club names.
+fn chosen_output(
+  options: Options,
+  club: Size?,
+  season: League,
+  plan: Plan,
+  take counts: Counts,
+) -> Text {
+  if options.counts { return counts_file.text(season, counts) }
+
+  forecast = Forecast(season, plan, counts)
+  if club is some(number) {
+    report.message(forecast, number)
+  } else {
+    report.text(forecast, options.matches)
+  }
+}
+
+fn print(output: Str) {
+  io.with_stdout(printer => printer(output)) catch e {
+    fail Failure.write_failed("the output is incomplete: {e.text()}")
+  }
 }
 
 fn run(options: Options) {
@@ -101,39 +157,13 @@ fn run(options: Options) {
   claim before plain.simulate(simulated, _, asked) { can_fill(simulated, asked) }
   claim before batch.simulate(season: simulated, plan: asked) { can_fill(simulated, asked) }
 
-  var season = read_league(options.file, options.walkover_goals)
-  if season.clubs.is_empty() { fail Failure.bad_input("the file has no matches") }
-  if options.rulings is some(file) { read_rulings(file, edit season.clubs) }
-  if options.promoted > season.clubs.size {
-    fail Failure.bad_input("{options.promoted} can't go up from {season.clubs.size} clubs")
-  }
-
-  eligible = season.clubs.count(club => not club.is_barred)
-  if options.promoted > eligible {
-    barred = "{season.clubs.size - eligible} of the {season.clubs.size} clubs barred"
-    fail Failure.bad_input("{options.promoted} can't go up with {barred}")
-  }
-
+  season = read_season(options)
+  check_promotions(options.promoted, season.clubs)
   club = options.club.map(name => club_named(season, name))
+
   plan = Plan { seasons: options.seasons, seed: options.seed, promoted: options.promoted }
-  odds = simulation.match_odds(season)
-  counts = if options.plain {
-    plain.simulate(season, odds, plan)
-  } else {
-    batch.simulate(season, odds, plan, cores.count())
-  }
-
-  output = if options.counts {
-    counts_file.text(season, counts)
-  } else if club is some(number) {
-    report.message(Forecast(season, plan, counts), number)
-  } else {
-    report.text(Forecast(season, plan, counts), options.matches)
-  }
-
-  io.with_stdout(printer => printer(output)) catch e {
-    fail Failure.write_failed("the output is incomplete: {e.text()}")
-  }
+  counts = simulate(season, plan, options.plain)
+  print(chosen_output(options, club, season, plan, counts))
 }
 
 // Prints the message on standard error, with any control characters escaped, and returns the code.
