@@ -1,4 +1,4 @@
-// Ways to make leagues, and forecasts of them, for tests.
+// Ways to make leagues, forecasts and files for tests.
 import random
 import ./batch
 import ./forecast { Forecast }
@@ -81,6 +81,17 @@ pub fn uneven_league(seed: u32) -> League {
 pub fn forecast_of(season: League, seasons: Size, promoted: Size = 1) -> Forecast {
   plan = Plan { seasons, seed: 1, promoted }
   Forecast(season, plan, batch.simulate(season, simulation.match_odds(season), plan, 1))
+}
+
+pub const match_header = "home,away,home_goals,away_goals\n"
+
+pub const invisibles = ["\u{ad}", "\u{34f}", "\u{200b}", "\u{200e}", "\u{feff}", "\u{e0001}"]
+pub const spaces = [" ", "\t", "\u{b}", "\u{85}", "\u{a0}", "\u{2003}", "\u{202f}", "\u{3000}"]
+
+pub fn some_of(choices: [Str], count: Int, edit rng: random.Rng) -> Text {
+  var text = ""
+  for _ in 0..count { text.add(choices[rng.below(choices.size)]) }
+  text
 }
 
 // Returns rows of 1 to 7 cells, in which a quote is still open at the end of the first line.

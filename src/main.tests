@@ -1,11 +1,11 @@
-// These tests run the real main on a simulated machine.
+// The options and the exit codes, and the helpers with which any test runs the real main on a
+// simulated machine. The tests of every other subject are in the file that's named for it.
 import server/scenarios { CommandResult, run_command, start_command }
+import ./helpers { match_header }
 
-const header = "home,away,home_goals,away_goals\n"
+pub const sample: Str = embed "../samples/half-season.csv"
 
-const sample: Str = embed "../samples/half-season.csv"
-
-const small_league = """
+pub const small_league = """
   date,home,away,home_goals,away_goals
   1 May,Ash,Birch,2,0
   1 May,Cedar,Damson,1,1
@@ -15,20 +15,20 @@ const small_league = """
   15 May,Birch,Damson,,
   """
 
-fn with_tool(scene: fn()) {
+pub fn with_tool(scene: fn()) {
   scenarios.run(main, autostart: false, files: [("league.csv", small_league)], scene)
 }
 
-fn odds(arguments: Str, input: Str = "") -> CommandResult {
+pub fn odds(arguments: Str, input: Str = "") -> CommandResult {
   run_command("--promoted 1 --seasons 1000 {arguments}", input: input)
 }
 
-fn refusal(exit_code: u8, message: Str) -> CommandResult {
+pub fn refusal(exit_code: u8, message: Str) -> CommandResult {
   CommandResult { exit_code, stderr: "promotion-odds: {message}\n" }
 }
 
 // Expects this output from the vector version and from the plain one.
-fn expect_from_both(arguments: Str, input: Str, stdout: Str) {
+pub fn expect_from_both(arguments: Str, input: Str, stdout: Str) {
   expect run_command(arguments, input: input) == CommandResult { stdout }
   expect run_command("{arguments} --plain", input: input) == CommandResult { stdout }
 }
@@ -77,13 +77,13 @@ test "--matches limits each club's list" with scenarios {
 test "a file that can't be used is refused" with scenarios {
   with_tool(() => {
     expect odds("missing") == refusal(2, "\"missing\": no such file or folder")
-    expect odds("-", input: header + "Ash,Ash,,\n")
+    expect odds("-", input: match_header + "Ash,Ash,,\n")
       == refusal(1, "line 2: a club can't play itself")
-    expect odds("-", input: header + "Ash,Birch\n")
+    expect odds("-", input: match_header + "Ash,Birch\n")
       == refusal(1, "a row has a different number of cells than the header, on line 2")
     expect odds("-", input: "home,away\nAsh,Birch\n")
       == refusal(1, "home_goals: there's no column with this name, on line 2")
-    expect odds("-", input: header) == refusal(1, "the file has no matches")
+    expect odds("-", input: match_header) == refusal(1, "the file has no matches")
     scenarios.write_file("latin1.csv", [0xe9])
     expect odds("latin1.csv") == refusal(1, "the file isn't UTF-8 text")
   })
@@ -103,76 +103,6 @@ test "a reader that goes away ends the tool with 141" with scenarios {
     process = start_command("league.csv --promoted 1 --seasons 10")
     process.close_output()
     expect process.wait_for_exit(1m) == 141
-  })
-}
-
-test "a no-break space doesn't split the champions in two" with scenarios {
-  input = """
-    date,home,away,home_goals,away_goals
-    1 May,Ash Vale,Birch,1,0
-    8 May,Ash\u{a0}Vale,Cedar,1,0
-    15 May,Birch,Cedar,3,0
-    """
-
-  expected = """
-    3 matches played, 0 to play, 1 of 3 clubs to go up. Seasons simulated: 1,000 (seed 1).
-
-    Club      Played  GD  Points  Likely place  Promotion
-    Ash Vale       2  +2       6             1    certain
-    Birch          2  +2       3             2        out
-    Cedar          2  -4       0             3        out
-
-    """
-
-  with_tool(() => {
-    expect odds("-", input) == CommandResult { stdout: expected }
-  })
-}
-
-test "a club is shown as it was first spelled, and AshVale isn't Ash Vale" with scenarios {
-  input = """
-    date,home,away,home_goals,away_goals
-    1 May,St Mary’s,Ash Vale,2,0
-    8 May,AshVale,st  mary's,0,1
-    15 May,Ash \u{200b} Va\u{ad}le,AshVale,4,0
-    22 May,\u{200e} Ash\tVale,St Mary's\u{200b},,
-    """
-
-  expected = """
-    3 matches played, 1 to play, 1 of 3 clubs to go up. Seasons simulated: 1,000 (seed 1).
-
-    Club       Played  GD  Points  Likely place  Promotion
-    St Mary’s       2  +3       6           1-2      60.7%  ! few results
-    Ash Vale        2  +2       3           1-2      39.3%  ! few results
-    AshVale         2  -5       0             3        out  ! few results (likely place)
-
-    The matches that matter most. Swing is how many percentage points the result should move the
-    club's chance. After it comes that chance if the match is a home win, a draw or an away win.
-
-    St Mary’s: 60.7%                 Swing  Home win    Draw  Away win
-      Ash Vale v St Mary’s (22 May)   47.7     <0.1%  >99.9%    >99.9%  ! few results, few seasons
-
-    Ash Vale: 39.3%                  Swing  Home win    Draw  Away win
-      Ash Vale v St Mary’s (22 May)   47.7    >99.9%   <0.1%     <0.1%  ! few results, few seasons
-
-    ! marks thin evidence:
-      few results: it rests on a club with under 8 results, whose strength is a guess.
-      few seasons: too few simulated seasons went one of the ways; raise --seasons.
-
-    """
-
-  with_tool(() => {
-    expect odds("-", input) == CommandResult { stdout: expected }
-  })
-}
-
-test "a name that doesn't show is missing, and a club can't play its other spelling"
-    with scenarios {
-  with_tool(() => {
-    expect odds("-", "date,{header}1 May,Ash Vale,Birch,1,0\n8 May,Ash  Vale,Ash Vale\u{200b},,\n")
-      == refusal(1, "line 3: a club can't play itself")
-    expect odds("-", "date,{header}1 May,Ash,Birch,1,0\n8 May,Birch,\u{200b} \u{2060},,\n")
-      == refusal(1, "line 3: a club's name is missing")
   })
 }
 
@@ -275,7 +205,9 @@ data Entry { date: Date, pairing: Pairing, is_played: Bool }
 test "every row counts once, unless it's a repeat, and then the first is refused" (
   entries: List<Entry>,
 ) with scenarios {
-  var input = "date,{header},Ash Vale,Birch,0,0\n", played = 1, first_repeat: (Int, Int)? = none
+  var input = "date,{match_header},Ash Vale,Birch,0,0\n"
+  var played = 1
+  var first_repeat: (Int, Int)? = none
   for at, entry in entries {
     // With a blank row after each, entry `at` is on line `3 + 2 * at`.
     score = if entry.is_played { "{at % 3},0" } else { "," }
@@ -305,7 +237,7 @@ test "every row counts once, unless it's a repeat, and then the first is refused
 }
 
 test "a club that nobody can catch has no flag, among thirty newcomers" with scenarios {
-  var input = "date,{header}" + ",Ash,Birch,1,0\n".repeat(8)
+  var input = "date,{match_header}" + ",Ash,Birch,1,0\n".repeat(8)
   for club in 1..30 by 2 { input.add(",New {club},New {club + 1},,\n") }
 
   expected = """
@@ -439,7 +371,7 @@ test "a walkover's goals are in the table, but it's no evidence" with scenarios 
 }
 
 test "half a walkover is refused, and so are goals outside 0 to 99" with scenarios {
-  input = "date,{header}day 1,Ash,Birch,1,0\nday 2,Birch,Cedar,W,0\nday 3,Cedar,Ash,,\n"
+  input = "date,{match_header}day 1,Ash,Birch,1,0\nday 2,Birch,Cedar,W,0\nday 3,Cedar,Ash,,\n"
   with_tool(() => {
     expect odds("-", input) == refusal(1, "line 3: a score has to be a whole number from 0 to 99")
     expect odds("league.csv --walkover-goals 99").exit_code == 0
@@ -775,7 +707,7 @@ test "an away win is the club's own, and 40.5% rounds up" with scenarios {
 
 test "a next match with no date has no brackets" with scenarios {
   date = each("", "\u{a0}")
-  input = "date,{header}"
+  input = "date,{match_header}"
     + seven_clubs.lines()[1..].map(row => "{date},{row.cut(',').1 else ""}\n").join("")
 
   expected = """
@@ -831,19 +763,9 @@ test "--club needs a club's name, and can't go with --counts" with scenarios {
   })
 }
 
-test "a club is found by any spelling, and shown as the report shows it" with scenarios {
-  input = header + "St\u{200e} Mary’s\u{1b},Birch,1,0\n"
-  shown = "St Mary’s\u{fffd}"
-  with_tool(() => {
-    expect odds("-", input).stdout.contains("\n{shown}  ")
-    expect odds("- --club \" ST\u{a0} mary's\u{1b}\"", input)
-      == CommandResult { stdout: "{shown}: certain to go up, with no matches left.\n" }
-  })
-}
-
 test "a long shot isn't told 0%, nor a near certainty 100%, and both are flagged" with scenarios {
   // Ash have finished, and Birch would have to win by 90 goals to pass them.
-  input = header + "Ash,Cedar,90,0\nBirch,Cedar,,\n"
+  input = match_header + "Ash,Cedar,90,0\nBirch,Cedar,,\n"
   with_tool(() => {
     expect odds("- --club Ash", input).stdout == "Ash: >99% to go up. ! few results, few seasons\n"
     expect odds("- --club Birch", input).stdout
@@ -915,38 +837,6 @@ test "a value or a file's name isn't taken for a repeat" with scenarios {
   })
 }
 
-test "a Turkish name in capitals doesn't split the champions in two" with scenarios {
-  input = """
-    date,home,away,home_goals,away_goals
-    ,Kasımpaşa,Ash,1,0
-    ,Ash,KASIMPAŞA,0,1
-    ,Ash,Birch,5,0
-    ,Birch,Ash,0,0
-    """
-
-  expected = """
-    4 matches played, 0 to play, 1 of 3 clubs to go up. Seasons simulated: 1,000 (seed 1).
-
-    Club       Played  GD  Points  Likely place  Promotion
-    Kasımpaşa       2  +2       6             1    certain
-    Ash             4  +3       4             2        out
-    Birch           2  -5       1             3        out
-
-    """
-
-  with_tool(() => {
-    expect odds("- --matches 3", input) == CommandResult { stdout: expected }
-  })
-}
-
-test "--club and a ruling find a Turkish name in lower case" with scenarios {
-  with_tool(() => {
-    scenarios.write_file("rulings.csv", "club,ruling\nkasimpaşa,+4\n")
-    expect odds("- --rulings rulings.csv --club inegöl", header + "İnegöl,Kasımpaşa,1,0\n")
-      == CommandResult { stdout: "İnegöl: out of the race, with no matches left.\n" }
-  })
-}
-
 const stray_quote = "a quote seems to take in the next row; remove it, or the line break inside it"
 
 test "ditto marks don't hide a fixture that lacks its last commas" with scenarios {
@@ -991,21 +881,6 @@ test "a repeat is refused though the date's heading has a character that doesn't
   })
 }
 
-test "a rulings file is read though its headings have characters that don't show" with scenarios {
-  input = """
-    date,home,away,home_goals,away_goals
-    1 May,İnegöl,"Ash, Old Boys",2,0
-    8 May,Kasımpaşa,I\u{307}NEGÖL,1,1
-    15 May,"Ash, Old Boys",KASIMPAŞA,,
-    """
-
-  with_tool(() => {
-    scenarios.write_file("rulings.csv", "\u{200b}club,ruling\u{a0}\nkasimpaşa,+4\n")
-    expect odds("- --rulings rulings.csv --club inegöl", input)
-      == CommandResult { stdout: "İnegöl: out of the race, with no matches left.\n" }
-  })
-}
-
 test "a date that's only a no-break space has no brackets in the report" with scenarios {
   expected = """
     1 match played, 1 to play, 1 of 2 clubs to go up. Seasons simulated: 1,000 (seed 1).
@@ -1030,7 +905,7 @@ test "a date that's only a no-break space has no brackets in the report" with sc
     """
 
   with_tool(() => {
-    expect odds("- --matches 3", "date,{header}1,A,B,1,0\n\u{a0},B,A,,\n")
+    expect odds("- --matches 3", "date,{match_header}1,A,B,1,0\n\u{a0},B,A,,\n")
       == CommandResult { stdout: expected }
   })
 }
@@ -1156,7 +1031,10 @@ test "a message can take its rulings from standard input" with scenarios {
     """
 
   with_tool(() => {
-    scenarios.write_file("rout.csv", "date,{header}1 May,Ash,Cedar,90,0\n8 May,Birch,Cedar,,\n")
+    scenarios.write_file(
+      "rout.csv",
+      "date,{match_header}1 May,Ash,Cedar,90,0\n8 May,Birch,Cedar,,\n",
+    )
     expect odds("rout.csv --rulings - --club birch", "club,ruling\nCedar,-1\n")
       == CommandResult { stdout: expected }
   })
@@ -1166,13 +1044,13 @@ test "what can't be seen is refused outside a heading's quotes" with scenarios {
   advice = "a quote inside a quoted cell has to be doubled"
   rows = "1 May,Ash,Birch,2,0\n1 May,Cedar,Dale,1,1\n8 May,Ash,Cedar,,\n"
   with_tool(() => {
-    expect odds("-", "\"date\"{each("\u{a0}", " ", "\u{200b}")},{header}{rows}")
+    expect odds("-", "\"date\"{each("\u{a0}", " ", "\u{200b}")},{match_header}{rows}")
       == refusal(1, "there's text after a cell's closing quote, on line 1 ({advice})")
   })
 }
 
 test "only the first mistake is named, in its own file's words" with scenarios {
-  input = "date,{header}1 May,Ash,Birch,2,0\n1 May,Cedar,Dale,1,1\n8 May,Ash,Cedar,,\n"
+  input = "date,{match_header}1 May,Ash,Birch,2,0\n1 May,Cedar,Dale,1,1\n8 May,Ash,Cedar,,\n"
   with_tool(() => {
     scenarios.write_file("short.csv", "club,ruling\nAsh,-3\nBirch\n")
     scenarios.write_file("barred.csv", "club,ruling\nAsh,barred\nBirch,barred\n")
