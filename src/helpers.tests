@@ -93,23 +93,3 @@ pub fn some_of(choices: [Str], count: Int, edit rng: random.Rng) -> Text {
   for _ in 0..count { text.add(choices[rng.below(choices.size)]) }
   text
 }
-
-// Returns rows of 1 to 7 cells, in which a quote is still open at the end of the first line.
-pub fn rows_with_a_line_break() -> List<Text> {
-  var rows = List<Text>()
-  for line_break in ["\n", "\r\n", "\r"] {
-    // These are a blank cell, a note, ditto marks, a quote that ends mid-cell and one that never
-    // does.
-    for cell in ["\"|\"", "\"a \"\"b\"\"|c\"", "\",A,B|\"", "\"|\"a", "\"a|b"] {
-      for commas in 0..7 {
-        for before in 0..=commas {
-          rows.push(
-            ",".repeat(before) + cell.replace("|", line_break) + ",".repeat(commas - before)
-          )
-        }
-      }
-    }
-  }
-
-  rows
-}

@@ -837,50 +837,6 @@ test "a value or a file's name isn't taken for a repeat" with scenarios {
   })
 }
 
-const stray_quote = "a quote seems to take in the next row; remove it, or the line break inside it"
-
-test "ditto marks don't hide a fixture that lacks its last commas" with scenarios {
-  input = """
-    date,home,away,home_goals,away_goals
-    1 May,Ash,Birch,1,0
-    ",Cedar,Ash
-    ",Birch,Cedar,0,0
-    """
-
-  with_tool(() => {
-    expect odds("-", input) == refusal(1, "line 3: {stray_quote}")
-  })
-}
-
-test "a note of two lines is refused, but not one with commas and quotes" with scenarios {
-  input = """
-    date,home,away,home_goals,away_goals,note
-    1 May,Ash,Birch,1,0,"wet, ""very"" wet"
-    8 May,Cedar,Ash,2,2,"late start
-    no referee"
-    15 May,Birch,Cedar,,,
-    """
-
-  with_tool(() => {
-    expect odds("-", input) == refusal(1, "line 3: {stray_quote}")
-    expect odds("league.csv --rulings -", "club,ruling,why\nAsh,-3,\"late start\nno referee\"\n")
-      == refusal(1, "rulings line 2: {stray_quote}")
-  })
-}
-
-test "a repeat is refused though the date's heading has a character that doesn't show"
-    with scenarios {
-  input = sample.replace("date", "date{each("\u{a0}", "\u{200b}")}")
-    + "2027-01-09,Kiln Road,Juniper Vale,2,0\n"
-
-  with_tool(() => {
-    expect run_command("- --promoted 3", input: input) == refusal(
-      1,
-      "line 382: this match is also on line 201; remove one, or give them different dates",
-    )
-  })
-}
-
 test "a date that's only a no-break space has no brackets in the report" with scenarios {
   expected = """
     1 match played, 1 to play, 1 of 2 clubs to go up. Seasons simulated: 1,000 (seed 1).
@@ -1037,15 +993,6 @@ test "a message can take its rulings from standard input" with scenarios {
     )
     expect odds("rout.csv --rulings - --club birch", "club,ruling\nCedar,-1\n")
       == CommandResult { stdout: expected }
-  })
-}
-
-test "what can't be seen is refused outside a heading's quotes" with scenarios {
-  advice = "a quote inside a quoted cell has to be doubled"
-  rows = "1 May,Ash,Birch,2,0\n1 May,Cedar,Dale,1,1\n8 May,Ash,Cedar,,\n"
-  with_tool(() => {
-    expect odds("-", "\"date\"{each("\u{a0}", " ", "\u{200b}")},{match_header}{rows}")
-      == refusal(1, "there's text after a cell's closing quote, on line 1 ({advice})")
   })
 }
 

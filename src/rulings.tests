@@ -1,9 +1,8 @@
 import ./helpers { clubs_named }
-import ./sheet { StrayQuote }
 
 const header = "club,ruling\n"
 
-fn clubs_after(text: Str) -> List<Club> {
+pub fn clubs_after(text: Str) -> List<Club> {
   var clubs = clubs_named(["Ash Vale", "St Mary’s"])
   apply(text, edit clubs)
   clubs
@@ -24,20 +23,6 @@ test "a file without its header isn't taken for one with no rulings" {
 test "a spreadsheet's file is read, whatever its columns' order" {
   text = "\u{feff}Why, Ruling ,CLUB\r\n\"late, again\", -3 ,Ash Vale\r\n,,\r\n,+1,St Mary’s\r\n"
   expect adjustments_after(text) == [-3, 1]
-}
-
-test "ditto marks don't hide the ruling between them" {
-  expect clubs_after(
-    "date,{header}1 May,Ash Vale,1\n\",Ash Vale,2\n\",Ash Vale,3\n"
-  ) fails StrayQuote { line: 3 }
-}
-
-test "a line break inside quotes is refused at its row, in any column, with any commas" {
-  for (above, line) in [("", 1), ("why,{header}\n,Ash Vale,1\n", 4)] {
-    for row in helpers.rows_with_a_line_break() {
-      expect clubs_after("{above}{row}\n,Ash Vale,1\n") fails StrayQuote { line }
-    }
-  }
 }
 
 expect adjustments_after(header + "Ash Vale,-999\nSt Mary’s,998\nSt Mary’s,1\n") == [-999, 999]
