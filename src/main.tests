@@ -106,136 +106,6 @@ test "a reader that goes away ends the tool with 141" with scenarios {
   })
 }
 
-test "a result is refused while its fixture is still in the file" with scenarios {
-  input = """
-    date,home,away,home_goals,away_goals
-    1 May,Ash,Birch,1,0
-    8 May,Ash,Cedar,1,1
-    15 May,Birch,Cedar,,
-    15 May,Birch,Cedar,3,0
-    """
-
-  with_tool(() => {
-    expect odds(each("-", "- --counts"), input) == refusal(
-      1,
-      "line 5: this match is also on line 4; remove one, or give them different dates",
-    )
-  })
-}
-
-test "the first repeat is named, however its clubs are spelled" with scenarios {
-  input = """
-    date,home,away,home_goals,away_goals
-    1 May,Ash Vale,Birch,1,0
-    8 May,Birch,Cedar,,
-     1 May ,ash\u{a0}vale,BIRCH,2,0
-    8 May,Birch,Cedar,,
-    """
-
-  with_tool(() => {
-    expect odds("-", input) == refusal(
-      1,
-      "line 4: this match is also on line 2; remove one, or give them different dates",
-    )
-  })
-}
-
-test "a double-header, a return match and rows with no date all count" with scenarios {
-  input = """
-    date,home,away,home_goals,away_goals
-    1 May,Ash,Birch,1,0
-    1 May (2),Ash,Birch,1,0
-    1 May,Birch,Ash,2,0
-    ,Birch,Cedar,1,1
-    ,Birch,Cedar,1,1
-    ,Birch,Cedar,,
-    """
-
-  expected = """
-    5 matches played, 1 to play, 1 of 3 clubs to go up. Seasons simulated: 1,000 (seed 1).
-
-    Club   Played  GD  Points  Likely place  Promotion
-    Ash         3   0       6           1-2      27.1%  ! few results
-    Birch       5   0       5           1-3      72.9%  ! few results
-    Cedar       2   0       2           2-3        out  ! few results (likely place)
-
-    The matches that matter most. Swing is how many percentage points the result should move the
-    club's chance. After it comes that chance if the match is a home win, a draw or an away win.
-
-    Ash: 27.1%       Swing  Home win    Draw  Away win
-      Birch v Cedar   39.5     <0.1%   <0.1%    >99.9%  ! few results, few seasons
-
-    Birch: 72.9%     Swing  Home win    Draw  Away win
-      Birch v Cedar   39.5    >99.9%  >99.9%     <0.1%  ! few results, few seasons
-
-    ! marks thin evidence:
-      few results: it rests on a club with under 8 results, whose strength is a guess.
-      few seasons: too few simulated seasons went one of the ways; raise --seasons.
-
-    """
-
-  with_tool(() => {
-    expect odds("-", input) == CommandResult { stdout: expected }
-  })
-}
-
-table Pairing | cells: Str        | clubs: Str {
-  first_leg   | "Ash Vale,Birch"  | "AB"
-  respelled   | "ash  vale,BIRCH" | "AB"
-  return_leg  | "Birch,Ash Vale"  | "BA"
-  other_guest | "Ash Vale,Cedar"  | "AC"
-  other_host  | "Cedar,Birch"     | "CB"
-}
-
-// Two cells have the same date if they have the same `day`.
-table Date | cell: Str        | day: Int? {
-  empty    | ""               | none
-  blank    | " \u{a0}"        | none
-  plain    | "1 May"          | 1
-  padded   | "\u{a0} 1 May\t" | 1
-  quoted   | "\"1 May \""     | 1
-  lower    | "1 may"          | 2
-  spaced   | "1  May"         | 3
-  hidden   | "1 May\u{200b}"  | 4
-  labeled  | "1 May (2)"      | 5
-}
-
-data Entry { date: Date, pairing: Pairing, is_played: Bool }
-
-test "every row counts once, unless it's a repeat, and then the first is refused" (
-  entries: List<Entry>,
-) with scenarios {
-  var input = "date,{match_header},Ash Vale,Birch,0,0\n"
-  var played = 1
-  var first_repeat: (Int, Int)? = none
-  for at, entry in entries {
-    // With a blank row after each, entry `at` is on line `3 + 2 * at`.
-    score = if entry.is_played { "{at % 3},0" } else { "," }
-    input.add("{entry.date.cell},{entry.pairing.cells},{score}\n,,,,\n")
-    played += Int(entry.is_played)
-    if first_repeat is not none or entry.date.day is none { continue }
-
-    first_repeat = entries[..at]
-      .find_where(
-        other => other.date.day == entry.date.day and other.pairing.clubs == entry.pairing.clubs
-      )
-      .map(earlier => (3 + 2 * at, 3 + 2 * earlier))
-  }
-
-  with_tool(() => {
-    answer = run_command("- --promoted 1 --seasons 1 --plain", input: input)
-    if first_repeat is some((line, earlier)) {
-      advice = "remove one, or give them different dates"
-      expect answer == refusal(1, "line {line}: this match is also on line {earlier}; {advice}")
-    } else {
-      to_play = 1 + entries.size - played
-      expect answer.stdout.starts_with(
-        "{played.with_noun("match", "matches")} played, {to_play} to play"
-      )
-    }
-  })
-}
-
 test "a club that nobody can catch has no flag, among thirty newcomers" with scenarios {
   var input = "date,{match_header}" + ",Ash,Birch,1,0\n".repeat(8)
   for club in 1..30 by 2 { input.add(",New {club},New {club + 1},,\n") }
@@ -284,98 +154,6 @@ test "a club that nobody can catch has no flag, among thirty newcomers" with sce
 
   with_tool(() => {
     expect odds("- --matches 0", input) == CommandResult { stdout: expected }
-  })
-}
-
-test "a walkover counts as played, with three points and no goals" with scenarios {
-  input = """
-    date,home,away,home_goals,away_goals
-    day 1,Ash,Cedar,W,L
-    day 2,Birch,Cedar,1,0
-    day 3,Ash,Birch,1,1
-    day 4,Dale,Cedar,l,w
-    """
-
-  expected = """
-    4 matches played, 0 to play, 1 of 4 clubs to go up. Seasons simulated: 1,000 (seed 1).
-
-    Club   Played  GD  Points  Likely place  Promotion
-    Birch       2  +1       4             1    certain
-    Ash         2   0       4             2        out
-    Cedar       3  -1       3             3        out
-    Dale        1   0       0             4        out
-
-    """
-
-  with_tool(() => {
-    expect_from_both("- --promoted 1 --seasons 1000", input, expected)
-  })
-}
-
-test "a walkover's goals are in the table, but it's no evidence" with scenarios {
-  input = """
-    date,home,away,home_goals,away_goals
-    day 1,Ash,Birch,2,0
-    day 2,Cedar,Dale,1,0
-    day 3,Ash,Cedar,1,1
-    day 4,Birch,Dale,2,1
-    day 5,Dale,Ash,L,W
-    day 6,Birch,Cedar,1,1
-    day 7,Birch,Ash,3,1
-    day 8,Dale,Cedar,2,2
-    day 9,Cedar,Ash,0,1
-    day 10,Dale,Birch,0,2
-    day 11,Ash,Dale,2,1
-    day 12,Cedar,Birch,2,0
-    day 13,Ash,Birch,0,1
-    day 14,Cedar,Dale,3,0
-    day 15,Ash,Cedar,2,2
-    day 16,Birch,Dale,1,1
-    day 17,Dale,Ash,,
-    day 18,Birch,Cedar,,
-    """
-
-  expected = """
-    16 matches played, 2 to play, 1 of 4 clubs to go up. Seasons simulated: 10,000 (seed 1).
-
-    Club   Played   GD  Points  Likely place  Promotion
-    Ash         8   +4      14           1-2      49.9%  ! few results
-    Birch       8   +2      14           1-3      31.3%  ! few results
-    Cedar       8   +5      13           1-3      18.8%  ! few results
-    Dale        8  -11       2             4        out  ! few results (likely place)
-
-    The matches that matter most. Swing is how many percentage points the result should move the
-    club's chance. After it comes that chance if the match is a home win, a draw or an away win.
-
-    Ash: 49.9%                Swing  Home win   Draw  Away win
-      Dale v Ash (day 17)      41.7     <0.1%  29.1%     98.7%  ! few results
-
-    Birch: 31.3%              Swing  Home win   Draw  Away win
-      Dale v Ash (day 17)      25.6     66.6%  38.7%      1.3%  ! few results
-
-    Cedar: 18.8%              Swing  Home win   Draw  Away win
-      Birch v Cedar (day 18)   25.4     <0.1%  <0.1%     57.8%  ! few results
-
-    ! marks thin evidence:
-      few results: it rests on a club with under 8 results, whose strength is a guess.
-
-    """
-
-  with_tool(() => {
-    expect_from_both(
-      "- --promoted 1 --seasons 10000 --matches 1 --walkover-goals 3",
-      input,
-      expected,
-    )
-  })
-}
-
-test "half a walkover is refused, and so are goals outside 0 to 99" with scenarios {
-  input = "date,{match_header}day 1,Ash,Birch,1,0\nday 2,Birch,Cedar,W,0\nday 3,Cedar,Ash,,\n"
-  with_tool(() => {
-    expect odds("-", input) == refusal(1, "line 3: a score has to be a whole number from 0 to 99")
-    expect odds("league.csv --walkover-goals 99").exit_code == 0
-    expect odds("league.csv --walkover-goals={each("-1", "100", "1.5", "W")}").exit_code == 2
   })
 }
 

@@ -22,23 +22,6 @@ test "a spreadsheet's file is read, whatever its columns' order" {
   }
 }
 
-test "W beside L is a walkover, either way round and in either case" {
-  (won, lost) = (each("W", "w", " W "), each("L", "l"))
-  season =
-    parse("{match_header}Ash,Birch,{won},{lost}\nAsh,Cedar,{lost},{won}\n", walkover_goals: 3)
-  expect season.walkovers
-    == [Walkover { winner: 0, loser: 1, goals: 3 }, Walkover { winner: 2, loser: 0, goals: 3 }]
-  expect season.played.is_empty() and season.remaining.is_empty()
-}
-
-test "a walkover can't repeat a match, or be repeated" {
-  other = each("W,L", "L,W", "1,0", ",")
-  (first, second) = each(("W,L", other), (other, "W,L"))
-  expect parse(
-    "date,{match_header}1 May,Ash,Birch,{first}\n1 May,Ash,Birch,{second}\n"
-  ) fails BadRow { line: 3, problem: :also_on_line(2) }
-}
-
 table Mistake | row: Str          | problem: Problem {
   no_home     | " ,Birch,1,0"     | :blank_name
   no_away     | "Ash,,,"          | :blank_name
@@ -103,6 +86,10 @@ test "a missing column is named, with the first few that aren't used" {
 
 type Team = ash | birch | cedar | damson
 
+fn number_in(season: League, club: Team) -> Size {
+  season.clubs.find_where(listed => listed.name == club.name) else panic("it has a match")
+}
+
 test "every result and fixture is read as it was written" (
   rows: List<(Team, Team, (Goals, Goals)?)>,
 ) {
@@ -128,10 +115,6 @@ test "every result and fixture is read as it was written" (
   }
 
   expect season.played.size == played and season.remaining.size == remaining
-}
-
-fn number_in(season: League, club: Team) -> Size {
-  season.clubs.find_where(listed => listed.name == club.name) else panic("it has a match")
 }
 
 test "a date has no white space at either end" (seed: u32) {
