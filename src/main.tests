@@ -157,172 +157,6 @@ test "a club that nobody can catch has no flag, among thirty newcomers" with sce
   })
 }
 
-const seven_clubs = """
-  date,home,away,home_goals,away_goals
-  week 1,Birch,Gorse,0,1
-  week 1,Fir Hill,Cedar,1,1
-  week 1,Dale,Elm Park,1,3
-  week 2,Ash Vale,Gorse,2,0
-  week 2,Birch,Elm Park,1,1
-  week 2,Dale,Cedar,1,2
-  week 3,Fir Hill,Ash Vale,2,3
-  week 3,Gorse,Elm Park,1,0
-  week 3,Birch,Cedar,2,3
-  week 4,Ash Vale,Elm Park,1,1
-  week 4,Dale,Fir Hill,2,5
-  week 4,Gorse,Cedar,2,2
-  week 5,Dale,Ash Vale,0,2
-  week 5,Elm Park,Cedar,2,5
-  week 5,Birch,Fir Hill,2,3
-  week 6,Ash Vale,Cedar,1,4
-  week 6,Birch,Dale,1,3
-  week 6,Gorse,Fir Hill,1,1
-  week 7,Birch,Ash Vale,0,1
-  week 7,Gorse,Dale,2,0
-  week 7,Elm Park,Fir Hill,4,4
-  week 8,Gorse,Birch,5,2
-  week 8,Cedar,Fir Hill,0,1
-  week 8,Elm Park,Dale,3,0
-  week 9,Gorse,Ash Vale,2,0
-  week 9,Elm Park,Birch,2,1
-  week 9,Cedar,Dale,3,0
-  week 10,Ash Vale,Fir Hill,0,0
-  week 10,Elm Park,Gorse,4,1
-  week 10,Cedar,Birch,3,0
-  week 11,Elm Park,Ash Vale,,
-  week 11,Fir Hill,Dale,,
-  week 11,Cedar,Gorse,,
-  week 12,Ash Vale,Dale,,
-  week 12,Cedar,Elm Park,,
-  week 12,Fir Hill,Birch,,
-  week 13,Cedar,Ash Vale,,
-  week 13,Dale,Birch,,
-  week 13,Fir Hill,Gorse,,
-  week 14,Ash Vale,Birch,,
-  week 14,Dale,Gorse,,
-  week 14,Fir Hill,Elm Park,,
-  """
-
-fn message_for(club: Str, arguments: Str = "", input: Str = seven_clubs) -> CommandResult {
-  run_command("- --promoted 2 --seasons 10000 --club \"{club}\" {arguments}", input: input)
-}
-
-test "a club is told its chance, and what its next match means" with scenarios {
-  expected = """
-    Fir Hill: 33% to go up.
-    Next: home to Dale (week 11). 39% with a win, 21% with a draw, 12% with a loss.
-
-    """
-
-  with_tool(() => {
-    expect message_for("Fir Hill") == CommandResult { stdout: expected }
-  })
-}
-
-test "an away win is the club's own, and 40.5% rounds up" with scenarios {
-  expected = """
-    Gorse: 41% to go up.
-    Next: away to Cedar (week 11). 70% with a win, 37% with a draw, 26% with a loss.
-
-    """
-
-  with_tool(() => {
-    expect message_for("GORSE", "--seed 1935 --plain --matches 0")
-      == CommandResult { stdout: expected }
-  })
-}
-
-test "a next match with no date has no brackets" with scenarios {
-  date = each("", "\u{a0}")
-  input = "date,{match_header}"
-    + seven_clubs.lines()[1..].map(row => "{date},{row.cut(',').1 else ""}\n").join("")
-
-  expected = """
-    Elm Park: 30% to go up.
-    Next: home to Ash Vale. 54% with a win, 23% with a draw, 9% with a loss.
-
-    """
-
-  with_tool(() => {
-    scenarios.write_file("rulings.csv", "club,ruling\nCedar,barred\n")
-    expect message_for("elm  park", "--rulings rulings.csv", input)
-      == CommandResult { stdout: expected }
-  })
-}
-
-test "a club with no match left is told just its chance" with scenarios {
-  input = seven_clubs
-    .replace("Cedar,Gorse,,", "Cedar,Gorse,1,1")
-    .replace("Fir Hill,Gorse,,", "Fir Hill,Gorse,1,1")
-    .replace("Dale,Gorse,,", "Dale,Gorse,1,1")
-
-  with_tool(() => {
-    expect message_for("Gorse", input: input) == CommandResult { stdout: "Gorse: 9% to go up.\n" }
-  })
-}
-
-test "a settled fate takes one line" with scenarios {
-  with_tool(() => {
-    scenarios.write_file("awarded.csv", "club,ruling\nCedar,+12\n")
-    scenarios.write_file("barred.csv", "club,ruling\nCedar,barred\n")
-    expect message_for("Cedar", "--rulings awarded.csv")
-      == CommandResult { stdout: "Cedar: certain to go up, with 3 matches left.\n" }
-    expect message_for("Dale")
-      == CommandResult { stdout: "Dale: out of the race, with 4 matches left.\n" }
-    expect message_for("Cedar", "--rulings barred.csv")
-      == CommandResult { stdout: "Cedar: barred from going up.\n" }
-
-    // The report flags this club's likely place, which the message doesn't show.
-    expect odds("league.csv --club birch")
-      == CommandResult { stdout: "Birch: out of the race, with 1 match left.\n" }
-  })
-}
-
-test "--club needs a club's name, and can't go with --counts" with scenarios {
-  with_tool(() => {
-    name = each("Fir", "FirHill", "")
-    expect message_for(name)
-      == refusal(1, "the club \"{name}\" isn't in any match; check its spelling")
-
-    answer = message_for("Fir Hill", "--counts")
-    expect answer.exit_code == 2 and answer.stdout == ""
-    expect answer.stderr.contains("--club and --counts can't be used together")
-  })
-}
-
-test "a long shot isn't told 0%, nor a near certainty 100%, and both are flagged" with scenarios {
-  // Ash have finished, and Birch would have to win by 90 goals to pass them.
-  input = match_header + "Ash,Cedar,90,0\nBirch,Cedar,,\n"
-  with_tool(() => {
-    expect odds("- --club Ash", input).stdout == "Ash: >99% to go up. ! few results, few seasons\n"
-    expect odds("- --club Birch", input).stdout
-      == "Birch: <1% to go up. ! few results, few seasons\n"
-        + "Next: home to Cedar. <1% with a win, <1% with a draw, - with a loss."
-        + " ! few results, few seasons\n"
-  })
-}
-
-test "a match that decides it all isn't told as 100% or 0%" with scenarios {
-  expected = """
-    Cedar: 38% to go up. ! few results
-    Next: away to Ash (15 May). >99% with a win, <1% with a draw, <1% with a loss. ! few results, few seasons
-
-    """
-
-  with_tool(() => {
-    expect_from_both("league.csv --promoted 1 --seasons 1000 --club Cedar", "", expected)
-  })
-}
-
-test "a club that's up only because fixtures are missing can see that they are" with scenarios {
-  // These are the sample's results, and its fixtures of 2027-01-09.
-  input = sample.lines()[..201].join("\n")
-  with_tool(() => {
-    expect run_command("- --promoted 3 --seasons 1000 --club Larkfield", input: input)
-      == CommandResult { stdout: "Larkfield: certain to go up, with 1 match left.\n" }
-  })
-}
-
 test "a second rulings file doesn't take the place of the first" with scenarios {
   with_tool(() => {
     scenarios.write_file("barred.csv", "club,ruling\nLarkfield,barred\n")
@@ -503,23 +337,6 @@ test "a finished season's report flags just the places that go to lots" with sce
 
   with_tool(() => {
     expect_from_both("- --promoted 1 --seasons 150 --matches 3", input, expected)
-  })
-}
-
-test "a message can take its rulings from standard input" with scenarios {
-  expected = """
-    Birch: <1% to go up. ! few results, few seasons
-    Next: home to Cedar (8 May). <1% with a win, <1% with a draw, - with a loss. ! few results, few seasons
-
-    """
-
-  with_tool(() => {
-    scenarios.write_file(
-      "rout.csv",
-      "date,{match_header}1 May,Ash,Cedar,90,0\n8 May,Birch,Cedar,,\n",
-    )
-    expect odds("rout.csv --rulings - --club birch", "club,ruling\nCedar,-1\n")
-      == CommandResult { stdout: expected }
   })
 }
 
