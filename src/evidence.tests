@@ -1,4 +1,6 @@
-import ./helpers { forecast_of, league_of, result }
+import server/scenarios { CommandResult }
+import ./helpers { forecast_of, league_of, match_header, result }
+import ./main { expect_from_both, odds, with_tool }
 
 expect has_few_results(7) and not has_few_results(8)
 
@@ -59,4 +61,122 @@ test "a swing has to stand out more among many matches" {
   expect not may_be_noise([1000, 1000, 1000], [550, 500, 450], 200)
   expect may_be_noise([1000, 1000, 1000], [550, 500, 450], 240)
   expect may_be_noise([1000, 2000, 3000], [100, 200, 300], 1)
+}
+
+test "a club that nobody can catch has no flag, among thirty newcomers" with scenarios {
+  var input = "date,{match_header}" + ",Ash,Birch,1,0\n".repeat(8)
+  for club in 1..30 by 2 { input.add(",New {club},New {club + 1},,\n") }
+
+  expected = """
+    8 matches played, 15 to play, 1 of 32 clubs to go up. Seasons simulated: 1,000 (seed 1).
+
+    Club    Played  GD  Points  Likely place  Promotion
+    Ash          8  +8      24             1    certain
+    New 1        0   0       0          3-25        out  ! few results (likely place)
+    New 2        0   0       0          8-30        out  ! few results (likely place)
+    New 3        0   0       0          4-25        out  ! few results (likely place)
+    New 4        0   0       0          8-29        out  ! few results (likely place)
+    New 5        0   0       0          3-26        out  ! few results (likely place)
+    New 6        0   0       0          8-30        out  ! few results (likely place)
+    New 7        0   0       0          3-25        out  ! few results (likely place)
+    New 8        0   0       0          8-30        out  ! few results (likely place)
+    New 9        0   0       0          3-25        out  ! few results (likely place)
+    New 10       0   0       0          8-30        out  ! few results (likely place)
+    New 11       0   0       0          3-25        out  ! few results (likely place)
+    New 12       0   0       0          8-30        out  ! few results (likely place)
+    New 13       0   0       0          3-25        out  ! few results (likely place)
+    New 14       0   0       0          8-30        out  ! few results (likely place)
+    New 15       0   0       0          3-25        out  ! few results (likely place)
+    New 16       0   0       0          8-30        out  ! few results (likely place)
+    New 17       0   0       0          3-25        out  ! few results (likely place)
+    New 18       0   0       0          8-30        out  ! few results (likely place)
+    New 19       0   0       0          3-25        out  ! few results (likely place)
+    New 20       0   0       0          8-30        out  ! few results (likely place)
+    New 21       0   0       0          3-25        out  ! few results (likely place)
+    New 22       0   0       0          8-30        out  ! few results (likely place)
+    New 23       0   0       0          3-26        out  ! few results (likely place)
+    New 24       0   0       0          7-30        out  ! few results (likely place)
+    New 25       0   0       0          4-26        out  ! few results (likely place)
+    New 26       0   0       0          7-29        out  ! few results (likely place)
+    New 27       0   0       0          3-25        out  ! few results (likely place)
+    New 28       0   0       0          8-30        out  ! few results (likely place)
+    New 29       0   0       0          3-26        out  ! few results (likely place)
+    New 30       0   0       0          8-30        out  ! few results (likely place)
+    Birch        8  -8       0            32        out  ! few results (likely place)
+
+    ! marks thin evidence:
+      few results: it rests on a club with under 8 results, whose strength is a guess.
+
+    """
+
+  with_tool(() => {
+    expect odds("- --matches 0", input) == CommandResult { stdout: expected }
+  })
+}
+
+test "a finished season's report flags just the places that go to lots" with scenarios {
+  input = """
+    date,home,away,home_goals,away_goals
+    1 May,Ash,Birch,1,0
+    8 May,Ash,Cedar,1,0
+    15 May,Birch,Cedar,2,2
+    """
+
+  expected = """
+    3 matches played, 0 to play, 1 of 3 clubs to go up. Seasons simulated: 150 (seed 1).
+
+    Club   Played  GD  Points  Likely place  Promotion
+    Ash         2  +2       6             1    certain
+    Birch       2  -1       1           2-3        out  ! few seasons (likely place)
+    Cedar       2  -1       1           2-3        out  ! few seasons (likely place)
+
+    ! marks thin evidence:
+      few seasons: too few simulated seasons went one of the ways; raise --seasons.
+
+    """
+
+  with_tool(() => {
+    expect_from_both("- --promoted 1 --seasons 150 --matches 3", input, expected)
+  })
+}
+
+test "a spreadsheet's file gives a report, in which a slight swing may be noise" with scenarios {
+  var input = "\u{feff}\"Home\",Home_Goals,Away_Goals, Away ,Pitch,Date\r\n"
+  for week in 1..=8 {
+    input.add("\"Ash, Old Boys\",2,1,Cedar,north,week {week}\r\n")
+    input.add("Dale,1,2,Birch,north,week {week}\r\n")
+  }
+
+  input.add(",,,,,\r\n")
+  input.add("\"Ash, Old Boys\",,,Birch,north,\"the \"\"decider\"\"\"\r\n")
+  input.add("Cedar,,,Dale,north,week 9\r\n")
+
+  expected = """
+    16 matches played, 2 to play, 1 of 4 clubs to go up. Seasons simulated: 6,000 (seed 1).
+
+    Club           Played  GD  Points  Likely place  Promotion
+    Ash, Old Boys       8  +8      24           1-2      50.4%
+    Birch               8  +8      24           1-2      49.6%
+    Cedar               8  -8       0           3-4        out
+    Dale                8  -8       0           3-4        out
+
+    The matches that matter most. Swing is how many percentage points the result should move the
+    club's chance. After it comes that chance if the match is a home win, a draw or an away win.
+
+    Ash, Old Boys: 50.4%                     Swing  Home win   Draw  Away win
+      Ash, Old Boys v Birch (the "decider")   38.2    >99.9%  51.6%     <0.1%
+      Cedar v Dale (week 9)                    0.5     51.0%  50.2%     49.8%  ! may be noise
+
+    Birch: 49.6%                             Swing  Home win   Draw  Away win
+      Ash, Old Boys v Birch (the "decider")   38.2     <0.1%  48.4%    >99.9%
+      Cedar v Dale (week 9)                    0.5     49.0%  49.8%     50.2%  ! may be noise
+
+    ! marks thin evidence:
+      may be noise: the luck of the simulation could explain a swing of this size.
+
+    """
+
+  with_tool(() => {
+    expect_from_both("- --promoted 1 --seasons 6000 --matches 3", input, expected)
+  })
 }

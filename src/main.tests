@@ -74,97 +74,12 @@ test "--matches limits each club's list" with scenarios {
   })
 }
 
-test "a file that can't be used is refused" with scenarios {
-  with_tool(() => {
-    expect odds("missing") == refusal(2, "\"missing\": no such file or folder")
-    expect odds("-", input: match_header + "Ash,Ash,,\n")
-      == refusal(1, "line 2: a club can't play itself")
-    expect odds("-", input: match_header + "Ash,Birch\n")
-      == refusal(1, "a row has a different number of cells than the header, on line 2")
-    expect odds("-", input: "home,away\nAsh,Birch\n")
-      == refusal(1, "home_goals: there's no column with this name, on line 2")
-    expect odds("-", input: match_header) == refusal(1, "the file has no matches")
-    scenarios.write_file("latin1.csv", [0xe9])
-    expect odds("latin1.csv") == refusal(1, "the file isn't UTF-8 text")
-  })
-}
-
 test "the numbers of clubs and seasons have to make sense" with scenarios {
   with_tool(() => {
     expect run_command("league.csv --promoted 5") == refusal(1, "5 can't go up from 4 clubs")
     expect run_command("league.csv").exit_code == 2
     expect run_command("league.csv --promoted 0").exit_code == 2
     expect run_command("league.csv --promoted 1 --seasons 0").exit_code == 2
-  })
-}
-
-test "a reader that goes away ends the tool with 141" with scenarios {
-  with_tool(() => {
-    process = start_command("league.csv --promoted 1 --seasons 10")
-    process.close_output()
-    expect process.wait_for_exit(1m) == 141
-  })
-}
-
-test "a club that nobody can catch has no flag, among thirty newcomers" with scenarios {
-  var input = "date,{match_header}" + ",Ash,Birch,1,0\n".repeat(8)
-  for club in 1..30 by 2 { input.add(",New {club},New {club + 1},,\n") }
-
-  expected = """
-    8 matches played, 15 to play, 1 of 32 clubs to go up. Seasons simulated: 1,000 (seed 1).
-
-    Club    Played  GD  Points  Likely place  Promotion
-    Ash          8  +8      24             1    certain
-    New 1        0   0       0          3-25        out  ! few results (likely place)
-    New 2        0   0       0          8-30        out  ! few results (likely place)
-    New 3        0   0       0          4-25        out  ! few results (likely place)
-    New 4        0   0       0          8-29        out  ! few results (likely place)
-    New 5        0   0       0          3-26        out  ! few results (likely place)
-    New 6        0   0       0          8-30        out  ! few results (likely place)
-    New 7        0   0       0          3-25        out  ! few results (likely place)
-    New 8        0   0       0          8-30        out  ! few results (likely place)
-    New 9        0   0       0          3-25        out  ! few results (likely place)
-    New 10       0   0       0          8-30        out  ! few results (likely place)
-    New 11       0   0       0          3-25        out  ! few results (likely place)
-    New 12       0   0       0          8-30        out  ! few results (likely place)
-    New 13       0   0       0          3-25        out  ! few results (likely place)
-    New 14       0   0       0          8-30        out  ! few results (likely place)
-    New 15       0   0       0          3-25        out  ! few results (likely place)
-    New 16       0   0       0          8-30        out  ! few results (likely place)
-    New 17       0   0       0          3-25        out  ! few results (likely place)
-    New 18       0   0       0          8-30        out  ! few results (likely place)
-    New 19       0   0       0          3-25        out  ! few results (likely place)
-    New 20       0   0       0          8-30        out  ! few results (likely place)
-    New 21       0   0       0          3-25        out  ! few results (likely place)
-    New 22       0   0       0          8-30        out  ! few results (likely place)
-    New 23       0   0       0          3-26        out  ! few results (likely place)
-    New 24       0   0       0          7-30        out  ! few results (likely place)
-    New 25       0   0       0          4-26        out  ! few results (likely place)
-    New 26       0   0       0          7-29        out  ! few results (likely place)
-    New 27       0   0       0          3-25        out  ! few results (likely place)
-    New 28       0   0       0          8-30        out  ! few results (likely place)
-    New 29       0   0       0          3-26        out  ! few results (likely place)
-    New 30       0   0       0          8-30        out  ! few results (likely place)
-    Birch        8  -8       0            32        out  ! few results (likely place)
-
-    ! marks thin evidence:
-      few results: it rests on a club with under 8 results, whose strength is a guess.
-
-    """
-
-  with_tool(() => {
-    expect odds("- --matches 0", input) == CommandResult { stdout: expected }
-  })
-}
-
-test "a second rulings file doesn't take the place of the first" with scenarios {
-  with_tool(() => {
-    scenarios.write_file("barred.csv", "club,ruling\nLarkfield,barred\n")
-    scenarios.write_file("points.csv", "club,ruling\nCinder Lane,-6\n")
-    arguments = "- --promoted 3 --rulings barred.csv --rulings points.csv --club Larkfield"
-    answer = run_command(arguments, input: sample)
-    expect answer.exit_code == 2 and answer.stdout == ""
-    expect answer.stderr.contains("--rulings was given twice")
   })
 }
 
@@ -191,6 +106,17 @@ test "no option can be given twice, even with the same value" with scenarios {
   })
 }
 
+test "a second rulings file doesn't take the place of the first" with scenarios {
+  with_tool(() => {
+    scenarios.write_file("barred.csv", "club,ruling\nLarkfield,barred\n")
+    scenarios.write_file("points.csv", "club,ruling\nCinder Lane,-6\n")
+    arguments = "- --promoted 3 --rulings barred.csv --rulings points.csv --club Larkfield"
+    answer = run_command(arguments, input: sample)
+    expect answer.exit_code == 2 and answer.stdout == ""
+    expect answer.stderr.contains("--rulings was given twice")
+  })
+}
+
 test "a value or a file's name isn't taken for a repeat" with scenarios {
   with_tool(() => {
     scenarios.write_file("--plain", small_league)
@@ -198,145 +124,18 @@ test "a value or a file's name isn't taken for a repeat" with scenarios {
   })
 }
 
-test "a date that's only a no-break space has no brackets in the report" with scenarios {
-  expected = """
-    1 match played, 1 to play, 1 of 2 clubs to go up. Seasons simulated: 1,000 (seed 1).
-
-    Club  Played  GD  Points  Likely place  Promotion
-    A          1  +1       3           1-2      82.4%  ! few results
-    B          1  -1       0           1-2      17.6%  ! few results
-
-    The matches that matter most. Swing is how many percentage points the result should move the
-    club's chance. After it comes that chance if the match is a home win, a draw or an away win.
-
-    A: 82.4%  Swing  Home win    Draw  Away win
-      B v A    25.7     35.1%  >99.9%    >99.9%  ! few results, few seasons
-
-    B: 17.6%  Swing  Home win    Draw  Away win
-      B v A    25.7     64.9%   <0.1%     <0.1%  ! few results, few seasons
-
-    ! marks thin evidence:
-      few results: it rests on a club with under 8 results, whose strength is a guess.
-      few seasons: too few simulated seasons went one of the ways; raise --seasons.
-
-    """
-
+test "a file that can't be used is refused" with scenarios {
   with_tool(() => {
-    expect odds("- --matches 3", "date,{match_header}1,A,B,1,0\n\u{a0},B,A,,\n")
-      == CommandResult { stdout: expected }
-  })
-}
-
-test "a spreadsheet's file gives a report, in which a slight swing may be noise" with scenarios {
-  var input = "\u{feff}\"Home\",Home_Goals,Away_Goals, Away ,Pitch,Date\r\n"
-  for week in 1..=8 {
-    input.add("\"Ash, Old Boys\",2,1,Cedar,north,week {week}\r\n")
-    input.add("Dale,1,2,Birch,north,week {week}\r\n")
-  }
-
-  input.add(",,,,,\r\n")
-  input.add("\"Ash, Old Boys\",,,Birch,north,\"the \"\"decider\"\"\"\r\n")
-  input.add("Cedar,,,Dale,north,week 9\r\n")
-
-  expected = """
-    16 matches played, 2 to play, 1 of 4 clubs to go up. Seasons simulated: 6,000 (seed 1).
-
-    Club           Played  GD  Points  Likely place  Promotion
-    Ash, Old Boys       8  +8      24           1-2      50.4%
-    Birch               8  +8      24           1-2      49.6%
-    Cedar               8  -8       0           3-4        out
-    Dale                8  -8       0           3-4        out
-
-    The matches that matter most. Swing is how many percentage points the result should move the
-    club's chance. After it comes that chance if the match is a home win, a draw or an away win.
-
-    Ash, Old Boys: 50.4%                     Swing  Home win   Draw  Away win
-      Ash, Old Boys v Birch (the "decider")   38.2    >99.9%  51.6%     <0.1%
-      Cedar v Dale (week 9)                    0.5     51.0%  50.2%     49.8%  ! may be noise
-
-    Birch: 49.6%                             Swing  Home win   Draw  Away win
-      Ash, Old Boys v Birch (the "decider")   38.2     <0.1%  48.4%    >99.9%
-      Cedar v Dale (week 9)                    0.5     49.0%  49.8%     50.2%  ! may be noise
-
-    ! marks thin evidence:
-      may be noise: the luck of the simulation could explain a swing of this size.
-
-    """
-
-  with_tool(() => {
-    expect_from_both("- --promoted 1 --seasons 6000 --matches 3", input, expected)
-  })
-}
-
-test "a short run has an outcome that never came up, and a club that no match moved"
-    with scenarios {
-  input = """
-    date,home,away,home_goals,away_goals
-    day 1,Dale,Birch,2,1
-    day 2,Dale,Cedar,0,1
-    day 3,Ash,Dale,5,0
-    day 4,Cedar,Ash,5,1
-    day 5,Ash,Dale,5,0
-    day 6,Cedar,Ash,,
-    day 7,Cedar,Dale,,
-    """
-
-  expected = """
-    5 matches played, 2 to play, 1 of 4 clubs to go up. Seasons simulated: 20 (seed 1).
-
-    Club   Played   GD  Points  Likely place  Promotion
-    Ash         3   +6       6           1-2      15.0%  ! few results, few seasons
-    Cedar       2   +5       6           1-2      85.0%  ! few results, few seasons
-    Dale        4  -10       3             3      <0.1%  ! few results, few seasons
-    Birch       1   -1       0             4        out  ! few results, few seasons (likely place)
-
-    The matches that matter most. Swing is how many percentage points the result should move the
-    club's chance. After it comes that chance if the match is a home win, a draw or an away win.
-
-    Ash: 15.0%              Swing  Home win    Draw  Away win
-      Cedar v Ash (day 6)    24.0     <0.1%   <0.1%     75.0%  ! few results, few seasons
-      Cedar v Dale (day 7)    7.0     11.1%   50.0%         -  ! few results, few seasons
-
-    Cedar: 85.0%            Swing  Home win    Draw  Away win
-      Cedar v Ash (day 6)    24.0    >99.9%  >99.9%     25.0%  ! few results, few seasons
-      Cedar v Dale (day 7)    7.0     88.9%   50.0%         -  ! few results, few seasons
-
-    No match moved these clubs' chances in this run: Dale.
-
-    ! marks thin evidence:
-      few results: it rests on a club with under 8 results, whose strength is a guess.
-      few seasons: too few simulated seasons went one of the ways; raise --seasons.
-
-    """
-
-  with_tool(() => {
-    expect_from_both("- --promoted 1 --seasons 20 --matches 2", input, expected)
-  })
-}
-
-test "a finished season's report flags just the places that go to lots" with scenarios {
-  input = """
-    date,home,away,home_goals,away_goals
-    1 May,Ash,Birch,1,0
-    8 May,Ash,Cedar,1,0
-    15 May,Birch,Cedar,2,2
-    """
-
-  expected = """
-    3 matches played, 0 to play, 1 of 3 clubs to go up. Seasons simulated: 150 (seed 1).
-
-    Club   Played  GD  Points  Likely place  Promotion
-    Ash         2  +2       6             1    certain
-    Birch       2  -1       1           2-3        out  ! few seasons (likely place)
-    Cedar       2  -1       1           2-3        out  ! few seasons (likely place)
-
-    ! marks thin evidence:
-      few seasons: too few simulated seasons went one of the ways; raise --seasons.
-
-    """
-
-  with_tool(() => {
-    expect_from_both("- --promoted 1 --seasons 150 --matches 3", input, expected)
+    expect odds("missing") == refusal(2, "\"missing\": no such file or folder")
+    expect odds("-", input: match_header + "Ash,Ash,,\n")
+      == refusal(1, "line 2: a club can't play itself")
+    expect odds("-", input: match_header + "Ash,Birch\n")
+      == refusal(1, "a row has a different number of cells than the header, on line 2")
+    expect odds("-", input: "home,away\nAsh,Birch\n")
+      == refusal(1, "home_goals: there's no column with this name, on line 2")
+    expect odds("-", input: match_header) == refusal(1, "the file has no matches")
+    scenarios.write_file("latin1.csv", [0xe9])
+    expect odds("latin1.csv") == refusal(1, "the file isn't UTF-8 text")
   })
 }
 
@@ -351,5 +150,13 @@ test "only the first mistake is named, in its own file's words" with scenarios {
       == refusal(1, "rulings line 3: a row has a different number of cells than the header")
     expect run_command("- --promoted 3 --rulings barred.csv --club Elm", input: input)
       == refusal(1, "3 can't go up with 2 of the 4 clubs barred")
+  })
+}
+
+test "a reader that goes away ends the tool with 141" with scenarios {
+  with_tool(() => {
+    process = start_command("league.csv --promoted 1 --seasons 10")
+    process.close_output()
+    expect process.wait_for_exit(1m) == 141
   })
 }

@@ -1,6 +1,10 @@
+import server/scenarios { CommandResult }
 import ./batch
-import ./helpers { forecast_of, league_of, random_league, result, ruled_league, uneven_league }
+import ./helpers {
+  forecast_of, league_of, match_header, random_league, result, ruled_league, uneven_league,
+}
 import ./league { Club, League, Result }
+import ./main { expect_from_both, odds, with_tool }
 import ./poisson { GoalOdds }
 import ./race
 import ./simulation { MatchOdds }
@@ -77,11 +81,11 @@ test "each printed row has its own club's fate and flags" (seed: u32, seasons: u
 test "a wrong guess at a club with few results changes no row that lacks the flag" (seed: u32) {
   season = uneven_league(seed)
   forecast = forecast_of(season, 64)
-  var odds = simulation.match_odds(season)
+  var guessed = simulation.match_odds(season)
   (home_mean, away_mean) = each((9.0, 0.0), (0.0, 9.0))
   for at, game in season.remaining {
     if min(forecast.results[game.home], forecast.results[game.away]) < 8 {
-      odds[at] = MatchOdds {
+      guessed[at] = MatchOdds {
         home: GoalOdds.with_mean(home_mean),
         away: GoalOdds.with_mean(away_mean),
       }
@@ -89,7 +93,7 @@ test "a wrong guess at a club with few results changes no row that lacks the fla
   }
 
   lines = text(forecast, 0).lines()
-  for club, counted in batch.simulate(season, odds, forecast.plan, 1).clubs {
+  for club, counted in batch.simulate(season, guessed, forecast.plan, 1).clubs {
     row = lines.first_where(line => line.starts_with("Club {club} ")) else panic("it has a row")
     expect row.contains("few results") or counted.places == forecast.counts.clubs[club].places
   }
@@ -169,4 +173,79 @@ test "a barred club isn't among those that no match moved" {
   var season = league_of(3, [result(0, 2, 90, 0)], [(1, 2)])
   season.clubs[1].is_barred = true
   expect text(forecast_of(season, 10), 3).contains("chances in this run: Club 0, Club 2.\n")
+}
+
+test "a short run has an outcome that never came up, and a club that no match moved"
+    with scenarios {
+  input = """
+    date,home,away,home_goals,away_goals
+    day 1,Dale,Birch,2,1
+    day 2,Dale,Cedar,0,1
+    day 3,Ash,Dale,5,0
+    day 4,Cedar,Ash,5,1
+    day 5,Ash,Dale,5,0
+    day 6,Cedar,Ash,,
+    day 7,Cedar,Dale,,
+    """
+
+  expected = """
+    5 matches played, 2 to play, 1 of 4 clubs to go up. Seasons simulated: 20 (seed 1).
+
+    Club   Played   GD  Points  Likely place  Promotion
+    Ash         3   +6       6           1-2      15.0%  ! few results, few seasons
+    Cedar       2   +5       6           1-2      85.0%  ! few results, few seasons
+    Dale        4  -10       3             3      <0.1%  ! few results, few seasons
+    Birch       1   -1       0             4        out  ! few results, few seasons (likely place)
+
+    The matches that matter most. Swing is how many percentage points the result should move the
+    club's chance. After it comes that chance if the match is a home win, a draw or an away win.
+
+    Ash: 15.0%              Swing  Home win    Draw  Away win
+      Cedar v Ash (day 6)    24.0     <0.1%   <0.1%     75.0%  ! few results, few seasons
+      Cedar v Dale (day 7)    7.0     11.1%   50.0%         -  ! few results, few seasons
+
+    Cedar: 85.0%            Swing  Home win    Draw  Away win
+      Cedar v Ash (day 6)    24.0    >99.9%  >99.9%     25.0%  ! few results, few seasons
+      Cedar v Dale (day 7)    7.0     88.9%   50.0%         -  ! few results, few seasons
+
+    No match moved these clubs' chances in this run: Dale.
+
+    ! marks thin evidence:
+      few results: it rests on a club with under 8 results, whose strength is a guess.
+      few seasons: too few simulated seasons went one of the ways; raise --seasons.
+
+    """
+
+  with_tool(() => {
+    expect_from_both("- --promoted 1 --seasons 20 --matches 2", input, expected)
+  })
+}
+
+test "a date that's only a no-break space has no brackets in the report" with scenarios {
+  expected = """
+    1 match played, 1 to play, 1 of 2 clubs to go up. Seasons simulated: 1,000 (seed 1).
+
+    Club  Played  GD  Points  Likely place  Promotion
+    A          1  +1       3           1-2      82.4%  ! few results
+    B          1  -1       0           1-2      17.6%  ! few results
+
+    The matches that matter most. Swing is how many percentage points the result should move the
+    club's chance. After it comes that chance if the match is a home win, a draw or an away win.
+
+    A: 82.4%  Swing  Home win    Draw  Away win
+      B v A    25.7     35.1%  >99.9%    >99.9%  ! few results, few seasons
+
+    B: 17.6%  Swing  Home win    Draw  Away win
+      B v A    25.7     64.9%   <0.1%     <0.1%  ! few results, few seasons
+
+    ! marks thin evidence:
+      few results: it rests on a club with under 8 results, whose strength is a guess.
+      few seasons: too few simulated seasons went one of the ways; raise --seasons.
+
+    """
+
+  with_tool(() => {
+    expect odds("- --matches 3", "date,{match_header}1,A,B,1,0\n\u{a0},B,A,,\n")
+      == CommandResult { stdout: expected }
+  })
 }
