@@ -1,6 +1,10 @@
 import server/scenarios { CommandResult }
-import ./helpers { forecast_of, league_of, match_header, result }
+import ./batch
+import ./helpers { forecast_of, league_of, match_header, result, uneven_league }
 import ./main { expect_from_both, odds, with_tool }
+import ./poisson { GoalOdds }
+import ./report
+import ./simulation { MatchOdds }
 
 expect has_few_results(7) and not has_few_results(8)
 
@@ -61,6 +65,65 @@ test "a swing has to stand out more among many matches" {
   expect not may_be_noise([1000, 1000, 1000], [550, 500, 450], 200)
   expect may_be_noise([1000, 1000, 1000], [550, 500, 450], 240)
   expect may_be_noise([1000, 2000, 3000], [100, 200, 300], 1)
+}
+
+test "only the figures with thin evidence are flagged" {
+  // Clubs 0 and 1 meet for the title. Clubs 2 and 3 are out of it, and club 4 has yet to play.
+  var played = List<Result>()
+  for _ in 0..8 { played.extend([result(0, 2, 2, 1), result(3, 1, 1, 2)]) }
+  forecast = forecast_of(league_of(5, played, [(0, 1), (2, 3), (2, 4)]), 6000)
+
+  expect forecast.doubts_about_chance(each(0..5)) == []
+  expect [0, 1, 2].map(fixture => forecast.doubts_about_match(0, fixture))
+    == [[], [:noise], [:few_results, :noise]]
+
+  // Club 4 could pass clubs 2 and 3, but can't reach the other two.
+  rows = report.text(forecast, 1).lines().filter(line => line.contains("  ! "))
+  expect rows.map(row => row.first_bytes(6)) == ["Club 4", "Club 2", "Club 3"]
+  expect rows.all(row => row.ends_with("out  ! few results (likely place)"))
+}
+
+test "a short run early in the season is flagged twice" {
+  forecast = forecast_of(league_of(2, [], [(0, 1)]), 50)
+  expect forecast.doubts_about_chance(0) == [:few_results, :few_seasons]
+  expect report.text(forecast, 1).count("! few results, few seasons\n") == 4
+}
+
+test "a likely place is flagged even when the club's fate is settled" {
+  season = league_of(4, [result(0, 1, 1, 0), result(0, 2, 1, 0), result(0, 3, 1, 0)], [(1, 2)])
+  expect report.text(forecast_of(season, each(1, 199)), 0).count("few seasons (likely place)\n")
+    == 4
+  expect report.text(forecast_of(season, 200), 0).count("! few results (likely place)\n") == 4
+}
+
+test "a wrong guess at a club with few results changes no row that lacks the flag" (seed: u32) {
+  season = uneven_league(seed)
+  forecast = forecast_of(season, 64)
+  var guessed = simulation.match_odds(season)
+  (home_mean, away_mean) = each((9.0, 0.0), (0.0, 9.0))
+  for at, game in season.remaining {
+    if min(forecast.results[game.home], forecast.results[game.away]) < 8 {
+      guessed[at] = MatchOdds {
+        home: GoalOdds.with_mean(home_mean),
+        away: GoalOdds.with_mean(away_mean),
+      }
+    }
+  }
+
+  lines = report.text(forecast, 0).lines()
+  for club, counted in batch.simulate(season, guessed, forecast.plan, 1).clubs {
+    row = lines.first_where(line => line.starts_with("Club {club} ")) else panic("it has a row")
+    expect row.contains("few results") or counted.places == forecast.counts.clubs[club].places
+  }
+}
+
+test "among many matches that can't matter, none passes for one that does" {
+  // Clubs 0 and 1 meet for the title, far ahead of clubs 2 and 3.
+  played = List.filled(400, result(0, 2, 2, 1)) + List.filled(400, result(3, 1, 1, 2))
+  remaining = List.filled(300, (Size(2), Size(3))) + [(0, 1)]
+  expect report.text(forecast_of(league_of(4, played, remaining), 6000), 301)
+      .count("! may be noise\n")
+    == 600
 }
 
 test "a club that nobody can catch has no flag, among thirty newcomers" with scenarios {

@@ -1,13 +1,10 @@
 import server/scenarios { CommandResult }
-import ./batch
 import ./helpers {
   forecast_of, league_of, match_header, random_league, result, ruled_league, uneven_league,
 }
-import ./league { Club, League, Result }
+import ./league { Club, League }
 import ./main { expect_from_both, odds, with_tool }
-import ./poisson { GoalOdds }
 import ./race
-import ./simulation { MatchOdds }
 
 expect percent(0, 10) == "<0.1%"
 expect percent(9, 10_000) == "<0.1%"
@@ -24,34 +21,6 @@ test "a likely place is found at once, however many places there are" {
   above = each(0, 500_000, 1_000_000)
   places = List.filled(above, 0) + [1] + List.filled(1_000_000 - above, 0)
   expect likely_places(places) == "{above + 1}"
-}
-
-test "only the figures with thin evidence are flagged" {
-  // Clubs 0 and 1 meet for the title. Clubs 2 and 3 are out of it, and club 4 has yet to play.
-  var played = List<Result>()
-  for _ in 0..8 { played.extend([result(0, 2, 2, 1), result(3, 1, 1, 2)]) }
-  forecast = forecast_of(league_of(5, played, [(0, 1), (2, 3), (2, 4)]), 6000)
-
-  expect forecast.doubts_about_chance(each(0..5)) == []
-  expect [0, 1, 2].map(fixture => forecast.doubts_about_match(0, fixture))
-    == [[], [:noise], [:few_results, :noise]]
-
-  // Club 4 could pass clubs 2 and 3, but can't reach the other two.
-  rows = text(forecast, 1).lines().filter(line => line.contains("  ! "))
-  expect rows.map(row => row.first_bytes(6)) == ["Club 4", "Club 2", "Club 3"]
-  expect rows.all(row => row.ends_with("out  ! few results (likely place)"))
-}
-
-test "a short run early in the season is flagged twice" {
-  forecast = forecast_of(league_of(2, [], [(0, 1)]), 50)
-  expect forecast.doubts_about_chance(0) == [:few_results, :few_seasons]
-  expect text(forecast, 1).count("! few results, few seasons\n") == 4
-}
-
-test "a likely place is flagged even when the club's fate is settled" {
-  season = league_of(4, [result(0, 1, 1, 0), result(0, 2, 1, 0), result(0, 3, 1, 0)], [(1, 2)])
-  expect text(forecast_of(season, each(1, 199)), 0).count("few seasons (likely place)\n") == 4
-  expect text(forecast_of(season, 200), 0).count("! few results (likely place)\n") == 4
 }
 
 test "each printed row has its own club's fate and flags" (seed: u32, seasons: u8) {
@@ -75,27 +44,6 @@ test "each printed row has its own club's fate and flags" (seed: u32, seasons: u
   // No outcome can come up a thousand times in so short a run.
   for line in lines {
     if line.contains(" v ") { expect line.contains("few seasons") }
-  }
-}
-
-test "a wrong guess at a club with few results changes no row that lacks the flag" (seed: u32) {
-  season = uneven_league(seed)
-  forecast = forecast_of(season, 64)
-  var guessed = simulation.match_odds(season)
-  (home_mean, away_mean) = each((9.0, 0.0), (0.0, 9.0))
-  for at, game in season.remaining {
-    if min(forecast.results[game.home], forecast.results[game.away]) < 8 {
-      guessed[at] = MatchOdds {
-        home: GoalOdds.with_mean(home_mean),
-        away: GoalOdds.with_mean(away_mean),
-      }
-    }
-  }
-
-  lines = text(forecast, 0).lines()
-  for club, counted in batch.simulate(season, guessed, forecast.plan, 1).clubs {
-    row = lines.first_where(line => line.starts_with("Club {club} ")) else panic("it has a row")
-    expect row.contains("few results") or counted.places == forecast.counts.clubs[club].places
   }
 }
 
@@ -141,14 +89,6 @@ test "an outcome that never came up has no chance beside it" {
   played = List.filled(8, result(0, 2, 40, 0)) + List.filled(8, result(1, 2, 40, 0))
   forecast = forecast_of(league_of(3, played, [(0, 2), (0, 1)]), 1000)
   expect match_row(forecast, 0, KeyMatch { fixture: 0, swing: 0.0 })[3..] == ["-", "-"]
-}
-
-test "among many matches that can't matter, none passes for one that does" {
-  // Clubs 0 and 1 meet for the title, far ahead of clubs 2 and 3.
-  played = List.filled(400, result(0, 2, 2, 1)) + List.filled(400, result(3, 1, 1, 2))
-  remaining = List.filled(300, (Size(2), Size(3))) + [(0, 1)]
-  expect text(forecast_of(league_of(4, played, remaining), 6000), 301).count("! may be noise\n")
-    == 600
 }
 
 test "no name or date can send a control character to the terminal" {
