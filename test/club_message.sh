@@ -1,8 +1,7 @@
 #!/bin/sh
 # Asks the built program for the messages of the sample's clubs.
 set -eu
-
-sample=$(dirname "$0")/../samples/half-season.csv
+. "$(dirname "$0")/helpers.sh"
 
 "$PROGRAM" "$sample" --promoted 3 --club 'Cinder Lane' > message
 diff - message <<END

@@ -2,28 +2,17 @@
 # Plays 200,000 finishes to the made-up league of twenty clubs with the built program, whose vector
 # instructions the other tests only imitate.
 set -eu
+. "$(dirname "$0")/helpers.sh"
 
-league=$(dirname "$0")/../samples/half-season.csv
-
-started=$(date +%s)
-"$PROGRAM" "$league" --promoted 3 > report
-seconds=$(($(date +%s) - started))
-[ "$seconds" -le 5 ] || { echo "200,000 seasons took $seconds s"; exit 1; }
+expect_within 5 "$sample" --promoted 3
 grep -q 'Seasons simulated: 200,000' report
 
 # The proofs let the vector version leave a run to the plain one, which would take minutes here.
-started=$(date +%s)
-"$PROGRAM" "$league" --promoted 3 --seasons 10000000 > report
-seconds=$(($(date +%s) - started))
-[ "$seconds" -le 30 ] || { echo "10,000,000 seasons took $seconds s"; exit 1; }
+expect_within 30 "$sample" --promoted 3 --seasons 10000000
 
-"$PROGRAM" "$league" --promoted 3 --counts --plain > plain
-for cores in 1 3; do
-  STET_CORES=$cores "$PROGRAM" "$league" --promoted 3 --counts > fast
-  cmp plain fast
-done
+expect_plain_counts "$sample" --promoted 3
 
-"$PROGRAM" "$league" --promoted 3 --counts --seed 2 > other_seed
+"$PROGRAM" "$sample" --promoted 3 --counts --seed 2 > other_seed
 if cmp -s fast other_seed; then echo "the seed made no difference"; exit 1; fi
 
 # Each club has a place in every season, each place has a club, and three clubs go up.
@@ -46,7 +35,5 @@ B,D,,
 END
 { cat ties.csv; printf 'E,F,99,0\nE,F,99,0\nE,F,,\nE,A,,\n'; } > routs.csv
 for file in ties.csv routs.csv; do
-  "$PROGRAM" $file --promoted 2 --seasons 100001 --seed=-5 --counts --plain > plain
-  "$PROGRAM" $file --promoted 2 --seasons 100001 --seed=-5 --counts > fast
-  cmp plain fast
+  expect_plain_counts $file --promoted 2 --seasons 100001 --seed=-5
 done

@@ -2,11 +2,13 @@
 # Compares the built program's counts with the plain version's, on leagues that take the paths that
 # the sample doesn't.
 set -eu
+. "$(dirname "$0")/helpers.sh"
 
 # Makes up a league from its numbers of clubs, results and remaining matches and its highest score,
 # and plays it out the given number of times. It does that again with the top two thirds of the
 # table barred.
 compare() {
+  file=league-$1-$2-$3-$4.csv
   awk -v clubs="$1" -v played="$2" -v left="$3" -v most="$4" '
     function below(n) { state = (state * 16807) % 2147483647; return int(state / 64) % n }
     BEGIN {
@@ -17,19 +19,14 @@ compare() {
         away = (home + 1 + below(clubs - 1)) % clubs
         print "C" home ",C" away "," (at < played ? below(most + 1) "," below(most + 1) : ",")
       }
-    }' > league.csv
+    }' > "$file"
 
-  "$PROGRAM" league.csv --promoted 2 --seasons "$5" --counts --plain > plain
-  STET_CORES=3 "$PROGRAM" league.csv --promoted 2 --seasons "$5" --counts > fast
-  cmp plain fast || { echo "the counts differ for: $*"; exit 1; }
+  expect_plain_counts "$file" --promoted 2 --seasons "$5"
 
   echo club,ruling > rulings.csv
-  "$PROGRAM" league.csv --promoted 1 --seasons 1 --matches 0 \
+  "$PROGRAM" "$file" --promoted 1 --seasons 1 --matches 0 \
     | awk '/^C[0-9]/ { print $1 ",barred" }' | head -n $((2 * $1 / 3)) >> rulings.csv
-  options="--promoted $((1 + $1 / 6)) --seasons $5 --counts --rulings rulings.csv"
-  "$PROGRAM" league.csv $options --plain > plain
-  STET_CORES=3 "$PROGRAM" league.csv $options > fast
-  cmp plain fast || { echo "with barred clubs, the counts differ for: $*"; exit 1; }
+  expect_plain_counts "$file" --promoted $((1 + $1 / 6)) --seasons "$5" --rulings rulings.csv
 }
 
 compare 24 0 552 0 10001   # nothing played, so there are several strips of sides

@@ -1,8 +1,7 @@
 #!/bin/sh
 # Plays the sample's 200,000 finishes with the built program, under walkovers and rulings.
 set -eu
-
-sample=$(dirname "$0")/../samples/half-season.csv
+. "$(dirname "$0")/helpers.sh"
 
 # Docked six points, Cinder Lane's chance falls from 68% to about 33%.
 printf 'club,ruling\nCinder Lane,-6\n' > rulings.csv
@@ -12,10 +11,7 @@ grep -qE '^Cinder Lane +19 +\+18 +29 +2-8 +33\.2%$' report
 cat "$sample" > league.csv
 printf 'extra,Kiln Road,Marsh End,W,L\nextra,Pennywell,Oakhanger,L,W\n' >> league.csv
 printf 'Larkfield,barred\nNorthcote Wanderers,barred\nGorse Hill,+2\n' >> rulings.csv
-
-ruled() {
-  "$PROGRAM" league.csv --promoted 3 --walkover-goals 3 --rulings rulings.csv "$@"
-}
+ruled='league.csv --promoted 3 --walkover-goals 3 --rulings rulings.csv'
 
 "$PROGRAM" "$sample" --promoted 3 --counts | grep '^outcome,' > usual_outcomes
 
@@ -24,14 +20,9 @@ for deduction in -1 -20; do
   echo "Saltley Arms,$deduction" >> rulings.csv
 
   # This is 25 times the usual run, which has to take well under a second.
-  started=$(date +%s)
-  ruled --seasons 5000000 > report
-  seconds=$(($(date +%s) - started))
-  [ "$seconds" -le 15 ] || { echo "5,000,000 seasons took $seconds s"; exit 1; }
+  expect_within 15 $ruled --seasons 5000000
 
-  ruled --counts --plain > plain
-  ruled --counts > fast
-  cmp plain fast
+  expect_plain_counts $ruled
 
   # The remaining matches go just as they do with no walkovers or rulings.
   grep '^outcome,' fast | cmp usual_outcomes -
