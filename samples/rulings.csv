@@ -1,0 +1,3 @@
+club,ruling
+Cinder Lane,-6
+Larkfield,barred
